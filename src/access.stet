@@ -1,0 +1,66 @@
+// Who is calling, and which rows they may reach. A statement takes each table from one of these
+// functions, so a handler can only write what its caller's role allows.
+
+import json { Json }
+import keys
+import sql { Row }
+import server/auth
+import server/http { SignedIn, Staff }
+import server/row_ids
+import server/tables
+
+// ## Callers
+
+// In order of rank, since the library knows a role by its number.
+pub type Role = geologist | senior | admin
+pub Role is Json
+pub Role is Row
+
+// Anyone who is signed in.
+pub type Geologist = SignedIn<Text>
+
+// The first migration adds this account.
+const admin_id: Str = "1"
+
+data TokenOwner is Row { id: Int, role: Role }
+
+// The admin's token is a setting. Every other is stored, as its hash.
+pub fn sign_in(request: http.SignInRequest, admin_token: keys.Key) -> auth.SignIn<Text> {
+  proof = auth.verify_key("ADMIN_TOKEN", request.bearer(), admin_token) catch e {
+    return auth.key_unavailable(e)
+  }
+
+  if proof is not none {
+    return auth.by_proof_lookup(proof, _ => :found(copy admin_id, Int(Role.admin)))
+  }
+
+  auth.by_hash(request.bearer(), hash => {
+    owner = Accounts.whole().find_by_token<TokenOwner>("token_hash", hash) else return :unknown
+    :found("{owner.id}", Int(owner.role))
+  })
+}
+
+// ## Tables
+// The service belongs to one team, so everyone who is signed in may read every hole.
+
+pub type Accounts {}
+
+Accounts is tables.OfMember {
+  name = "account"
+  member_column = "id"
+}
+
+pub fn accounts_for_staff(staff: Staff<Text>) -> sql.Writable<Accounts, sql.Everyone> {
+  Accounts.whole().for_staff(staff)
+}
+
+pub type Holes {}
+Holes is tables.Shared { name = "hole" }
+
+pub Holes is row_ids.Table {
+  Key = Int
+  fn column() -> row_ids.Column { Holes.whole().ids_in("id") }
+}
+
+pub fn holes() -> sql.Rows<Holes> { Holes.rows().read_only() }
+pub fn writable_holes(_: Geologist) -> sql.Writable<Holes, sql.Everyone> { Holes.rows() }

@@ -1,0 +1,37 @@
+// The routes for drill holes.
+import error
+import json { Json }
+import sql { Row }
+import server/db { Page, Tx }
+import server/http { Created }
+import server/owned
+import server/row_ids { Id }
+import server/verbs { Verbs }
+import ./access { Geologist, Holes }
+
+pub fn add_routes(edit router: http.Router<Text>) {
+  router.change("POST /holes", add_hole)
+  router.read("GET /holes", list_holes)
+}
+
+// Reads a list's `after` and `limit` from the query string.
+pub type Paging = owned.Wanted<200>
+
+pub type Label = Text
+  where 1 <= it.char_count() <= 100 and it == it.trim(),
+    "must have 1 to 100 characters, and no space at either end"
+
+data NewHole is Json { name: Label }
+data Hole is Json, Row { id: Id<Holes>, name: Text }
+
+fn add_hole(caller: Geologist, edit tx: Tx, new: NewHole) -> Created<Hole> {
+  added = tx.execute_one<Hole>("""
+    insert into {access.writable_holes(caller)} (name) values ({new.name})
+    on conflict (name) do nothing returning *
+    """)
+  Created(added else fail error.conflict("another hole has that name", code: "name_taken"))
+}
+
+fn list_holes(_: Geologist, paging: Paging) -> Page<Hole> {
+  db.page<Hole>(access.holes(), "id", paging.page())
+}
