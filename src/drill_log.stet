@@ -1,0 +1,145 @@
+// A hole's accepted intervals, and how a new description is spliced into them.
+import json { Json }
+import sql { Row }
+import ./depths { Depth, Meters, Span, max_depth }
+
+pub type RockType = Text where 1 <= it.size <= 100
+pub type Term = Text where it.size <= 100
+pub type Notes = Text where it.size <= 2_000
+
+// Every field here is descriptive, so neighbors that differ in any of them stay apart.
+pub data Description {
+  rock_type: RockType,
+  color: Term = "",
+  grain_size: Term = "",
+  alteration: Term = "",
+  notes: Notes = "",
+}
+
+pub Description is Json
+pub Description is Row
+
+pub data Interval { top: Depth, bottom: Depth, description: Description }
+  where top < bottom, "top must be less than bottom"
+
+pub Interval is Json
+pub Interval is Row
+
+pub fn Interval.span(self) -> Span { Span { top: @top, bottom: @bottom } }
+
+// Depths that no interval covers are undescribed.
+pub type DrillLog { pub readonly intervals: List<Interval> = [] }
+  claim never_overlap(@intervals)
+  claim are_joined(@intervals)
+
+pub spec fn never_overlap(intervals: [Interval]) -> Bool {
+  every i in 0..intervals.size {
+    every j in i + 1..intervals.size { intervals[i].bottom <= intervals[j].top }
+  }
+}
+
+// Any two intervals that touch differ in some field.
+pub spec fn are_joined(intervals: [Interval]) -> Bool {
+  every i in 1..intervals.size {
+    intervals[i - 1].bottom != intervals[i].top
+      or intervals[i - 1].description != intervals[i].description
+  }
+}
+
+// Whether the centimeter that begins at `depth` has this description.
+pub spec fn says(intervals: [Interval], depth: Meters, description: Description) -> Bool {
+  any interval in intervals {
+    interval.top <= depth < interval.bottom and interval.description == description
+  }
+}
+
+// Returns none unless the intervals are in order of depth and don't overlap.
+pub fn DrillLog.of(intervals: [Interval]) -> DrillLog? {
+  claim (result is not none) == never_overlap(intervals)
+  claim if result is some(log) {
+    every depth: Meters, description: Description {
+      says(log.intervals, depth, description) == says(intervals, depth, description)
+    }
+  }
+
+  var log = DrillLog {}
+  for at, interval in intervals {
+    invariant never_overlap(intervals[..at])
+    invariant log.end() == if at == 0 { 0 } else { intervals[at - 1].bottom }
+    invariant every depth: Meters, description: Description {
+      says(log.intervals, depth, description) == says(intervals[..at], depth, description)
+    }
+
+    if interval.top < log.end() { return none }
+    log.append(interval)
+  }
+
+  log
+}
+
+// Returns the log in which `stretch` is described as it is in `new`.
+pub fn DrillLog.spliced(self, stretch: Span, new: DrillLog) -> DrillLog {
+  claim every depth: Meters, description: Description {
+    says(result.intervals, depth, description)
+      == if stretch.top <= depth < stretch.bottom {
+        says(new.intervals, depth, description)
+      } else {
+        says(@intervals, depth, description)
+      }
+  }
+
+  var log = DrillLog {}
+  log.append_part(self, 0, stretch.top)
+  log.append_part(new, stretch.top, stretch.bottom)
+  log.append_part(self, stretch.bottom, max_depth)
+  log
+}
+
+fn DrillLog.end(self) -> Depth {
+  if @intervals.last() is some(last) { last.bottom } else { 0 }
+}
+
+// Appends what `source` says between two depths, trimming the intervals that reach past them.
+fn DrillLog.append_part(edit self, source: DrillLog, top: Depth, bottom: Depth) {
+  require @end() <= top <= bottom
+  claim @end() <= bottom
+  claim every depth: Meters, description: Description {
+    says(@intervals, depth, description)
+      == (says(old @intervals, depth, description)
+        or (top <= depth < bottom and says(source.intervals, depth, description)))
+  }
+
+  for at, interval in source.intervals {
+    invariant @end() <= bottom
+    invariant @end() <= top or (at > 0 and @end() <= source.intervals[at - 1].bottom)
+    invariant every depth: Meters, description: Description {
+      says(@intervals, depth, description)
+        == (says(old @intervals, depth, description)
+          or (top <= depth < bottom and says(source.intervals[..at], depth, description)))
+    }
+
+    (start, end) = (max(interval.top, top), min(interval.bottom, bottom))
+    if start < end {
+      @append(Interval { top: start, bottom: end, description: interval.description })
+    }
+  }
+}
+
+// This is the only place where neighbors are joined.
+fn DrillLog.append(edit self, interval: Interval) {
+  require @end() <= interval.top
+  claim @end() == interval.bottom
+  claim every depth: Meters, description: Description {
+    says(@intervals, depth, description)
+      == (says(old @intervals, depth, description)
+        or (interval.top <= depth < interval.bottom and interval.description == description))
+  }
+
+  if edit @intervals.last() is some(last)
+      and last.bottom == interval.top
+      and last.description == interval.description {
+    last.bottom = interval.bottom
+  } else {
+    @intervals.push(interval)
+  }
+}
