@@ -1,6 +1,7 @@
 // Who is calling, and which rows they may reach. A statement takes each table from one of these
 // functions, so a handler can only write what its caller's role allows.
 
+import error
 import json { Json }
 import keys
 import sql { Row }
@@ -8,6 +9,7 @@ import server/auth
 import server/http { SignedIn, Staff }
 import server/row_ids
 import server/tables
+import server/verbs
 
 // ## Callers
 
@@ -18,6 +20,21 @@ pub Role is Row
 
 // Anyone who is signed in.
 pub type Geologist = SignedIn<Text>
+
+// A senior geologist or an admin.
+pub type Senior = verbs.HasRole<Text, senior_rank>
+const senior_rank = 1
+expect senior_rank == Int(Role.senior)
+
+pub fn must_be_senior(caller: Geologist) {
+  if caller.role < senior_rank {
+    fail error.forbidden("only a senior geologist may do that", code: "needs_senior")
+  }
+}
+
+pub fn account_id(caller: Geologist) -> Int {
+  caller.id.to_int() else panic("sign_in names a caller by their account's number")
+}
 
 // The first migration adds this account.
 const admin_id: Str = "1"
@@ -64,3 +81,28 @@ pub Holes is row_ids.Table {
 
 pub fn holes() -> sql.Rows<Holes> { Holes.rows().read_only() }
 pub fn writable_holes(_: Geologist) -> sql.Writable<Holes, sql.Everyone> { Holes.rows() }
+
+pub type Intervals {}
+Intervals is tables.Shared { name = "rock_interval" }
+
+pub fn intervals(hole_id: Int) -> sql.Rows<Intervals> {
+  Intervals.rows().where("hole_id = {hole_id}").read_only()
+}
+
+pub fn writable_intervals(_: Senior, hole_id: Int) -> sql.Writable<Intervals, sql.Everyone> {
+  Intervals.rows().where("hole_id = {hole_id}")
+}
+
+pub type Changes {}
+
+Changes is tables.Shared {
+  name = "change"
+  fixed = ["hole_id", "request", "proposed_by"]
+}
+
+pub Changes is row_ids.Table {
+  Key = Int
+  fn column() -> row_ids.Column { Changes.whole().ids_in("id") }
+}
+
+pub fn writable_changes(_: Geologist) -> sql.Writable<Changes, sql.Everyone> { Changes.rows() }

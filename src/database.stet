@@ -26,5 +26,42 @@ pub Migrations is db.Schema {
       "create_hole",
       "create table hole (id bigserial primary key, name text not null unique)",
     ),
+    db.step(
+      "create_rock_interval",
+      """
+        create table rock_interval (
+          hole_id bigint not null references hole,
+          top numeric(7, 2) not null,
+          bottom numeric(7, 2) not null,
+          rock_type text not null,
+          color text not null,
+          grain_size text not null,
+          alteration text not null,
+          notes text not null,
+          primary key (hole_id, top),
+          check (0 <= top and top < bottom),
+          -- Comparing the hole as a range of one id spares the database an extension.
+          constraint intervals_never_overlap exclude using gist (
+            int8range(hole_id, hole_id, '[]') with &&, numrange(top, bottom) with &&))
+        """,
+    ),
+    db.step(
+      "create_change",
+      """
+        create table change (
+          id bigserial primary key,
+          hole_id bigint not null references hole,
+          request jsonb not null,
+          top numeric(7, 2) not null,
+          bottom numeric(7, 2) not null,
+          reason text not null,
+          status text not null default 'pending',
+          proposed_by bigint not null references account,
+          proposed_at timestamptz not null default now(),
+          decided_by bigint references account,
+          decided_at timestamptz);
+        create index change_by_hole on change (hole_id, id)
+        """,
+    ),
   ]
 }

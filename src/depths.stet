@@ -16,3 +16,4 @@ pub Span is Row
 
 pub fn Span.covers(self, depth: Meters) -> Bool { @top <= depth < @bottom }
 pub fn Span.contains(self, other: Span) -> Bool { @top <= other.top and other.bottom <= @bottom }
+pub fn Span.overlaps(self, other: Span) -> Bool { @top < other.bottom and other.top < @bottom }

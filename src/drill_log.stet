@@ -1,9 +1,14 @@
 // A hole's accepted intervals, and how a new description is spliced into them.
 import json { Json }
 import sql { Row }
+import unicode
 import ./depths { Depth, Meters, Span, max_depth }
 
-pub type RockType = Text where 1 <= it.size <= 100
+// Each rock type has one spelling, or "Granite" and "granite" would never be joined or added up.
+pub type RockType = Text
+  where 1 <= it.size <= 100 and it == unicode.lower(unicode.trim(it)),
+    "must have 1 to 100 bytes, in lower case, with no space at either end"
+
 pub type Term = Text where it.size <= 100
 pub type Notes = Text where it.size <= 2_000
 
@@ -75,6 +80,10 @@ pub fn DrillLog.of(intervals: [Interval]) -> DrillLog? {
   }
 
   log
+}
+
+pub fn DrillLog.describes_any_of(self, span: Span) -> Bool {
+  @intervals.any(interval => interval.span().overlaps(span))
 }
 
 // Returns the log in which `stretch` is described as it is in `new`.

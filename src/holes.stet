@@ -8,10 +8,12 @@ import server/owned
 import server/row_ids { Id }
 import server/verbs { Verbs }
 import ./access { Geologist, Holes }
+import ./drill_log { Interval }
 
 pub fn add_routes(edit router: http.Router<Text>) {
   router.change("POST /holes", add_hole)
   router.read("GET /holes", list_holes)
+  router.query("GET /holes/:hole_id/intervals", list_intervals)
 }
 
 // Reads a list's `after` and `limit` from the query string.
@@ -34,4 +36,13 @@ fn add_hole(caller: Geologist, edit tx: Tx, new: NewHole) -> Created<Hole> {
 
 fn list_holes(_: Geologist, paging: Paging) -> Page<Hole> {
   db.page<Hole>(access.holes(), "id", paging.page())
+}
+
+pub fn must_exist(edit tx: Tx, hole_id: Int) {
+  _ = error.found(tx.find<Hole>(access.holes(), hole_id))
+}
+
+fn list_intervals(_: Geologist, edit tx: Tx, hole_id: Int, paging: Paging) -> Page<Interval> {
+  must_exist(edit tx, hole_id)
+  tx.page<Interval>(access.intervals(hole_id), "top", paging.page())
 }

@@ -10,12 +10,14 @@ import server/db { Db, Tx }
 import server/http
 import ./access { Role }
 import ./accounts
+import ./changes
 import ./database
 import ./holes
 
 fn add_routes(edit router: http.Router<Text>) {
   accounts.add_routes(edit router)
   holes.add_routes(edit router)
+  changes.add_routes(edit router)
   router.health("/healthz", () => true)
 }
 

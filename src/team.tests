@@ -2,9 +2,11 @@
 import json
 import keys { FakeKeys }
 import server/db { Schema }
-import server/scenarios { TestClient, as_user }
+import server/scenarios { Reply, TestClient, as_user }
 import server/test_db
 import ./database
+import ./depths { Span }
+import ./drill_log { Interval }
 import ./main
 
 const admin_token: Str = "the admin's token for tests"
@@ -31,4 +33,31 @@ pub fn add_account(name: Str, role: Str) -> TestClient {
 // Returns the new hole's path.
 pub fn add_hole(client: TestClient, name: Str) -> Text {
   "/holes/{client.post("/holes", json.object().text("name", name).finish()).int_at("id")}"
+}
+
+pub fn description_json(stretch: Span, intervals: [Interval]) -> Text {
+  json.object().put("stretch", stretch).put("intervals", intervals).finish()
+}
+
+pub fn describe(client: TestClient, hole: Str, stretch: Span, intervals: [Interval]) -> Reply {
+  client.post("{hole}/descriptions", description_json(stretch, intervals))
+}
+
+pub fn approve(client: TestClient, proposed: Reply) -> Reply {
+  client.post("/changes/{proposed.int_at("id")}/approve", "")
+}
+
+// Proposes and approves intervals that are in order of depth.
+pub fn accept(hole: Str, intervals: [Interval]) {
+  stretch = Span { top: intervals[0].top, bottom: intervals[intervals.size - 1].bottom }
+  expect approve(admin(), describe(admin(), hole, stretch, intervals)).status() == 200
+}
+
+pub fn intervals_of(hole: Str) -> List<Interval> {
+  json.decode<List<Interval>>(admin().get("{hole}/intervals").json_at("items"))
+}
+
+// Returns a line for each accepted interval, such as "0.00-4.25 till".
+pub fn outline(hole: Str) -> List<Text> {
+  intervals_of(hole).map(each => "{each.top}-{each.bottom} {each.description.rock_type}")
 }

@@ -1,0 +1,21 @@
+// Loads and saves a hole's accepted intervals.
+import sql { Row }
+import server/db { Tx }
+import ./access { Senior }
+import ./drill_log { DrillLog, Interval }
+import ./edits { Effect }
+
+pub fn load(edit tx: Tx, hole_id: Int) -> DrillLog {
+  rows = tx.all<Interval>("select * from {access.intervals(hole_id)} order by top")
+  DrillLog.of(rows) else panic("a constraint keeps a hole's intervals apart")
+}
+
+data IntervalRow is Row { hole_id: Int, interval: Interval }
+
+// Rows that the change didn't affect aren't written.
+pub fn save(edit tx: Tx, senior: Senior, hole_id: Int, effect: Effect) {
+  rows = access.writable_intervals(senior, hole_id)
+  tops = effect.removed.map(interval => interval.top)
+  tx.execute("delete from {rows} where top = any({tops})")
+  _ = tx.insert_all(rows, effect.added.map(interval => IntervalRow { hole_id, interval }))
+}
