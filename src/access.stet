@@ -105,4 +105,5 @@ pub Changes is row_ids.Table {
   fn column() -> row_ids.Column { Changes.whole().ids_in("id") }
 }
 
+pub fn changes() -> sql.Rows<Changes> { Changes.rows().read_only() }
 pub fn writable_changes(_: Geologist) -> sql.Writable<Changes, sql.Everyone> { Changes.rows() }

@@ -1,8 +1,12 @@
+import json
 import keys
+import tasks
 import server/scenarios
 import server/test_db
 import ./sketches { interval, span }
-import ./team { accept, add_account, add_hole, approve, describe, outline, with_server }
+import ./team {
+  accept, add_account, add_hole, admin, approve, describe, details, outline, with_server,
+}
 
 with scenarios
 with Keys, keys.KeyChecks = team.fake_keys()
@@ -59,5 +63,75 @@ test "a description that makes no sense is refused" {
     }
 
     expect test_db.rows("select id from change") == []
+  })
+}
+
+test "a change shows what it would do, and later what it did" {
+  with_server(() => {
+    hole = add_hole(admin(), "DH-1")
+    accept(hole, [interval(0, 2, "till"), interval(2, 5, "shale"), interval(5, 9, "granite")])
+    change = describe(admin(), hole, span(4, 5), [interval(4, 5, "granite")])
+    preview = details(change)
+    expect preview.json_at("effect.removed")
+      == json.encode([interval(2, 5, "shale"), interval(5, 9, "granite")])
+    expect preview.json_at("effect.added")
+      == json.encode([interval(2, 4, "shale"), interval(4, 9, "granite")])
+
+    _ = approve(admin(), change)
+    accept(hole, [interval(0, 9, "basalt")])
+    expect details(change).json_at("effect") == preview.json_at("effect")
+  })
+}
+
+test "a rejected change never reaches the log" {
+  with_server(() => {
+    gil = add_account("gil", "geologist")
+    hole = add_hole(gil, "DH-1")
+    change = describe(gil, hole, span(0, 1), [interval(0, 1, "till")])
+    expect gil.post("/changes/1/reject", "").status() == 403
+    expect admin().post("/changes/1/reject", "").text_at("status") == "rejected"
+    expect approve(admin(), change).status() == 409 and outline(hole) == []
+    expect gil.get("{hole}/changes?status=rejected").int_at("items.size") == 1
+    expect gil.get("{hole}/changes?status=pending").int_at("items.size") == 0
+  })
+}
+
+test "an approval supersedes only the pending changes that share depths with it" {
+  with_server(() => {
+    (hole, other) = (add_hole(admin(), "DH-1"), add_hole(admin(), "DH-2"))
+    overlapping = describe(admin(), hole, span(5.99, 8), [])
+    unaffected = [
+      describe(admin(), hole, span(0, 2), []),
+      describe(admin(), hole, span(6, 8), []),
+      describe(admin(), other, span(2, 6), []),
+    ]
+
+    accept(hole, [interval(2, 6, "shale")])
+    expect details(overlapping).text_at("status") == "superseded"
+    expect approve(admin(), overlapping).status() == 409
+    for change in unaffected { expect approve(admin(), change).status() == 200 }
+  })
+}
+
+test "of two rival descriptions that are approved at once, one wins whole" {
+  with_server(() => {
+    hole = add_hole(admin(), "DH-1")
+    rivals = [interval(0, 6, "shale"), interval(4, 9, "granite")]
+    changes = rivals.map(rival => describe(admin(), hole, rival.span(), [rival]))
+    statuses =
+      simulate(only: [], () => tasks.map_index(2, i => approve(admin(), changes[i]).status()))
+    expect statuses.sorted() == [200, 409]
+    expect team.intervals_of(hole) == [rivals[if statuses[0] == 200 { 0 } else { 1 }]]
+  })
+}
+
+test "neighbors that are approved at once are still joined" {
+  with_server(() => {
+    hole = add_hole(admin(), "DH-1")
+    halves = [interval(0, 4, "shale"), interval(4, 9, "shale")]
+    changes = halves.map(half => describe(admin(), hole, half.span(), [half]))
+    statuses =
+      simulate(only: [], () => tasks.map_index(2, i => approve(admin(), changes[i]).status()))
+    expect statuses == [200, 200] and outline(hole) == ["0.00-9.00 shale"]
   })
 }

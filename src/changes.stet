@@ -1,9 +1,10 @@
 // The routes for changes to a log. A change is proposed first, and does nothing until a senior
 // geologist approves it.
 import error
+import format { Flat }
 import json { Json }
 import sql { Row }
-import server/db { Tx }
+import server/db { Page, Tx }
 import server/http { Created }
 import server/row
 import server/row_ids { Id }
@@ -11,8 +12,8 @@ import server/verbs { Verbs }
 import ./access { Changes, Geologist, Senior }
 import ./depths { Span }
 import ./drill_log { DrillLog, Interval, Notes }
-import ./edits { Edit, NewDescription, Refusal }
-import ./holes
+import ./edits { Edit, Effect, NewDescription, Refusal }
+import ./holes { Paging }
 import ./logs
 
 pub fn add_routes(edit router: http.Router<Text>) {
@@ -21,9 +22,13 @@ pub fn add_routes(edit router: http.Router<Text>) {
   })
 
   router.change("POST /changes/:id/approve", approve)
+  router.change("POST /changes/:id/reject", reject)
+  router.query("GET /changes/:id", show_change)
+  router.query("GET /holes/:hole_id/changes", list_changes)
 }
 
-type Status = pending | approved
+// A pending change is superseded when another is approved for any of the same depths.
+type Status = pending | approved | rejected | superseded
 Status is Json
 Status is Row
 
@@ -38,7 +43,14 @@ data Change is Json, Row {
   decided_at: Moment?,
 }
 
-data Proposal is Row { id: Int, hole_id: Int, status: Status, request: json.AsText<Edit> }
+// `effect` is what an approved change did.
+data Proposal is Row {
+  id: Int,
+  hole_id: Int,
+  status: Status,
+  request: json.AsText<Edit>,
+  effect: json.AsText<Effect>?,
+}
 
 data DescriptionRequest is Json { stretch: Span, intervals: List<Interval>, reason: Notes = "" }
 
@@ -74,10 +86,31 @@ fn propose(
 
 fn approve(senior: Senior, edit tx: Tx, id: Int) -> Change {
   proposal = find_pending(edit tx, senior, id)
+  effect = work_out_effect(edit tx, proposal)
+  logs.save(edit tx, senior, proposal.hole_id, effect)
+  supersede_others(edit tx, senior, proposal)
+  decide(edit tx, senior, id, :approved, effect)
+}
+
+fn reject(senior: Senior, edit tx: Tx, id: Int) -> Change {
+  _ = find_pending(edit tx, senior, id)
+  decide(edit tx, senior, id, :rejected, none)
+}
+
+fn work_out_effect(edit tx: Tx, proposal: Proposal) -> Effect {
   before = logs.load(edit tx, proposal.hole_id)
-  after = apply(proposal.request.value, before)
-  logs.save(edit tx, senior, proposal.hole_id, edits.effect(before, after))
-  decide(edit tx, senior, id, :approved)
+  edits.effect(before, apply(proposal.request.value, before))
+}
+
+// Their authors wrote them without seeing this change, so approving one would silently undo it.
+fn supersede_others(edit tx: Tx, senior: Senior, approved: Proposal) {
+  reach = approved.request.value.reach()
+  tx.execute("""
+    update {access.writable_changes(senior.caller)}
+    set status = 'superseded', decided_by = {access.account_id(senior.caller)}, decided_at = now()
+    where hole_id = {approved.hole_id} and status = 'pending' and id <> {approved.id}
+      and top < {reach.bottom} and bottom > {reach.top}
+    """)
 }
 
 fn find_pending(edit tx: Tx, senior: Senior, id: Int) -> Proposal {
@@ -89,12 +122,43 @@ fn find_pending(edit tx: Tx, senior: Senior, id: Int) -> Proposal {
   proposal
 }
 
-fn decide(edit tx: Tx, senior: Senior, id: Int, status: Status) -> Change {
+fn decide(edit tx: Tx, senior: Senior, id: Int, status: Status, effect: Effect?) -> Change {
   row.required(tx.execute_one<Change>("""
     update {access.writable_changes(senior.caller)}
-    set status = {status}, decided_by = {access.account_id(senior.caller)}, decided_at = now()
+    set status = {status}, decided_by = {access.account_id(senior.caller)}, decided_at = now(),
+      effect = {effect.map(each => json.AsText(each))}
     where id = {id} returning *
     """))
+}
+
+data ChangeDetails is Json { change: Flat<Change>, request: Edit, effect: Effect? }
+
+// A pending change is shown with what it would do if it were approved now.
+fn show_change(_: Geologist, edit tx: Tx, id: Int) -> ChangeDetails {
+  change = error.found(tx.find<Change>(access.changes(), id))
+  proposal = row.required(tx.find<Proposal>(access.changes(), id))
+  effect = if proposal.status == :pending {
+    some(work_out_effect(edit tx, proposal))
+  } else {
+    proposal.effect.map(saved => saved.value)
+  }
+
+  ChangeDetails { change: Flat(change), request: proposal.request.value, effect }
+}
+
+data ChangeFilter is http.Query { status: Status? = none }
+
+fn list_changes(
+  _: Geologist,
+  edit tx: Tx,
+  hole_id: Int,
+  filter: ChangeFilter,
+  paging: Paging,
+) -> Page<Change> {
+  holes.must_exist(edit tx, hole_id)
+  var rows = access.changes().where("hole_id = {hole_id}")
+  if filter.status is some(status) { rows = rows.where("status = {status}") }
+  tx.page<Change>(rows, "id", paging.page())
 }
 
 fn apply(request: Edit, log: DrillLog) -> DrillLog {

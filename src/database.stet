@@ -1,5 +1,6 @@
 // The tables, and the rules that the database keeps whichever program writes to it.
 import server/db
+import server/db_rules
 import server/idempotency_sql
 
 pub type Migrations {}
@@ -63,5 +64,7 @@ pub Migrations is db.Schema {
         create index change_by_hole on change (hole_id, id)
         """,
     ),
+    db.step("add_change_effect", "alter table change add column effect jsonb"),
+    db_rules.on_update("decision_is_final", "change", "old.status = 'pending'"),
   ]
 }

@@ -43,6 +43,7 @@ fn NewDescription.as_log(self) -> DrillLog {
 }
 
 pub data Effect { removed: List<Interval>, added: List<Interval> }
+pub Effect is Json { is_saved = true }
 
 pub fn effect(before: DrillLog, after: DrillLog) -> Effect {
   Effect { removed: missing_from(after, before), added: missing_from(before, after) }

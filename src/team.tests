@@ -47,6 +47,8 @@ pub fn approve(client: TestClient, proposed: Reply) -> Reply {
   client.post("/changes/{proposed.int_at("id")}/approve", "")
 }
 
+pub fn details(proposed: Reply) -> Reply { admin().get("/changes/{proposed.int_at("id")}") }
+
 // Proposes and approves intervals that are in order of depth.
 pub fn accept(hole: Str, intervals: [Interval]) {
   stretch = Span { top: intervals[0].top, bottom: intervals[intervals.size - 1].bottom }
