@@ -74,7 +74,7 @@ fn propose(
   holes.must_exist(edit tx, hole_id)
   log = logs.load(edit tx, hole_id)
   reach = request.reach()
-  if log.describes_any_of(reach) { access.must_be_senior(caller) }
+  if not log.overlapping(reach).is_empty() { access.must_be_senior(caller) }
   _ = apply(request, log)  // What can't be approved is refused now.
   Created(row.required(tx.execute_one<Change>("""
     insert into {access.writable_changes(caller)} (hole_id, request, top, bottom, reason, proposed_by)

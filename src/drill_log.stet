@@ -82,8 +82,13 @@ pub fn DrillLog.of(intervals: [Interval]) -> DrillLog? {
   log
 }
 
-pub fn DrillLog.describes_any_of(self, span: Span) -> Bool {
-  @intervals.any(interval => interval.span().overlaps(span))
+pub fn DrillLog.overlapping(self, span: Span) -> [Interval] {
+  claim result
+    == @intervals.filter(interval => interval.top < span.bottom and span.top < interval.bottom)
+
+  first = @intervals.partition_point(interval => interval.bottom <= span.top)
+  end = @intervals.partition_point(interval => interval.top < span.bottom)
+  @intervals[first..end]
 }
 
 // Returns the log in which `stretch` is described as it is in `new`.

@@ -1,0 +1,65 @@
+// Ties a sample to the intervals at its depths. Links are worked out from the log whenever they're
+// needed, and never stored, so they can't be out of date.
+import json { Json }
+import ./depths { Meters, Span }
+import ./drill_log { Description, DrillLog, Interval, RockType, never_overlap, says }
+
+// `length` is how much of the sample is in that interval.
+pub data Link { interval: Span, rock_type: RockType, length: Meters }
+
+pub data Placement { links: List<Link>, undescribed_length: Meters, crosses_boundary: Bool }
+pub Placement is Json
+
+pub fn place(log: DrillLog, sample: Span) -> Placement {
+  claim result.links
+    == log.intervals
+      .filter(interval => interval.top < sample.bottom and sample.top < interval.bottom)
+      .map(interval => link(interval, sample))
+
+  // No centimeter is lost or counted twice.
+  claim result.links.sum(each => each.length) + result.undescribed_length
+    == sample.bottom - sample.top
+  claim result.undescribed_length >= 0
+
+  claim result.crosses_boundary == any interval in log.intervals {
+    sample.top < interval.top < sample.bottom or sample.top < interval.bottom < sample.bottom
+  }
+
+  // A sample that isn't flagged is the same rock all the way down.
+  claim every depth: Meters, description: Description {
+    if not result.crosses_boundary and sample.top <= depth < sample.bottom {
+      says(log.intervals, depth, description) == says(log.intervals, sample.top, description)
+    }
+  }
+
+  touched = log.overlapping(sample)
+  links = touched.map(interval => link(interval, sample))
+  proof links_fit(touched, sample)
+  Placement {
+    undescribed_length: sample.length() - links.sum(each => each.length),
+    crosses_boundary: touched.any(interval => not interval.span().contains(sample)),
+    links,
+  }
+}
+
+fn link(interval: Interval, sample: Span) -> Link {
+  claim result.interval.top == interval.top and result.interval.bottom == interval.bottom
+  claim result.rock_type == interval.description.rock_type
+  claim result.length == min(interval.bottom, sample.bottom) - max(interval.top, sample.top)
+
+  Link {
+    interval: interval.span(),
+    rock_type: interval.description.rock_type,
+    length: min(interval.bottom, sample.bottom) - max(interval.top, sample.top),
+  }
+}
+
+// Since intervals don't overlap, their links fit between the sample's top and the last one's end.
+proof fn links_fit(touched: [Interval], sample: Span) {
+  require never_overlap(touched)
+  require every interval in touched { interval.top < sample.bottom and sample.top < interval.bottom }
+  claim touched.map(interval => link(interval, sample)).sum(each => each.length)
+    <= if touched.last() is some(last) { min(last.bottom, sample.bottom) - sample.top } else { 0 }
+
+  if touched.size > 0 { links_fit(touched[..touched.size - 1], sample) }
+}
