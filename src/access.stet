@@ -107,3 +107,19 @@ pub Changes is row_ids.Table {
 
 pub fn changes() -> sql.Rows<Changes> { Changes.rows().read_only() }
 pub fn writable_changes(_: Geologist) -> sql.Writable<Changes, sql.Everyone> { Changes.rows() }
+
+pub type Samples {}
+
+Samples is tables.Shared {
+  name = "sample"
+  fixed = ["hole_id", "number"]
+}
+
+pub Samples is row_ids.Table {
+  Key = Int
+  fn column() -> row_ids.Column { Samples.whole().ids_in("id") }
+}
+
+pub fn samples() -> sql.Rows<Samples> { Samples.rows().read_only() }
+pub fn samples_in(hole_id: Int) -> sql.Rows<Samples> { samples().where("hole_id = {hole_id}") }
+pub fn writable_samples(_: Geologist) -> sql.Writable<Samples, sql.Everyone> { Samples.rows() }

@@ -99,7 +99,8 @@ fn reject(senior: Senior, edit tx: Tx, id: Int) -> Change {
 
 fn work_out_effect(edit tx: Tx, proposal: Proposal) -> Effect {
   before = logs.load(edit tx, proposal.hole_id)
-  edits.effect(before, apply(proposal.request.value, before))
+  samples = logs.load_samples(edit tx, proposal.hole_id)
+  edits.effect(before, apply(proposal.request.value, before), samples)
 }
 
 // Their authors wrote them without seeing this change, so approving one would silently undo it.

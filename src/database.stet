@@ -66,5 +66,22 @@ pub Migrations is db.Schema {
     ),
     db.step("add_change_effect", "alter table change add column effect jsonb"),
     db_rules.on_update("decision_is_final", "change", "old.status = 'pending'"),
+    db.step(
+      "create_sample",
+      """
+        create table sample (
+          id bigserial primary key,
+          hole_id bigint not null references hole,
+          number text not null,
+          top numeric(7, 2) not null,
+          bottom numeric(7, 2) not null,
+          unique (hole_id, number),
+          check (0 <= top and top < bottom),
+          -- It's checked at the end of each statement, so that one can move several samples.
+          constraint samples_never_overlap exclude using gist (
+            int8range(hole_id, hole_id, '[]') with &&, numrange(top, bottom) with &&) deferrable);
+        create index sample_by_depth on sample (hole_id, top)
+        """,
+    ),
   ]
 }

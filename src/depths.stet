@@ -14,6 +14,8 @@ pub data Span { top: Depth, bottom: Depth } where top < bottom, "top must be les
 pub Span is Json
 pub Span is Row
 
+pub const whole_hole = Span { top: 0, bottom: max_depth }
+
 pub fn Span.length(self) -> Meters { @bottom - @top }
 pub fn Span.contains(self, other: Span) -> Bool { @top <= other.top and other.bottom <= @bottom }
 pub fn Span.overlaps(self, other: Span) -> Bool { @top < other.bottom and other.top < @bottom }

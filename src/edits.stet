@@ -2,6 +2,7 @@
 import json { Json }
 import ./depths { Span }
 import ./drill_log { DrillLog, Interval }
+import ./links { LinkedSample, SampleSite }
 
 pub type Edit = describe(NewDescription)
 
@@ -42,11 +43,17 @@ fn NewDescription.as_log(self) -> DrillLog {
     else fail Refusal.overlapping_intervals
 }
 
-pub data Effect { removed: List<Interval>, added: List<Interval> }
+// `relinked` has the samples whose links are different afterward, as they then are.
+pub data Effect { removed: List<Interval>, added: List<Interval>, relinked: List<LinkedSample> }
 pub Effect is Json { is_saved = true }
 
-pub fn effect(before: DrillLog, after: DrillLog) -> Effect {
-  Effect { removed: missing_from(after, before), added: missing_from(before, after) }
+pub fn effect(before: DrillLog, after: DrillLog, samples: [SampleSite]) -> Effect {
+  relinked = samples.filter_map(sample => {
+    linked = sample.linked(after)
+    if linked == sample.linked(before) { none } else { some(linked) }
+  })
+
+  Effect { removed: missing_from(after, before), added: missing_from(before, after), relinked }
 }
 
 fn missing_from(log: DrillLog, other: DrillLog) -> List<Interval> {

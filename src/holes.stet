@@ -1,5 +1,6 @@
 // The routes for drill holes.
 import error
+import format { Flat }
 import json { Json }
 import sql { Row }
 import server/db { Page, Tx }
@@ -9,6 +10,7 @@ import server/row_ids { Id }
 import server/verbs { Verbs }
 import ./access { Geologist, Holes }
 import ./drill_log { Interval }
+import ./logs
 
 pub fn add_routes(edit router: http.Router<Text>) {
   router.change("POST /holes", add_hole)
@@ -42,7 +44,18 @@ pub fn must_exist(edit tx: Tx, hole_id: Int) {
   _ = error.found(tx.find<Hole>(access.holes(), hole_id))
 }
 
-fn list_intervals(_: Geologist, edit tx: Tx, hole_id: Int, paging: Paging) -> Page<Interval> {
+data IntervalView is Json { interval: Flat<Interval>, sample_ids: List<Int> }
+
+fn list_intervals(_: Geologist, edit tx: Tx, hole_id: Int, paging: Paging) -> Page<IntervalView> {
   must_exist(edit tx, hole_id)
-  tx.page<Interval>(access.intervals(hole_id), "top", paging.page())
+  page = tx.page<Interval>(access.intervals(hole_id), "top", paging.page())
+  samples = logs.load_samples(edit tx, hole_id)
+  items = page.items.map(interval => IntervalView {
+    interval: Flat(interval),
+    sample_ids: samples
+      .filter(sample => sample.stretch.overlaps(interval.span()))
+      .map(sample => sample.id),
+  })
+
+  Page { items, next: page.next }
 }

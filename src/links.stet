@@ -1,6 +1,8 @@
 // Ties a sample to the intervals at its depths. Links are worked out from the log whenever they're
 // needed, and never stored, so they can't be out of date.
+import format { Flat }
 import json { Json }
+import sql { Row }
 import ./depths { Meters, Span }
 import ./drill_log { Description, DrillLog, Interval, RockType, never_overlap, says }
 
@@ -9,6 +11,17 @@ pub data Link { interval: Span, rock_type: RockType, length: Meters }
 
 pub data Placement { links: List<Link>, undescribed_length: Meters, crosses_boundary: Bool }
 pub Placement is Json
+
+// Where a sample was cut. Code that moves or relinks samples never sees their results.
+pub data SampleSite { id: Int, number: Text, stretch: Span }
+pub SampleSite is Row
+
+pub data LinkedSample { site: Flat<SampleSite>, placement: Flat<Placement> }
+pub LinkedSample is Json
+
+pub fn SampleSite.linked(self, log: DrillLog) -> LinkedSample {
+  LinkedSample { site: Flat(self), placement: Flat(place(log, @stretch)) }
+}
 
 pub fn place(log: DrillLog, sample: Span) -> Placement {
   claim result.links
@@ -57,7 +70,10 @@ fn link(interval: Interval, sample: Span) -> Link {
 // Since intervals don't overlap, their links fit between the sample's top and the last one's end.
 proof fn links_fit(touched: [Interval], sample: Span) {
   require never_overlap(touched)
-  require every interval in touched { interval.top < sample.bottom and sample.top < interval.bottom }
+  require every interval in touched {
+    interval.top < sample.bottom and sample.top < interval.bottom
+  }
+
   claim touched.map(interval => link(interval, sample)).sum(each => each.length)
     <= if touched.last() is some(last) { min(last.bottom, sample.bottom) - sample.top } else { 0 }
 

@@ -1,13 +1,27 @@
-// Loads and saves a hole's accepted intervals.
+// Loads and saves a hole's accepted intervals, and where its samples are.
 import sql { Row }
 import server/db { Tx }
 import ./access { Senior }
+import ./depths { Span }
 import ./drill_log { DrillLog, Interval }
 import ./edits { Effect }
+import ./links { SampleSite }
 
 pub fn load(edit tx: Tx, hole_id: Int) -> DrillLog {
   rows = tx.all<Interval>("select * from {access.intervals(hole_id)} order by top")
   DrillLog.of(rows) else panic("a constraint keeps a hole's intervals apart")
+}
+
+pub fn load_samples(edit tx: Tx, hole_id: Int) -> List<SampleSite> {
+  load_samples_at(edit tx, hole_id, depths.whole_hole)
+}
+
+// Returns the samples that have any of `span` in them, in order of depth.
+pub fn load_samples_at(edit tx: Tx, hole_id: Int, span: Span) -> List<SampleSite> {
+  tx.all<SampleSite>("""
+    select id, number, top, bottom from {access.samples_in(hole_id)}
+    where top < {span.bottom} and bottom > {span.top} order by top
+    """)
 }
 
 data IntervalRow is Row { hole_id: Int, interval: Interval }

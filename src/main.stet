@@ -13,11 +13,13 @@ import ./accounts
 import ./changes
 import ./database
 import ./holes
+import ./samples
 
 fn add_routes(edit router: http.Router<Text>) {
   accounts.add_routes(edit router)
   holes.add_routes(edit router)
   changes.add_routes(edit router)
+  samples.add_routes(edit router)
   router.health("/healthz", () => true)
 }
 

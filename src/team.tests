@@ -63,3 +63,9 @@ pub fn intervals_of(hole: Str) -> List<Interval> {
 pub fn outline(hole: Str) -> List<Text> {
   intervals_of(hole).map(each => "{each.top}-{each.bottom} {each.description.rock_type}")
 }
+
+// The sample is numbered after the depth that it starts at.
+pub fn add_sample(hole: Str, stretch: Span) -> Reply {
+  body = json.object().text("number", "S-{stretch.top}").put("stretch", stretch).finish()
+  admin().post("{hole}/samples", body)
+}

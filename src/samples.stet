@@ -1,0 +1,80 @@
+// The routes for laboratory samples.
+import error
+import format { Flat }
+import json { Json }
+import sql { Row }
+import server/db { Page, Tx }
+import server/http { Created }
+import server/row
+import server/row_ids { Id }
+import server/verbs { Verbs }
+import ./access { Geologist, Samples }
+import ./depths { Span }
+import ./drill_log { DrillLog }
+import ./holes { Label, Paging }
+import ./links { LinkedSample, Placement }
+import ./logs
+
+pub fn add_routes(edit router: http.Router<Text>) {
+  router.change("POST /holes/:hole_id/samples", add_sample)
+  router.query("GET /holes/:hole_id/samples", list_samples)
+  router.query("GET /holes/:hole_id/flagged-samples", list_flagged)
+  router.query("GET /samples/:id", show_sample)
+  router.change("DELETE /samples/:id", delete_sample)
+}
+
+const max_samples = 10_000
+
+data NewSample is Json { number: Label, stretch: Span }
+data Sample is Json, Row { id: Id<Samples>, hole_id: Int, number: Text, stretch: Span }
+data SampleView is Json { sample: Flat<Sample>, placement: Flat<Placement> }
+
+fn Sample.view(take self, log: DrillLog) -> SampleView {
+  SampleView { placement: Flat(links.place(log, @stretch)), sample: Flat(self) }
+}
+
+fn add_sample(caller: Geologist, edit tx: Tx, hole_id: Int, new: NewSample) -> Created<Sample> {
+  holes.must_exist(edit tx, hole_id)
+  others = access.samples_in(hole_id)
+  if row.required(tx.one<Int>("select count(*) from {others}")) >= max_samples {
+    fail error.conflict("a hole can have {max_samples} samples", code: "too_many_samples")
+  }
+
+  if tx.one<Int>("select id from {others} where number = {new.number}") is not none {
+    fail error.conflict("another sample in this hole has that number", code: "number_taken")
+  }
+
+  if not logs.load_samples_at(edit tx, hole_id, new.stretch).is_empty() {
+    fail error.conflict("some of that rock is in another sample", code: "already_sampled")
+  }
+
+  Created(row.required(tx.execute_one<Sample>("""
+    insert into {access.writable_samples(caller)} (hole_id, number, top, bottom)
+    values ({hole_id}, {new.number}, {new.stretch.top}, {new.stretch.bottom}) returning *
+    """)))
+}
+
+fn list_samples(_: Geologist, edit tx: Tx, hole_id: Int, paging: Paging) -> Page<SampleView> {
+  holes.must_exist(edit tx, hole_id)
+  log = logs.load(edit tx, hole_id)
+  page = tx.page<Sample>(access.samples_in(hole_id), "top, id", paging.page())
+  Page { items: page.items.map(sample => sample.view(log)), next: page.next }
+}
+
+data Flagged is Json { items: List<LinkedSample> }
+
+fn list_flagged(_: Geologist, edit tx: Tx, hole_id: Int) -> Flagged {
+  holes.must_exist(edit tx, hole_id)
+  log = logs.load(edit tx, hole_id)
+  linked = logs.load_samples(edit tx, hole_id).map(sample => sample.linked(log))
+  Flagged { items: linked.filter(each => each.placement.value.crosses_boundary) }
+}
+
+fn show_sample(_: Geologist, edit tx: Tx, id: Int) -> SampleView {
+  sample = error.found(tx.find<Sample>(access.samples(), id))
+  sample.view(logs.load(edit tx, sample.hole_id))
+}
+
+fn delete_sample(caller: Geologist, edit tx: Tx, id: Int) {
+  tx.must_change("delete from {access.writable_samples(caller)} where id = {id}")
+}
