@@ -83,5 +83,12 @@ pub Migrations is db.Schema {
         create index sample_by_depth on sample (hole_id, top)
         """,
     ),
+    db.step("add_sample_assay", "alter table sample add column assay jsonb"),
+    db_rules.on_update(
+      "result_is_never_altered",
+      "sample",
+      "old.assay is null or new.assay = old.assay",
+    ),
+    db_rules.on_delete("result_is_never_deleted", "sample", "old.assay is null"),
   ]
 }

@@ -9,6 +9,7 @@ import server/row
 import server/row_ids { Id }
 import server/verbs { Verbs }
 import ./access { Geologist, Samples }
+import ./assays { Assay }
 import ./depths { Span }
 import ./drill_log { DrillLog }
 import ./holes { Label, Paging }
@@ -21,16 +22,22 @@ pub fn add_routes(edit router: http.Router<Text>) {
   router.query("GET /holes/:hole_id/flagged-samples", list_flagged)
   router.query("GET /samples/:id", show_sample)
   router.change("DELETE /samples/:id", delete_sample)
+  router.change("PUT /samples/:id/result", record_result)
 }
 
 const max_samples = 10_000
 
 data NewSample is Json { number: Label, stretch: Span }
 data Sample is Json, Row { id: Id<Samples>, hole_id: Int, number: Text, stretch: Span }
-data SampleView is Json { sample: Flat<Sample>, placement: Flat<Placement> }
+data StoredSample is Row { sample: Sample, assay: json.AsText<Assay>? }
+data SampleView is Json { sample: Flat<Sample>, placement: Flat<Placement>, result: Assay? }
 
-fn Sample.view(take self, log: DrillLog) -> SampleView {
-  SampleView { placement: Flat(links.place(log, @stretch)), sample: Flat(self) }
+fn StoredSample.view(self, log: DrillLog) -> SampleView {
+  SampleView {
+    sample: Flat(@sample),
+    placement: Flat(links.place(log, @sample.stretch)),
+    result: @assay.map(assay => assay.value),
+  }
 }
 
 fn add_sample(caller: Geologist, edit tx: Tx, hole_id: Int, new: NewSample) -> Created<Sample> {
@@ -57,7 +64,7 @@ fn add_sample(caller: Geologist, edit tx: Tx, hole_id: Int, new: NewSample) -> C
 fn list_samples(_: Geologist, edit tx: Tx, hole_id: Int, paging: Paging) -> Page<SampleView> {
   holes.must_exist(edit tx, hole_id)
   log = logs.load(edit tx, hole_id)
-  page = tx.page<Sample>(access.samples_in(hole_id), "top, id", paging.page())
+  page = tx.page<StoredSample>(access.samples_in(hole_id), "top, id", paging.page())
   Page { items: page.items.map(sample => sample.view(log)), next: page.next }
 }
 
@@ -70,11 +77,33 @@ fn list_flagged(_: Geologist, edit tx: Tx, hole_id: Int) -> Flagged {
   Flagged { items: linked.filter(each => each.placement.value.crosses_boundary) }
 }
 
-fn show_sample(_: Geologist, edit tx: Tx, id: Int) -> SampleView {
-  sample = error.found(tx.find<Sample>(access.samples(), id))
-  sample.view(logs.load(edit tx, sample.hole_id))
+fn find_sample(edit tx: Tx, id: Int) -> StoredSample {
+  error.found(tx.find<StoredSample>(access.samples(), id))
 }
 
+fn show_sample(_: Geologist, edit tx: Tx, id: Int) -> SampleView {
+  stored = find_sample(edit tx, id)
+  stored.view(logs.load(edit tx, stored.sample.hole_id))
+}
+
+// This is for a sample that was entered by mistake.
 fn delete_sample(caller: Geologist, edit tx: Tx, id: Int) {
+  if find_sample(edit tx, id).assay is not none { fail result_is_final() }
   tx.must_change("delete from {access.writable_samples(caller)} where id = {id}")
+}
+
+// Sending the same result again does no harm, so a laboratory's file can be imported twice.
+fn record_result(caller: Geologist, edit tx: Tx, id: Int, assay: Assay) {
+  if find_sample(edit tx, id).assay is some(recorded) {
+    if recorded.value != assay { fail result_is_final() }
+    return
+  }
+
+  tx.must_change(
+    "update {access.writable_samples(caller)} set assay = {json.AsText(assay)} where id = {id}"
+  )
+}
+
+fn result_is_final() -> error.Error {
+  error.conflict("the sample has a laboratory result, which is final", code: "result_is_final")
 }

@@ -2,7 +2,9 @@ import keys
 import tasks
 import server/scenarios
 import ./sketches { interval, span }
-import ./team { accept, add_hole, add_sample, admin, approve, describe, details, with_server }
+import ./team {
+  accept, add_hole, add_sample, admin, approve, describe, details, record_result, with_server,
+}
 
 with scenarios
 with keys.Keys, KeyChecks = team.fake_keys()
@@ -54,5 +56,52 @@ test "of two overlapping samples that arrive at once, one is kept" {
     statuses =
       simulate(only: [], () => tasks.map_index(2, i => add_sample(hole, stretches[i]).status()))
     expect statuses.sorted() == [201, 409]
+  })
+}
+
+test "a result is recorded once, and outlasts a new description" {
+  with_server(() => {
+    hole = add_hole(admin(), "DH-1")
+    sample = add_sample(hole, span(0, 2))
+    expect record_result(sample, `{"Au":0.0125,"Cu":3400}`).status() == 204
+    expect record_result(sample, `{"Cu":3400.0,"Au":0.0125}`).status() == 204
+    for other in [`{"Au":0.0126,"Cu":3400}`, `{"Au":0.0125}`, `{"Zn":1}`] {
+      expect record_result(sample, other).text_at("code") == "result_is_final"
+    }
+
+    expect admin().delete("/samples/1").text_at("code") == "result_is_final"
+    accept(hole, [interval(0, 1, "till")])
+    expect admin().get("/samples/1").json_at("result.ppm") == `{"Au":0.0125,"Cu":3400.0000}`
+  })
+}
+
+test "a result that can't be kept exactly is refused" {
+  with_server(() => {
+    sample = add_sample(add_hole(admin(), "DH-1"), span(0, 2))
+    for bad in [
+      `{}`,
+      `{"Au":-0.005}`,
+      `{"Au":0.00001}`,
+      `{"Au":1000001}`,
+      `{"Au":null}`,
+      `{"au":1}`,
+      `{"":1}`,
+      `{"Gold":1}`,
+      `{"Au":1,"Au":2}`,
+    ] {
+      expect record_result(sample, bad).status() == 400
+    }
+  })
+}
+
+test "of two results that arrive at once, the one that was accepted is kept" {
+  with_server(() => {
+    sample = add_sample(add_hole(admin(), "DH-1"), span(0, 2))
+    results = [`{"Au":1.0000}`, `{"Au":2.0000}`]
+    statuses =
+      simulate(only: [], () => tasks.map_index(2, i => record_result(sample, results[i]).status()))
+    expect statuses.sorted() == [204, 409]
+    expect admin().get("/samples/1").json_at("result.ppm")
+      == results[if statuses[0] == 204 { 0 } else { 1 }]
   })
 }

@@ -69,3 +69,7 @@ pub fn add_sample(hole: Str, stretch: Span) -> Reply {
   body = json.object().text("number", "S-{stretch.top}").put("stretch", stretch).finish()
   admin().post("{hole}/samples", body)
 }
+
+pub fn record_result(sample: Reply, ppm: Str) -> Reply {
+  admin().put("/samples/{sample.int_at("id")}/result", "\{\"ppm\":{ppm}}")
+}
