@@ -58,6 +58,8 @@ pub spec fn says(intervals: [Interval], depth: Meters, description: Description)
   }
 }
 
+pub fn DrillLog.empty() -> DrillLog { DrillLog {} }
+
 // Returns none unless the intervals are in order of depth and don't overlap.
 pub fn DrillLog.of(intervals: [Interval]) -> DrillLog? {
   claim (result is not none) == never_overlap(intervals)
@@ -109,30 +111,53 @@ pub fn DrillLog.spliced(self, stretch: Span, new: DrillLog) -> DrillLog {
   log
 }
 
+// Returns just what's described in `stretch`, moved down by `offset`.
+pub fn DrillLog.moved_part(self, stretch: Span, offset: Meters) -> DrillLog {
+  require 0 <= stretch.top + offset and stretch.bottom + offset <= max_depth
+  claim every depth: Meters, description: Description {
+    says(result.intervals, depth, description)
+      == (stretch.top <= depth - offset < stretch.bottom
+        and says(@intervals, depth - offset, description))
+  }
+
+  var log = DrillLog {}
+  log.append_part(self, stretch.top, stretch.bottom, offset)
+  log
+}
+
 fn DrillLog.end(self) -> Depth {
   if @intervals.last() is some(last) { last.bottom } else { 0 }
 }
 
-// Appends what `source` says between two depths, trimming the intervals that reach past them.
-fn DrillLog.append_part(edit self, source: DrillLog, top: Depth, bottom: Depth) {
-  require @end() <= top <= bottom
-  claim @end() <= bottom
+// Appends what `source` says between two depths, moved down by `offset`. The intervals that reach
+// past those depths are trimmed.
+fn DrillLog.append_part(
+  edit self,
+  source: DrillLog,
+  top: Depth,
+  bottom: Depth,
+  offset: Meters = 0,
+) {
+  require @end() <= top + offset <= bottom + offset <= max_depth
+  claim @end() <= bottom + offset
   claim every depth: Meters, description: Description {
     says(@intervals, depth, description)
       == (says(old @intervals, depth, description)
-        or (top <= depth < bottom and says(source.intervals, depth, description)))
+        or (top <= depth - offset < bottom and says(source.intervals, depth - offset, description)))
   }
 
   for at, interval in source.intervals {
-    invariant @end() <= bottom
-    invariant @end() <= top or (at > 0 and @end() <= source.intervals[at - 1].bottom)
+    invariant @end() <= bottom + offset
+    invariant @end() <= top + offset
+      or (at > 0 and @end() <= source.intervals[at - 1].bottom + offset)
     invariant every depth: Meters, description: Description {
       says(@intervals, depth, description)
         == (says(old @intervals, depth, description)
-          or (top <= depth < bottom and says(source.intervals[..at], depth, description)))
+          or (top <= depth - offset < bottom
+            and says(source.intervals[..at], depth - offset, description)))
     }
 
-    (start, end) = (max(interval.top, top), min(interval.bottom, bottom))
+    (start, end) = (max(interval.top, top) + offset, min(interval.bottom, bottom) + offset)
     if start < end {
       @append(Interval { top: start, bottom: end, description: interval.description })
     }
