@@ -11,16 +11,18 @@ import server/row_ids { Id }
 import server/verbs { Verbs }
 import ./access { Changes, Geologist, Senior }
 import ./depths { Span }
-import ./drill_log { DrillLog, Interval, Notes }
+import ./drill_log { Interval, Notes }
 import ./edits { Edit, Effect, NewDescription, Refusal }
 import ./holes { Paging }
 import ./logs
+import ./shifts { Shift }
 
 pub fn add_routes(edit router: http.Router<Text>) {
   router.with(http.Options { max_body: 2_000_000 }, group => {
     group.change("POST /holes/:hole_id/descriptions", propose_description)
   })
 
+  router.change("POST /holes/:hole_id/corrections", propose_correction)
   router.change("POST /changes/:id/approve", approve)
   router.change("POST /changes/:id/reject", reject)
   router.query("GET /changes/:id", show_change)
@@ -60,8 +62,20 @@ fn propose_description(
   hole_id: Int,
   new: DescriptionRequest,
 ) -> Created<Change> {
+  if logs.describes_any_of(edit tx, hole_id, new.stretch) { access.must_be_senior(caller) }
   request = Edit.describe(NewDescription { stretch: new.stretch, intervals: new.intervals })
   propose(edit tx, caller, hole_id, request, new.reason)
+}
+
+data CorrectionRequest is Json { shift: Flat<Shift>, reason: Notes = "" }
+
+fn propose_correction(
+  senior: Senior,
+  edit tx: Tx,
+  hole_id: Int,
+  new: CorrectionRequest,
+) -> Created<Change> {
+  propose(edit tx, senior.caller, hole_id, :shift(new.shift.value), new.reason)
 }
 
 fn propose(
@@ -72,10 +86,8 @@ fn propose(
   reason: Str,
 ) -> Created<Change> {
   holes.must_exist(edit tx, hole_id)
-  log = logs.load(edit tx, hole_id)
+  _ = work_out_effect(edit tx, hole_id, request) catch Refusal(why) { fail explain(why) }
   reach = request.reach()
-  if not log.overlapping(reach).is_empty() { access.must_be_senior(caller) }
-  _ = apply(request, log)  // What can't be approved is refused now.
   Created(row.required(tx.execute_one<Change>("""
     insert into {access.writable_changes(caller)} (hole_id, request, top, bottom, reason, proposed_by)
     values ({hole_id}, {json.AsText(request)}, {reach.top}, {reach.bottom}, {reason},
@@ -86,8 +98,12 @@ fn propose(
 
 fn approve(senior: Senior, edit tx: Tx, id: Int) -> Change {
   proposal = find_pending(edit tx, senior, id)
-  effect = work_out_effect(edit tx, proposal)
-  logs.save(edit tx, senior, proposal.hole_id, effect)
+  request = proposal.request.value
+  effect = work_out_effect(edit tx, proposal.hole_id, request) catch Refusal(why) {
+    fail explain(why)
+  }
+
+  logs.save(edit tx, senior, proposal.hole_id, request, effect)
   supersede_others(edit tx, senior, proposal)
   decide(edit tx, senior, id, :approved, effect)
 }
@@ -97,10 +113,9 @@ fn reject(senior: Senior, edit tx: Tx, id: Int) -> Change {
   decide(edit tx, senior, id, :rejected, none)
 }
 
-fn work_out_effect(edit tx: Tx, proposal: Proposal) -> Effect {
-  before = logs.load(edit tx, proposal.hole_id)
-  samples = logs.load_samples(edit tx, proposal.hole_id)
-  edits.effect(before, apply(proposal.request.value, before), samples)
+fn work_out_effect(edit tx: Tx, hole_id: Int, request: Edit) -> Effect {
+  log = logs.load(edit tx, hole_id)
+  request.effect_on(log, logs.load_samples(edit tx, hole_id))
 }
 
 // Their authors wrote them without seeing this change, so approving one would silently undo it.
@@ -132,19 +147,35 @@ fn decide(edit tx: Tx, senior: Senior, id: Int, status: Status, effect: Effect?)
     """))
 }
 
-data ChangeDetails is Json { change: Flat<Change>, request: Edit, effect: Effect? }
+data ChangeDetails is Json {
+  change: Flat<Change>,
+  request: Edit,
+  effect: Effect?,
+  obstacle: Text? = none,
+}
 
-// A pending change is shown with what it would do if it were approved now.
+// A pending change is shown with what it would do if it were approved now, or with why it can't be.
 fn show_change(_: Geologist, edit tx: Tx, id: Int) -> ChangeDetails {
   change = error.found(tx.find<Change>(access.changes(), id))
   proposal = row.required(tx.find<Proposal>(access.changes(), id))
-  effect = if proposal.status == :pending {
-    some(work_out_effect(edit tx, proposal))
-  } else {
-    proposal.effect.map(saved => saved.value)
+  var details = ChangeDetails {
+    change: Flat(change),
+    request: proposal.request.value,
+    effect: proposal.effect.map(saved => saved.value),
   }
 
-  ChangeDetails { change: Flat(change), request: proposal.request.value, effect }
+  if proposal.status == :pending {
+    details.effect = work_out_effect(
+      edit tx,
+      proposal.hole_id,
+      details.request,
+    ) catch Refusal(why) {
+      details.obstacle = explain(why).public_message()
+      return details
+    }
+  }
+
+  details
 }
 
 data ChangeFilter is http.Query { status: Status? = none }
@@ -162,15 +193,15 @@ fn list_changes(
   tx.page<Change>(rows, "id", paging.page())
 }
 
-fn apply(request: Edit, log: DrillLog) -> DrillLog {
-  request.applied_to(log) catch refusal { fail explain(refusal) }
-}
-
 fn explain(refusal: Refusal) -> error.Error {
   match refusal {
     :outside_stretch => error.bad_request("an interval is outside the stretch", "outside_stretch")
     :overlapping_intervals => error.bad_request("two intervals overlap", "overlapping_intervals")
     :too_many_intervals =>
       error.conflict("a hole can have {edits.max_intervals} intervals", "too_many_intervals")
+    :sample_in_the_way(id) => error.conflict(
+      "sample {id} would be torn in two, or covered by other rock",
+      "sample_in_the_way",
+    )
   }
 }

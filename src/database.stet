@@ -90,5 +90,10 @@ pub Migrations is db.Schema {
       "old.assay is null or new.assay = old.assay",
     ),
     db_rules.on_delete("result_is_never_deleted", "sample", "old.assay is null"),
+    db_rules.on_update(
+      "sample_keeps_its_length",
+      "sample",
+      "new.bottom - new.top = old.bottom - old.top",
+    ),
   ]
 }

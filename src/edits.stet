@@ -1,10 +1,11 @@
 // What a change asks for, and what that does to a hole. Nothing here touches the database.
 import json { Json }
-import ./depths { Span }
-import ./drill_log { DrillLog, Interval }
+import ./depths { Meters, Span }
+import ./drill_log { Description, DrillLog, Interval, says }
 import ./links { LinkedSample, SampleSite }
+import ./shifts { Shift }
 
-pub type Edit = describe(NewDescription)
+pub type Edit = describe(NewDescription) | shift(Shift)
 
 pub Edit is Json {
   tag = :member("kind")
@@ -14,24 +15,83 @@ pub Edit is Json {
 // The intervals may be in any order. What they leave out of the stretch becomes undescribed.
 pub data NewDescription { stretch: Span, intervals: List<Interval> }
 
-pub type Refusal = outside_stretch | overlapping_intervals | too_many_intervals
+pub type Refusal =
+  | outside_stretch
+  | overlapping_intervals
+  | too_many_intervals
+  | sample_in_the_way(Int)
 
 pub const max_intervals = 10_000
 
-// Returns the depths at which the edit can change anything.
+// `relinked` has the samples whose depths or links are different afterward, as they then are.
+pub data Effect {
+  removed: List<Interval>,
+  added: List<Interval>,
+  moved_sample_ids: List<Int>,
+  relinked: List<LinkedSample>,
+}
+
+pub Effect is Json { is_saved = true }
+
+// Returns the depths from the first to the last at which the edit can change anything.
 pub fn Edit.reach(self) -> Span {
   match self {
     :describe(new) => new.stretch
+    :shift(shift) => Span {
+      top: min(shift.stretch.top, shift.new_top),
+      bottom: max(shift.stretch.bottom, shift.destination().bottom),
+    }
   }
 }
 
-pub fn Edit.applied_to(self, log: DrillLog) -> DrillLog {
+pub fn Edit.effect_on(self, before: DrillLog, samples: [SampleSite]) -> Effect {
+  after = @applied_to(before)
+  var moved_sample_ids = List<Int>(), relinked = List<LinkedSample>()
+  for sample in samples {
+    carried = @carry(sample)
+    if carried != sample { moved_sample_ids.push(sample.id) }
+    linked = carried.linked(after)
+    if linked != sample.linked(before) { relinked.push(linked) }
+  }
+
+  Effect {
+    removed: missing_from(after, before),
+    added: missing_from(before, after),
+    moved_sample_ids,
+    relinked,
+  }
+}
+
+fn Edit.applied_to(self, log: DrillLog) -> DrillLog {
+  // A new description has the last word inside its stretch, and no say outside it.
+  claim if succeeds and self is :describe(new) {
+    every depth: Meters, description: Description {
+      says(result.intervals, depth, description)
+        == if new.stretch.top <= depth < new.stretch.bottom {
+          says(new.intervals, depth, description)
+        } else {
+          says(log.intervals, depth, description)
+        }
+    }
+  }
+
   edited = match self {
     :describe(new) => log.spliced(new.stretch, new.as_log())
+    :shift(shift) => shift.applied_to(log)
   }
 
   if edited.intervals.size > max_intervals { fail Refusal.too_many_intervals }
   edited
+}
+
+fn Edit.carry(self, sample: SampleSite) -> SampleSite {
+  match self {
+    :describe(_) => sample
+    :shift(shift) => {
+      stretch = shift.carry_sample(sample.stretch) else fail Refusal.sample_in_the_way(sample.id)
+      SampleSite { ..sample, stretch }
+    }
+  }
 }
 
 fn NewDescription.as_log(self) -> DrillLog {
@@ -43,19 +103,7 @@ fn NewDescription.as_log(self) -> DrillLog {
     else fail Refusal.overlapping_intervals
 }
 
-// `relinked` has the samples whose links are different afterward, as they then are.
-pub data Effect { removed: List<Interval>, added: List<Interval>, relinked: List<LinkedSample> }
-pub Effect is Json { is_saved = true }
-
-pub fn effect(before: DrillLog, after: DrillLog, samples: [SampleSite]) -> Effect {
-  relinked = samples.filter_map(sample => {
-    linked = sample.linked(after)
-    if linked == sample.linked(before) { none } else { some(linked) }
-  })
-
-  Effect { removed: missing_from(after, before), added: missing_from(before, after), relinked }
-}
-
+// Returns the intervals of `other` that `log` doesn't have.
 fn missing_from(log: DrillLog, other: DrillLog) -> List<Interval> {
   present = Set.of(log.intervals)
   other.intervals.filter(interval => not present.has(interval))

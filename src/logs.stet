@@ -4,12 +4,17 @@ import server/db { Tx }
 import ./access { Senior }
 import ./depths { Span }
 import ./drill_log { DrillLog, Interval }
-import ./edits { Effect }
+import ./edits { Edit, Effect }
 import ./links { SampleSite }
 
 pub fn load(edit tx: Tx, hole_id: Int) -> DrillLog {
   rows = tx.all<Interval>("select * from {access.intervals(hole_id)} order by top")
   DrillLog.of(rows) else panic("a constraint keeps a hole's intervals apart")
+}
+
+pub fn describes_any_of(edit tx: Tx, hole_id: Int, span: Span) -> Bool {
+  rows = access.intervals(hole_id).where("top < {span.bottom} and bottom > {span.top}")
+  tx.one<Int>("select 1 from {rows} limit 1") is not none
 }
 
 pub fn load_samples(edit tx: Tx, hole_id: Int) -> List<SampleSite> {
@@ -27,9 +32,17 @@ pub fn load_samples_at(edit tx: Tx, hole_id: Int, span: Span) -> List<SampleSite
 data IntervalRow is Row { hole_id: Int, interval: Interval }
 
 // Rows that the change didn't affect aren't written.
-pub fn save(edit tx: Tx, senior: Senior, hole_id: Int, effect: Effect) {
+pub fn save(edit tx: Tx, senior: Senior, hole_id: Int, request: Edit, effect: Effect) {
   rows = access.writable_intervals(senior, hole_id)
   tops = effect.removed.map(interval => interval.top)
   tx.execute("delete from {rows} where top = any({tops})")
   _ = tx.insert_all(rows, effect.added.map(interval => IntervalRow { hole_id, interval }))
+
+  if request is :shift(shift) {
+    tx.execute("""
+      update {access.writable_samples(senior.caller)}
+      set top = top + {shift.offset()}, bottom = bottom + {shift.offset()}
+      where id = any({effect.moved_sample_ids})
+      """)
+  }
 }

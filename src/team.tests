@@ -5,7 +5,7 @@ import server/db { Schema }
 import server/scenarios { Reply, TestClient, as_user }
 import server/test_db
 import ./database
-import ./depths { Span }
+import ./depths { Meters, Span }
 import ./drill_log { Interval }
 import ./main
 
@@ -72,4 +72,11 @@ pub fn add_sample(hole: Str, stretch: Span) -> Reply {
 
 pub fn record_result(sample: Reply, ppm: Str) -> Reply {
   admin().put("/samples/{sample.int_at("id")}/result", "\{\"ppm\":{ppm}}")
+}
+
+pub fn correct(client: TestClient, hole: Str, stretch: Span, new_top: Meters) -> Reply {
+  client.post(
+    "{hole}/corrections",
+    json.object().put("stretch", stretch).put("new_top", new_top).finish(),
+  )
 }
