@@ -13,6 +13,7 @@ import ./accounts
 import ./changes
 import ./database
 import ./holes
+import ./report
 import ./samples
 
 fn add_routes(edit router: http.Router<Text>) {
@@ -20,6 +21,7 @@ fn add_routes(edit router: http.Router<Text>) {
   holes.add_routes(edit router)
   changes.add_routes(edit router)
   samples.add_routes(edit router)
+  report.add_routes(edit router)
   router.health("/healthz", () => true)
 }
 

@@ -1,0 +1,91 @@
+// The report of sampled length and average metal content by rock type, across holes.
+import error
+import json { Json }
+import sql { Row }
+import server/db { Tx }
+import server/http
+import server/verbs { Verbs }
+import ./access { Geologist }
+import ./assays { Assay, Ppm }
+import ./depths { Depth, Meters, Span }
+import ./logs
+import ./totals { RockTotal, Totals }
+
+pub fn add_routes(edit router: http.Router<Text>) {
+  // It reads every sample, so it takes longer than a request usually may.
+  router.with(http.Options { cpu: 60s, time_limit: 5m }, group => {
+    group.query("GET /report", show_report)
+  })
+}
+
+// With no holes named, the report is of all of them.
+data ReportFilter is http.Query { hole: List<Int> = [] }
+
+data Report is Json { sampled_length: Meters, rock_types: List<RockLine> }
+
+// `rock_type` is none for undescribed rock.
+data RockLine {
+  rock_type: Text?,
+  sampled_length: Meters,
+  flagged_length: Meters,
+  metals: Map<Text, MetalLine>,
+}
+
+RockLine is Json { writes_null = true }
+
+data MetalLine { assayed_length: Meters, average_ppm: Ppm }
+
+// A query sees the database at one moment, so a change is in the report whole or not at all.
+fn show_report(_: Geologist, edit tx: Tx, filter: ReportFilter) -> Report {
+  var totals = Totals.empty()
+  for hole_id in chosen_holes(edit tx, filter.hole) { add_hole(edit totals, edit tx, hole_id) }
+
+  var lines = totals.by_rock.map((rock_type, total) => rock_line(rock_type, total))
+  lines.sort_by(line => (line.rock_type is none, line.rock_type else ""))
+  Report { sampled_length: lines.sum(line => line.sampled_length), rock_types: lines }
+}
+
+// A hole that's named twice is only returned once.
+fn chosen_holes(edit tx: Tx, wanted: [Int]) -> List<Int> {
+  if wanted.is_empty() { return tx.all<Int>("select id from {access.holes()}") }
+  found = tx.all<Int>("select id from {access.holes()} where id = any({wanted})")
+  if found.size < Set.of(wanted).size { fail error.not_found("one of those holes doesn't exist") }
+  found
+}
+
+data SampledRock is Row { stretch: Span, assay: json.AsText<Assay>? }
+
+// Reading a few samples at a time keeps memory low, and lets other requests run in between.
+const batch_size = 500
+
+fn add_hole(edit totals: Totals, edit tx: Tx, hole_id: Int) {
+  log = logs.load(edit tx, hole_id)
+  var reached: Depth = 0
+  loop {
+    batch = tx.all<SampledRock>("""
+      select top, bottom, assay from {access.samples_in(hole_id)}
+      where top >= {reached} order by top limit {batch_size}
+      """)
+    for sample in batch {
+      contents = if sample.assay is some(assay) { assay.value.ppm } else { Map() }
+      totals.add_sample(log, sample.stretch, contents)
+      reached = sample.stretch.bottom
+    }
+
+    if batch.size < batch_size { return }
+  }
+}
+
+fn rock_line(rock_type: Text?, total: RockTotal) -> RockLine {
+  var metals = total.metals.map((metal, sums) => {
+    (copy metal, MetalLine { assayed_length: sums.assayed_length, average_ppm: sums.average() })
+  })
+
+  metals.sort_by(pair => pair.0[..])
+  RockLine {
+    rock_type,
+    sampled_length: total.sampled_length,
+    flagged_length: total.flagged_length,
+    metals: Map.of_pairs(metals),
+  }
+}
