@@ -123,3 +123,29 @@ pub Samples is row_ids.Table {
 pub fn samples() -> sql.Rows<Samples> { Samples.rows().read_only() }
 pub fn samples_in(hole_id: Int) -> sql.Rows<Samples> { samples().where("hole_id = {hole_id}") }
 pub fn writable_samples(_: Geologist) -> sql.Writable<Samples, sql.Everyone> { Samples.rows() }
+
+pub type Photos {}
+Photos is tables.Shared { name = "photo" }
+
+pub Photos is row_ids.Table {
+  Key = Int
+  fn column() -> row_ids.Column { Photos.whole().ids_in("id") }
+}
+
+pub fn photos() -> sql.Rows<Photos> { Photos.rows().read_only() }
+pub fn photos_in(hole_id: Int) -> sql.Rows<Photos> { photos().where("hole_id = {hole_id}") }
+pub fn writable_photos(_: Geologist) -> sql.Writable<Photos, sql.Everyone> { Photos.rows() }
+
+pub type PhotoStretches {}
+PhotoStretches is tables.Shared { name = "photo_stretch" }
+
+pub fn photo_stretches(hole_id: Int) -> sql.Rows<PhotoStretches> {
+  PhotoStretches.rows().where("hole_id = {hole_id}").read_only()
+}
+
+pub fn writable_photo_stretches(
+  _: Geologist,
+  hole_id: Int,
+) -> sql.Writable<PhotoStretches, sql.Everyone> {
+  PhotoStretches.rows().where("hole_id = {hole_id}")
+}

@@ -95,5 +95,24 @@ pub Migrations is db.Schema {
       "sample",
       "new.bottom - new.top = old.bottom - old.top",
     ),
+    db.step(
+      "create_photo",
+      """
+        create table photo (
+          id bigserial primary key,
+          hole_id bigint not null references hole,
+          media_type text not null,
+          picture bytea not null);
+        create index photo_by_hole on photo (hole_id, id);
+        create table photo_stretch (
+          hole_id bigint not null references hole,
+          photo_id bigint not null references photo on delete cascade,
+          top numeric(7, 2) not null,
+          bottom numeric(7, 2) not null,
+          primary key (photo_id, top),
+          check (0 <= top and top < bottom));
+        create index photo_stretch_by_hole on photo_stretch (hole_id)
+        """,
+    ),
   ]
 }

@@ -44,17 +44,19 @@ pub fn must_exist(edit tx: Tx, hole_id: Int) {
   _ = error.found(tx.find<Hole>(access.holes(), hole_id))
 }
 
-data IntervalView is Json { interval: Flat<Interval>, sample_ids: List<Int> }
+data IntervalView is Json { interval: Flat<Interval>, sample_ids: List<Int>, photo_ids: List<Int> }
 
 fn list_intervals(_: Geologist, edit tx: Tx, hole_id: Int, paging: Paging) -> Page<IntervalView> {
   must_exist(edit tx, hole_id)
   page = tx.page<Interval>(access.intervals(hole_id), "top", paging.page())
   samples = logs.load_samples(edit tx, hole_id)
-  items = page.items.map(interval => IntervalView {
-    interval: Flat(interval),
-    sample_ids: samples
-      .filter(sample => sample.stretch.overlaps(interval.span()))
-      .map(sample => sample.id),
+  photos = logs.load_photo_stretches(edit tx, hole_id)
+  items = page.items.map(interval => {
+    span = interval.span()
+    sample_ids = samples.filter(each => each.stretch.overlaps(span)).map(each => each.id)
+    var photo_ids = photos.filter(each => each.stretch.overlaps(span)).map(each => each.photo_id)
+    photo_ids.dedup()
+    IntervalView { interval: Flat(interval), sample_ids, photo_ids }
   })
 
   Page { items, next: page.next }

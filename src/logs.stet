@@ -1,4 +1,4 @@
-// Loads and saves a hole's accepted intervals, and where its samples are.
+// Loads and saves a hole's accepted intervals, and where its samples and photographs are.
 import sql { Row }
 import server/db { Tx }
 import ./access { Senior }
@@ -6,6 +6,7 @@ import ./depths { Span }
 import ./drill_log { DrillLog, Interval }
 import ./edits { Edit, Effect }
 import ./links { SampleSite }
+import ./shifts { Shift }
 
 pub fn load(edit tx: Tx, hole_id: Int) -> DrillLog {
   rows = tx.all<Interval>("select * from {access.intervals(hole_id)} order by top")
@@ -29,6 +30,14 @@ pub fn load_samples_at(edit tx: Tx, hole_id: Int, span: Span) -> List<SampleSite
     """)
 }
 
+pub data PhotoStretch { hole_id: Int, photo_id: Int, stretch: Span }
+pub PhotoStretch is Row
+
+// Each photograph's stretches come together, in order of depth.
+pub fn load_photo_stretches(edit tx: Tx, hole_id: Int) -> List<PhotoStretch> {
+  tx.all<PhotoStretch>("select * from {access.photo_stretches(hole_id)} order by photo_id, top")
+}
+
 data IntervalRow is Row { hole_id: Int, interval: Interval }
 
 // Rows that the change didn't affect aren't written.
@@ -44,5 +53,22 @@ pub fn save(edit tx: Tx, senior: Senior, hole_id: Int, request: Edit, effect: Ef
       set top = top + {shift.offset()}, bottom = bottom + {shift.offset()}
       where id = any({effect.moved_sample_ids})
       """)
+    move_photos(edit tx, senior, hole_id, shift)
   }
+}
+
+fn move_photos(edit tx: Tx, senior: Senior, hole_id: Int, shift: Shift) {
+  var moved_ids = List<Int>(), new_rows = List<PhotoStretch>()
+  stored = load_photo_stretches(edit tx, hole_id)
+  for photo_id, parts in stored.group_by(each => each.photo_id) {
+    before = parts.map(part => part.stretch)
+    after = shift.carry_photo(before)
+    if after == before { continue }
+    moved_ids.push(photo_id)
+    for stretch in after { new_rows.push(PhotoStretch { hole_id, photo_id, stretch }) }
+  }
+
+  rows = access.writable_photo_stretches(senior.caller, hole_id)
+  tx.execute("delete from {rows} where photo_id = any({moved_ids})")
+  _ = tx.insert_all(rows, new_rows)
 }

@@ -13,6 +13,7 @@ import ./accounts
 import ./changes
 import ./database
 import ./holes
+import ./photos
 import ./report
 import ./samples
 
@@ -21,6 +22,7 @@ fn add_routes(edit router: http.Router<Text>) {
   holes.add_routes(edit router)
   changes.add_routes(edit router)
   samples.add_routes(edit router)
+  photos.add_routes(edit router)
   report.add_routes(edit router)
   router.health("/healthz", () => true)
 }

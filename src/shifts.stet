@@ -1,7 +1,7 @@
 // Corrects a misplaced depth marker, by moving the core that it mislabeled to its true depth.
 import json { Json }
 import ./depths { Depth, Meters, Span, max_depth }
-import ./drill_log { Description, DrillLog, says }
+import ./drill_log { Description, DrillLog, Interval, says }
 
 // The core that's recorded at `stretch` really begins at `new_top`.
 pub data Shift { stretch: Span, new_top: Depth }
@@ -52,6 +52,19 @@ spec fn Shift.is_in_the_way(self, sample: Span, depth: Meters) -> Bool {
     and (sample.top < @stretch.top or sample.bottom > @stretch.bottom)
     and (@stretch.top <= depth < @stretch.bottom
       or @new_top <= depth < @new_top + (@stretch.bottom - @stretch.top))
+}
+
+// Returns the depths that a photograph shows afterward. It's carried like a description, so a shift
+// may divide it, or land other rock on part of it.
+pub fn Shift.carry_photo(self, shown: [Span]) -> List<Span> {
+  intervals = shown.map(span => Interval {
+    top: span.top,
+    bottom: span.bottom,
+    description: Description { rock_type: "shown" },
+  })
+
+  log = DrillLog.of(intervals) else panic("a photograph's stretches are in order and apart")
+  @applied_to(log).intervals.map(interval => interval.span())
 }
 
 // Each centimeter of a sample has the same description after a shift as it had before.

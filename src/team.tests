@@ -80,3 +80,9 @@ pub fn correct(client: TestClient, hole: Str, stretch: Span, new_top: Meters) ->
     json.object().put("stretch", stretch).put("new_top", new_top).finish(),
   )
 }
+
+pub const jpeg: List<u8> = [0xFF, 0xD8, 0xFF, 0xE0, 0, 1, 2]
+
+pub fn add_photo(hole: Str, stretch: Span) -> Reply {
+  admin().call_with_bytes("POST", "{hole}/photos?top={stretch.top}&bottom={stretch.bottom}", jpeg)
+}
