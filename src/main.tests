@@ -1,5 +1,8 @@
+import server/access_test { Customer }
 import server/scenarios { anonymous }
-import ./team { add_account, add_hole, admin, with_server }
+import server/test_db
+import ./sketches { interval, span }
+import ./team { add_account, add_hole, admin, approve, correct, describe, with_server }
 
 with scenarios
 with Keys, KeyChecks = team.fake_keys()
@@ -22,4 +25,47 @@ test "each hole has a name of its own" {
     expect gil.post("/holes", `{"name":"DH-1 "}`).status() == 400
     expect gil.get("/holes").json_at("items") == `[{"id":1,"name":"DH-1"}]`
   })
+}
+
+test "a retry doesn't propose twice, even if a reply is lost" {
+  with_server(() => {
+    hole = add_hole(admin(), "DH-1")
+    sue = add_account("sue", "senior").with_header("idempotency-key", "k")
+    _ = simulate(only: [:lost_reply], () => correct(sue, hole, span(0, 9), 1))
+    expect correct(sue, hole, span(0, 9), 1).status() == 201
+    expect sue.get("{hole}/changes").int_at("items.size") == 1
+  })
+}
+
+fn set_up_team(name: Str) -> Customer {
+  (senior, junior) = (add_account("{name} senior", "senior"), add_account(name, "geologist"))
+  hole = add_hole(junior, name)
+  _ = approve(senior, describe(junior, hole, span(0, 9), [interval(0, 9, "till")]))
+  _ = describe(junior, hole, span(10, 11), [interval(10, 11, "shale")])
+  _ = senior.post("/changes/{correct(senior, hole, span(5, 6), 8).int_at("id")}/reject", "")
+  _ = correct(senior, hole, span(5, 6), 7)
+  _ = junior.call_with_bytes("POST", "{hole}/photos?top=0&bottom=1", team.jpeg)
+  sample = team.add_sample(hole, span(0, 1)).int_at("id")
+  _ = junior.put("/samples/{sample}/result", `{"ppm":{"Au":1,"Cu":2}}`)
+  _ = team.add_sample(hole, span(1, 2))
+  Customer {
+    people: [senior, junior],
+    never_changes: [
+      ([junior], "select * from rock_interval"),
+      ([junior], "select * from change where status <> 'pending'"),
+      ([senior, junior], "select * from sample where id = 1"),
+      ([senior, junior], "select id, role, token_hash::text from account"),
+    ],
+  }
+}
+
+// This finds each route by itself, including any that are added later.
+test "no route lets a geologist change an accepted log, or a stranger do anything" {
+  set_time_limit(5m)
+  access_test.run(
+    with_server,
+    set_up_team,
+    [:shared("/*"), :untested("/accounts/*")],
+    read_rows: test_db.rows,
+  )
 }
