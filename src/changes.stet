@@ -18,14 +18,18 @@ import ./logs
 import ./shifts { Shift }
 
 pub fn add_routes(edit router: http.Router<Text>) {
-  router.with(http.Options { max_body: 2_000_000 }, group => {
-    group.change("POST /holes/:hole_id/descriptions", propose_description)
+  // One change may rewrite every interval of the largest hole.
+  router.with(http.Options { cpu: 5s, memory: 1 << 30 }, large => {
+    large.with(http.Options { max_body: 32_000_000 }, group => {
+      group.change("POST /holes/:hole_id/descriptions", propose_description)
+    })
+
+    large.change("POST /holes/:hole_id/corrections", propose_correction)
+    large.change("POST /changes/:id/approve", approve)
+    large.change("POST /changes/:id/reject", reject)
+    large.query("GET /changes/:id", show_change)
   })
 
-  router.change("POST /holes/:hole_id/corrections", propose_correction)
-  router.change("POST /changes/:id/approve", approve)
-  router.change("POST /changes/:id/reject", reject)
-  router.query("GET /changes/:id", show_change)
   router.query("GET /holes/:hole_id/changes", list_changes)
 }
 
@@ -44,6 +48,10 @@ data Change is Json, Row {
   decided_by: Int?,
   decided_at: Moment?,
 }
+
+// This leaves out a change's request and its effect, which may be large.
+const change_columns: Sql =
+  "id, hole_id, status, reason, proposed_by, proposed_at, decided_by, decided_at"
 
 // `effect` is what an approved change did.
 data Proposal is Row {
@@ -92,7 +100,7 @@ fn propose(
     insert into {access.writable_changes(caller)} (hole_id, request, top, bottom, reason, proposed_by)
     values ({hole_id}, {json.AsText(request)}, {reach.top}, {reach.bottom}, {reason},
       {access.account_id(caller)})
-    returning *
+    returning {change_columns}
     """)))
 }
 
@@ -143,7 +151,7 @@ fn decide(edit tx: Tx, senior: Senior, id: Int, status: Status, effect: Effect?)
     update {access.writable_changes(senior.caller)}
     set status = {status}, decided_by = {access.account_id(senior.caller)}, decided_at = now(),
       effect = {effect.map(each => json.AsText(each))}
-    where id = {id} returning *
+    where id = {id} returning {change_columns}
     """))
 }
 

@@ -15,8 +15,14 @@ import ./logs
 pub fn add_routes(edit router: http.Router<Text>) {
   router.change("POST /holes", add_hole)
   router.read("GET /holes", list_holes)
-  router.query("GET /holes/:hole_id/intervals", list_intervals)
+  router.with(
+    reads_whole_log,
+    group => group.query("GET /holes/:hole_id/intervals", list_intervals),
+  )
 }
+
+// The largest hole takes about a tenth of a second to read, which is too near the usual limit.
+pub const reads_whole_log = http.Options { cpu: 2s }
 
 // Reads a list's `after` and `limit` from the query string.
 pub type Paging = owned.Wanted<200>

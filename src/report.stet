@@ -13,7 +13,7 @@ import ./totals { RockTotal, Totals }
 
 pub fn add_routes(edit router: http.Router<Text>) {
   // It reads every sample, so it takes longer than a request usually may.
-  router.with(http.Options { cpu: 60s, time_limit: 5m }, group => {
+  router.with(http.Options { cpu: 60s, time_limit: 5m, memory: 1 << 30 }, group => {
     group.query("GET /report", show_report)
   })
 }

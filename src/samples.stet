@@ -18,11 +18,13 @@ import ./logs
 
 pub fn add_routes(edit router: http.Router<Text>) {
   router.change("POST /holes/:hole_id/samples", add_sample)
-  router.query("GET /holes/:hole_id/samples", list_samples)
-  router.query("GET /holes/:hole_id/flagged-samples", list_flagged)
-  router.query("GET /samples/:id", show_sample)
   router.change("DELETE /samples/:id", delete_sample)
   router.change("PUT /samples/:id/result", record_result)
+  router.with(holes.reads_whole_log, group => {
+    group.query("GET /holes/:hole_id/samples", list_samples)
+    group.query("GET /holes/:hole_id/flagged-samples", list_flagged)
+    group.query("GET /samples/:id", show_sample)
+  })
 }
 
 const max_samples = 10_000

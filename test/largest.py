@@ -1,0 +1,80 @@
+#!/usr/bin/env python3
+"""Runs each route on a hole that's at every limit at once."""
+import json
+import os
+import string
+import subprocess
+import time
+
+from support.service import running, span
+
+MOST = 10_000
+METALS = [a + b for a in "ABCDE" for b in string.ascii_lowercase][:118]
+
+
+def timed(service, method, path, body=None):
+    start = time.monotonic()
+    reply = service.must(method, path, body)
+    print(f"{time.monotonic() - start:6.2f} s  {method} {path}", flush=True)
+    return reply
+
+
+def apply(service, path, body):
+    change = f"/changes/{timed(service, 'POST', path, body)['id']}"
+    preview = timed(service, "GET", change)["effect"]
+    timed(service, "POST", f"{change}/approve")
+    assert timed(service, "GET", change)["effect"] == preview
+    return preview
+
+
+def interval(meter):
+    words = {name: "w" * 100 for name in ["color", "grain_size", "alteration"]}
+    description = {"rock_type": f"{meter % 100:r>100}", "notes": "n" * 2_000, **words}
+    return {**span(meter, meter + 1), "description": description}
+
+
+def add_all_but_one_sample_and_photo():
+    """Goes straight to the database, since 30,000 requests would take too long."""
+    assay = json.dumps({"ppm": {metal: 999_999.9999 for metal in METALS}})
+    subprocess.run(["psql", os.environ["DATABASE_URL"], "-qv", "ON_ERROR_STOP=1"], check=True, text=True, input=f"""
+        insert into sample (hole_id, number, top, bottom, assay)
+          select 1, lpad(n::text, 100, '0'), n + 0.5, n + 1.5, '{assay}' from generate_series(1, {MOST - 1}) n;
+        insert into photo (hole_id, media_type, picture)
+          select 1, 'image/jpeg', '' from generate_series(1, {MOST - 1});
+        insert into photo_stretch select 1, id, 0, {MOST} from photo;
+        analyze sample, photo, photo_stretch
+        """)
+
+
+with running() as service:
+    service.must("POST", "/holes", {"name": "deep"})
+    whole = {"stretch": span(0, MOST), "intervals": [interval(meter) for meter in range(MOST)]}
+    assert len(apply(service, "/holes/1/descriptions", whole)["added"]) == MOST
+    one_more = {"stretch": span(MOST, MOST + 1), "intervals": [interval(MOST)]}
+    assert service.call("POST", "/holes/1/descriptions", one_more)[1]["code"] == "too_many_intervals"
+
+    add_all_but_one_sample_and_photo()
+    sample = timed(service, "POST", "/holes/1/samples", {"number": "last", "stretch": span(0.5, 1.5)})
+    timed(service, "PUT", f"/samples/{sample['id']}/result", {"ppm": {metal: 0 for metal in METALS}})
+    extra = {"number": "extra", "stretch": span(0, 0.5)}
+    assert service.call("POST", "/holes/1/samples", extra)[1]["code"] == "too_many_samples"
+
+    picture = b"\xff\xd8\xff" + os.urandom(20_000_000 - 3)
+    photo = timed(service, "POST", "/holes/1/photos?top=0&bottom=1", picture)
+    assert timed(service, "GET", f"/photos/{photo['id']}") == picture
+    assert service.call("POST", "/holes/1/photos?top=0&bottom=1", picture[:9])[1]["code"] == "too_many_photos"
+
+    before = timed(service, "GET", "/report")
+    assert before["sampled_length"] == MOST
+    effect = apply(service, "/holes/1/corrections", {"stretch": span(0, MOST + 1), "new_top": 9_998.99})
+    assert len(effect["moved_sample_ids"]) == MOST
+    assert timed(service, "GET", "/report") == before
+
+    assert len(timed(service, "GET", "/holes/1/flagged-samples")["items"]) == MOST
+    for listed in ["intervals", "samples", "photos"]:
+        assert len(timed(service, "GET", f"/holes/1/{listed}")["items"]) == 200
+    timed(service, "GET", f"/samples/{sample['id']}")
+
+    whole["stretch"] = span(0, 20_000)
+    effect = apply(service, "/holes/1/descriptions", whole)
+    assert len(effect["removed"]) == len(effect["added"]) == MOST
