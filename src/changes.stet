@@ -105,7 +105,8 @@ fn propose(
 }
 
 fn approve(senior: Senior, edit tx: Tx, id: Int) -> Change {
-  proposal = find_pending(edit tx, senior, id)
+  proposal = find_pending(edit tx, id)
+  holes.lock(edit tx, senior.caller, proposal.hole_id)
   request = proposal.request.value
   effect = work_out_effect(edit tx, proposal.hole_id, request) catch Refusal(why) {
     fail explain(why)
@@ -117,7 +118,7 @@ fn approve(senior: Senior, edit tx: Tx, id: Int) -> Change {
 }
 
 fn reject(senior: Senior, edit tx: Tx, id: Int) -> Change {
-  _ = find_pending(edit tx, senior, id)
+  _ = find_pending(edit tx, id)
   decide(edit tx, senior, id, :rejected, none)
 }
 
@@ -137,8 +138,8 @@ fn supersede_others(edit tx: Tx, senior: Senior, approved: Proposal) {
     """)
 }
 
-fn find_pending(edit tx: Tx, senior: Senior, id: Int) -> Proposal {
-  proposal = error.found(tx.find_for_update<Proposal>(access.writable_changes(senior.caller), id))
+fn find_pending(edit tx: Tx, id: Int) -> Proposal {
+  proposal = error.found(tx.find<Proposal>(access.changes(), id))
   if proposal.status != :pending {
     fail error.conflict("the change is already {proposal.status}", code: "not_pending")
   }

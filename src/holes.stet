@@ -50,6 +50,12 @@ pub fn must_exist(edit tx: Tx, hole_id: Int) {
   _ = error.found(tx.find<Hole>(access.holes(), hole_id))
 }
 
+// Has writers to one hole take turns. They'd be correct without it, since transactions are
+// serializable, but they would often deadlock, which costs a second.
+pub fn lock(edit tx: Tx, caller: Geologist, hole_id: Int) {
+  _ = error.found(tx.find_for_update<Hole>(access.writable_holes(caller), hole_id))
+}
+
 data IntervalView is Json { interval: Flat<Interval>, sample_ids: List<Int>, photo_ids: List<Int> }
 
 fn list_intervals(_: Geologist, edit tx: Tx, hole_id: Int, paging: Paging) -> Page<IntervalView> {

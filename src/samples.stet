@@ -43,7 +43,7 @@ fn StoredSample.view(self, log: DrillLog) -> SampleView {
 }
 
 fn add_sample(caller: Geologist, edit tx: Tx, hole_id: Int, new: NewSample) -> Created<Sample> {
-  holes.must_exist(edit tx, hole_id)
+  holes.lock(edit tx, caller, hole_id)
   others = access.samples_in(hole_id)
   if row.required(tx.one<Int>("select count(*) from {others}")) >= max_samples {
     fail error.conflict("a hole can have {max_samples} samples", code: "too_many_samples")
