@@ -18,3 +18,19 @@ SPEC.md is a short brief. These are the answers that the program gives until the
 5. A sample's laboratory result is never altered.
 6. The report counts each centimeter of each sample exactly once.
 7. Only a change that a senior geologist has approved reaches the log and the report, and it does so once.
+
+## Other rules
+- A stretch includes its top and not its bottom, so two that only touch don't overlap.
+- What a new description leaves out of its stretch becomes undescribed. One with no intervals clears the stretch.
+- A corrected stretch replaces the descriptions and photographed depths where it lands, and leaves undescribed depths behind. The change's `effect` keeps the intervals that it removed, and a photograph that's wholly covered is still listed, with no stretches.
+- A correction is refused if it would tear a sample in two, or land on one that isn't moving. Widen the stretch to take in that sample.
+- An approval supersedes the hole's other pending changes that share any depth with it. For a correction, that's every depth from where the stretch is to where it goes. A superseded change has to be proposed again.
+- Samples, results and photographs need no approval. A correction moves those that are in its stretch when it's approved.
+- The edge of undescribed rock counts as a boundary. A sample that's wholly in undescribed rock isn't flagged.
+- The report lists samples in undescribed rock last, under the rock type null.
+- An average is weighted by length, over the samples that have a result for that metal, and a half is rounded up. Other samples count toward the sampled length alone.
+- Descriptive fields agree only if their text is exactly the same. A rock type has to be in lower case, and a metal has to be spelled as a symbol is, such as Au. Neither is checked against a list.
+- A depth with more than two decimal places, or a content with more than four, is refused and not rounded.
+- Holes' names are unique, and so are samples' numbers within a hole.
+- Depths run from 0 to 20,000 m. A hole can have 10,000 each of intervals, samples and photographs, and a result 118 metals.
+- A photograph can have 20 MB, and a description's request 32 MB. Notes and reasons can have 2,000 bytes, the other descriptive fields 100 bytes, and names and numbers 100 characters.
