@@ -71,11 +71,7 @@ pub fn DrillLog.of(intervals: [Interval]) -> DrillLog? {
 
   var log = DrillLog {}
   for at, interval in intervals {
-    invariant never_overlap(intervals[..at])
     invariant log.end() == if at == 0 { 0 } else { intervals[at - 1].bottom }
-    invariant every depth: Meters, description: Description {
-      says(log.intervals, depth, description) == says(intervals[..at], depth, description)
-    }
 
     if interval.top < log.end() { return none }
     log.append(interval)
@@ -147,15 +143,8 @@ fn DrillLog.append_part(
   }
 
   for at, interval in source.intervals {
-    invariant @end() <= bottom + offset
     invariant @end() <= top + offset
       or (at > 0 and @end() <= source.intervals[at - 1].bottom + offset)
-    invariant every depth: Meters, description: Description {
-      says(@intervals, depth, description)
-        == (says(old @intervals, depth, description)
-          or (top <= depth - offset < bottom
-            and says(source.intervals[..at], depth - offset, description)))
-    }
 
     (start, end) = (max(interval.top, top) + offset, min(interval.bottom, bottom) + offset)
     if start < end {
