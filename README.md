@@ -79,7 +79,7 @@ A list has up to 200 `items`. If it has a `next`, pass that as `?after=` for mor
 
 **Checked by the database on every write:** intervals don't overlap, samples don't overlap or change length, a result is never changed or deleted, and a decision on a change is final.
 
-**Only tested:** loading and saving those results, when a description is refused, finding the report's samples, its sums of metal and of flagged length, photographs, roles, and approval. The tests compare the server with a model that keeps a cell for each centimeter, race its callers, and lose replies and crash it during an approval. The scripts in test/ race two copies of the built program, and run a hole that's at every limit. They need Python 3 and psql.
+**Only tested:** loading and saving those results, listing the samples that a change moves or relinks, when a description is refused, finding the report's samples, its sums of metal and of flagged length, photographs, roles, and approval. The tests compare the server with a model that keeps a cell for each centimeter, race its callers, and lose replies and crash it during an approval. The scripts in test/ race two copies of the built program, and run a hole that's at every limit. They need Python 3 and psql.
 
 A report of a million samples in 2,000 holes, with 40 metals each, took 8 seconds.
 

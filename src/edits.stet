@@ -45,6 +45,15 @@ pub fn Edit.reach(self) -> Span {
 }
 
 pub fn Edit.effect_on(self, before: DrillLog, samples: [SampleSite]) -> Effect {
+  // Deleting `removed` from the stored log and inserting `added` gives just the edited log.
+  claim if succeeds {
+    every interval: Interval {
+      @applied_to(before).intervals.has(interval)
+        == (result.added.has(interval)
+          or (before.intervals.has(interval) and not result.removed.has(interval)))
+    }
+  }
+
   after = @applied_to(before)
   var moved_sample_ids = List<Int>(), relinked = List<LinkedSample>()
   for sample in samples {
@@ -75,6 +84,8 @@ fn Edit.applied_to(self, log: DrillLog) -> DrillLog {
     }
   }
 
+  claim if succeeds and self is :shift(shift) { result == shift.applied_to(log) }
+
   edited = match self {
     :describe(new) => log.spliced(new.stretch, new.as_log())
     :shift(shift) => shift.applied_to(log)
@@ -85,6 +96,11 @@ fn Edit.applied_to(self, log: DrillLog) -> DrillLog {
 }
 
 fn Edit.carry(self, sample: SampleSite) -> SampleSite {
+  claim if self is :describe(_) { succeeds and result == sample }
+  claim if succeeds and self is :shift(shift) {
+    shift.carry_sample(sample.stretch) == result.stretch
+  }
+
   match self {
     :describe(_) => sample
     :shift(shift) => {
