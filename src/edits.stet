@@ -45,6 +45,22 @@ pub fn Edit.reach(self) -> Span {
 }
 
 pub fn Edit.effect_on(self, before: DrillLog, samples: [SampleSite]) -> Effect {
+  // An edit is refused for these reasons and no others, and the refusal names the first that holds.
+  claim if self is :describe(new) and new.strays_outside() {
+    fails Refusal.outside_stretch
+  } else if self is :describe(new) and new.overlaps_itself() {
+    fails Refusal.overlapping_intervals
+  } else if @applied_to(before).intervals.size > 10_000 {
+    fails Refusal.too_many_intervals
+  } else if self is :shift(shift)
+      and any sample in samples { shift.carry_sample(sample.stretch) is none } {
+    fails Refusal.sample_in_the_way(id) and any sample in samples {
+      sample.id == id and shift.carry_sample(sample.stretch) is none
+    }
+  } else {
+    succeeds
+  }
+
   // Deleting `removed` from the stored log and inserting `added` gives just the edited log.
   claim if succeeds {
     every interval: Interval {
@@ -55,6 +71,8 @@ pub fn Edit.effect_on(self, before: DrillLog, samples: [SampleSite]) -> Effect {
   }
 
   after = @applied_to(before)
+  if after.intervals.size > max_intervals { fail Refusal.too_many_intervals }
+
   var moved_sample_ids = List<Int>(), relinked = List<LinkedSample>()
   for sample in samples {
     carried = @carry(sample)
@@ -86,13 +104,10 @@ fn Edit.applied_to(self, log: DrillLog) -> DrillLog {
 
   claim if succeeds and self is :shift(shift) { result == shift.applied_to(log) }
 
-  edited = match self {
+  match self {
     :describe(new) => log.spliced(new.stretch, new.as_log())
     :shift(shift) => shift.applied_to(log)
   }
-
-  if edited.intervals.size > max_intervals { fail Refusal.too_many_intervals }
-  edited
 }
 
 fn Edit.carry(self, sample: SampleSite) -> SampleSite {
@@ -110,7 +125,27 @@ fn Edit.carry(self, sample: SampleSite) -> SampleSite {
   }
 }
 
+spec fn NewDescription.strays_outside(self) -> Bool {
+  any interval in @intervals {
+    interval.top < @stretch.top or interval.bottom > @stretch.bottom
+  }
+}
+
+spec fn NewDescription.overlaps_itself(self) -> Bool {
+  any i, a in @intervals {
+    any j, b in @intervals { i != j and a.top < b.bottom and b.top < a.bottom }
+  }
+}
+
 fn NewDescription.as_log(self) -> DrillLog {
+  claim if @strays_outside() {
+    fails Refusal.outside_stretch
+  } else if @overlaps_itself() {
+    fails Refusal.overlapping_intervals
+  } else {
+    succeeds
+  }
+
   if not @intervals.all(interval => @stretch.contains(interval.span())) {
     fail Refusal.outside_stretch
   }
