@@ -33,6 +33,17 @@ pub data Effect {
 
 pub Effect is Json { is_saved = true }
 
+// Returns the samples that move, at their new depths.
+pub fn Effect.moved_samples(self) -> List<SampleSite> {
+  claim every site: SampleSite {
+    result.has(site)
+      == (@moved_sample_ids.has(site.id) and any linked in @relinked { linked.site.value == site })
+  }
+
+  moved_ids = Set.of(@moved_sample_ids)
+  @relinked.map(linked => linked.site.value).filter(site => moved_ids.has(site.id))
+}
+
 // Returns the depths from the first to the last at which the edit can change anything.
 pub fn Edit.reach(self) -> Span {
   match self {
@@ -70,11 +81,49 @@ pub fn Edit.effect_on(self, before: DrillLog, samples: [SampleSite]) -> Effect {
     }
   }
 
+  // The samples that move are those that lie wholly in a corrected stretch.
+  claim if succeeds {
+    result.moved_sample_ids == samples.filter(sample => @moves(sample)).map(sample => sample.id)
+  }
+
+  // A sample is listed as relinked, as it is afterward, just if it moved or its links changed.
+  claim if succeeds {
+    every linked: LinkedSample {
+      result.relinked.has(linked) == any sample in samples {
+        linked == @carry(sample).linked(@applied_to(before))
+          and (@moves(sample) or linked.placement.value != links.place(before, sample.stretch))
+      }
+    }
+  }
+
+  // The depths that are saved are the ones at which samples keep their rock.
+  claim if succeeds and have_distinct_ids(samples) {
+    every site: SampleSite {
+      result.moved_samples().has(site)
+        == any sample in samples { @moves(sample) and site == @carry(sample) }
+    }
+  }
+
   after = @applied_to(before)
   if after.intervals.size > max_intervals { fail Refusal.too_many_intervals }
 
   var moved_sample_ids = List<Int>(), relinked = List<LinkedSample>()
-  for sample in samples {
+  for at, sample in samples {
+    invariant every id in moved_sample_ids {
+      any done in samples[..at] { @moves(done) and done.id == id }
+    }
+
+    invariant every linked in relinked {
+      any done in samples[..at] { linked.site.value == @carry(done) }
+    }
+
+    invariant every done in samples[..at] {
+      if @moves(done) {
+        moved_sample_ids.has(done.id)
+          and any linked in relinked { linked.site.value == @carry(done) }
+      }
+    }
+
     carried = @carry(sample)
     if carried != sample { moved_sample_ids.push(sample.id) }
     linked = carried.linked(after)
@@ -116,12 +165,27 @@ fn Edit.carry(self, sample: SampleSite) -> SampleSite {
     shift.carry_sample(sample.stretch) == result.stretch
   }
 
+  claim if succeeds { result.id == sample.id and result.number == sample.number }
+  claim if succeeds { (result != sample) == @moves(sample) }
+
   match self {
     :describe(_) => sample
     :shift(shift) => {
       stretch = shift.carry_sample(sample.stretch) else fail Refusal.sample_in_the_way(sample.id)
       SampleSite { ..sample, stretch }
     }
+  }
+}
+
+spec fn Edit.moves(self, sample: SampleSite) -> Bool {
+  self is :shift(shift)
+    and shift.stretch.top <= sample.stretch.top
+    and sample.stretch.bottom <= shift.stretch.bottom
+}
+
+spec fn have_distinct_ids(samples: [SampleSite]) -> Bool {
+  every a in samples {
+    every b in samples { a.id != b.id or a == b }
   }
 }
 

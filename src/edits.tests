@@ -19,3 +19,13 @@ test "a full hole takes a description that joins a neighbor, but not one that ad
   expect describe(below, [interval(10_000, 10_001, "0")])
     .effect_on(full, []) fails :too_many_intervals
 }
+
+fn site(id: Int, stretch: Span) -> SampleSite { SampleSite { id, number: "S-{id}", stretch } }
+
+test "a correction relinks a sample whose interval it trims, but moves only those in its stretch" {
+  samples = [site(1, span(0, 1)), site(2, span(1, 2)), site(3, span(3, 4)), site(4, span(6, 7))]
+  effect =
+    Edit.shift(Shift { stretch: span(3, 5), new_top: 4 }).effect_on(sketch("abbbccd"), samples)
+  expect effect.relinked.map(linked => linked.site.value.id) == [2, 3]
+  expect effect.moved_samples() == [site(3, span(4, 5))]
+}

@@ -1,4 +1,5 @@
 // Loads and saves a hole's accepted intervals, and where its samples and photographs are.
+import json
 import sql { Row }
 import server/db { Tx }
 import ./access { Senior }
@@ -48,13 +49,20 @@ pub fn save(edit tx: Tx, senior: Senior, hole_id: Int, request: Edit, effect: Ef
   _ = tx.insert_all(rows, effect.added.map(interval => IntervalRow { hole_id, interval }))
 
   if request is :shift(shift) {
-    tx.execute("""
-      update {access.writable_samples(senior.caller)}
-      set top = top + {shift.offset()}, bottom = bottom + {shift.offset()}
-      where id = any({effect.moved_sample_ids})
-      """)
+    move_samples(edit tx, senior, effect.moved_samples())
     move_photos(edit tx, senior, hole_id, shift)
   }
+}
+
+// It takes one statement, since a sample may land where another has yet to leave.
+fn move_samples(edit tx: Tx, senior: Senior, moved: [SampleSite]) {
+  by_id = json.AsText(Map.of(moved, site => ("{site.id}", site.stretch)))
+  tx.execute("""
+    update {access.writable_samples(senior.caller)}
+    set top = ({by_id}::jsonb -> id::text ->> 'top')::numeric,
+      bottom = ({by_id}::jsonb -> id::text ->> 'bottom')::numeric
+    where id = any({moved.map(site => site.id)})
+    """)
 }
 
 fn move_photos(edit tx: Tx, senior: Senior, hole_id: Int, shift: Shift) {
