@@ -5,7 +5,7 @@ import server/scenarios { becomes_true }
 import ./depths { Meters, Span }
 import ./sketches { interval, span }
 import ./team {
-  accept, add_account, add_hole, add_sample, admin, approve, correct, details, outline,
+  accept, add_account, add_hole, add_sample, admin, approve, correct, describe, details, outline,
   record_result, with_server,
 }
 
@@ -68,6 +68,18 @@ test "a sample in the way stops a correction, even if it arrives after the propo
 
     _ = admin().delete("/samples/1")
     expect approve(admin(), change).status() == 200
+  })
+}
+
+test "a correction supersedes changes at any depth from where its stretch is to where it goes" {
+  with_server(() => {
+    hole = add_hole(admin(), "DH-1")
+    stretches = [span(0, 2), span(0, 2.01), span(5, 6), span(8.99, 10), span(9, 10)]
+    others = stretches.map(stretch => describe(admin(), hole, stretch, []))
+    (from, new_top) = each((span(2, 3), Meters(8)), (span(8, 9), Meters(2)))
+    _ = approve(admin(), correct(admin(), hole, from, new_top))
+    expect others.map(change => details(change).text_at("status"))
+      == ["pending", "superseded", "superseded", "superseded", "pending"]
   })
 }
 

@@ -177,6 +177,21 @@ fn Edit.carry(self, sample: SampleSite) -> SampleSite {
   }
 }
 
+// So two edits whose reaches don't overlap can't undo each other, and neither is superseded.
+pub proof fn nothing_changes_out_of_reach(request: Edit, log: DrillLog, sample: SampleSite) {
+  claim if request.applied_to(log) returns edited {
+    every depth: Meters, description: Description {
+      request.reach().top <= depth < request.reach().bottom
+        or says(edited.intervals, depth, description) == says(log.intervals, depth, description)
+    }
+  }
+
+  claim if sample.stretch.bottom <= request.reach().top
+      or request.reach().bottom <= sample.stretch.top {
+    request.carry(sample) == sample
+  }
+}
+
 spec fn Edit.moves(self, sample: SampleSite) -> Bool {
   self is :shift(shift)
     and shift.stretch.top <= sample.stretch.top

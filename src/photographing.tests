@@ -54,3 +54,14 @@ test "a photograph follows its rock through a correction" {
     expect photos_by_interval(hole) == ["[1]", "[1]", "[2,3]"]
   })
 }
+
+test "a photograph that a correction covers whole is kept, with no stretches" {
+  with_server(() => {
+    (hole, other) = (add_hole(admin(), "DH-1"), add_hole(admin(), "DH-2"))
+    for each_hole in [hole, other] { _ = add_photo(each_hole, span(5, 6)) }
+    _ = approve(admin(), correct(admin(), hole, span(0, 2), 4.5))
+    expect admin().get("{hole}/photos").json_at("items") == `[{"id":1,"stretches":[]}]`
+    expect admin().get("/photos/1").bytes() == jpeg
+    expect admin().get("{other}/photos").json_at("items.0.stretches") == json.encode([span(5, 6)])
+  })
+}

@@ -57,6 +57,18 @@ spec fn Shift.is_in_the_way(self, sample: Span, depth: Meters) -> Bool {
 // Returns the depths that a photograph shows afterward. It's carried like a description, so a shift
 // may divide it, or land other rock on part of it.
 pub fn Shift.carry_photo(self, shown: [Span]) -> List<Span> {
+  claim every depth: Meters {
+    covers(result, depth)
+      == if @new_top <= depth < @new_top + (@stretch.bottom - @stretch.top) {
+        covers(shown, depth - (@new_top - @stretch.top))
+      } else {
+        not (@stretch.top <= depth < @stretch.bottom) and covers(shown, depth)
+      }
+  }
+
+  // The parts are in order and apart, as the next correction needs them to be.
+  claim every i in 1..result.size { result[i - 1].bottom <= result[i].top }
+
   intervals = shown.map(span => Interval {
     top: span.top,
     bottom: span.bottom,
@@ -65,6 +77,10 @@ pub fn Shift.carry_photo(self, shown: [Span]) -> List<Span> {
 
   log = DrillLog.of(intervals) else panic("a photograph's stretches are in order and apart")
   @applied_to(log).intervals.map(interval => interval.span())
+}
+
+spec fn covers(spans: [Span], depth: Meters) -> Bool {
+  any span in spans { span.top <= depth < span.bottom }
 }
 
 // Each centimeter of a sample has the same description after a shift as it had before.
