@@ -3,6 +3,7 @@
 import format { Flat }
 import json { Json }
 import sql { Row }
+import ./centimeters
 import ./depths { Meters, Span }
 import ./drill_log { Description, DrillLog, Interval, RockType, never_overlap, says }
 
@@ -34,6 +35,14 @@ pub fn place(log: DrillLog, sample: Span) -> Placement {
     == sample.bottom - sample.top
   claim result.undescribed_length >= 0
 
+  // Each rock type gets just the centimeters that the log describes as that rock.
+  claim every rock_type: Text {
+    length_in(result.links, rock_type).units
+      == centimeters.of_rock(log.intervals, sample, rock_type)
+  }
+
+  claim result.undescribed_length.units == centimeters.of_rock(log.intervals, sample, none)
+
   claim result.crosses_boundary == any interval in log.intervals {
     sample.top < interval.top < sample.bottom or sample.top < interval.bottom < sample.bottom
   }
@@ -48,11 +57,16 @@ pub fn place(log: DrillLog, sample: Span) -> Placement {
   touched = log.overlapping(sample)
   links = touched.map(interval => link(interval, sample))
   proof links_fit(touched, sample)
+  proof links_count_centimeters(log.intervals, sample)
   Placement {
     undescribed_length: sample.length() - links.sum(each => each.length),
     crosses_boundary: touched.any(interval => not interval.span().contains(sample)),
     links,
   }
+}
+
+pub spec fn length_in(sample_links: [Link], rock_type: Text) -> Meters {
+  sample_links.sum(link => if link.rock_type == rock_type { link.length } else { 0 })
 }
 
 fn link(interval: Interval, sample: Span) -> Link {
@@ -78,4 +92,22 @@ proof fn links_fit(touched: [Interval], sample: Span) {
     <= if touched.last() is some(last) { min(last.bottom, sample.bottom) - sample.top } else { 0 }
 
   if touched.size > 0 { links_fit(touched[..touched.size - 1], sample) }
+}
+
+proof fn links_count_centimeters(intervals: [Interval], sample: Span) {
+  require never_overlap(intervals)
+
+  spec links = intervals
+    .filter(interval => interval.top < sample.bottom and sample.top < interval.bottom)
+    .map(interval => link(interval, sample))
+  claim every rock_type: Text {
+    length_in(links, rock_type).units == centimeters.of_rock(intervals, sample, rock_type)
+  } by {
+    centimeters.count_by_interval(intervals, sample, rock_type)
+  }
+
+  claim (sample.bottom - sample.top - links.sum(each => each.length)).units
+      == centimeters.of_rock(intervals, sample, none) by {
+    centimeters.count_by_interval(intervals, sample, none)
+  }
 }

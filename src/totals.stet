@@ -2,7 +2,7 @@
 import ./assays { Content, Metal, Ppm }
 import ./depths { Meters, Span }
 import ./drill_log { DrillLog }
-import ./links { Link }
+import ./links { length_in }
 
 // Samples in undescribed rock are under the key none.
 pub type Totals { pub readonly by_rock: Map<Text?, RockTotal> = Map() }
@@ -22,10 +22,6 @@ spec fn Totals.whole_length(self) -> Meters { @by_rock.values().sum(total => tot
 
 spec fn Totals.length_of(self, rock_type: Text?) -> Meters {
   if @by_rock.get(rock_type) is some(total) { total.sampled_length } else { 0 }
-}
-
-spec fn length_in(sample_links: [Link], rock_type: Text) -> Meters {
-  sample_links.sum(link => if link.rock_type == rock_type { link.length } else { 0 })
 }
 
 // `contents` is empty for a sample that has no result yet.
