@@ -2,10 +2,21 @@
 import ./assays { Content, Metal, Ppm }
 import ./depths { Meters, Span }
 import ./drill_log { DrillLog }
+import ./figures { Counted, Figure, per_centimeter }
 import ./links { length_in }
 
+// `counted` has each sample that was added, as often as it was.
+pub type Totals {
+  pub readonly by_rock: ByRock = Map(),
+  pub readonly counted: ProofOnly<List<Counted>> = proof_only([]),
+}
+  claim whole_length(@by_rock).units == figures.whole_length(@counted)
+  claim every rock_type: Text?, figure: Figure {
+    figure_of(@by_rock, rock_type, figure) == figures.total(@counted, rock_type, figure)
+  }
+
 // Samples in undescribed rock are under the key none.
-pub type Totals { pub readonly by_rock: Map<Text?, RockTotal> = Map() }
+pub type ByRock = Map<Text?, RockTotal>
 
 pub data RockTotal {
   sampled_length: Meters = 0,
@@ -18,56 +29,107 @@ pub data MetalTotal { assayed_length: Meters = 0, weighted: i128 = 0 }
 
 pub fn Totals.empty() -> Totals { Totals {} }
 
-spec fn Totals.whole_length(self) -> Meters { @by_rock.values().sum(total => total.sampled_length) }
+spec fn whole_length(by_rock: ByRock) -> Meters {
+  by_rock.values().sum(total => total.sampled_length)
+}
 
-spec fn Totals.length_of(self, rock_type: Text?) -> Meters {
-  if @by_rock.get(rock_type) is some(total) { total.sampled_length } else { 0 }
+spec fn figure_of(by_rock: ByRock, rock_type: Text?, figure: Figure) -> Int {
+  if by_rock.get(rock_type) is some(total) { total.figure(figure) } else { 0 }
+}
+
+spec fn RockTotal.figure(self, figure: Figure) -> Int {
+  match figure {
+    :sampled => @sampled_length.units
+    :flagged => @flagged_length.units
+    :assayed(metal) => if @metals.get(metal) is some(sums) { sums.assayed_length.units } else { 0 }
+    :weighted(metal) => if @metals.get(metal) is some(sums) { sums.weighted } else { 0 }
+  }
 }
 
 // `contents` is empty for a sample that has no result yet.
 pub fn Totals.add_sample(edit self, log: DrillLog, sample: Span, contents: Map<Metal, Content>) {
-  claim @whole_length() == (old self).whole_length() + (sample.bottom - sample.top)
-  claim every rock_type: Text {
-    @length_of(rock_type)
-      == (old self).length_of(rock_type) + length_in(links.place(log, sample).links, rock_type)
-  }
+  claim identical(@counted, old @counted + [Counted { log, stretch: sample, contents }])
 
   placement = links.place(log, sample)
+  is_flagged = placement.crosses_boundary
   for at, link in placement.links {
-    invariant @whole_length()
-      == (old self).whole_length() + placement.links[..at].sum(each => each.length)
-    invariant every rock_type: Text {
-      @length_of(rock_type)
-        == (old self).length_of(rock_type) + length_in(placement.links[..at], rock_type)
+    invariant whole_length(@by_rock)
+      == whole_length(old @by_rock) + placement.links[..at].sum(each => each.length)
+    invariant every rock_type: Text?, figure: Figure {
+      figure_of(@by_rock, rock_type, figure)
+        == figure_of(old @by_rock, rock_type, figure)
+          + if rock_type is some(name) {
+            length_in(placement.links[..at], name).units
+              * per_centimeter(figure, is_flagged, contents)
+          } else {
+            0
+          }
     }
 
-    @add_part(link.rock_type, link.length, placement.crosses_boundary, contents)
+    add_part(edit @by_rock, link.rock_type, link.length, is_flagged, contents)
   }
 
   if placement.undescribed_length > 0 {
-    @add_part(none, placement.undescribed_length, placement.crosses_boundary, contents)
+    add_part(edit @by_rock, none, placement.undescribed_length, is_flagged, contents)
   }
+
+  @counted = proof_only(@counted + [Counted { log, stretch: sample, contents }])
 }
 
-fn Totals.add_part(
-  edit self,
+fn add_part(
+  edit by_rock: ByRock,
   rock_type: Text?,
   length: Meters,
   is_flagged: Bool,
   contents: Map<Metal, Content>,
 ) {
-  claim @whole_length() == (old self).whole_length() + length
-  claim every other: Text? {
-    @length_of(other) == (old self).length_of(other) + if other == rock_type { length } else { 0 }
+  claim whole_length(by_rock) == whole_length(old by_rock) + length
+  claim every other: Text?, figure: Figure {
+    figure_of(by_rock, other, figure)
+      == figure_of(old by_rock, other, figure)
+        + if other == rock_type {
+          length.units * per_centimeter(figure, is_flagged, contents)
+        } else {
+          0
+        }
   }
 
-  edit total = @by_rock.get_or_insert(rock_type, RockTotal {})
-  total.sampled_length += length
-  if is_flagged { total.flagged_length += length }
+  by_rock.get_or_insert(rock_type, RockTotal {}).add(length, is_flagged, contents)
+}
+
+fn RockTotal.add(edit self, length: Meters, is_flagged: Bool, contents: Map<Metal, Content>) {
+  claim @sampled_length == old @sampled_length + length
+  claim every figure: Figure {
+    @figure(figure)
+      == (old self).figure(figure) + length.units * per_centimeter(figure, is_flagged, contents)
+  }
+
+  @sampled_length += length
+  if is_flagged { @flagged_length += length }
   for metal, content in contents {
-    edit metal_total = total.metals.get_or_insert(metal, MetalTotal {})
-    metal_total.assayed_length += length
-    metal_total.weighted += i128(content.units) * length.units
+    invariant every name: Text {
+      @figure(:assayed(name))
+        == (old self).figure(:assayed(name))
+          + if _rest.has(name) {
+            0
+          } else {
+            length.units * per_centimeter(:assayed(name), is_flagged, contents)
+          }
+    }
+
+    invariant every name: Text {
+      @figure(:weighted(name))
+        == (old self).figure(:weighted(name))
+          + if _rest.has(name) {
+            0
+          } else {
+            length.units * per_centimeter(:weighted(name), is_flagged, contents)
+          }
+    }
+
+    edit sums = @metals.get_or_insert(metal, MetalTotal {})
+    sums.assayed_length += length
+    sums.weighted += i128(content.units) * length.units
   }
 }
 

@@ -1,0 +1,41 @@
+// What each figure in the report should be, worked out from the samples one centimeter at a time.
+// This is only for claims, and it shares nothing with the code that they check.
+import ./assays { Content, Metal }
+import ./centimeters
+import ./depths { Span }
+import ./drill_log { DrillLog }
+
+// A sample, with the log of its hole. `contents` is empty if it has no result yet.
+pub spec data Counted { log: DrillLog, stretch: Span, contents: Map<Metal, Content> }
+
+// The first three are lengths, in centimeters. `weighted` is content times length.
+pub type Figure = sampled | flagged | assayed(Text) | weighted(Text)
+
+pub spec fn total(samples: [Counted], rock_type: Text?, figure: Figure) -> Int {
+  samples.sum(sample => sample.share(rock_type, figure))
+}
+
+pub spec fn Counted.share(self, rock_type: Text?, figure: Figure) -> Int {
+  length = centimeters.of_rock(@log.intervals, @stretch, rock_type)
+  length * per_centimeter(figure, @crosses_boundary(), @contents)
+}
+
+pub spec fn per_centimeter(figure: Figure, is_flagged: Bool, contents: Map<Metal, Content>) -> Int {
+  match figure {
+    :sampled => 1
+    :flagged => if is_flagged { 1 } else { 0 }
+    :assayed(metal) => if contents.has(metal) { 1 } else { 0 }
+    :weighted(metal) => if contents.get(metal) is some(content) { content.units } else { 0 }
+  }
+}
+
+pub spec fn Counted.crosses_boundary(self) -> Bool {
+  any interval in @log.intervals {
+    @stretch.top < interval.top < @stretch.bottom
+      or @stretch.top < interval.bottom < @stretch.bottom
+  }
+}
+
+pub spec fn whole_length(samples: [Counted]) -> Int {
+  samples.sum(sample => sample.stretch.bottom.units - sample.stretch.top.units)
+}
