@@ -39,3 +39,24 @@ pub spec fn Counted.crosses_boundary(self) -> Bool {
 pub spec fn whole_length(samples: [Counted]) -> Int {
   samples.sum(sample => sample.stretch.bottom.units - sample.stretch.top.units)
 }
+
+pub proof fn weighted_is_between(
+  samples: [Counted],
+  rock_type: Text?,
+  metal: Text,
+  low: Int,
+  high: Int,
+) {
+  require every sample in samples {
+    if sample.share(rock_type, :sampled) > 0 and sample.contents.get(metal) is some(content) {
+      low <= content.units <= high
+    }
+  }
+
+  spec assayed = total(samples, rock_type, :assayed(metal))
+  claim low * assayed <= total(samples, rock_type, :weighted(metal)) <= high * assayed
+
+  if samples.size > 0 {
+    weighted_is_between(samples[..samples.size - 1], rock_type, metal, low, high)
+  }
+}

@@ -1,15 +1,16 @@
 // The report of sampled length and average metal content by rock type, across holes.
 import error
-import json { Json }
+import json
 import sql { Row }
 import server/db { Tx }
 import server/http
 import server/verbs { Verbs }
 import ./access { Geologist }
-import ./assays { Assay, Ppm }
-import ./depths { Depth, Meters, Span }
+import ./assays { Assay }
+import ./depths { Depth, Span }
 import ./logs
-import ./totals { RockTotal, Totals }
+import ./summary { Report }
+import ./totals { Totals }
 
 pub fn add_routes(edit router: http.Router<Text>) {
   // It reads every sample, so it takes longer than a request usually may.
@@ -21,28 +22,11 @@ pub fn add_routes(edit router: http.Router<Text>) {
 // With no holes named, the report is of all of them.
 data ReportFilter is http.Query { hole: List<Int> = [] }
 
-data Report is Json { sampled_length: Meters, rock_types: List<RockLine> }
-
-// `rock_type` is none for undescribed rock.
-data RockLine {
-  rock_type: Text?,
-  sampled_length: Meters,
-  flagged_length: Meters,
-  metals: Map<Text, MetalLine>,
-}
-
-RockLine is Json { writes_null = true }
-
-data MetalLine { assayed_length: Meters, average_ppm: Ppm }
-
 // A query sees the database at one moment, so a change is in the report whole or not at all.
 fn show_report(_: Geologist, edit tx: Tx, filter: ReportFilter) -> Report {
   var totals = Totals.empty()
   for hole_id in chosen_holes(edit tx, filter.hole) { add_hole(edit totals, edit tx, hole_id) }
-
-  var lines = totals.by_rock.map((rock_type, total) => rock_line(rock_type, total))
-  lines.sort_by(line => (line.rock_type is none, line.rock_type else ""))
-  Report { sampled_length: lines.sum(line => line.sampled_length), rock_types: lines }
+  Report.of(totals)
 }
 
 // A hole that's named twice is only returned once.
@@ -73,19 +57,5 @@ fn add_hole(edit totals: Totals, edit tx: Tx, hole_id: Int) {
     }
 
     if batch.size < batch_size { return }
-  }
-}
-
-fn rock_line(rock_type: Text?, total: RockTotal) -> RockLine {
-  var metals = total.metals.map((metal, sums) => {
-    (copy metal, MetalLine { assayed_length: sums.assayed_length, average_ppm: sums.average() })
-  })
-
-  metals.sort_by(pair => pair.0[..])
-  RockLine {
-    rock_type,
-    sampled_length: total.sampled_length,
-    flagged_length: total.flagged_length,
-    metals: Map.of_pairs(metals),
   }
 }

@@ -10,6 +10,7 @@ pub type Totals {
   pub readonly by_rock: ByRock = Map(),
   pub readonly counted: ProofOnly<List<Counted>> = proof_only([]),
 }
+  claim has_no_empty_total(@by_rock)
   claim whole_length(@by_rock).units == figures.whole_length(@counted)
   claim every rock_type: Text?, figure: Figure {
     figure_of(@by_rock, rock_type, figure) == figures.total(@counted, rock_type, figure)
@@ -33,11 +34,18 @@ spec fn whole_length(by_rock: ByRock) -> Meters {
   by_rock.values().sum(total => total.sampled_length)
 }
 
+spec fn has_no_empty_total(by_rock: ByRock) -> Bool {
+  every rock_type: Text? {
+    by_rock.has(rock_type) == (figure_of(by_rock, rock_type, :sampled) > 0)
+      and figure_of(by_rock, rock_type, :sampled) >= 0
+  }
+}
+
 spec fn figure_of(by_rock: ByRock, rock_type: Text?, figure: Figure) -> Int {
   if by_rock.get(rock_type) is some(total) { total.figure(figure) } else { 0 }
 }
 
-spec fn RockTotal.figure(self, figure: Figure) -> Int {
+pub spec fn RockTotal.figure(self, figure: Figure) -> Int {
   match figure {
     :sampled => @sampled_length.units
     :flagged => @flagged_length.units
@@ -52,7 +60,9 @@ pub fn Totals.add_sample(edit self, log: DrillLog, sample: Span, contents: Map<M
 
   placement = links.place(log, sample)
   is_flagged = placement.crosses_boundary
+  prove every link in placement.links { link.length > 0 }
   for at, link in placement.links {
+    invariant has_no_empty_total(@by_rock)
     invariant whole_length(@by_rock)
       == whole_length(old @by_rock) + placement.links[..at].sum(each => each.length)
     invariant every rock_type: Text?, figure: Figure {
@@ -83,6 +93,7 @@ fn add_part(
   is_flagged: Bool,
   contents: Map<Metal, Content>,
 ) {
+  claim if length > 0 and has_no_empty_total(old by_rock) { has_no_empty_total(by_rock) }
   claim whole_length(by_rock) == whole_length(old by_rock) + length
   claim every other: Text?, figure: Figure {
     figure_of(by_rock, other, figure)
