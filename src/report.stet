@@ -7,7 +7,9 @@ import server/http
 import server/verbs { Verbs }
 import ./access { Geologist }
 import ./assays { Assay }
-import ./depths { Depth, Span }
+import ./depths { Depth, Meters, Span }
+import ./drill_log { DrillLog }
+import ./figures { Counted }
 import ./logs
 import ./summary { Report }
 import ./totals { Totals }
@@ -24,8 +26,30 @@ data ReportFilter is http.Query { hole: List<Int> = [] }
 
 // A query sees the database at one moment, so a change is in the report whole or not at all.
 fn show_report(_: Geologist, edit tx: Tx, filter: ReportFilter) -> Report {
+  // The report is of every sample in the chosen holes, each once and against its own hole's log.
+  // - It supposes that the queries return what's stored, which is only tested.
+  claim every holes: List<StoredHole> {
+    if succeeds
+        and (every hole in holes { hole.agrees_with_queries() })
+        and last chosen_holes returned ids
+        and ids == holes.map(hole => hole.id) {
+      result.is_of(holes.flat_map(hole => hole.counted()))
+    }
+  }
+
   var totals = Totals.empty()
-  for hole_id in chosen_holes(edit tx, filter.hole) { add_hole(edit totals, edit tx, hole_id) }
+  ids = chosen_holes(edit tx, filter.hole)
+  for at, hole_id in ids {
+    invariant every holes: List<StoredHole> {
+      if (every hole in holes { hole.agrees_with_queries() })
+          and ids == holes.map(hole => hole.id) {
+        identical(totals.counted, holes[..at].flat_map(hole => hole.counted()))
+      }
+    }
+
+    add_hole(edit totals, edit tx, hole_id)
+  }
+
   Report.of(totals)
 }
 
@@ -43,19 +67,108 @@ data SampledRock is Row { stretch: Span, assay: json.AsText<Assay>? }
 const batch_size = 500
 
 fn add_hole(edit totals: Totals, edit tx: Tx, hole_id: Int) {
+  claim every hole: StoredHole {
+    if succeeds and hole.id == hole_id and hole.agrees_with_queries() {
+      identical(totals.counted, old totals.counted + hole.counted())
+    }
+  }
+
   log = logs.load(edit tx, hole_id)
   var reached: Depth = 0
+  spec var done = 0
   loop {
-    batch = tx.all<SampledRock>("""
-      select top, bottom, assay from {access.samples_in(hole_id)}
-      where top >= {reached} order by top limit {batch_size}
-      """)
-    for sample in batch {
-      contents = if sample.assay is some(assay) { assay.value.ppm } else { Map() }
-      totals.add_sample(log, sample.stretch, contents)
-      reached = sample.stretch.bottom
+    invariant every hole: StoredHole {
+      if hole.id == hole_id and hole.agrees_with_queries() {
+        identical(log, hole.log)
+          and hole.is_split_at(done, reached)
+          and identical(totals.counted, old totals.counted + hole.counted()[..done])
+      }
     }
 
+    batch = read_batch(edit tx, hole_id, reached)
+    prove every hole: StoredHole {
+      if hole.id == hole_id and hole.agrees_with_queries() {
+        batch.size == min(batch_size, hole.samples.size - done)
+          and identical(batch, hole.samples[done..done + batch.size])
+      }
+    } by {
+      batch_is_next(hole, done, reached)
+    }
+
+    add_batch(edit totals, log, batch)
     if batch.size < batch_size { return }
+    reached = batch[batch.size - 1].stretch.bottom
+    spec done += batch.size
   }
+}
+
+fn read_batch(edit tx: Tx, hole_id: Int, from: Depth) -> List<SampledRock> {
+  tx.all<SampledRock>("""
+    select top, bottom, assay from {access.samples_in(hole_id)}
+    where top >= {from} order by top limit {batch_size}
+    """)
+}
+
+fn add_batch(edit totals: Totals, log: DrillLog, batch: [SampledRock]) {
+  claim identical(totals.counted, old totals.counted + batch.map(sample => sample.counted(log)))
+
+  for sample in batch {
+    contents = if sample.assay is some(assay) { assay.value.ppm } else { Map() }
+    totals.add_sample(log, sample.stretch, contents)
+  }
+}
+
+// ## What the proofs suppose of the database
+
+// One hole as it's stored, with its samples in order of depth.
+data StoredHole { id: Int, log: DrillLog, samples: List<SampledRock> }
+
+spec fn StoredHole.agrees_with_queries(self) -> Bool {
+  are_apart(@samples)
+    and (every logs.load(_, id) returned log { id != @id or identical(log, @log) })
+    and every read_batch(_, id, from) returned batch {
+      id != @id or identical(batch, @batch_from(from))
+    }
+}
+
+spec fn are_apart(samples: [SampledRock]) -> Bool {
+  every i in 0..samples.size {
+    every j in i + 1..samples.size { samples[i].stretch.bottom <= samples[j].stretch.top }
+  }
+}
+
+spec fn StoredHole.batch_from(self, from: Meters) -> [SampledRock] {
+  rest = @samples.filter(sample => sample.stretch.top >= from)
+  rest[..min(rest.size, batch_size)]
+}
+
+// The first `count` samples begin above `depth`, and the rest don't.
+spec fn StoredHole.is_split_at(self, count: Int, depth: Meters) -> Bool {
+  0 <= count <= @samples.size
+    and every i, sample in @samples { (sample.stretch.top >= depth) == (i >= count) }
+}
+
+spec fn StoredHole.counted(self) -> [Counted] { @samples.map(sample => sample.counted(@log)) }
+
+spec fn SampledRock.counted(self, log: DrillLog) -> Counted {
+  Counted {
+    log,
+    stretch: @stretch,
+    contents: if @assay is some(assay) { assay.value.ppm } else { Map() },
+  }
+}
+
+proof fn batch_is_next(hole: StoredHole, done: Int, reached: Meters) {
+  require hole.is_split_at(done, reached)
+  claim identical(
+    hole.batch_from(reached),
+    hole.samples[done..min(done + batch_size, hole.samples.size)],
+  )
+
+  prove hole.samples[..done].filter(sample => sample.stretch.top >= reached).size == 0
+  prove identical(
+    hole.samples[done..].filter(sample => sample.stretch.top >= reached),
+    hole.samples[done..],
+  )
+  prove identical(hole.samples, hole.samples[..done] + hole.samples[done..])
 }
