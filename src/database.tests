@@ -1,9 +1,7 @@
 // The database keeps the main rules by itself, so these tests go around the routes.
 import keys
 import sql
-import server/db { Db }
 import server/scenarios
-import server/test_db
 import ./sketches { interval, span }
 import ./team { accept, add_hole, add_sample, admin, record_result, with_server }
 
@@ -11,10 +9,7 @@ with scenarios
 with keys.Keys, KeyChecks = team.fake_keys()
 
 fn is_refused(statement: Sql) -> Bool {
-  with db.Pool = db.new_pool(), Db = test_db.of_scene() {
-    db.transaction(tx => tx.execute(db.unchecked(statement))) catch _ { return true }
-  }
-
+  team.write_directly(statement) catch _ { return true }
   false
 }
 

@@ -1,12 +1,14 @@
 // Runs random work on both the server and a plain model, which keeps a cell for each centimeter
-// of a tiny hole and has no intervals at all. The model calls none of the server's code.
-import json
+// of a hole and has no intervals at all. The model calls none of the server's code.
+import format { Flat }
+import json { Json }
 import keys
 import random
-import server/scenarios
+import server/scenarios { Reply }
+import ./assays { Ppm }
 import ./depths { Meters, Span }
 import ./drill_log { Description, Interval }
-import ./team { add_hole, add_photo, admin, approve, correct, describe, record_result }
+import ./team { add_hole, add_photo, admin, approve, correct, describe, details, record_result }
 
 with scenarios
 with keys.Keys, KeyChecks = team.fake_keys()
@@ -19,10 +21,29 @@ table Rock | rock_type: Str | color: Str {
   pink     | "granite"      | "pink"
 }
 
+const metals: List<Text> = ["Au", "Cu", "U"]
+
+// In units of 0.0001 ppm. It's empty for a sample that has no result.
+type Contents = Map<Text, Int>
+
+fn random_contents(edit rng: random.Rng) -> Contents {
+  var contents = Contents()
+  for metal in metals {
+    most = [3, 1_000, 10_000_000_000][rng.below(3)]
+    if rng.below(2) == 0 { contents[metal] = rng.below(most + 1) }
+  }
+
+  contents
+}
+
+fn in_ppm(contents: Contents) -> Map<Text, Ppm> {
+  Map.of_pairs(contents.map((metal, units) => (copy metal, Ppm.units(units))))
+}
+
 type Action =
   | describe(top: Int, rocks: List<Rock?>)
   | shift(top: Int, length: Int, new_top: Int)
-  | sample(top: Int, length: Int, gold: u8?)
+  | sample(top: Int, length: Int, contents: Contents)
   | photograph(top: Int, length: Int)
 
 fn random_action(edit rng: random.Rng) -> Action {
@@ -31,14 +52,24 @@ fn random_action(edit rng: random.Rng) -> Action {
   match rng.below(8) {
     0..=2 => :describe(top, List.filled_by(length, _ => Rock.all.get(rng.below(4))))
     3..=5 => :shift(top, length, (top + rng.below(7) - 3).clamp(0, hole_size - length))
-    6 => :sample(top, min(length, 3), if rng.below(4) == 0 { none } else { u8(rng.below(256)) })
+    6 => :sample(top, min(length, 3), random_contents(edit rng))
     else => :photograph(top, length)
   }
 }
 
-// Samples and photographs are known by their position in the order of arrival.
+// Samples and photographs are known by their ids.
 data Cell { rock: Rock? = none, sample: Int? = none, photos: List<Int> = [] }
-data Model { cells: List<Cell>, gold: List<u8?> = [], photo_count: Int = 0 }
+
+data Model {
+  hole: Text,
+  cells: List<Cell>,
+  results: Map<Int, Contents> = Map(),
+  photo_ids: List<Int> = [],
+}
+
+fn Model.new(name: Str, size: Int) -> Model {
+  Model { hole: add_hole(admin(), name), cells: List.filled(size, Cell {}) }
+}
 
 fn centimeters(top: Int, length: Int) -> Span {
   Span { top: Meters.units(top), bottom: Meters.units(top + length) }
@@ -65,7 +96,8 @@ fn Model.shift(edit self, top: Int, length: Int, new_top: Int) -> Bool {
   true
 }
 
-fn Model.act(edit self, hole: Str, action: Action) {
+fn Model.act(edit self, action: Action) {
+  before = copy self
   match action {
     :describe(top, rocks) => {
       var intervals = List<Interval>()
@@ -74,40 +106,82 @@ fn Model.act(edit self, hole: Str, action: Action) {
         if rock is some(known) { intervals.push(interval_of(known, top + at, 1)) }
       }
 
-      expect approve(admin(), describe(admin(), hole, centimeters(top, rocks.size), intervals))
-          .status()
-        == 200
+      @check_approval(before, describe(admin(), @hole, centimeters(top, rocks.size), intervals))
     }
     :shift(top, length, new_top) => {
-      proposed = correct(admin(), hole, centimeters(top, length), Meters.units(new_top))
+      proposed = correct(admin(), @hole, centimeters(top, length), Meters.units(new_top))
       if new_top == top {
         expect proposed.status() == 400
       } else if @shift(top, length, new_top) {
-        expect approve(admin(), proposed).status() == 200
+        @check_approval(before, proposed)
       } else {
         expect proposed.text_at("code") == "sample_in_the_way"
       }
     }
-    :sample(top, length, gold) => {
-      body = json.object().put("number", "{@gold.size}").put("stretch", centimeters(top, length))
-      added = admin().post("{hole}/samples", body.finish())
+    :sample(top, length, contents) => {
+      body = json.object().put("number", "{@results.size}").put("stretch", centimeters(top, length))
+      added = admin().post("{@hole}/samples", body.finish())
       if @cells[top..top + length].any(cell => cell.sample is not none) {
         expect added.text_at("code") == "already_sampled"
         return
       }
 
-      for at in top..top + length { @cells[at].sample = @gold.size + 1 }
-      @gold.push(gold)
-      if gold is some(ppm) {
-        expect record_result(added, "\{\"Au\":{ppm}}").status() == 204
+      for at in top..top + length { @cells[at].sample = added.int_at("id") }
+      @results[added.int_at("id")] = contents
+      if not contents.is_empty() {
+        expect record_result(added, json.encode(in_ppm(contents))).status() == 204
       }
     }
     :photograph(top, length) => {
-      @photo_count += 1
-      expect add_photo(hole, centimeters(top, length)).int_at("id") == @photo_count
-      for at in top..top + length { @cells[at].photos.push(@photo_count) }
+      id = add_photo(@hole, centimeters(top, length)).int_at("id")
+      @photo_ids.push(id)
+      for at in top..top + length { @cells[at].photos.push(id) }
     }
   }
+}
+
+// Returns the runs of neighboring cells that pass a test.
+fn Model.stretches_where(self, is_wanted: fn(Cell) -> Bool) -> List<Span> {
+  var top = 0, stretches = List<Span>()
+  for run in @cells.chunks_by(cell => is_wanted(cell)) {
+    if is_wanted(run[0]) { stretches.push(centimeters(top, run.size)) }
+    top += run.size
+  }
+
+  stretches
+}
+
+fn Model.depths_of(self, sample: Int) -> List<Span> {
+  @stretches_where(cell => cell.sample == sample)
+}
+
+// Returns the depths and the rock type of each run of described rock that has some of the sample.
+fn Model.links_of(self, sample: Int) -> List<(Span, Text)> {
+  var top = 0, links = List<(Span, Text)>()
+  for run in @cells.chunks_by(cell => cell.rock) {
+    if run[0].rock is some(rock) and run.any(cell => cell.sample == sample) {
+      links.push((centimeters(top, run.size), rock.rock_type))
+    }
+
+    top += run.size
+  }
+
+  links
+}
+
+fn Model.check_approval(self, before: Model, proposed: Reply) {
+  expect approve(admin(), proposed).status() == 200
+  var samples = before.cells.filter_map(cell => cell.sample)
+  samples.dedup()
+  moved = samples.filter(id => @depths_of(id) != before.depths_of(id))
+  relinked = samples.filter(id => moved.has(id) or @links_of(id) != before.links_of(id))
+
+  shown = details(proposed)
+  expect shown.json_at("effect.moved_sample_ids") == json.encode(moved)
+  expect List.filled_by(
+    shown.int_at("effect.relinked.size"),
+    i => shown.int_at("effect.relinked.{i}.id"),
+  ) == relinked
 }
 
 fn Model.is_flagged(self, sample: Int) -> Bool {
@@ -115,8 +189,8 @@ fn Model.is_flagged(self, sample: Int) -> Bool {
   cells.any(cell => cell.rock != cells[0].rock)
 }
 
-fn Model.check_intervals(self, hole: Str) {
-  listed = admin().get("{hole}/intervals")
+fn Model.check_intervals(self) {
+  listed = admin().get("{@hole}/intervals")
   var top = 0, count = 0
   for run in @cells.chunks_by(cell => cell.rock) {
     if run[0].rock is some(rock) {
@@ -137,14 +211,19 @@ fn Model.check_intervals(self, hole: Str) {
   expect listed.int_at("items.size") == count
 }
 
-fn Model.check_samples(self, hole: Str) {
-  listed = admin().get("{hole}/samples")
+fn Model.check_samples(self) {
+  listed = admin().get("{@hole}/samples")
   var top = 0, count = 0
   for run in @cells.chunks_by(cell => cell.sample) {
     if run[0].sample is some(id) {
       expect listed.int_at("items.{count}.id") == id
       expect listed.json_at("items.{count}.stretch") == json.encode(centimeters(top, run.size))
       expect listed.json_at("items.{count}.crosses_boundary") == "{@is_flagged(id)}"
+      if not @results[id].is_empty() {
+        expect json.decode<Map<Text, Ppm>>(listed.json_at("items.{count}.result.ppm"))
+          == in_ppm(@results[id])
+      }
+
       count += 1
     }
 
@@ -154,46 +233,141 @@ fn Model.check_samples(self, hole: Str) {
   expect listed.int_at("items.size") == count
 }
 
-fn Model.check_report(self) {
-  report = admin().get("/report")
-  rock_types: List<Str?> = ["basalt", "granite", none]
+fn Model.check_photos(self) {
+  listed = admin().get("{@hole}/photos")
+  expect listed.int_at("items.size") == @photo_ids.size
+  for at, id in @photo_ids {
+    expect listed.json_at("items.{at}.stretches")
+      == json.encode(@stretches_where(cell => cell.photos.has(id)))
+  }
+}
+
+data SampledCell { rock_type: Text?, is_flagged: Bool, contents: Contents }
+
+fn Model.sampled_cells(self) -> List<SampledCell> {
+  var sampled = List<SampledCell>()
+  for run in @cells.chunks_by(cell => cell.sample) {
+    id = run[0].sample else continue
+    is_flagged = run.any(cell => cell.rock != run[0].rock)
+    for cell in run {
+      sampled.push(SampledCell {
+        rock_type: cell.rock?.rock_type,
+        is_flagged,
+        contents: @results[id],
+      })
+    }
+  }
+
+  sampled
+}
+
+fn check_report(path: Str, models: [Model]) {
+  report = admin().get(path)
+  all_sampled = models.flat_map(model => model.sampled_cells())
+  expect report.json_at("sampled_length") == "{Meters.units(all_sampled.size)}"
+
+  rock_types: List<Text?> = ["basalt", "granite", none]
   var count = 0
   for rock_type in rock_types {
-    // This has a sample for each centimeter.
-    sampled =
-      @cells.filter(cell => cell.rock?.rock_type == rock_type).filter_map(cell => cell.sample)
+    sampled = all_sampled.filter(cell => cell.rock_type == rock_type)
     if sampled.is_empty() { continue }
     line = "rock_types.{count}"
     count += 1
     expect report.json_at("{line}.rock_type") == json.encode(rock_type)
     expect report.json_at("{line}.sampled_length") == "{Meters.units(sampled.size)}"
     expect report.json_at("{line}.flagged_length")
-      == "{Meters.units(sampled.count(id => @is_flagged(id)))}"
-
-    gold = sampled.filter_map(id => @gold[id - 1])
-    if gold.is_empty() {
-      expect report.json_at("{line}.metals") == "\{}"
-    } else {
-      average = F64(gold.sum(ppm => Int(ppm))) / F64(gold.size)
-      expect report.json_at("{line}.metals.Au.assayed_length") == "{Meters.units(gold.size)}"
-      expect report.json_at("{line}.metals.Au.average_ppm") == average.to_fixed(4)
-    }
+      == "{Meters.units(sampled.count(cell => cell.is_flagged))}"
+    expect report.json_at("{line}.metals") == metals_json(sampled)
   }
 
   expect report.int_at("rock_types.size") == count
+}
+
+fn metals_json(sampled: [SampledCell]) -> Text {
+  var lines = json.object()
+  for metal in metals {
+    contents = sampled.filter_map(cell => cell.contents.get(metal))
+    if contents.is_empty() { continue }
+    average = Ppm.units(contents.sum()).div(contents.size, :half_up)
+    line =
+      json.object().put("assayed_length", Meters.units(contents.size)).put("average_ppm", average)
+    lines = lines.object(metal, line)
+  }
+
+  lines.finish()
 }
 
 test "the server agrees with a list of centimeters" {
   set_time_limit(5m)
   var rng = random.new(each(0..12))
   team.with_server(() => {
-    hole = add_hole(admin(), "DH-1")
-    var model = Model { cells: List.filled(hole_size, Cell {}) }
-    for _ in 0..40 {
-      model.act(hole, random_action(edit rng))
-      model.check_intervals(hole)
-      model.check_samples(hole)
-      model.check_report()
+    var models = [Model("DH-1", hole_size), Model("DH-2", hole_size)]
+    for step in 0..60 {
+      // The first hole has two steps in three, so that its changes pile up.
+      models[step % 3 / 2].act(random_action(edit rng))
+      for model in models {
+        model.check_intervals()
+        model.check_samples()
+        model.check_photos()
+      }
+
+      check_report("/report", models)
     }
+
+    check_report("/report?hole=2", models[1..])
+  })
+}
+
+// Goes straight to the database, to save time. The samples' ids are in no order of depth, and most
+// of them touch the next.
+fn Model.add_many_samples(edit self, hole_id: Int, count: Int, edit rng: random.Rng) {
+  var top = 0, rows = List<SampleRow>()
+  for at in 0..count {
+    (id, length) = (hole_id * 10_000 + at * 7_919 % 10_000, 1 + rng.below(3))
+    contents = random_contents(edit rng)
+    for cell in top..top + length { @cells[cell].sample = id }
+    assay: Text? = if contents.is_empty() {
+      none
+    } else {
+      "\{\"ppm\":{json.encode(in_ppm(contents))}}"
+    }
+
+    rows.push(SampleRow {
+      id,
+      number: "{id}",
+      hole_id,
+      stretch: Flat(centimeters(top, length)),
+      assay,
+    })
+
+    @results[id] = contents
+    top += length + rng.below(5) / 4
+  }
+
+  team.write_directly("""
+    insert into sample (id, number, hole_id, top, bottom, assay)
+    select id, number, hole_id, top, bottom, assay::jsonb from json_to_recordset({json.encode(rows)}::json)
+      as (id bigint, number text, hole_id bigint, top numeric, bottom numeric, assay text)
+    """)
+}
+
+data SampleRow is Json { id: Int, number: Text, hole_id: Int, stretch: Flat<Span>, assay: Text? }
+
+// The report reads 500 samples at a time.
+test "the report agrees with the model on holes that end just before, at and after a batch" {
+  set_time_limit(5m)
+  var rng = random.new(1)
+  team.with_server(() => {
+    var models = List<Model>()
+    for at, count in [499, 500, 0, 501, 1_000, 1_001] {
+      var model = Model("DH-{at + 1}", 4 * count + 8)
+      beds = List.filled_by(count + 2, _ => Rock.all.get(rng.below(4)))
+      model.act(:describe(0, beds.flat_map(rock => List.filled(4, rock))))
+      model.add_many_samples(at + 1, count, edit rng)
+      check_report("/report?hole={at + 1}", [model])
+      models.push(model)
+    }
+
+    check_report("/report", models)
   })
 }

@@ -1,7 +1,8 @@
 // Helpers for the tests that run the real server beside an empty database.
 import json
 import keys { FakeKeys }
-import server/db { Schema }
+import sql
+import server/db { Db, Schema }
 import server/scenarios { Reply, TestClient, as_user }
 import server/test_db
 import ./database
@@ -85,4 +86,11 @@ pub const jpeg: List<u8> = [0xFF, 0xD8, 0xFF, 0xE0, 0, 1, 2]
 
 pub fn add_photo(hole: Str, stretch: Span) -> Reply {
   admin().call_with_bytes("POST", "{hole}/photos?top={stretch.top}&bottom={stretch.bottom}", jpeg)
+}
+
+// Sends a statement straight to the database, as another program might.
+pub fn write_directly(statement: Sql) {
+  with db.Pool = db.new_pool(), Db = test_db.of_scene() {
+    db.transaction(tx => tx.execute(db.unchecked(statement)))
+  }
 }
