@@ -114,5 +114,39 @@ pub Migrations is db.Schema {
         create index photo_stretch_by_hole on photo_stretch (hole_id)
         """,
     ),
+    // The service never stored identical neighbors, but another program may have. The rows of one
+    // run all have the same length of other rock above them.
+    db.step(
+      "join_stored_neighbors",
+      """
+        create temporary table run on commit drop as
+          select hole_id, min(top) as top, max(bottom) as bottom
+          from (
+            select *, bottom - sum(bottom - top) over (
+              partition by hole_id, rock_type, color, grain_size, alteration, notes order by top
+            ) as other_rock_above
+            from rock_interval) measured
+          group by hole_id, rock_type, color, grain_size, alteration, notes, other_rock_above
+          having count(*) > 1;
+        delete from rock_interval part using run
+          where part.hole_id = run.hole_id and part.top > run.top and part.top < run.bottom;
+        update rock_interval part set bottom = run.bottom from run
+          where part.hole_id = run.hole_id and part.top = run.top
+        """,
+    ),
+    // A new descriptive field has to be added to this rule too.
+    db_rules.always(
+      "identical_neighbors_are_joined",
+      "hole",
+      """
+        not exists (
+          select 1 from (
+            select bottom, rock_type, color, grain_size, alteration, notes
+            from rock_interval where hole_id = hole.id
+            intersect
+            select top, rock_type, color, grain_size, alteration, notes
+            from rock_interval where hole_id = hole.id) shared_edge)
+        """,
+    ),
   ]
 }

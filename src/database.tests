@@ -1,16 +1,26 @@
 // The database keeps the main rules by itself, so these tests go around the routes.
 import keys
 import sql
+import server/db { Schema }
 import server/scenarios
+import server/test_db
+import ./database
+import ./drill_log { Description, Interval }
+import ./main
 import ./sketches { interval, span }
 import ./team { accept, add_hole, add_sample, admin, record_result, with_server }
 
 with scenarios
 with keys.Keys, KeyChecks = team.fake_keys()
 
-fn is_refused(statement: Sql) -> Bool {
-  team.write_directly(statement) catch _ { return true }
-  false
+// Returns why the database refused the statement, so that a slip in it can't pass for a rule.
+fn refusal(statement: Sql) -> Text? {
+  team.write_directly(statement) catch e { return "{e.detail()}" }
+  none
+}
+
+fn breaks(rule: Str, statement: Sql) -> Bool {
+  refusal(statement) is some(why) and why.contains(rule)
 }
 
 test "the database refuses a write that would break a rule" {
@@ -20,17 +30,68 @@ test "the database refuses a write that would break a rule" {
     _ = record_result(add_sample(hole, span(1, 2)), `{"Au":1}`)
     _ = add_sample(hole, span(3, 4))
 
-    expect is_refused("update rock_interval set bottom = 5.01 where top = 0")
-    expect not is_refused("update rock_interval set bottom = 4.99 where top = 0")
-    expect is_refused("update sample set top = 1.99, bottom = 2.99 where id = 2")
-    expect not is_refused("update sample set top = 2, bottom = 3 where id = 2")
-    expect is_refused("update sample set bottom = 1.99 where id = 1")
-    expect is_refused("update sample set assay = null where id = 1")
-    expect is_refused(
-      "update sample set assay = jsonb_set(assay, array['ppm', 'Au'], '2') where id = 1"
+    expect breaks("intervals_never_overlap", "update rock_interval set bottom = 5.01 where top = 0")
+    expect refusal("update rock_interval set bottom = 4.99 where top = 0") is none
+    expect breaks(
+      "samples_never_overlap",
+      "update sample set top = 1.99, bottom = 2.99 where id = 2",
     )
-    expect is_refused("delete from sample where id = 1")
-    expect not is_refused("delete from sample where id = 2")
-    expect is_refused("update change set status = 'pending'")
+    expect refusal("update sample set top = 2, bottom = 3 where id = 2") is none
+    expect breaks("sample_keeps_its_length", "update sample set bottom = 1.99 where id = 1")
+    expect breaks("result_is_never_altered", "update sample set assay = null where id = 1")
+    expect breaks(
+      "result_is_never_altered",
+      "update sample set assay = jsonb_set(assay, array['ppm', 'Au'], '2') where id = 1",
+    )
+    expect breaks("result_is_never_deleted", "delete from sample where id = 1")
+    expect refusal("delete from sample where id = 2") is none
+    expect breaks("decision_is_final", "update change set status = 'pending'")
+  })
+}
+
+test "the database refuses identical neighbors, whichever of them is written" {
+  with_server(() => {
+    accept(add_hole(admin(), "DH-1"), [interval(1, 5, "till"), interval(5, 9, "shale")])
+    rule = "identical_neighbors_are_joined"
+    expect breaks(rule, "update rock_interval set rock_type = 'till' where top = 5")
+    expect breaks(rule, "update rock_interval set rock_type = 'shale' where top = 1")
+    expect breaks(rule, "insert into rock_interval values (1, 0, 1, 'till', '', '', '', '')")
+    expect breaks(rule, "insert into rock_interval values (1, 9, 10, 'shale', '', '', '', '')")
+    expect refusal("insert into rock_interval values (1, 0, 0.99, 'till', '', '', '', '')") is none
+  })
+}
+
+test "neighbors that differ in any one field are stored apart, and read back as they were" {
+  other = each(
+    Description { rock_type: "b" },
+    Description { rock_type: "a", color: " " },
+    Description { rock_type: "a", grain_size: "fine" },
+    Description { rock_type: "a", alteration: "sericite" },
+    Description { rock_type: "a", notes: "faulted" },
+  )
+  with_server(() => {
+    hole = add_hole(admin(), "DH-1")
+    neighbors = [interval(0, 1, "a"), Interval { top: 1, bottom: 2, description: other }]
+    for neighbor in neighbors { accept(hole, [neighbor]) }
+    expect team.intervals_of(hole) == neighbors
+  })
+}
+
+test "identical neighbors that were already stored are joined when the server starts" {
+  rows: Sql = """
+    insert into hole (name) values ('DH-1'), ('DH-2');
+    insert into rock_interval values
+      (1, 0, 1, 'till', '', '', '', ''), (1, 1, 2, 'till', '', '', '', ''), (1, 2, 3, 'till', '', '', '', ''),
+      (1, 3, 4, 'till', '', '', '', 'wet'), (1, 4, 5, 'till', '', '', '', ''),
+      (1, 5.01, 6, 'till', '', '', '', ''), (1, 6, 7, 'till', '', '', '', ''),
+      (2, 1, 2, 'till', '', '', '', ''), (2, 7, 8, 'till', '', '', '', '')
+    """
+  before_the_rule = database.Migrations.steps[..14]
+  test_db.run(main.main, before_the_rule, inserts: [rows], () => {
+    expect team.outline("/holes/1")
+      == ["0.00-3.00 till", "3.00-4.00 till", "4.00-5.00 till", "5.01-7.00 till"]
+    expect team.outline("/holes/2") == ["1.00-2.00 till", "7.00-8.00 till"]
+    accept("/holes/1", [interval(1.5, 2.5, "shale")])
+    expect team.outline("/holes/1")[..3] == ["0.00-1.50 till", "1.50-2.50 shale", "2.50-3.00 till"]
   })
 }

@@ -69,8 +69,23 @@ pub fn DrillLog.of(intervals: [Interval]) -> DrillLog? {
     }
   }
 
+  // It joins nothing that's joined already, and otherwise it has fewer intervals than it was given.
+  claim if result is some(log) {
+    if are_joined(intervals) {
+      log.intervals == intervals
+    } else {
+      log.intervals.size < intervals.size
+    }
+  }
+
   var log = DrillLog {}
   for at, interval in intervals {
+    invariant if are_joined(intervals[..at]) {
+      log.intervals == intervals[..at]
+    } else {
+      log.intervals.size < at
+    }
+
     invariant log.end() == if at == 0 { 0 } else { intervals[at - 1].bottom }
 
     if interval.top < log.end() { return none }
@@ -157,6 +172,12 @@ fn DrillLog.append_part(
 fn DrillLog.append(edit self, interval: Interval) {
   require @end() <= interval.top
   claim @end() == interval.bottom
+  claim if are_joined(old @intervals + [interval]) {
+    @intervals == old @intervals + [interval]
+  } else {
+    @intervals.size == old @intervals.size
+  }
+
   claim every depth: Meters, description: Description {
     says(@intervals, depth, description)
       == (says(old @intervals, depth, description)

@@ -11,7 +11,16 @@ import ./shifts { Shift }
 
 pub fn load(edit tx: Tx, hole_id: Int) -> DrillLog {
   rows = tx.all<Interval>("select * from {access.intervals(hole_id)} order by top")
-  DrillLog.of(rows) else panic("a constraint keeps a hole's intervals apart")
+  as_stored(rows)
+}
+
+// `save` deletes rows by the tops of the log's intervals, so those have to be the stored rows.
+fn as_stored(rows: [Interval]) -> DrillLog {
+  claim result.intervals == rows
+
+  log = DrillLog.of(rows) else panic("a constraint keeps a hole's intervals apart")
+  if log.intervals.size != rows.size { panic("a rule keeps a hole's identical neighbors joined") }
+  log
 }
 
 pub fn describes_any_of(edit tx: Tx, hole_id: Int, span: Span) -> Bool {
