@@ -148,5 +148,20 @@ pub Migrations is db.Schema {
             from rock_interval where hole_id = hole.id) shared_edge)
         """,
     ),
+    db_rules.on_insert("change_begins_pending", "change", "new.status = 'pending'"),
+    db_rules.on_update(
+      "only_a_senior_decides",
+      "change",
+      "exists (select 1 from account where id = new.decided_by and role in ('senior', 'admin'))",
+    ),
+    db_rules.on_update(
+      "proposal_is_never_edited",
+      "change",
+      """
+        (new.hole_id, new.request, new.top, new.bottom, new.proposed_by)
+          = (old.hole_id, old.request, old.top, old.bottom, old.proposed_by)
+        """,
+    ),
+    db_rules.on_delete("decision_is_never_deleted", "change", "old.status = 'pending'"),
   ]
 }

@@ -8,7 +8,9 @@ import ./database
 import ./drill_log { Description, Interval }
 import ./main
 import ./sketches { interval, span }
-import ./team { accept, add_hole, add_sample, admin, record_result, with_server }
+import ./team {
+  accept, add_account, add_hole, add_sample, admin, describe, record_result, with_server,
+}
 
 with scenarios
 with keys.Keys, KeyChecks = team.fake_keys()
@@ -46,6 +48,32 @@ test "the database refuses a write that would break a rule" {
     expect breaks("result_is_never_deleted", "delete from sample where id = 1")
     expect refusal("delete from sample where id = 2") is none
     expect breaks("decision_is_final", "update change set status = 'pending'")
+  })
+}
+
+fn decision(status: Str, account_id: Int?) -> Sql {
+  "update change set status = {status}, decided_by = {account_id}, decided_at = now()"
+}
+
+test "the database takes a decision only from a senior geologist, on a change as it was proposed" {
+  status = each("approved", "rejected", "superseded")
+  with_server(() => {
+    (gil, _) = (add_account("gil", "geologist"), add_account("sue", "senior"))
+    _ = describe(gil, add_hole(gil, "DH-1"), span(0, 1), [])
+    expect breaks("only_a_senior_decides", decision(status, 2))
+    expect breaks("only_a_senior_decides", decision(status, none))
+    expect breaks("proposal_is_never_edited", "{decision(status, 3)}, bottom = 2")
+    expect breaks("proposal_is_never_edited", "{decision(status, 3)}, request = 'null'")
+    expect breaks(
+      "change_begins_pending",
+      """
+        insert into change (hole_id, request, top, bottom, reason, proposed_by, status, decided_by)
+        values (1, 'null', 0, 1, '', 2, {status}, 3)
+        """,
+    )
+
+    expect refusal(decision(status, 3)) is none
+    expect breaks("decision_is_never_deleted", "delete from change")
   })
 }
 
