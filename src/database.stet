@@ -163,5 +163,57 @@ pub Migrations is db.Schema {
         """,
     ),
     db_rules.on_delete("decision_is_never_deleted", "change", "old.status = 'pending'"),
+    // now() is when the transaction began, so `decided_at = now()` means that this same transaction
+    // made the decision. An approval can't be used again later.
+    db.step(
+      "index_change_by_decision",
+      "create index concurrently if not exists change_by_decision on change (hole_id, decided_at)",
+    ),
+    db_rules.on_insert(
+      "interval_is_added_by_an_approval",
+      "rock_interval",
+      """
+        exists (
+          select 1 from change
+          where hole_id = new.hole_id and status = 'approved' and decided_at = now()
+            and top <= new.bottom and new.top <= bottom)
+        """,
+    ),
+    db_rules.on_delete(
+      "interval_is_removed_by_an_approval",
+      "rock_interval",
+      """
+        exists (
+          select 1 from change
+          where hole_id = old.hole_id and status = 'approved' and decided_at = now()
+            and top <= old.bottom and old.top <= bottom)
+        """,
+    ),
+    db_rules.on_update(
+      "interval_is_changed_by_an_approval",
+      "rock_interval",
+      """
+        new.hole_id = old.hole_id and exists (
+          select 1 from change
+          where hole_id = old.hole_id and status = 'approved' and decided_at = now()
+            and top <= least(old.bottom, new.bottom) and greatest(old.top, new.top) <= bottom)
+        """,
+    ),
+    db_rules.on_update(
+      "sample_is_moved_by_an_approval",
+      "sample",
+      """
+        new.top = old.top or exists (
+          select 1 from change
+          where hole_id = old.hole_id and status = 'approved' and decided_at = now()
+            and request ->> 'kind' = 'shift'
+            and top <= least(old.top, new.top) and greatest(old.bottom, new.bottom) <= bottom)
+        """,
+    ),
+    db_rules.on_update(
+      "sample_keeps_its_hole_and_number",
+      "sample",
+      "new.hole_id = old.hole_id and new.number = old.number",
+    ),
   ]
 }

@@ -2,14 +2,14 @@
 import keys
 import sql
 import server/db { Schema }
-import server/scenarios
+import server/scenarios { Reply }
 import server/test_db
 import ./database
 import ./drill_log { Description, Interval }
 import ./main
 import ./sketches { interval, span }
 import ./team {
-  accept, add_account, add_hole, add_sample, admin, describe, record_result, with_server,
+  accept, add_account, add_hole, add_sample, admin, correct, describe, record_result, with_server,
 }
 
 with scenarios
@@ -25,6 +25,16 @@ fn breaks(rule: Str, statement: Sql) -> Bool {
   refusal(statement) is some(why) and why.contains(rule)
 }
 
+// Returns a statement that also decides the proposed change.
+fn deciding(proposed: Reply, status: Str, statement: Sql) -> Sql {
+  "with decided as ({decision(status, 1)} where id = {proposed.int_at("id")}) {statement}"
+}
+
+// Returns a statement that also approves a new correction, which reaches all of the first hole.
+fn approving(statement: Sql) -> Sql {
+  deciding(correct(admin(), "/holes/1", span(0, 100), 1), "approved", statement)
+}
+
 test "the database refuses a write that would break a rule" {
   with_server(() => {
     hole = add_hole(admin(), "DH-1")
@@ -32,19 +42,25 @@ test "the database refuses a write that would break a rule" {
     _ = record_result(add_sample(hole, span(1, 2)), `{"Au":1}`)
     _ = add_sample(hole, span(3, 4))
 
-    expect breaks("intervals_never_overlap", "update rock_interval set bottom = 5.01 where top = 0")
-    expect refusal("update rock_interval set bottom = 4.99 where top = 0") is none
+    expect breaks(
+      "intervals_never_overlap",
+      approving("update rock_interval set bottom = 5.01 where top = 0"),
+    )
+    expect refusal(approving("update rock_interval set bottom = 4.99 where top = 0")) is none
     expect breaks(
       "samples_never_overlap",
-      "update sample set top = 1.99, bottom = 2.99 where id = 2",
+      approving("update sample set top = 1.99, bottom = 2.99 where id = 2"),
     )
-    expect refusal("update sample set top = 2, bottom = 3 where id = 2") is none
+    expect refusal(approving("update sample set top = 2, bottom = 3 where id = 2")) is none
     expect breaks("sample_keeps_its_length", "update sample set bottom = 1.99 where id = 1")
     expect breaks("result_is_never_altered", "update sample set assay = null where id = 1")
     expect breaks(
       "result_is_never_altered",
       "update sample set assay = jsonb_set(assay, array['ppm', 'Au'], '2') where id = 1",
     )
+    expect breaks("sample_keeps_its_hole_and_number", "update sample set number = 'x' where id = 1")
+    _ = add_hole(admin(), "DH-2")
+    expect breaks("sample_keeps_its_hole_and_number", "update sample set hole_id = 2 where id = 1")
     expect breaks("result_is_never_deleted", "delete from sample where id = 1")
     expect refusal("delete from sample where id = 2") is none
     expect breaks("decision_is_final", "update change set status = 'pending'")
@@ -77,15 +93,72 @@ test "the database takes a decision only from a senior geologist, on a change as
   })
 }
 
+// The statement writes an interval of the first hole, from 2 m to 4 m. An earlier approval doesn't
+// allow that, and nor does a rejection, or an approval somewhere else.
+fn check_needs_approval(rule: Str, statement: Sql) {
+  (hole, other) = ("/holes/1", "/holes/2")
+  expect breaks(rule, statement)
+  expect breaks(rule, deciding(describe(admin(), hole, span(2, 4), []), "rejected", statement))
+  for (path, stretch) in [(other, span(2, 4)), (hole, span(0, 1.99)), (hole, span(4.01, 9))] {
+    expect breaks(rule, deciding(describe(admin(), path, stretch, []), "approved", statement))
+  }
+
+  expect refusal(deciding(describe(admin(), hole, span(2, 4), []), "approved", statement)) is none
+}
+
+test "the database lets an interval be written only as a change that touches it is approved" {
+  with_server(() => {
+    for name in ["DH-1", "DH-2"] { _ = add_hole(admin(), name) }
+    check_needs_approval(
+      "interval_is_added_by_an_approval",
+      "insert into rock_interval values (1, 2, 4, 'till', '', '', '', '')",
+    )
+    check_needs_approval(
+      "interval_is_changed_by_an_approval",
+      "update rock_interval set notes = 'x'",
+    )
+    check_needs_approval("interval_is_removed_by_an_approval", "delete from rock_interval")
+  })
+}
+
+test "the database lets a sample move only within a correction, as that's approved" {
+  with_server(() => {
+    (hole, other) = (add_hole(admin(), "DH-1"), add_hole(admin(), "DH-2"))
+    _ = add_sample(hole, span(2, 3))
+    rule = "sample_is_moved_by_an_approval"
+    move: Sql = "update sample set top = 3, bottom = 4"
+    expect breaks(rule, move)
+    expect breaks(rule, deciding(correct(admin(), hole, span(2, 3), 3), "rejected", move))
+    for proposed in [
+      describe(admin(), hole, span(0, 9), []),
+      correct(admin(), other, span(2, 3), 3),
+      correct(admin(), hole, span(2, 3), 2.99),
+      correct(admin(), hole, span(3, 4), 4),
+    ] {
+      expect breaks(rule, deciding(proposed, "approved", move))
+    }
+
+    expect refusal(deciding(correct(admin(), hole, span(2, 3), 3), "approved", move)) is none
+  })
+}
+
 test "the database refuses identical neighbors, whichever of them is written" {
   with_server(() => {
     accept(add_hole(admin(), "DH-1"), [interval(1, 5, "till"), interval(5, 9, "shale")])
     rule = "identical_neighbors_are_joined"
-    expect breaks(rule, "update rock_interval set rock_type = 'till' where top = 5")
-    expect breaks(rule, "update rock_interval set rock_type = 'shale' where top = 1")
-    expect breaks(rule, "insert into rock_interval values (1, 0, 1, 'till', '', '', '', '')")
-    expect breaks(rule, "insert into rock_interval values (1, 9, 10, 'shale', '', '', '', '')")
-    expect refusal("insert into rock_interval values (1, 0, 0.99, 'till', '', '', '', '')") is none
+    expect breaks(rule, approving("update rock_interval set rock_type = 'till' where top = 5"))
+    expect breaks(rule, approving("update rock_interval set rock_type = 'shale' where top = 1"))
+    expect breaks(
+      rule,
+      approving("insert into rock_interval values (1, 0, 1, 'till', '', '', '', '')"),
+    )
+    expect breaks(
+      rule,
+      approving("insert into rock_interval values (1, 9, 10, 'shale', '', '', '', '')"),
+    )
+    expect refusal(
+      approving("insert into rock_interval values (1, 0, 0.99, 'till', '', '', '', '')")
+    ) is none
   })
 }
 

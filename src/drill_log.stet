@@ -192,3 +192,42 @@ fn DrillLog.append(edit self, interval: Interval) {
     @intervals.push(interval)
   }
 }
+
+// A log has only one way to divide what it says into intervals. So if another log says the same
+// through an interval and a centimeter to either side, it has that very interval.
+pub proof fn interval_is_shared(log: DrillLog, other: DrillLog, interval: Interval) {
+  require log.intervals.has(interval)
+  require every depth: Meters, description: Description {
+    if interval.top - 0.01 <= depth <= interval.bottom {
+      says(log.intervals, depth, description) == says(other.intervals, depth, description)
+    }
+  }
+
+  claim other.intervals.has(interval)
+
+  spec description = interval.description
+  ends_where_it_says(log, interval)
+  prove says(other.intervals, interval.top, description)
+  if other.intervals.first_where(
+    each => each.top <= interval.top < each.bottom and each.description == description
+  ) is some(twin) {
+    ends_where_it_says(other, twin)
+    prove twin.top == interval.top by {
+      prove twin.top == interval.top or says(other.intervals, interval.top - 0.01, description)
+    }
+
+    prove twin.bottom >= interval.bottom by {
+      prove twin.bottom >= interval.bottom or says(log.intervals, twin.bottom, description)
+    }
+
+    prove twin.bottom <= interval.bottom by {
+      prove twin.bottom <= interval.bottom or says(other.intervals, interval.bottom, description)
+    }
+  }
+}
+
+proof fn ends_where_it_says(log: DrillLog, interval: Interval) {
+  require log.intervals.has(interval)
+  claim not says(log.intervals, interval.top - 0.01, interval.description)
+  claim not says(log.intervals, interval.bottom, interval.description)
+}

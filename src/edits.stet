@@ -81,6 +81,13 @@ pub fn Edit.effect_on(self, before: DrillLog, samples: [SampleSite]) -> Effect {
     }
   }
 
+  // No interval is rewritten unless it overlaps or touches the edit's reach.
+  claim if succeeds {
+    every interval in result.removed + result.added {
+      @reach().top <= interval.bottom and interval.top <= @reach().bottom
+    }
+  }
+
   // The samples that move are those that lie wholly in a corrected stretch.
   claim if succeeds {
     result.moved_sample_ids == samples.filter(sample => @moves(sample)).map(sample => sample.id)
@@ -114,7 +121,11 @@ pub fn Edit.effect_on(self, before: DrillLog, samples: [SampleSite]) -> Effect {
     }
 
     invariant every linked in relinked {
-      any done in samples[..at] { linked.site.value == @carry(done) }
+      any done in samples[..at] {
+        linked == @carry(done).linked(after)
+          and linked.site.value == @carry(done)
+          and (@moves(done) or linked.placement.value != links.place(before, done.stretch))
+      }
     }
 
     invariant every done in samples[..at] {
@@ -130,6 +141,8 @@ pub fn Edit.effect_on(self, before: DrillLog, samples: [SampleSite]) -> Effect {
     if linked != sample.linked(before) { relinked.push(linked) }
   }
 
+  proof keeps_distant_intervals(before, after, @reach())
+  proof keeps_distant_intervals(after, before, @reach())
   Effect {
     removed: missing_from(after, before),
     added: missing_from(before, after),
@@ -237,4 +250,17 @@ fn NewDescription.as_log(self) -> DrillLog {
 fn missing_from(log: DrillLog, other: DrillLog) -> List<Interval> {
   present = Set.of(log.intervals)
   other.intervals.filter(interval => not present.has(interval))
+}
+
+proof fn keeps_distant_intervals(log: DrillLog, other: DrillLog, reach: Span) {
+  require every depth: Meters, description: Description {
+    reach.top <= depth < reach.bottom
+      or says(log.intervals, depth, description) == says(other.intervals, depth, description)
+  }
+
+  claim every interval in log.intervals {
+    if interval.bottom < reach.top or reach.bottom < interval.top { other.intervals.has(interval) }
+  } by {
+    drill_log.interval_is_shared(log, other, interval)
+  }
 }
