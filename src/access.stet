@@ -106,7 +106,12 @@ pub Changes is row_ids.Table {
 }
 
 pub fn changes() -> sql.Rows<Changes> { Changes.rows().read_only() }
-pub fn writable_changes(_: Geologist) -> sql.Writable<Changes, sql.Everyone> { Changes.rows() }
+pub fn decidable_changes(_: Senior) -> sql.Writable<Changes, sql.Everyone> { Changes.rows() }
+
+// A write through these can't decide a change, or propose one in another's name.
+pub fn own_proposals(caller: Geologist) -> sql.Writable<Changes, sql.Everyone> {
+  Changes.rows().restrict_to("status = 'pending' and proposed_by = {account_id(caller)}")
+}
 
 pub type Samples {}
 

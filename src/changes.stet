@@ -97,7 +97,7 @@ fn propose(
   _ = work_out_effect(edit tx, hole_id, request) catch Refusal(why) { fail explain(why) }
   reach = request.reach()
   Created(row.required(tx.execute_one<Change>("""
-    insert into {access.writable_changes(caller)} (hole_id, request, top, bottom, reason, proposed_by)
+    insert into {access.own_proposals(caller)} (hole_id, request, top, bottom, reason, proposed_by)
     values ({hole_id}, {json.AsText(request)}, {reach.top}, {reach.bottom}, {reason},
       {access.account_id(caller)})
     returning {change_columns}
@@ -105,6 +105,26 @@ fn propose(
 }
 
 fn approve(senior: Senior, edit tx: Tx, id: Int) -> Change {
+  // What's saved is the effect of this pending change, on its own hole as that now is.
+  claim before logs.save(_, _, hole_id, request, effect) {
+    (any find_pending(_, found_id) returned proposal {
+      found_id == id and proposal.hole_id == hole_id and proposal.request.value == request
+    })
+      and any work_out_effect(_, hole, edit_made) returned worked_out {
+        hole == hole_id and edit_made == request and worked_out == effect
+      }
+  }
+
+  // It's saved once, and the change is then recorded as approved, with that effect.
+  claim logs.save.calls.size <= 1
+  claim if succeeds {
+    any logs.save(_, _, _, _, effect) returned _ {
+      any decide(_, _, decided_id, status, recorded) returned _ {
+        decided_id == id and status == :approved and recorded == effect
+      }
+    }
+  }
+
   proposal = find_pending(edit tx, id)
   holes.lock(edit tx, senior.caller, proposal.hole_id)
   request = proposal.request.value
@@ -123,6 +143,14 @@ fn reject(senior: Senior, edit tx: Tx, id: Int) -> Change {
 }
 
 fn work_out_effect(edit tx: Tx, hole_id: Int, request: Edit) -> Effect {
+  claim if succeeds {
+    any logs.load(_, log_hole) returned log {
+      any logs.load_samples(_, sample_hole) returned samples {
+        log_hole == hole_id and sample_hole == hole_id and result == request.effect_on(log, samples)
+      }
+    }
+  }
+
   log = logs.load(edit tx, hole_id)
   request.effect_on(log, logs.load_samples(edit tx, hole_id))
 }
@@ -131,7 +159,7 @@ fn work_out_effect(edit tx: Tx, hole_id: Int, request: Edit) -> Effect {
 fn supersede_others(edit tx: Tx, senior: Senior, approved: Proposal) {
   reach = approved.request.value.reach()
   tx.execute("""
-    update {access.writable_changes(senior.caller)}
+    update {access.decidable_changes(senior)}
     set status = 'superseded', decided_by = {access.account_id(senior.caller)}, decided_at = now()
     where hole_id = {approved.hole_id} and status = 'pending' and id <> {approved.id}
       and top < {reach.bottom} and bottom > {reach.top}
@@ -139,6 +167,8 @@ fn supersede_others(edit tx: Tx, senior: Senior, approved: Proposal) {
 }
 
 fn find_pending(edit tx: Tx, id: Int) -> Proposal {
+  claim if succeeds { result.status == :pending }
+
   proposal = error.found(tx.find<Proposal>(access.changes(), id))
   if proposal.status != :pending {
     fail error.conflict("the change is already {proposal.status}", code: "not_pending")
@@ -149,7 +179,7 @@ fn find_pending(edit tx: Tx, id: Int) -> Proposal {
 
 fn decide(edit tx: Tx, senior: Senior, id: Int, status: Status, effect: Effect?) -> Change {
   row.required(tx.execute_one<Change>("""
-    update {access.writable_changes(senior.caller)}
+    update {access.decidable_changes(senior)}
     set status = {status}, decided_by = {access.account_id(senior.caller)}, decided_at = now(),
       effect = {effect.map(each => json.AsText(each))}
     where id = {id} returning {change_columns}

@@ -13,9 +13,14 @@ import ./accounts
 import ./changes
 import ./database
 import ./holes
+import ./logs
 import ./photos
 import ./report
 import ./samples
+
+// Whatever routes are added, only an approval writes to a log, and that takes a senior geologist.
+claim never uses access.writable_intervals except [logs.save]
+claim never uses logs.save except [changes.approve]
 
 fn add_routes(edit router: http.Router<Text>) {
   accounts.add_routes(edit router)

@@ -17,6 +17,19 @@ test "only an admin hands out tokens, and a new token ends the last one" {
   })
 }
 
+test "nobody but an admin can add an account, or take over another's" {
+  role = each("geologist", "senior")
+  with_server(() => {
+    for (caller, status) in [(add_account("sam", role), 403), (anonymous(), 401)] {
+      expect caller.post("/accounts", `{"name":"Mal","role":"senior"}`).status() == status
+      expect caller.post("/accounts/1/token", "").status() == status
+    }
+
+    expect test_db.rows("select id, token_hash is null from account order by id")
+      == [["1", "t"], ["2", "f"]]
+  })
+}
+
 test "each hole has a name of its own" {
   with_server(() => {
     gil = add_account("gil", "geologist")
