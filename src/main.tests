@@ -1,4 +1,5 @@
 import server/access_test { Customer }
+import server/request_search
 import server/scenarios { anonymous }
 import server/test_db
 import ./sketches { interval, span }
@@ -81,4 +82,10 @@ test "no route lets a geologist change an accepted log, or a stranger do anythin
     [:shared("/*"), :untested("/accounts/*")],
     read_rows: test_db.rows,
   )
+}
+
+// The database's rules are meant never to stop a route, so a 500 here is a missing refusal.
+test "no sequence of requests breaks a rule or gets a 500" (seed: request_search.Seed) {
+  set_time_limit(5m)
+  request_search.run(with_server, seed, set_up_team, ["POST /accounts", "POST /accounts/:id/token"])
 }
