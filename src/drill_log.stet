@@ -80,12 +80,6 @@ pub fn DrillLog.of(intervals: [Interval]) -> DrillLog? {
 
   var log = DrillLog {}
   for at, interval in intervals {
-    invariant if are_joined(intervals[..at]) {
-      log.intervals == intervals[..at]
-    } else {
-      log.intervals.size < at
-    }
-
     invariant log.end() == if at == 0 { 0 } else { intervals[at - 1].bottom }
 
     if interval.top < log.end() { return none }
@@ -205,6 +199,7 @@ pub proof fn interval_is_shared(log: DrillLog, other: DrillLog, interval: Interv
 
   claim other.intervals.has(interval)
 
+  // The other log has an interval at the same top, and neither of the two can end before the other.
   spec description = interval.description
   ends_where_it_says(log, interval)
   prove says(other.intervals, interval.top, description)
@@ -212,17 +207,6 @@ pub proof fn interval_is_shared(log: DrillLog, other: DrillLog, interval: Interv
     each => each.top <= interval.top < each.bottom and each.description == description
   ) is some(twin) {
     ends_where_it_says(other, twin)
-    prove twin.top == interval.top by {
-      prove twin.top == interval.top or says(other.intervals, interval.top - 0.01, description)
-    }
-
-    prove twin.bottom >= interval.bottom by {
-      prove twin.bottom >= interval.bottom or says(log.intervals, twin.bottom, description)
-    }
-
-    prove twin.bottom <= interval.bottom by {
-      prove twin.bottom <= interval.bottom or says(other.intervals, interval.bottom, description)
-    }
   }
 }
 

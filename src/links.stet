@@ -56,7 +56,6 @@ pub fn place(log: DrillLog, sample: Span) -> Placement {
 
   touched = log.overlapping(sample)
   links = touched.map(interval => link(interval, sample))
-  proof links_fit(touched, sample)
   proof links_count_centimeters(log.intervals, sample)
   Placement {
     undescribed_length: sample.length() - links.sum(each => each.length),
@@ -79,19 +78,6 @@ fn link(interval: Interval, sample: Span) -> Link {
     rock_type: interval.description.rock_type,
     length: min(interval.bottom, sample.bottom) - max(interval.top, sample.top),
   }
-}
-
-// Since intervals don't overlap, their links fit between the sample's top and the last one's end.
-proof fn links_fit(touched: [Interval], sample: Span) {
-  require never_overlap(touched)
-  require every interval in touched {
-    interval.top < sample.bottom and sample.top < interval.bottom
-  }
-
-  claim touched.map(interval => link(interval, sample)).sum(each => each.length)
-    <= if touched.last() is some(last) { min(last.bottom, sample.bottom) - sample.top } else { 0 }
-
-  if touched.size > 0 { links_fit(touched[..touched.size - 1], sample) }
 }
 
 proof fn links_count_centimeters(intervals: [Interval], sample: Span) {

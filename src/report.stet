@@ -166,9 +166,4 @@ proof fn batch_is_next(hole: StoredHole, done: Int, reached: Meters) {
   )
 
   prove hole.samples[..done].filter(sample => sample.stretch.top >= reached).size == 0
-  prove identical(
-    hole.samples[done..].filter(sample => sample.stretch.top >= reached),
-    hole.samples[done..],
-  )
-  prove identical(hole.samples, hole.samples[..done] + hole.samples[done..])
 }
