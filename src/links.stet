@@ -21,6 +21,8 @@ pub data LinkedSample { site: Flat<SampleSite>, placement: Flat<Placement> }
 pub LinkedSample is Json
 
 pub fn SampleSite.linked(self, log: DrillLog) -> LinkedSample {
+  claim result.site.value == self and result.placement.value == place(log, @stretch)
+
   LinkedSample { site: Flat(self), placement: Flat(place(log, @stretch)) }
 }
 
