@@ -134,7 +134,7 @@ pub Migrations is db.Schema {
           where part.hole_id = run.hole_id and part.top = run.top
         """,
     ),
-    // A new descriptive field has to be added to this rule too.
+    // If a descriptive field is added, replace this rule with one that compares it too.
     db_rules.always(
       "identical_neighbors_are_joined",
       "hole",
