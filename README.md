@@ -70,18 +70,43 @@ The roles are `geologist`, `senior` and `admin`, and each may do all that the on
 A list has up to 200 `items`. If it has a `next`, pass that as `?after=` for more. A write that's sent again with the same `idempotency-key` header isn't done twice, apart from issuing a token.
 
 ## What's proved, and what isn't
-**Proved, for every input,** of the code that works out a change or a total in memory:
+A proof here covers every input, for calls that return. It can't see what a SQL statement does, so each stops at the database, whose own rules and the tests take over.
+
+### Proved
+**Of a change,** as it's worked out in memory:
 - A log's intervals never overlap, and no two that touch have the same description.
 - After a new description, each centimeter in its stretch is described as it says, and each one outside is described as before. So a join never loses a field.
-- A correction moves each centimeter of its stretch by the same distance, and changes nothing but the depths that it leaves and lands on. It keeps every sample's length, the rock at each of its centimeters, and samples apart. It refuses a sample only if that would be torn or covered.
+- A correction moves each centimeter of its stretch by the same distance, and changes nothing but the depths that it leaves and lands on. It keeps every sample's length, the rock at each of its centimeters, and samples apart. It carries each centimeter of a photograph as it does the rock.
+- A change is refused exactly when one of its intervals is outside its stretch, two of them overlap, the hole would have over 10,000 intervals, or a sample would be torn or covered. The refusal names the first of those that holds. Refusing a malformed request or the wrong role is only tested.
+- Removing and adding the intervals that a change lists gives the new log, and each of them overlaps or touches the depths that the change reaches.
+- The samples listed as moved are those wholly in a corrected stretch, and those listed as relinked are those that moved or whose links changed. The depths worked out for saving are the ones at which samples keep their rock. The statement that writes them is only tested.
 - A sample is linked to just the intervals that it overlaps, and is flagged exactly when one of their ends is inside it.
-- Adding a sample to the report adds exactly its length, and gives each rock type the part that's linked to it. An average's division is rounded to the nearest 0.0001 ppm.
 
-**Checked by the database on every write:** intervals don't overlap, samples don't overlap or change length, a result is never changed or deleted, and a decision on a change is final.
+**Of an approval:** what it saves is the effect of the pending change that it read, on the log and samples that it read for that hole. It saves once, and succeeds only if it has also asked to record the change as approved, with that effect. The compiler checks that no other route can write intervals, and that approving takes a senior geologist or an admin. Finding a caller's role is only tested.
 
-**Only tested:** loading and saving those results, listing the samples that a change moves or relinks, when a description is refused, finding the report's samples, its sums of metal and of flagged length, photographs, roles, and approval. The tests compare the server with a model that keeps a cell for each centimeter, race its callers, and lose replies and crash it during an approval. The scripts in test/ race two copies of the built program, and run a hole that's at every limit. They need Python 3 and psql.
+**Of the report:**
+- Each sampled rock type has one line. Its sampled, flagged and assayed lengths are what counting the samples' centimeters one by one gives. Each average is weighted by those centimeters, and rounded to the nearest 0.0001 ppm, a half up.
+- Every sample of the chosen holes is counted once, against its own hole's log, however many batches and holes there are. This supposes that the queries return what's stored. That, and choosing the holes, are only tested.
+- An average is never outside the range of its samples' results, and a flagged or an assayed length is never more than the sampled one.
+
+### Checked as it runs
+The database refuses a transaction, from any program, unless:
+- Intervals don't overlap, and identical neighbors are joined. The server checks both again each time that it loads a log.
+- Each interval that it writes overlaps or touches a change that it approves, and each sample that it moves stays within a correction that it approves. It doesn't check that the rows are what that change asked for.
+- A change begins as pending, and what it asks for is never edited. Its decision names a senior geologist or an admin, and is never changed or deleted.
+- Samples don't overlap, and keep their length, hole and number. A result is never changed or deleted.
+
+These don't stop the database's owner from truncating a table or turning a rule off, and the database takes a program's word for who decided.
+
+### Only tested
+The SQL that loads and saves, sign-in, the other routes' roles, superseding, storing photographs, the limits on samples and photographs, the order of the report's lines, and the JSON that's sent.
+- A model that keeps a cell for each centimeter is compared with the server, on two holes and three metals, and on reports of holes with up to 1,001 samples.
+- Simulations race pairs of requests, in 16 or so orders each, and lose replies and crash the server during an approval.
+- A search sends generated requests, and fails on a 500. Another tries every route as each role, apart from the two for accounts, which have plain tests.
+- The database's rules are tried by direct writes that break them.
+- The scripts in test/ race two copies of the built program, and run a hole that's at every limit. They need Python 3 and psql.
 
 A report of a million samples in 2,000 holes, with 40 metals each, took 8 seconds.
 
 ## The code
-src/drill_log, shifts, links, edits and totals have the rules, and don't touch the database. src/holes, changes, samples, photos, report and accounts have the routes. src/logs loads and saves a hole, src/access says who may write what, and src/database has the tables.
+src/drill_log, shifts, links, edits, totals and summary have the rules, and don't touch the database. src/centimeters and figures say what the report should be, for claims alone. src/holes, changes, samples, photos, report and accounts have the routes. src/logs loads and saves a hole, src/access says who may write what, and src/database has the tables.
