@@ -116,6 +116,11 @@ pub fn Edit.effect_on(self, before: DrillLog, samples: [SampleSite]) -> Effect {
 
   var moved_sample_ids = List<Int>(), relinked = List<LinkedSample>()
   for at, sample in samples {
+    // Each entry in the two lists comes from a sample, and a sample that moves is in both.
+    invariant every id in moved_sample_ids {
+      any done in samples[..at] { @moves(done) and done.id == id }
+    }
+
     invariant every linked in relinked {
       any done in samples[..at] {
         linked == @carry(done).linked(after)
