@@ -87,5 +87,6 @@ test "no route lets a geologist change an accepted log, or a stranger do anythin
 // The database's rules are meant never to stop a route, so a 500 here is a missing refusal.
 test "no sequence of requests breaks a rule or gets a 500" (seed: request_search.Seed) {
   set_time_limit(5m)
-  request_search.run(with_server, seed, set_up_team, ["POST /accounts", "POST /accounts/:id/token"])
+  admin_only: List<Str> = ["POST /accounts", "POST /accounts/:id/token"]
+  request_search.run(with_server, seed, set_up_team, admin_only, requests: 200)
 }
