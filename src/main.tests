@@ -1,6 +1,7 @@
+import tasks
 import server/access_test { Customer }
 import server/request_search
-import server/scenarios { anonymous }
+import server/scenarios { TestClient, anonymous }
 import server/test_db
 import ./sketches { interval, span }
 import ./team { add_account, add_hole, admin, approve, correct, describe, with_server }
@@ -15,6 +16,28 @@ test "only an admin hands out tokens, and a new token ends the last one" {
     expect sue.post("/accounts/2/token", "").status() == 403
     expect admin().post("/accounts/2/token", "").status() == 201
     expect sue.get("/holes").status() == 401
+  })
+}
+
+// Sends a request whose body is still arriving when an admin replaces the token of `account`.
+fn send_while_replaced(caller: TestClient, account: Int, method: Str, path: Str, body: Str) -> Int {
+  statuses = tasks.map_index(2, i => {
+    if i == 0 {
+      return caller.with_slow_body(1s).call(method, path, body).status()
+    }
+
+    scenarios.wait(500ms)
+    admin().post("/accounts/{account}/token", "").status()
+  })
+
+  expect statuses[1] == 201
+  statuses[0]
+}
+
+test "an admin whose token has just been replaced can't issue themselves another" {
+  with_server(() => {
+    ada = add_account("ada", "admin")
+    expect send_while_replaced(ada, 2, "POST", "/accounts/2/token", "\{}") == 401
   })
 }
 
