@@ -41,6 +41,17 @@ test "an admin whose token has just been replaced can't issue themselves another
   })
 }
 
+// This finds each route by itself, including any that are added later.
+test "no write begins once its caller's token has been replaced" {
+  with_server(() => {
+    for at, (method, pattern) in scenarios.served_routes().filter(route => route.0 != "GET") {
+      ada = add_account("ada {at}", "admin")
+      path = scenarios.fill_in_path(pattern, ["1"])[0]
+      expect (pattern, send_while_replaced(ada, at + 2, method, path, "\{}")) == (pattern, 401)
+    }
+  })
+}
+
 test "nobody but an admin can add an account, or take over another's" {
   role = each("geologist", "senior")
   with_server(() => {
