@@ -6,6 +6,7 @@ import json { Json }
 import keys
 import sql { Row }
 import server/auth
+import server/db { Tx }
 import server/http { SignedIn, Staff }
 import server/row_ids
 import server/tables
@@ -18,13 +19,55 @@ pub type Role = geologist | senior | admin
 pub Role is Json
 pub Role is Row
 
+// Whose token a request came with. The hash is none for ADMIN_TOKEN, which isn't stored.
+pub data Bearer { account_id: Int, token_hash: [u8; 32]? }
+
+fn Bearer.name(self) -> Text { "{@account_id}" }
+
 // Anyone who is signed in.
-pub type Geologist = SignedIn<Text>
+pub check Geologist { pub account_id: Int, role: Int }
+
+pub Geologist is verbs.Caller<Bearer> {
+  checks = ["current token"]
+
+  // `sign_in` runs before a request's body has arrived, and its token may have been replaced since.
+  // This runs in the request's own transaction.
+  fn admit(take by: SignedIn<Bearer>, _: (), edit tx: Tx) -> Geologist {
+    if by.id.token_hash is some(hash) {
+      own = Accounts.readable(by.owner()).where("token_hash = {hash}")
+      if tx.one<Int>("select 1 from {own}") is none {
+        fail error.new(401, "that token has been replaced", code: "token_replaced")
+      }
+    }
+
+    Geologist { account_id: by.id.account_id, role: by.role }
+  }
+}
 
 // A senior geologist or an admin.
-pub type Senior = verbs.HasRole<Text, senior_rank>
+pub check Senior { pub caller: Geologist }
 const senior_rank = 1
 expect senior_rank == Int(Role.senior)
+
+pub Senior is verbs.Caller<Bearer> {
+  checks = ["current token", "senior"]
+  role = senior_rank
+
+  fn admit(take by: SignedIn<Bearer>, _: (), edit tx: Tx) -> Senior {
+    Senior { caller: Geologist.admit(by, (), edit tx) }
+  }
+}
+
+pub check Admin { staff: Staff<Bearer> }
+
+pub Admin is verbs.Caller<Bearer> {
+  checks = ["current token"]
+
+  fn admit(take by: Staff<Bearer>, _: (), edit tx: Tx) -> Admin {
+    _ = Geologist.admit(http.caller_of_staff(by), (), edit tx)
+    Admin { staff: by }
+  }
+}
 
 pub fn must_be_senior(caller: Geologist) {
   if caller.role < senior_rank {
@@ -32,29 +75,29 @@ pub fn must_be_senior(caller: Geologist) {
   }
 }
 
-pub fn account_id(caller: Geologist) -> Int {
-  caller.id.to_int() else panic("sign_in names a caller by their account's number")
-}
-
 // The first migration adds this account.
-const admin_id: Str = "1"
+const first_admin = Bearer { account_id: 1, token_hash: none }
 
 data TokenOwner is Row { id: Int, role: Role }
 
 // The admin's token is a setting. Every other is stored, as its hash.
-pub fn sign_in(request: http.SignInRequest, admin_token: keys.Key) -> auth.SignIn<Text> {
+pub fn sign_in(request: http.SignInRequest, admin_token: keys.Key) -> auth.SignIn<Bearer> {
   proof = auth.verify_key("ADMIN_TOKEN", request.bearer(), admin_token) catch e {
     return auth.key_unavailable(e)
   }
 
   if proof is not none {
-    return auth.by_proof_lookup(proof, _ => :found(copy admin_id, Int(Role.admin)))
+    return auth.by_proof_lookup_with_id(
+      proof,
+      _ => :found(first_admin, Int(Role.admin)),
+      Bearer.name,
+    )
   }
 
-  auth.by_hash(request.bearer(), hash => {
+  auth.by_hash_with_id(request.bearer(), hash => {
     owner = Accounts.whole().find_by_token<TokenOwner>("token_hash", hash) else return :unknown
-    :found("{owner.id}", Int(owner.role))
-  })
+    :found(Bearer { account_id: owner.id, token_hash: hash }, Int(owner.role))
+  }, Bearer.name)
 }
 
 // ## Tables
@@ -67,8 +110,8 @@ Accounts is tables.OfMember {
   member_column = "id"
 }
 
-pub fn accounts_for_staff(staff: Staff<Text>) -> sql.Writable<Accounts, sql.Everyone> {
-  Accounts.whole().for_staff(staff)
+pub fn writable_accounts(admin: Admin) -> sql.Writable<Accounts, sql.Everyone> {
+  Accounts.whole().for_staff(admin.staff)
 }
 
 pub type Holes {}
@@ -110,7 +153,7 @@ pub fn decidable_changes(_: Senior) -> sql.Writable<Changes, sql.Everyone> { Cha
 
 // A write through these can't decide a change, or propose one in another's name.
 pub fn own_proposals(caller: Geologist) -> sql.Writable<Changes, sql.Everyone> {
-  Changes.rows().restrict_to("status = 'pending' and proposed_by = {account_id(caller)}")
+  Changes.rows().restrict_to("status = 'pending' and proposed_by = {caller.account_id}")
 }
 
 pub type Samples {}

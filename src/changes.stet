@@ -9,7 +9,7 @@ import server/http { Created }
 import server/row
 import server/row_ids { Id }
 import server/verbs { Verbs }
-import ./access { Changes, Geologist, Senior }
+import ./access { Bearer, Changes, Geologist, Senior }
 import ./depths { Span }
 import ./drill_log { Interval, Notes }
 import ./edits { Edit, Effect, NewDescription, Refusal }
@@ -17,7 +17,7 @@ import ./holes { Paging }
 import ./logs
 import ./shifts { Shift }
 
-pub fn add_routes(edit router: http.Router<Text>) {
+pub fn add_routes(edit router: http.Router<Bearer>) {
   // One change may rewrite every interval of the largest hole.
   router.with(http.Options { cpu: 5s, memory: 1 << 30 }, large => {
     large.with(http.Options { max_body: 32_000_000 }, group => {
@@ -99,7 +99,7 @@ fn propose(
   Created(row.required(tx.execute_one<Change>("""
     insert into {access.own_proposals(caller)} (hole_id, request, top, bottom, reason, proposed_by)
     values ({hole_id}, {json.AsText(request)}, {reach.top}, {reach.bottom}, {reason},
-      {access.account_id(caller)})
+      {caller.account_id})
     returning {change_columns}
     """)))
 }
@@ -160,7 +160,7 @@ fn supersede_others(edit tx: Tx, senior: Senior, approved: Proposal) {
   reach = approved.request.value.reach()
   tx.execute("""
     update {access.decidable_changes(senior)}
-    set status = 'superseded', decided_by = {access.account_id(senior.caller)}, decided_at = now()
+    set status = 'superseded', decided_by = {senior.caller.account_id}, decided_at = now()
     where hole_id = {approved.hole_id} and status = 'pending' and id <> {approved.id}
       and top < {reach.bottom} and bottom > {reach.top}
     """)
@@ -180,7 +180,7 @@ fn find_pending(edit tx: Tx, id: Int) -> Proposal {
 fn decide(edit tx: Tx, senior: Senior, id: Int, status: Status, effect: Effect?) -> Change {
   row.required(tx.execute_one<Change>("""
     update {access.decidable_changes(senior)}
-    set status = {status}, decided_by = {access.account_id(senior.caller)}, decided_at = now(),
+    set status = {status}, decided_by = {senior.caller.account_id}, decided_at = now(),
       effect = {effect.map(each => json.AsText(each))}
     where id = {id} returning {change_columns}
     """))

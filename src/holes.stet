@@ -8,11 +8,11 @@ import server/http { Created }
 import server/owned
 import server/row_ids { Id }
 import server/verbs { Verbs }
-import ./access { Geologist, Holes }
+import ./access { Bearer, Geologist, Holes }
 import ./drill_log { Interval }
 import ./logs
 
-pub fn add_routes(edit router: http.Router<Text>) {
+pub fn add_routes(edit router: http.Router<Bearer>) {
   router.change("POST /holes", add_hole)
   router.read("GET /holes", list_holes)
   router.with(

@@ -8,7 +8,7 @@ import system
 import server/config
 import server/db { Db, Tx }
 import server/http
-import ./access { Role }
+import ./access { Bearer, Role }
 import ./accounts
 import ./changes
 import ./database
@@ -22,7 +22,7 @@ import ./samples
 claim never uses access.writable_intervals except [logs.save]
 claim never uses logs.save except [changes.approve]
 
-fn add_routes(edit router: http.Router<Text>) {
+fn add_routes(edit router: http.Router<Bearer>) {
   accounts.add_routes(edit router)
   holes.add_routes(edit router)
   changes.add_routes(edit router)

@@ -8,12 +8,12 @@ import server/http { Created }
 import server/row
 import server/row_ids { Id }
 import server/verbs { Verbs }
-import ./access { Geologist, Photos, Senior }
+import ./access { Bearer, Geologist, Photos, Senior }
 import ./depths { Span }
 import ./holes { Paging }
 import ./logs { PhotoStretch }
 
-pub fn add_routes(edit router: http.Router<Text>) {
+pub fn add_routes(edit router: http.Router<Bearer>) {
   router.with(http.Options { max_body: 20_000_000, cpu: 2s }, group => {
     group.change("POST /holes/:hole_id/photos", add_photo)
     group.read("GET /photos/:id", show_photo)

@@ -5,7 +5,7 @@ import sql { Row }
 import server/db { Tx }
 import server/http
 import server/verbs { Verbs }
-import ./access { Geologist }
+import ./access { Bearer, Geologist }
 import ./assays { Assay }
 import ./depths { Depth, Meters, Span }
 import ./drill_log { DrillLog }
@@ -14,7 +14,7 @@ import ./logs
 import ./summary { Report }
 import ./totals { Totals }
 
-pub fn add_routes(edit router: http.Router<Text>) {
+pub fn add_routes(edit router: http.Router<Bearer>) {
   // It reads every sample, so it takes longer than a request usually may.
   router.with(http.Options { cpu: 60s, time_limit: 5m, memory: 1 << 30 }, group => {
     group.query("GET /report", show_report)

@@ -8,7 +8,7 @@ import server/http { Created }
 import server/row
 import server/row_ids { Id }
 import server/verbs { Verbs }
-import ./access { Geologist, Samples }
+import ./access { Bearer, Geologist, Samples }
 import ./assays { Assay }
 import ./depths { Span }
 import ./drill_log { DrillLog }
@@ -16,7 +16,7 @@ import ./holes { Label, Paging }
 import ./links { LinkedSample, Placement }
 import ./logs
 
-pub fn add_routes(edit router: http.Router<Text>) {
+pub fn add_routes(edit router: http.Router<Bearer>) {
   router.change("POST /holes/:hole_id/samples", add_sample)
   router.change("DELETE /samples/:id", delete_sample)
   router.change("PUT /samples/:id/result", record_result)
