@@ -1,0 +1,40 @@
+#!/usr/bin/env python3
+"""Approves a large correction while other people are working."""
+import concurrent.futures
+import itertools
+import os
+import subprocess
+import time
+
+from support.service import running, span
+
+MOST = 10_000
+
+
+def add_large_hole(service):
+    """Goes straight to the database for the samples, since that many requests would take too long."""
+    service.must("POST", "/holes", {"name": "large"})
+    intervals = [{**span(n, n + 1), "description": {"rock_type": f"rock {n % 2}"}} for n in range(MOST)]
+    change = service.must("POST", "/holes/1/descriptions", {"stretch": span(0, MOST), "intervals": intervals})
+    service.must("POST", f"/changes/{change['id']}/approve")
+    subprocess.run(["psql", os.environ["DATABASE_URL"], "-qv", "ON_ERROR_STOP=1"], check=True, text=True, input=f"""
+        insert into sample (hole_id, number, top, bottom) select 1, n, n, n + 1 from generate_series(0, {MOST - 1}) n
+        """)
+
+
+def record_result(service, turn):
+    service.must("PUT", f"/samples/{MOST - turn}/result", {"ppm": {"Au": 1}})
+
+
+def keep_working(service, job, approval):
+    for turn in itertools.takewhile(lambda _: not approval.done(), itertools.count()):
+        job(service, turn)
+        time.sleep(0.05)
+
+
+with running() as service, concurrent.futures.ThreadPoolExecutor() as pool:
+    add_large_hole(service)
+    change = service.must("POST", "/holes/1/corrections", {"stretch": span(0, MOST), "new_top": 0.5})
+    approval = pool.submit(service.must, "POST", f"/changes/{change['id']}/approve")
+    keep_working(service, record_result, approval)
+    assert approval.result()["status"] == "approved"
