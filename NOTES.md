@@ -26,6 +26,7 @@ SPEC.md is a short brief. These are the answers that the program gives until the
 - A correction is refused if it would tear a sample in two, or land on one that isn't moving. Widen the stretch to take in that sample.
 - An approval supersedes the hole's other pending changes that share any depth with it. For a correction, that's every depth from where the stretch is to where it goes. A superseded change has to be proposed again.
 - Another program can't write intervals or move samples in the database, unless the same transaction approves a change at those depths. So import a log through the routes.
+- While a very large change is being approved, other writes may wait for several seconds, even in other holes.
 - Once a token has been replaced, a request that's still arriving with it is refused. One whose transaction has already begun may finish.
 - Samples, results and photographs need no approval. A correction moves those that are in its stretch when it's approved.
 - The edge of undescribed rock counts as a boundary. A sample that's wholly in undescribed rock isn't flagged.

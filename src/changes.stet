@@ -25,7 +25,12 @@ pub fn add_routes(edit router: http.Router<Bearer>) {
     })
 
     large.change("POST /holes/:hole_id/corrections", propose_correction)
-    large.change("POST /changes/:id/approve", approve)
+
+    // It may lose to other writes a few times, and then wait for its turn to run alone.
+    large.with(http.Options { time_limit: 2m }, group => {
+      group.change("POST /changes/:id/approve", approve)
+    })
+
     large.change("POST /changes/:id/reject", reject)
     large.query("GET /changes/:id", show_change)
   })

@@ -50,6 +50,10 @@ fn main() {
   // Transactions behave as if they ran one at a time, across all copies of the server. So what a
   // handler has checked is still true when it commits.
   var opened = db.open_from_settings(db.all_serializable())
+
+  // One that keeps conflicting gets to run alone, unless it takes longer than this. Approving a
+  // correction of the largest hole takes about 5 s, and conflicts with writes to any hole.
+  opened.max_write_pause = 15s
   opened.migrate<database.Migrations>()
 
   // Up to four cores serve requests. They share what's created above, and the database's
