@@ -27,6 +27,7 @@ SPEC.md is a short brief. These are the answers that the program gives until the
 - An approval supersedes the hole's other pending changes that share any depth with it. For a correction, that's every depth from where the stretch is to where it goes. A superseded change has to be proposed again.
 - Another program can't write intervals or move samples in the database, unless the same transaction approves a change at those depths. So import a log through the routes.
 - While a very large change is being approved, other writes may wait for several seconds, even in other holes.
+- Each copy of the server makes eight reports at a time. Any others wait for up to three minutes, and then get 429.
 - Once a token has been replaced, a request that's still arriving with it is refused. One whose transaction has already begun may finish.
 - Samples, results and photographs need no approval. A correction moves those that are in its stretch when it's approved.
 - The edge of undescribed rock counts as a boundary. A sample that's wholly in undescribed rock isn't flagged.

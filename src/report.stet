@@ -4,6 +4,7 @@ import json
 import sql { Row }
 import server/db { Tx }
 import server/http
+import server/slots
 import server/verbs { Verbs }
 import ./access { Bearer, Geologist }
 import ./assays { Assay }
@@ -17,15 +18,27 @@ import ./totals { Totals }
 pub fn add_routes(edit router: http.Router<Bearer>) {
   // It reads every sample, so it takes longer than a request usually may.
   router.with(http.Options { cpu: 60s, time_limit: 5m, memory: 1 << 30 }, group => {
-    group.query("GET /report", show_report)
+    group.read("GET /report", show_report)
   })
 }
 
 // With no holes named, the report is of all of them.
 data ReportFilter is http.Query { hole: List<Int> = [] }
 
-// A query sees the database at one moment, so a change is in the report whole or not at all.
-fn show_report(_: Geologist, edit tx: Tx, filter: ReportFilter) -> Report {
+// Each report holds one of the 16 database connections, so any more than these wait without one.
+const max_running = 8
+
+// A snapshot sees the database at one moment, so a change is in the report whole or not at all.
+fn show_report(_: Geologist, filter: ReportFilter) -> Report {
+  slots.run_when_free(
+    "reports",
+    () => max_running,
+    3m,
+    () => db.snapshot(tx => make_report(edit tx, filter)),
+  ) else fail error.new(429, "too many reports are being made", code: "busy")
+}
+
+fn make_report(edit tx: Tx, filter: ReportFilter) -> Report {
   // The report is of every sample in the chosen holes, each once and against its own hole's log.
   // - It supposes that the queries return what's stored, which is only tested.
   claim every holes: List<StoredHole> {
