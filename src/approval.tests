@@ -135,3 +135,14 @@ test "neighbors that are approved at once are still joined" {
     expect statuses == [200, 200] and outline(hole) == ["0.00-9.00 shale"]
   })
 }
+
+test "a description may have tabs and line breaks, but no other control characters" {
+  with_server(() => {
+    hole = add_hole(admin(), "DH-1")
+    for (notes, status) in [("vein\r\n\tat 45°", 201), ("vein\u{1}", 400)] {
+      var noted = interval(0, 1, "till")
+      noted.description.notes = copy notes
+      expect describe(admin(), hole, span(0, 1), [noted]).status() == status
+    }
+  })
+}
