@@ -27,9 +27,9 @@ def apply(service, path, body):
     return preview
 
 
-def interval(meter):
-    words = {name: "w" * 100 for name in ["color", "grain_size", "alteration"]}
-    description = {"rock_type": f"{meter % 100:r>100}", "notes": "n" * 2_000, **words}
+def interval(meter, letter="w"):
+    words = {name: letter * 100 for name in ["color", "grain_size", "alteration"]}
+    description = {"rock_type": f"{meter % 100}".rjust(100, letter), "notes": letter * 2_000, **words}
     return {**span(meter, meter + 1), "description": description}
 
 
@@ -78,3 +78,10 @@ with running() as service:
     whole["stretch"] = span(0, 20_000)
     effect = apply(service, "/holes/1/descriptions", whole)
     assert len(effect["removed"]) == len(effect["added"]) == MOST
+
+    # A quotation mark takes two bytes of JSON, so this is the largest effect that there can be.
+    for top in [0, MOST // 2]:
+        quoted = [interval(meter, '"') for meter in range(top, top + MOST // 2)]
+        apply(service, "/holes/1/descriptions", {"stretch": span(top, top + MOST // 2), "intervals": quoted})
+    effect = apply(service, "/holes/1/corrections", {"stretch": span(0.5, 20_000), "new_top": 0})
+    assert len(effect["removed"]) == len(effect["added"]) == len(effect["relinked"]) == MOST
