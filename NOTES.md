@@ -34,6 +34,7 @@ SPEC.md is a short brief. These are the answers that the program gives until the
 - The report lists samples in undescribed rock last, under the rock type null.
 - An average is weighted by length, over the samples that have a result for that metal, and a half is rounded up. Other samples count toward the sampled length alone.
 - Descriptive fields agree only if their text is exactly the same. A rock type has to be in lower case, and a metal has to be spelled as a symbol is, such as Au. Neither is checked against a list.
+- A description can't have control characters, apart from tabs and line breaks.
 - A depth with more than two decimal places, or a content with more than four, is refused and not rounded.
 - Holes' names are unique, and so are samples' numbers within a hole.
 - Depths run from 0 to 20,000 m. A hole can have 10,000 each of intervals, samples and photographs, and a result 118 metals.

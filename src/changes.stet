@@ -67,7 +67,13 @@ data Proposal is Row {
   effect: json.AsText<Effect>?,
 }
 
-data DescriptionRequest is Json { stretch: Span, intervals: List<Interval>, reason: Notes = "" }
+// JSON spends six bytes on a control character, so a hole full of them would make an effect that's
+// too large to save. `Description` itself allows them, since a stored one may have some.
+data DescriptionRequest { stretch: Span, intervals: List<Interval>, reason: Notes = "" }
+  where intervals.all(interval => interval.description.is_plain_text()),
+    "a description can't have control characters, apart from tabs and line breaks"
+
+DescriptionRequest is Json
 
 fn propose_description(
   caller: Geologist,

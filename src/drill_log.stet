@@ -24,6 +24,12 @@ pub data Description {
 pub Description is Json
 pub Description is Row
 
+pub fn Description.is_plain_text(self) -> Bool {
+  [@rock_type, @color, @grain_size, @alteration, @notes].all(field => {
+    field.bytes.all(byte => byte >= ' ' or byte is '\t' | '\n' | '\r')
+  })
+}
+
 pub data Interval { top: Depth, bottom: Depth, description: Description }
   where top < bottom, "top must be less than bottom"
 
