@@ -9,6 +9,7 @@ import server/owned
 import server/row_ids { Id }
 import server/verbs { Verbs }
 import ./access { Bearer, Geologist, Holes }
+import ./depths { Span }
 import ./drill_log { Interval }
 import ./logs
 
@@ -61,8 +62,10 @@ data IntervalView is Json { interval: Flat<Interval>, sample_ids: List<Int>, pho
 fn list_intervals(_: Geologist, edit tx: Tx, hole_id: Int, paging: Paging) -> Page<IntervalView> {
   must_exist(edit tx, hole_id)
   page = tx.page<Interval>(access.intervals(hole_id), "top", paging.page())
-  samples = logs.load_samples(edit tx, hole_id)
-  photos = logs.load_photo_stretches(edit tx, hole_id)
+  if page.items.is_empty() { return Page { items: [], next: page.next } }
+  listed = Span { top: page.items[0].top, bottom: page.items[page.items.size - 1].bottom }
+  samples = logs.load_samples_at(edit tx, hole_id, listed)
+  photos = logs.load_photo_stretches_at(edit tx, hole_id, listed)
   items = page.items.map(interval => {
     span = interval.span()
     sample_ids = samples.filter(each => each.stretch.overlaps(span)).map(each => each.id)

@@ -43,9 +43,13 @@ pub fn load_samples_at(edit tx: Tx, hole_id: Int, span: Span) -> List<SampleSite
 pub data PhotoStretch { hole_id: Int, photo_id: Int, stretch: Span }
 pub PhotoStretch is Row
 
-// Each photograph's stretches come together, in order of depth.
-pub fn load_photo_stretches(edit tx: Tx, hole_id: Int) -> List<PhotoStretch> {
-  tx.all<PhotoStretch>("select * from {access.photo_stretches(hole_id)} order by photo_id, top")
+// Corrections can divide photographs without limit, so there's no way to load all of a hole's.
+// This returns the stretches that overlap or touch `span`, by photograph and then by depth.
+pub fn load_photo_stretches_at(edit tx: Tx, hole_id: Int, span: Span) -> List<PhotoStretch> {
+  tx.all<PhotoStretch>("""
+    select * from {access.photo_stretches(hole_id)}
+    where top <= {span.bottom} and bottom >= {span.top} order by photo_id, top
+    """)
 }
 
 data IntervalRow is Row { hole_id: Int, interval: Interval }
@@ -59,7 +63,7 @@ pub fn save(edit tx: Tx, senior: Senior, hole_id: Int, request: Edit, effect: Ef
 
   if request is :shift(shift) {
     move_samples(edit tx, senior, effect.moved_samples())
-    move_photos(edit tx, senior, hole_id, shift)
+    move_photos(edit tx, senior, hole_id, shift, request.reach())
   }
 }
 
@@ -74,9 +78,10 @@ fn move_samples(edit tx: Tx, senior: Senior, moved: [SampleSite]) {
     """)
 }
 
-fn move_photos(edit tx: Tx, senior: Senior, hole_id: Int, shift: Shift) {
+// A stretch that only touches the reach is taken too, since one that moves may have to join it.
+fn move_photos(edit tx: Tx, senior: Senior, hole_id: Int, shift: Shift, reach: Span) {
   var moved_ids = List<Int>(), new_rows = List<PhotoStretch>()
-  stored = load_photo_stretches(edit tx, hole_id)
+  stored = load_photo_stretches_at(edit tx, hole_id, reach)
   for photo_id, parts in stored.group_by(each => each.photo_id) {
     before = parts.map(part => part.stretch)
     after = shift.carry_photo(before)
@@ -86,6 +91,9 @@ fn move_photos(edit tx: Tx, senior: Senior, hole_id: Int, shift: Shift) {
   }
 
   rows = access.writable_photo_stretches(senior.caller, hole_id)
-  tx.execute("delete from {rows} where photo_id = any({moved_ids})")
+  tx.execute("""
+    delete from {rows}
+    where photo_id = any({moved_ids}) and top <= {reach.bottom} and bottom >= {reach.top}
+    """)
   _ = tx.insert_all(rows, new_rows)
 }

@@ -69,7 +69,10 @@ data PhotoKey is Row { id: Id<Photos> }
 fn list_photos(_: Geologist, edit tx: Tx, hole_id: Int, paging: Paging) -> Page<Photo> {
   holes.must_exist(edit tx, hole_id)
   page = tx.page<PhotoKey>(access.photos_in(hole_id), "id", paging.page())
-  shown = logs.load_photo_stretches(edit tx, hole_id)
+  shown = tx.all<PhotoStretch>("""
+    select * from {access.photo_stretches(hole_id)}
+    where photo_id = any({page.items.map(photo => photo.id.value)}) order by top
+    """)
   items = page.items.map(photo => Photo {
     id: photo.id,
     stretches: shown.filter(each => each.photo_id == photo.id.value).map(each => each.stretch),
