@@ -71,6 +71,7 @@ test "each hole has a name of its own" {
     _ = add_hole(gil, "DH-1")
     expect gil.post("/holes", `{"name":"DH-1"}`).text_at("code") == "name_taken"
     expect gil.post("/holes", `{"name":"DH-1 "}`).status() == 400
+    expect gil.post("/holes", `{"name":"DH-1\u00a0"}`).status() == 400
     expect gil.get("/holes").json_at("items") == `[{"id":1,"name":"DH-1"}]`
   })
 }
