@@ -3,6 +3,7 @@ import error
 import format { Flat }
 import json { Json }
 import sql { Row }
+import unicode
 import server/db { Page, Tx }
 import server/http { Created }
 import server/owned
@@ -29,7 +30,7 @@ pub const reads_whole_log = http.Options { cpu: 2s }
 pub type Paging = owned.Wanted<200>
 
 pub type Label = Text
-  where 1 <= it.char_count() <= 100 and it == it.trim(),
+  where 1 <= it.char_count() <= 100 and it == unicode.trim(it),
     "must have 1 to 100 characters, and no space at either end"
 
 data NewHole is Json { name: Label }
