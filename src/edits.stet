@@ -81,6 +81,14 @@ pub fn Edit.effect_on(self, before: DrillLog, samples: [SampleSite]) -> Effect {
     }
   }
 
+  // `removed` has only stored intervals, since rows are deleted by their tops alone. Neither list
+  // has an interval that stays as it is.
+  claim if succeeds {
+    (every interval in result.removed {
+      before.intervals.has(interval) and not @applied_to(before).intervals.has(interval)
+    }) and every interval in result.added { not before.intervals.has(interval) }
+  }
+
   // No interval is rewritten unless it overlaps or touches the edit's reach.
   claim if succeeds {
     every interval in result.removed + result.added {

@@ -56,6 +56,14 @@ data IntervalRow is Row { hole_id: Int, interval: Interval }
 
 // Rows that the change didn't affect aren't written.
 pub fn save(edit tx: Tx, senior: Senior, hole_id: Int, request: Edit, effect: Effect) {
+  // A correction never moves the rock without its samples and photographs.
+  claim if succeeds and request is :shift(shift) {
+    (any move_samples(_, _, moved) returned _ { moved == effect.moved_samples() })
+      and any move_photos(_, _, hole, carried_by, reach) returned _ {
+        hole == hole_id and carried_by == shift and reach == request.reach()
+      }
+  }
+
   rows = access.writable_intervals(senior, hole_id)
   tops = effect.removed.map(interval => interval.top)
   tx.execute("delete from {rows} where top = any({tops})")
