@@ -9,6 +9,9 @@ SPEC.md is a short brief. These are the answers that the program gives until the
 - **May samples overlap,** as field duplicates do? No, since that rock would be counted twice.
 - **What if a result is wrong, or a second one arrives?** It's refused, even for another metal. A sample that has a result can't be deleted either. A result is a plain number, so "below the detection limit" has to be turned into one first.
 - **Are photographs descriptive fields?** No. They belong to the depths that they show, so they outlast a new description and don't keep neighbors apart.
+- **How much core may one photograph show?** Any length. But each correction can divide a photograph, so thousands that each span a hundred corrections can make a page of intervals, or a long correction, too large for one request. A limit of a few meters would prevent that.
+- **How much may one person store?** There's no limit on holes or on proposals, each of which is kept for good.
+- **How is someone removed?** An admin issues their account a token and doesn't hand it over. No route lists, demotes or removes accounts, so an account that a stolen admin's token added can only be found in the database.
 
 ## Rules that must always hold
 1. No two accepted intervals of a hole overlap.

@@ -44,11 +44,11 @@ Depths and lengths are in meters, to two places. Metal content is in parts per m
 The report has 1.25 m of granite and 0.75 m of quartz vein, each at 2.4 ppm of gold.
 
 ## Routes
-The roles are `geologist`, `senior` and `admin`, and each may do all that the ones before it may.
+The roles are `geologist`, `senior` and `admin`, and each may do all that the ones before it may. `ADMIN_TOKEN` signs in as account 1 until that setting is changed, whatever tokens are issued.
 
 | Route | Who | What it does |
 |-|-|-|
-| `POST /accounts`, `POST /accounts/:id/token` | admin | Adds an account, and issues a token that replaces its last one |
+| `POST /accounts`, `POST /accounts/:id/token` | admin | Adds an account, and issues a token that replaces the last one issued for it |
 | `POST /holes`, `GET /holes` | geologist | Adds and lists holes |
 | `GET /holes/:id/intervals` | geologist | Lists the accepted intervals, with the ids of their samples and photographs |
 | `POST /holes/:id/descriptions` | geologist, or senior if any of the stretch is already described | Proposes a description. Its fields are `rock_type`, and optionally `color`, `grain_size`, `alteration` and `notes` |
@@ -78,11 +78,11 @@ A proof here covers every input, for calls that return. It can't see what a SQL 
 - After a new description, each centimeter in its stretch is described as it says, and each one outside is described as before. So a join never loses a field.
 - A correction moves each centimeter of its stretch by the same distance, and changes nothing but the depths that it leaves and lands on. It keeps every sample's length, the rock at each of its centimeters, and samples apart. It carries each centimeter of a photograph as it does the rock.
 - A change is refused exactly when one of its intervals is outside its stretch, two of them overlap, the hole would have over 10,000 intervals, or a sample would be torn or covered. The refusal names the first of those that holds. Refusing a malformed request or the wrong role is only tested.
-- Removing and adding the intervals that a change lists gives the new log, and each of them overlaps or touches the depths that the change reaches.
+- Removing and adding the intervals that a change lists gives the new log. It lists only those that really go or come, and each of them overlaps or touches the depths that the change reaches.
 - The samples listed as moved are those wholly in a corrected stretch, and those listed as relinked are those that moved or whose links changed. The depths worked out for saving are the ones at which samples keep their rock. The statement that writes them is only tested.
 - A sample is linked to just the intervals that it overlaps, and is flagged exactly when one of their ends is inside it.
 
-**Of an approval:** what it saves is the effect of the pending change that it read, on the log and samples that it read for that hole. It saves once, and succeeds only if it has also asked to record the change as approved, with that effect. The compiler checks that no other route can write intervals, and that approving takes a senior geologist or an admin. Finding a caller's role is only tested.
+**Of an approval:** what it saves is the effect of the pending change that it read, on the log and samples that it read for that hole. It saves once, and succeeds only if it has also asked to record the change as approved, with that effect, and for a correction, to move the samples and photographs. The compiler checks that no other route uses the one function in src/access that lets intervals be written, and that approving takes a caller who was admitted as a senior geologist or an admin. Finding a caller's role and admitting them are only tested.
 
 **Of the report:**
 - Each sampled rock type has one line. Its sampled, flagged and assayed lengths are what counting the samples' centimeters one by one gives. Each average is weighted by those centimeters, and rounded to the nearest 0.0001 ppm, a half up.
@@ -96,15 +96,16 @@ The database refuses a transaction, from any program, unless:
 - A change begins as pending, and what it asks for is never edited. Its decision names a senior geologist or an admin, and is never changed or deleted.
 - Samples don't overlap, and keep their length, hole and number. A result is never changed or deleted.
 
-These don't stop the database's owner from truncating a table or turning a rule off, and the database takes a program's word for who decided.
+These don't stop the database's owner from turning a rule off, and the database takes a program's word for who decided. So a program that has its password can forge an approval.
 
 ### Only tested
 The SQL that loads and saves, sign-in, the other routes' roles, superseding, storing photographs, the limits on samples and photographs, the order of the report's lines, and the JSON that's sent.
 - A model that keeps a cell for each centimeter is compared with the server, on two holes and three metals, and on reports of holes with up to 1,001 samples.
 - Simulations race pairs of requests, in 16 or so orders each, and lose replies and crash the server during an approval.
 - A search sends generated requests, and fails on a 500. Another tries every route as each role, apart from the two for accounts, which have plain tests.
+- Every route that writes is tried with a token that's replaced while the request is arriving.
 - The database's rules are tried by direct writes that break them.
-- The scripts in test/ race two copies of the built program, and run a hole that's at every limit. They need Python 3 and psql.
+- The scripts in test/ race two copies of the built program, run a hole that's at every limit and one whose photographs are much divided, and keep working beside a large approval and beside 40 reports. They need Python 3 and psql.
 
 A report of a million samples in 2,000 holes, with 40 metals each, took 8 seconds.
 
