@@ -2,7 +2,7 @@
 
 An HTTP service, on Postgres, that keeps the logs of drill holes. Geologists describe depth intervals, and record samples and photographs. A senior geologist can lay a new description over a stretch, or correct a misplaced depth marker. When that change is approved, the service trims and divides the old intervals, joins identical neighbors, relinks the samples and flags those that now cross a boundary. A report gives sampled length and average metal content by rock type across holes.
 
-NOTES.md has the open questions, the rules, and the limits.
+NOTES.md has the rules and the limits.
 
 ## Running it
 It needs Postgres 14 or later. Build it with `stet build`, which writes tmp/main.
@@ -11,6 +11,8 @@ It needs Postgres 14 or later. Build it with `stet build`, which writes tmp/main
     kit/bin/with-database tmp/main &
 
 That serves http://127.0.0.1:8080 on a development database. To use your own, set `DATABASE_URL` and run the program by itself. It creates its tables. `HOST` and `PORT` say where it listens, and `HOSTS` lists the names that it answers to.
+
+Keep the service's database password to the service. Give any other program a read-only role of its own.
 
 ## An example
 Depths and lengths are in meters, to two places. Metal content is in parts per million, to four.
