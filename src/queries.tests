@@ -35,3 +35,60 @@ test "an approval that asks for a dry run approves nothing" {
     expect outline(hole) == ["0.00-30.00 granite"]
   })
 }
+
+const paging: List<Text> = ["after", "limit"]
+
+// The names that README.md gives each route.
+table documented_names(route: Str) -> List<Text> {
+  "GET /holes"                    => paging
+  "GET /holes/:hole_id/intervals" => paging
+  "GET /holes/:hole_id/changes"   => paging + ["status"]
+  "GET /holes/:hole_id/samples"   => paging
+  "GET /holes/:hole_id/photos"    => paging
+  "POST /holes/:hole_id/photos"   => ["top", "bottom"]
+  "GET /report"                   => ["hole"]
+  else                            => []
+}
+
+// No name has "?" as a valid value. So a route that reads the name refuses the value, and one that
+// doesn't has to refuse the name. This finds each route by itself, including any that are added.
+test "no route ignores a name in its query" {
+  names: List<Text> = ["after", "limit", "status", "top", "bottom", "hole", "id", "Limit", "force"]
+  with_server(() => {
+    hole = add_hole(admin(), "DH-1")
+    _ = team.add_sample(hole, span(0, 1))
+    for (method, pattern) in scenarios.served_routes().filter(route => route.1 != "/healthz") {
+      (route, path) = ("{method} {pattern}", scenarios.fill_in_path(pattern, ["1"])[0])
+      for name in names {
+        reply = admin().call(method, "{path}?{name}=%3F", "")
+        refused = if documented_names(route).has(name) { none } else { some(name) }
+        expect (route, name, reply.status(), unknown_name(reply)) == (route, name, 400, refused)
+      }
+    }
+  })
+}
+
+test "a name counts wherever it stands, however it's escaped, and with or without a value" {
+  with_server(() => {
+    _ = add_hole(admin(), "DH-1")
+    for (query, name) in [
+      ("holes", "holes"),
+      ("holes=", "holes"),
+      ("x=1&hole=1", "x"),
+      ("hole=1&&x", "x"),
+      ("hole%5B%5D=1", "hole[]"),
+      ("hole+=1", "hole "),
+      ("%3Fhole=1", "?hole"),
+      ("?hole=1", "?hole"),
+      ("h%C3%B6le=1", "höle"),
+    ] {
+      expect unknown_name(admin().get("/report?{query}")) == name
+    }
+
+    expect admin().get("/report?=1").text_at("code") == "unknown_name"
+    expect admin().call("HEAD", "/report?holes=1", "").status() == 400
+    expect admin().call("HEAD", "/report?hole=1", "").status() == 200
+    for query in ["", "&", "hole=1&"] { expect admin().get("/report?{query}").status() == 200 }
+    expect admin().get("/report?%68ole=2").status() == 404
+  })
+}
