@@ -11,6 +11,7 @@
 8. The report uses a sample's current result alone, and only a senior geologist or an admin can take a result out of it.
 
 ## Other rules
+- On every route but `/healthz`, a query name that the route doesn't take gets 400 `unknown_name`, with that name as `field`, and nothing is done.
 - A stretch includes its top and not its bottom, so two that only touch don't overlap.
 - What a new description leaves out of its stretch becomes undescribed. One with no intervals clears the stretch.
 - A misplaced depth marker is corrected by shifting a stretch of core, with its descriptions, samples and photographs. Nothing is stretched or squeezed. If only the boundary between two intervals is wrong, describe those depths again, and the samples stay put.

@@ -69,7 +69,7 @@ The roles are `geologist`, `senior` and `admin`, and each may do all that the on
 | `GET /report?hole=1&hole=2` | geologist | Reports on those holes, or on all of them |
 | `GET /healthz` | anyone | Says whether the server is ready |
 
-A list has up to 200 `items`. If it has a `next`, pass that as `?after=` for more. A write that's sent again with the same `idempotency-key` header isn't done twice, apart from issuing a token.
+A list has up to 200 `items`, or `?limit=` of them. If it has a `next`, pass that as `?after=` for more. The flagged samples come all at once, and take neither. A query name that a route doesn't take gets 400. A write that's sent again with the same `idempotency-key` header isn't done twice, apart from issuing a token.
 
 ## What's proved, and what isn't
 A proof here covers every input, for calls that return. It can't see what a SQL statement does, so each stops at the database, whose own rules and the tests take over.
@@ -106,10 +106,11 @@ The SQL that loads and saves, sign-in, the other routes' roles, superseding, sto
 - Simulations race pairs of requests, in 16 or so orders each, and lose replies and crash the server during an approval.
 - A search sends generated requests, and fails on a 500. Another tries every route as each role, apart from the two for accounts, which have plain tests.
 - Every route that writes is tried with a token that's replaced while the request is arriving.
+- Every route is tried with query names that it takes and ones that it doesn't.
 - The database's rules are tried by direct writes that break them.
 - The scripts in test/ race two copies of the built program, run a hole that's at every limit and one whose photographs are much divided, and keep working beside a large approval and beside 40 reports. They need Python 3 and psql.
 
 A report of a million samples in 2,000 holes, with 40 metals each, took 8 seconds.
 
 ## The code
-src/drill_log, shifts, links, edits, totals and summary have the rules, and don't touch the database. src/centimeters and figures say what the report should be, for claims alone. src/holes, changes, samples, photos, report and accounts have the routes. src/logs loads and saves a hole, src/access says who may write what, and src/database has the tables.
+src/drill_log, shifts, links, edits, totals and summary have the rules, and don't touch the database. src/centimeters and figures say what the report should be, for claims alone. src/holes, changes, samples, photos, report and accounts have the routes. src/logs loads and saves a hole, src/access says who may write what, src/query_names lists each route's query names, and src/database has the tables.

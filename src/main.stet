@@ -15,6 +15,7 @@ import ./database
 import ./holes
 import ./logs
 import ./photos
+import ./query_names
 import ./report
 import ./samples
 
@@ -68,6 +69,7 @@ fn main() {
         request => access.sign_in(request, admin_token),
         http.json_errors,
         add_routes,
+        order: query_names.RefuseUnknown {},
       )
     }
   })
