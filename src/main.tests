@@ -4,7 +4,7 @@ import server/request_search
 import server/scenarios { TestClient, anonymous }
 import server/test_db
 import ./sketches { interval, span }
-import ./team { add_account, add_hole, admin, approve, correct, describe, with_server }
+import ./team { add_account, add_hole, admin, approve, correct, describe, with_server, with_token }
 
 with scenarios
 with Keys, KeyChecks = team.fake_keys()
@@ -16,6 +16,35 @@ test "only an admin hands out tokens, and a new token ends the last one" {
     expect sue.post("/accounts/2/token", "").status() == 403
     expect admin().post("/accounts/2/token", "").status() == 201
     expect sue.get("/holes").status() == 401
+  })
+}
+
+test "no token is issued for the account that ADMIN_TOKEN signs in as" {
+  with_server(() => {
+    for caller in [admin(), add_account("ada", "admin")] {
+      refused = caller.post("/accounts/1/token", "")
+      expect refused.status() == 409 and refused.text_at("code") == "uses_admin_token"
+    }
+
+    expect test_db.rows("select token_hash is null from account where id = 1") == [["t"]]
+  })
+}
+
+test "once ADMIN_TOKEN is changed, only the new value signs in as account 1" {
+  (issued, new_value) = ("a token that an older build issued", "the admin's next token for tests")
+  with_server(() => {
+    // It works for another account, so this is how a token is stored.
+    _ = add_account("ada", "admin")
+    team.write_directly("update account set token_hash = sha256({issued.bytes}) where id = 2")
+    expect with_token("thief", issued).get("/holes").status() == 200
+    team.write_directly("update account set token_hash = null where id = 2")
+    team.write_directly("update account set token_hash = sha256({issued.bytes}) where id = 1")
+
+    Keys.put("ADMIN_TOKEN", new_value.bytes)
+    scenarios.start([])
+    expect with_token("owner", new_value).get("/holes").status() == 200
+    expect admin().get("/holes").status() == 401
+    expect with_token("thief", issued).get("/holes").status() == 401
   })
 }
 
