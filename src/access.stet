@@ -19,8 +19,13 @@ pub type Role = geologist | senior | admin
 pub Role is Json
 pub Role is Row
 
+// The account that ADMIN_TOKEN signs in as. The first migration adds it.
+pub const first_admin_id = 1
+
 // Whose token a request came with. The hash is none for ADMIN_TOKEN, which isn't stored.
-pub data Bearer { account_id: Int, token_hash: [u8; 32]? }
+pub type Bearer { account_id: Int, token_hash: [u8; 32]? }
+  // No stored token stands for account 1, and ADMIN_TOKEN stands for no other.
+  claim (@account_id == 1) == (@token_hash is none)
 
 fn Bearer.name(self) -> Text { "{@account_id}" }
 
@@ -75,8 +80,7 @@ pub fn must_be_senior(caller: Geologist) {
   }
 }
 
-// The first migration adds this account.
-const first_admin = Bearer { account_id: 1, token_hash: none }
+const first_admin = Bearer { account_id: first_admin_id, token_hash: none }
 
 data TokenOwner is Row { id: Int, role: Role }
 
