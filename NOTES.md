@@ -9,6 +9,7 @@
 6. The report counts each centimeter of each sample exactly once.
 7. Only a change that a senior geologist has approved reaches the log and the report, and it does so once.
 8. The report uses a sample's current result alone, and only a senior geologist or an admin can take a result out of it.
+9. Once ADMIN_TOKEN is changed, only the new value signs in as account 1.
 
 ## Other rules
 - On every route but `/healthz`, a query name that the route doesn't take gets 400 `unknown_name`, with that name as `field`, and nothing is done.
@@ -23,7 +24,7 @@
 - While a very large change is being approved, other writes may wait for several seconds, even in other holes.
 - Each copy of the server makes eight reports at a time. Any others wait for up to three minutes, and then get 429.
 - Once a token has been replaced, a request that's still arriving with it is refused. One whose transaction has already begun may finish.
-- Someone is removed by issuing their account a token and not handing it over. No route demotes or deletes an account.
+- Someone is removed by issuing their account a token and not handing it over. No route demotes or deletes an account. Account 1 can't be issued one (409 `uses_admin_token`), and any that's stored for it gets 401.
 - Samples, results and photographs need no approval. A correction moves those that are in its stretch when it's approved.
 - Photographs aren't descriptive fields. They belong to the depths that they show, so they outlast a new description and don't keep neighbors apart.
 - A photograph may show any length of core. Each correction can divide it, so thousands that each span a hundred corrections can make a page of intervals, or a long correction, too large for one request.

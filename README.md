@@ -46,11 +46,11 @@ Depths and lengths are in meters, to two places. Metal content is in parts per m
 The report has 1.25 m of granite and 0.75 m of quartz vein, each at 2.4 ppm of gold.
 
 ## Routes
-The roles are `geologist`, `senior` and `admin`, and each may do all that the ones before it may. `ADMIN_TOKEN` signs in as account 1 until that setting is changed, whatever tokens are issued.
+The roles are `geologist`, `senior` and `admin`, and each may do all that the ones before it may. `ADMIN_TOKEN` signs in as account 1, and nothing else does. To change it, restart every copy of the server with the new value.
 
 | Route | Who | What it does |
 |-|-|-|
-| `POST /accounts`, `POST /accounts/:id/token` | admin | Adds an account, and issues a token that replaces the last one issued for it |
+| `POST /accounts`, `POST /accounts/:id/token` | admin | Adds an account, and issues a token that replaces the last one issued for it. Account 1 can't have one |
 | `POST /holes`, `GET /holes` | geologist | Adds and lists holes |
 | `GET /holes/:id/intervals` | geologist | Lists the accepted intervals, with the ids of their samples and photographs |
 | `POST /holes/:id/descriptions` | geologist, or senior if any of the stretch is already described | Proposes a description. Its fields are `rock_type`, and optionally `color`, `grain_size`, `alteration` and `notes` |
@@ -86,6 +86,8 @@ A proof here covers every input, for calls that return. It can't see what a SQL 
 
 **Of an approval:** what it saves is the effect of the pending change that it read, on the log and samples that it read for that hole. It saves once, and succeeds only if it has also asked to record the change as approved, with that effect, and for a correction, to move the samples and photographs. The compiler checks that no other route uses the one function in src/access that lets intervals be written, and that approving takes a caller who was admitted as a senior geologist or an admin. Finding a caller's role and admitting them are only tested.
 
+**Of signing in:** a caller who came with a stored token is never account 1. That ADMIN_TOKEN is compared with the current setting is only tested.
+
 **Of the report:**
 - Each sampled rock type has one line. Its sampled, flagged and assayed lengths are what counting the samples' centimeters one by one gives. Each average is weighted by those centimeters, and rounded to the nearest 0.0001 ppm, a half up.
 - Every sample of the chosen holes is counted once, against its own hole's log, however many batches and holes there are. This supposes that the queries return what's stored. That, and choosing the holes, are only tested.
@@ -101,7 +103,7 @@ The database refuses a transaction, from any program, unless:
 These don't stop the database's owner from turning a rule off, and the database takes a program's word for who decided. So a program that has its password can forge an approval.
 
 ### Only tested
-The SQL that loads and saves, sign-in, the other routes' roles, superseding, storing photographs, the limits on samples and photographs, the order of the report's lines, and the JSON that's sent.
+The SQL that loads and saves, the rest of sign-in, the other routes' roles, superseding, storing photographs, the limits on samples and photographs, the order of the report's lines, and the JSON that's sent.
 - A model that keeps a cell for each centimeter is compared with the server, on two holes and three metals, and on reports of holes with up to 1,001 samples.
 - Simulations race pairs of requests, in 16 or so orders each, and lose replies and crash the server during an approval.
 - A search sends generated requests, and fails on a 500. Another tries every route as each role, apart from the two for accounts, which have plain tests.

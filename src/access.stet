@@ -100,6 +100,7 @@ pub fn sign_in(request: http.SignInRequest, admin_token: keys.Key) -> auth.SignI
 
   auth.by_hash_with_id(request.bearer(), hash => {
     owner = Accounts.whole().find_by_token<TokenOwner>("token_hash", hash) else return :unknown
+    if owner.id == first_admin_id { return :unknown }  // An older build could issue it a token.
     :found(Bearer { account_id: owner.id, token_hash: hash }, Int(owner.role))
   }, Bearer.name)
 }
