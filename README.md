@@ -51,6 +51,7 @@ The roles are `geologist`, `senior` and `admin`, and each may do all that the on
 | Route | Who | What it does |
 |-|-|-|
 | `POST /accounts`, `POST /accounts/:id/token` | admin | Adds an account, and issues a token that replaces the last one issued for it. Account 1 can't have one |
+| `GET /accounts` | admin | Lists every account's `id`, `name` and `role`, in order of id |
 | `POST /holes`, `GET /holes` | geologist | Adds and lists holes |
 | `GET /holes/:id/intervals` | geologist | Lists the accepted intervals, with the ids of their samples and photographs |
 | `POST /holes/:id/descriptions` | geologist, or senior if any of the stretch is already described | Proposes a description. Its fields are `rock_type`, and optionally `color`, `grain_size`, `alteration` and `notes` |
@@ -106,7 +107,7 @@ These don't stop the database's owner from turning a rule off, and the database 
 The SQL that loads and saves, the rest of sign-in, the other routes' roles, superseding, storing photographs, the limits on samples and photographs, the order of the report's lines, and the JSON that's sent.
 - A model that keeps a cell for each centimeter is compared with the server, on two holes and three metals, and on reports of holes with up to 1,001 samples.
 - Simulations race pairs of requests, in 16 or so orders each, and lose replies and crash the server during an approval.
-- A search sends generated requests, and fails on a 500. Another tries every route as each role, apart from the two for accounts, which have plain tests.
+- A search sends generated requests, and fails on a 500. Another tries every route as each role, apart from the three for accounts, which have plain tests.
 - Every route that writes is tried with a token that's replaced while the request is arriving.
 - Every route is tried with query names that it takes and ones that it doesn't.
 - The database's rules are tried by direct writes that break them.

@@ -115,6 +115,8 @@ Accounts is tables.OfMember {
   member_column = "id"
 }
 
+pub fn accounts(admin: Admin) -> sql.Rows<Accounts> { writable_accounts(admin).read_only() }
+
 pub fn writable_accounts(admin: Admin) -> sql.Writable<Accounts, sql.Everyone> {
   Accounts.whole().for_staff(admin.staff)
 }

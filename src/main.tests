@@ -81,16 +81,31 @@ test "no write begins once its caller's token has been replaced" {
   })
 }
 
-test "nobody but an admin can add an account, or take over another's" {
+test "nobody but an admin can add or list accounts, or take over another's" {
   role = each("geologist", "senior")
   with_server(() => {
     for (caller, status) in [(add_account("sam", role), 403), (anonymous(), 401)] {
       expect caller.post("/accounts", `{"name":"Mal","role":"senior"}`).status() == status
       expect caller.post("/accounts/1/token", "").status() == status
+      expect caller.get("/accounts").status() == status
     }
 
     expect test_db.rows("select id, token_hash is null from account order by id")
       == [["1", "t"], ["2", "f"]]
+  })
+}
+
+test "an admin sees every account in order of id, and nothing of its token" {
+  with_server(() => {
+    for (name, role) in [("gil", "geologist"), ("sue", "senior")] { _ = add_account(name, role) }
+    _ = admin().post("/accounts/2/token", "")
+    expect admin().get("/accounts").json_at("items")
+      == `[{"id":1,"name":"admin","role":"admin"},{"id":2,"name":"gil","role":"geologist"},`
+        + `{"id":3,"name":"sue","role":"senior"}]`
+
+    next = admin().get("/accounts?limit=2").text_at("next")
+    expect admin().get("/accounts?after={next}").json_at("items")
+      == `[{"id":3,"name":"sue","role":"senior"}]`
   })
 }
 
@@ -151,6 +166,6 @@ test "no route lets a geologist change an accepted log, or a stranger do anythin
 // The database's rules are meant never to stop a route, so a 500 here is a missing refusal.
 test "no sequence of requests breaks a rule or gets a 500" (seed: request_search.Seed) {
   set_time_limit(5m)
-  admin_only: List<Str> = ["POST /accounts", "POST /accounts/:id/token"]
+  admin_only: List<Str> = ["GET /accounts", "POST /accounts", "POST /accounts/:id/token"]
   request_search.run(with_server, seed, set_up_team, admin_only, requests: 200)
 }

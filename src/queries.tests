@@ -40,6 +40,7 @@ const paging: List<Text> = ["after", "limit"]
 
 // The names that README.md gives each route.
 table documented_names(route: Str) -> List<Text> {
+  "GET /accounts"                 => paging
   "GET /holes"                    => paging
   "GET /holes/:hole_id/intervals" => paging
   "GET /holes/:hole_id/changes"   => paging + ["status"]

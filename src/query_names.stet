@@ -9,6 +9,7 @@ const paging: List<Text> = ["after", "limit"]
 
 // These are the fields of the `http.Query` records that each route's handler takes.
 table names_taken_by(route: Str) -> List<Text> {
+  "GET /accounts"                 => paging
   "GET /holes"                    => paging
   "GET /holes/:hole_id/intervals" => paging
   "GET /holes/:hole_id/changes"   => paging + ["status"]
