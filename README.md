@@ -99,9 +99,10 @@ The database refuses a transaction, from any program, unless:
 - Intervals don't overlap, and identical neighbors are joined. The server checks both again each time that it loads a log.
 - Each interval that it writes overlaps or touches a change that it approves, and each sample that it moves stays within a correction that it approves. It doesn't check that the rows are what that change asked for.
 - A change begins as pending, and what it asks for is never edited. Its decision names a senior geologist or an admin, and is never changed or deleted.
-- Samples don't overlap, and keep their length, hole and number. A result is never changed or deleted.
+- Samples don't overlap, and keep their length, hole and number.
+- A result is never changed or deleted, whether it's current or withdrawn. It leaves its sample only if the same transaction keeps an exact copy as withdrawn, in the name of a senior geologist or an admin.
 
-These don't stop the database's owner from turning a rule off, and the database takes a program's word for who decided. So a program that has its password can forge an approval.
+These don't stop the database's owner from turning a rule off, and the database takes a program's word for who decided or withdrew. So a program that has its password can forge an approval or a withdrawal.
 
 ### Only tested
 The SQL that loads and saves, the rest of sign-in, the other routes' roles, superseding, storing photographs, the limits on samples and photographs, the order of the report's lines, and the JSON that's sent.

@@ -215,5 +215,50 @@ pub Migrations is db.Schema {
       "sample",
       "new.hole_id = old.hole_id and new.number = old.number",
     ),
+    // A sample's own `assay` is its current result. Withdrawing that moves it here.
+    db.step(
+      "create_withdrawn_result",
+      """
+        create table withdrawn_result (
+          id bigserial primary key,
+          sample_id bigint not null references sample on update restrict on delete restrict,
+          assay jsonb not null,
+          reason text not null,
+          withdrawn_by bigint not null references account,
+          withdrawn_at timestamptz not null default now());
+        create index withdrawn_result_by_sample on withdrawn_result (sample_id, id)
+        """,
+    ),
+    db_rules.on_insert(
+      "only_a_senior_withdraws",
+      "withdrawn_result",
+      "exists (select 1 from account where id = new.withdrawn_by and role in ('senior', 'admin'))",
+    ),
+    db_rules.on_update("withdrawn_result_is_never_altered", "withdrawn_result", "false"),
+    db_rules.on_delete("withdrawn_result_is_never_deleted", "withdrawn_result", "false"),
+    // A result may only be cleared, after the same transaction has copied it. An earlier copy won't
+    // do, since the result may have been recorded again. As one of db_rules, this would read the
+    // result of every sample that moves, which adds 3 s to the largest correction.
+    db.step(
+      "result_leaves_only_by_withdrawal",
+      """
+        create function require_withdrawal() returns trigger language plpgsql as $$
+          declare is_kept boolean;
+          begin
+            -- Naming the schema keeps a temporary table from standing in for this one.
+            execute format(
+              'select exists (select 1 from %I.withdrawn_result
+                where sample_id = $1 and assay = $2 and withdrawn_at = $3)', tg_table_schema)
+              into is_kept using old.id, old.assay, now();
+            if new.assay is null and is_kept then return null; end if;
+            raise integrity_constraint_violation
+              using constraint = tg_name, message = 'a result can only be withdrawn';
+          end $$;
+        create trigger result_is_never_altered_or_lost after update on sample for each row
+          when (old.assay is not null and new.assay is distinct from old.assay)
+          execute function require_withdrawal()
+        """,
+    ),
+    db_rules.drop("result_is_never_altered"),
   ]
 }

@@ -67,6 +67,59 @@ test "the database refuses a write that would break a rule" {
   })
 }
 
+// Returns a statement that also adds a withdrawn result to the first sample, in that account's
+// name.
+fn withdrawing(account_id: Int, assay: Str, statement: Sql) -> Sql {
+  """
+    with kept as (
+      insert into withdrawn_result (sample_id, assay, reason, withdrawn_by)
+      values (1, {assay}::jsonb, 'mistyped', {account_id}))
+    {statement}
+    """
+}
+
+const gold: Str = `{"ppm":{"Au":1}}`
+const clear_first: Sql = "update sample set assay = null where id = 1"
+
+test "the database lets a result go only as a senior geologist withdraws it, with an exact copy" {
+  with_server(() => {
+    _ = (add_account("gil", "geologist"), add_account("sue", "senior"))
+    hole = add_hole(admin(), "DH-1")
+    samples = [span(1, 2), span(2, 3)].map(stretch => add_sample(hole, stretch))
+    for sample in samples { _ = record_result(sample, `{"Au":1}`) }
+
+    rule = "result_is_never_altered_or_lost"
+    expect breaks("only_a_senior_withdraws", withdrawing(2, gold, clear_first))
+    expect breaks(rule, withdrawing(3, `{"ppm":{"Au":2}}`, clear_first))
+    expect breaks(rule, withdrawing(3, gold, "update sample set assay = null"))
+    expect breaks(rule, withdrawing(3, gold, "update sample set assay = 'null' where id = 1"))
+    expect refusal(withdrawing(3, gold, clear_first)) is none
+
+    // That withdrawal can't be used a second time.
+    expect record_result(samples[0], `{"Au":1}`).status() == 204
+    expect breaks(rule, clear_first)
+  })
+}
+
+test "the database keeps a withdrawn result as it is, with its sample" {
+  with_server(() => {
+    _ = record_result(add_sample(add_hole(admin(), "DH-1"), span(1, 2)), `{"Au":1}`)
+    team.write_directly(withdrawing(1, gold, clear_first))
+    changes: List<Sql> = ["assay = 'null'", "reason = ''", "withdrawn_at = now()"]
+    for change in changes {
+      expect breaks("withdrawn_result_is_never_altered", "update withdrawn_result set {change}")
+    }
+
+    expect breaks("withdrawn_result_is_never_deleted", "delete from withdrawn_result")
+    expect breaks("withdrawn_result_sample_id_fkey", "delete from sample")
+    expect breaks("withdrawn_result_sample_id_fkey", "update sample set id = 2")
+
+    // The rules refuse a truncation too, but don't give their names.
+    expect refusal("truncate withdrawn_result") is not none
+    expect refusal("truncate sample cascade") is not none
+  })
+}
+
 fn decision(status: Str, account_id: Int?) -> Sql {
   "update change set status = {status}, decided_by = {account_id}, decided_at = now()"
 }
