@@ -63,7 +63,9 @@ The roles are `geologist`, `senior` and `admin`, and each may do all that the on
 | `GET /holes/:id/samples`, `GET /samples/:id` | geologist | Shows samples, with their results and their links to intervals |
 | `GET /holes/:id/flagged-samples` | geologist | Lists all the samples that cross a boundary |
 | `PUT /samples/:id/result` | geologist | Records the laboratory's result |
-| `DELETE /samples/:id` | geologist | Deletes a sample that has no result |
+| `POST /samples/:id/withdraw-result` | senior | Takes the result out of the sample and the report, and keeps it with the `reason` that's sent |
+| `GET /samples/:id/withdrawn-results` | geologist | Lists those, oldest first, each with its `ppm`, `reason`, `withdrawn_by` and `withdrawn_at` |
+| `DELETE /samples/:id` | geologist | Deletes a sample that has never had a result |
 | `POST /holes/:id/photos?top=&bottom=` | geologist | Stores the body, a JPEG or a PNG, as a photograph of those depths |
 | `GET /holes/:id/photos`, `GET /photos/:id` | geologist | Lists photographs, and sends one |
 | `DELETE /photos/:id` | senior | Deletes a photograph |

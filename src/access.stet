@@ -74,8 +74,10 @@ pub Admin is verbs.Caller<Bearer> {
   }
 }
 
+pub fn Geologist.is_senior(self) -> Bool { @role >= senior_rank }
+
 pub fn must_be_senior(caller: Geologist) {
-  if caller.role < senior_rank {
+  if not caller.is_senior() {
     fail error.forbidden("only a senior geologist may do that", code: "needs_senior")
   }
 }
@@ -178,6 +180,18 @@ pub Samples is row_ids.Table {
 pub fn samples() -> sql.Rows<Samples> { Samples.rows().read_only() }
 pub fn samples_in(hole_id: Int) -> sql.Rows<Samples> { samples().where("hole_id = {hole_id}") }
 pub fn writable_samples(_: Geologist) -> sql.Writable<Samples, sql.Everyone> { Samples.rows() }
+
+pub type WithdrawnResults {}
+WithdrawnResults is tables.Shared { name = "withdrawn_result" }
+
+pub fn withdrawn_results(sample_id: Int) -> sql.Rows<WithdrawnResults> {
+  WithdrawnResults.rows().where("sample_id = {sample_id}").read_only()
+}
+
+// The database only lets a result leave its sample once it has been added here.
+pub fn writable_withdrawn_results(_: Senior) -> sql.Writable<WithdrawnResults, sql.Everyone> {
+  WithdrawnResults.rows()
+}
 
 pub type Photos {}
 Photos is tables.Shared { name = "photo" }

@@ -23,6 +23,9 @@ import ./samples
 claim never uses access.writable_intervals except [logs.save]
 claim never uses logs.save except [changes.approve]
 
+// Only a withdrawal takes a result out of the report, and that takes a senior geologist too.
+claim never uses access.writable_withdrawn_results except [samples.withdraw_result]
+
 fn add_routes(edit router: http.Router<Bearer>) {
   accounts.add_routes(edit router)
   holes.add_routes(edit router)

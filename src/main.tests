@@ -1,3 +1,4 @@
+import sql
 import tasks
 import server/access_test { Customer }
 import server/request_search
@@ -130,6 +131,13 @@ test "a retry doesn't propose twice, even if a reply is lost" {
   })
 }
 
+// The first sample's first result, whether or not it has been withdrawn.
+const first_result: Sql = """
+  select coalesce(
+    (select assay from withdrawn_result where sample_id = 1 order by id limit 1),
+    (select assay from sample where id = 1))
+  """
+
 fn set_up_team(name: Str) -> Customer {
   (senior, junior) = (add_account("{name} senior", "senior"), add_account(name, "geologist"))
   hole = add_hole(junior, name)
@@ -141,12 +149,19 @@ fn set_up_team(name: Str) -> Customer {
   sample = team.add_sample(hole, span(0, 1)).int_at("id")
   _ = junior.put("/samples/{sample}/result", `{"ppm":{"Au":1,"Cu":2}}`)
   _ = team.add_sample(hole, span(1, 2))
+  mistyped = team.add_sample(hole, span(2, 3))
+  _ = team.record_result(mistyped, `{"Au":240}`)
+  _ = team.withdraw(senior, mistyped.int_at("id"), "Mistyped by {name}")
   Customer {
     people: [senior, junior],
     never_changes: [
       ([junior], "select * from rock_interval"),
       ([junior], "select * from change where status <> 'pending'"),
-      ([senior, junior], "select * from sample where id = 1"),
+      ([junior], "select * from sample where id = 1"),
+      ([senior], "select id, hole_id, number, top, bottom from sample where id = 1"),
+      ([senior], first_result),
+      ([junior], "select * from withdrawn_result"),
+      ([senior], "select * from withdrawn_result where id = 1"),
       ([senior, junior], "select id, role, token_hash::text from account"),
     ],
   }

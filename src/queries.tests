@@ -40,15 +40,16 @@ const paging: List<Text> = ["after", "limit"]
 
 // The names that README.md gives each route.
 table documented_names(route: Str) -> List<Text> {
-  "GET /accounts"                 => paging
-  "GET /holes"                    => paging
-  "GET /holes/:hole_id/intervals" => paging
-  "GET /holes/:hole_id/changes"   => paging + ["status"]
-  "GET /holes/:hole_id/samples"   => paging
-  "GET /holes/:hole_id/photos"    => paging
-  "POST /holes/:hole_id/photos"   => ["top", "bottom"]
-  "GET /report"                   => ["hole"]
-  else                            => []
+  "GET /accounts"                      => paging
+  "GET /holes"                         => paging
+  "GET /holes/:hole_id/intervals"      => paging
+  "GET /holes/:hole_id/changes"        => paging + ["status"]
+  "GET /holes/:hole_id/samples"        => paging
+  "GET /samples/:id/withdrawn-results" => paging
+  "GET /holes/:hole_id/photos"         => paging
+  "POST /holes/:hole_id/photos"        => ["top", "bottom"]
+  "GET /report"                        => ["hole"]
+  else                                 => []
 }
 
 // No name has "?" as a valid value. So a route that reads the name refuses the value, and one that

@@ -9,15 +9,16 @@ const paging: List<Text> = ["after", "limit"]
 
 // These are the fields of the `http.Query` records that each route's handler takes.
 table names_taken_by(route: Str) -> List<Text> {
-  "GET /accounts"                 => paging
-  "GET /holes"                    => paging
-  "GET /holes/:hole_id/intervals" => paging
-  "GET /holes/:hole_id/changes"   => paging + ["status"]
-  "GET /holes/:hole_id/samples"   => paging
-  "GET /holes/:hole_id/photos"    => paging
-  "POST /holes/:hole_id/photos"   => ["top", "bottom"]
-  "GET /report"                   => ["hole"]
-  else                            => []
+  "GET /accounts"                      => paging
+  "GET /holes"                         => paging
+  "GET /holes/:hole_id/intervals"      => paging
+  "GET /holes/:hole_id/changes"        => paging + ["status"]
+  "GET /holes/:hole_id/samples"        => paging
+  "GET /samples/:id/withdrawn-results" => paging
+  "GET /holes/:hole_id/photos"         => paging
+  "POST /holes/:hole_id/photos"        => ["top", "bottom"]
+  "GET /report"                        => ["hole"]
+  else                                 => []
 }
 
 // The library's usual order of refusals, with this one before the route runs. A health check

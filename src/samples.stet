@@ -3,15 +3,16 @@ import error
 import format { Flat }
 import json { Json }
 import sql { Row }
+import unicode
 import server/db { Page, Tx }
 import server/http { Created }
 import server/row
 import server/row_ids { Id }
 import server/verbs { Verbs }
-import ./access { Bearer, Geologist, Samples }
+import ./access { Bearer, Geologist, Samples, Senior }
 import ./assays { Assay }
 import ./depths { Span }
-import ./drill_log { DrillLog }
+import ./drill_log { DrillLog, Notes }
 import ./holes { Label, Paging }
 import ./links { LinkedSample, Placement }
 import ./logs
@@ -20,6 +21,8 @@ pub fn add_routes(edit router: http.Router<Bearer>) {
   router.change("POST /holes/:hole_id/samples", add_sample)
   router.change("DELETE /samples/:id", delete_sample)
   router.change("PUT /samples/:id/result", record_result)
+  router.change("POST /samples/:id/withdraw-result", withdraw_result)
+  router.query("GET /samples/:id/withdrawn-results", list_withdrawn)
   router.with(holes.reads_whole_log, group => {
     group.query("GET /holes/:hole_id/samples", list_samples)
     group.query("GET /holes/:hole_id/flagged-samples", list_flagged)
@@ -91,14 +94,26 @@ fn show_sample(_: Geologist, edit tx: Tx, id: Int) -> SampleView {
 // This is for a sample that was entered by mistake.
 fn delete_sample(caller: Geologist, edit tx: Tx, id: Int) {
   if find_sample(edit tx, id).assay is not none { fail result_is_final() }
+  if tx.one<Int>("select 1 from {access.withdrawn_results(id)} limit 1") is not none {
+    fail error.conflict("the sample has a withdrawn result, which is kept", code: "result_is_final")
+  }
+
   tx.must_change("delete from {access.writable_samples(caller)} where id = {id}")
 }
 
-// Sending the same result again does no harm, so a laboratory's file can be imported twice.
+// Sending the same result again does no harm, so a laboratory's file can be imported twice. Nor
+// does a geologist's import bring back a result that has since been withdrawn.
 fn record_result(caller: Geologist, edit tx: Tx, id: Int, assay: Assay) {
   if find_sample(edit tx, id).assay is some(recorded) {
     if recorded.value != assay { fail result_is_final() }
     return
+  }
+
+  if not caller.is_senior() and was_withdrawn(edit tx, id, assay) {
+    fail error.conflict(
+      "that result was withdrawn, so only a senior geologist may record it again",
+      code: "result_withdrawn",
+    )
   }
 
   tx.must_change(
@@ -106,6 +121,44 @@ fn record_result(caller: Geologist, edit tx: Tx, id: Int, assay: Assay) {
   )
 }
 
+// jsonb compares numbers by their value, and takes the metals in any order.
+fn was_withdrawn(edit tx: Tx, id: Int, assay: Assay) -> Bool {
+  same = access.withdrawn_results(id).where("assay = {json.AsText(assay)}::jsonb")
+  tx.one<Int>("select 1 from {same} limit 1") is not none
+}
+
 fn result_is_final() -> error.Error {
   error.conflict("the sample has a laboratory result, which is final", code: "result_is_final")
+}
+
+type Reason = Notes where not unicode.trim(it).is_empty(), "can't be blank"
+
+data Withdrawal is Json { reason: Reason }
+
+fn withdraw_result(senior: Senior, edit tx: Tx, id: Int, withdrawal: Withdrawal) {
+  if find_sample(edit tx, id).assay is none {
+    fail error.conflict("the sample has no result to withdraw", code: "no_result")
+  }
+
+  tx.execute("""
+    insert into {access.writable_withdrawn_results(senior)} (sample_id, assay, reason, withdrawn_by)
+    values ({id}, (select assay from {access.samples()} where sample.id = {id}),
+      {withdrawal.reason}, {senior.caller.account_id})
+    """)
+  tx.must_change("update {access.writable_samples(senior.caller)} set assay = null where id = {id}")
+}
+
+data Withdrawn is Json, Row { reason: Text, withdrawn_by: Int, withdrawn_at: Moment }
+data StoredWithdrawn is Row { id: Int, assay: json.AsText<Assay>, withdrawn: Withdrawn }
+data WithdrawnView is Json { assay: Flat<Assay>, withdrawn: Flat<Withdrawn> }
+
+fn list_withdrawn(_: Geologist, edit tx: Tx, id: Int, paging: Paging) -> Page<WithdrawnView> {
+  _ = find_sample(edit tx, id)
+  page = tx.page<StoredWithdrawn>(access.withdrawn_results(id), "id", paging.page())
+  items = page.items.map(each => WithdrawnView {
+    assay: Flat(each.assay.value),
+    withdrawn: Flat(each.withdrawn),
+  })
+
+  Page { items, next: page.next }
 }

@@ -75,6 +75,10 @@ pub fn record_result(sample: Reply, ppm: Str) -> Reply {
   admin().put("/samples/{sample.int_at("id")}/result", "\{\"ppm\":{ppm}}")
 }
 
+pub fn withdraw(client: TestClient, sample_id: Int, reason: Str) -> Reply {
+  client.post("/samples/{sample_id}/withdraw-result", json.object().text("reason", reason).finish())
+}
+
 pub fn correct(client: TestClient, hole: Str, stretch: Span, new_top: Meters) -> Reply {
   client.post(
     "{hole}/corrections",

@@ -1,0 +1,179 @@
+import json
+import keys
+import sql
+import server/db { Schema }
+import server/scenarios { Reply, TestClient, anonymous }
+import server/test_db
+import ./database
+import ./main
+import ./sketches { interval, span }
+import ./team {
+  accept, add_account, add_hole, add_sample, admin, approve, correct, record_result, with_server,
+  withdraw,
+}
+
+with scenarios
+with keys.Keys, KeyChecks = team.fake_keys()
+
+// Returns accounts 2 and 3, a geologist and a senior. Sample 1's gold should have been 2.40.
+fn set_up() -> (TestClient, TestClient) {
+  people = (add_account("gil", "geologist"), add_account("sue", "senior"))
+  (first, second) = (add_hole(admin(), "DH-1"), add_hole(admin(), "DH-2"))
+  for hole in [first, second] { accept(hole, [interval(0, 30, "granite")]) }
+  _ = record_result(add_sample(first, span(10, 11)), `{"Au":240,"Cu":300}`)
+  _ = record_result(add_sample(first, span(11, 14)), `{"Au":0.8}`)
+  _ = record_result(add_sample(second, span(0, 4)), `{"Au":5}`)
+  people
+}
+
+fn send(client: TestClient, sample_id: Int, ppm: Str) -> Reply {
+  client.put("/samples/{sample_id}/result", "\{\"ppm\":{ppm}}")
+}
+
+fn conflict(reply: Reply) -> Text {
+  expect reply.status() == 409
+  reply.text_at("code")
+}
+
+// Returns the metals of the hole's report, which has to be of 4 m of granite.
+fn grades(hole_id: Int) -> Text {
+  report = admin().get("/report?hole={hole_id}")
+  expect report.json_at("sampled_length") == "4.00" and report.int_at("rock_types.size") == 1
+  expect report.text_at("rock_types.0.rock_type") == "granite"
+  report.json_at("rock_types.0.metals")
+}
+
+fn grade(metal: Str, length: Str, ppm: Str) -> Text {
+  "\"{metal}\":\{\"assayed_length\":{length},\"average_ppm\":{ppm}}"
+}
+
+fn withdrawn(sample_id: Int) -> Reply { admin().get("/samples/{sample_id}/withdrawn-results") }
+
+test "a mistyped result is withdrawn and replaced, and its record is kept" {
+  with_server(() => {
+    (gil, sue) = set_up()
+    copper = grade("Cu", "1.00", "300.0000")
+    expect grades(1) == "\{{grade("Au", "4.00", "60.6000")},{copper}}"
+    expect gil.get("/report").json_at("rock_types.0.metals.Au")
+      == `{"assayed_length":8.00,"average_ppm":32.8000}`
+
+    expect withdraw(sue, 1, "Typed 240 for 2.40").status() == 204
+    expect conflict(withdraw(sue, 1, "Typed 240 for 2.40")) == "no_result"
+    expect not gil.get("/samples/1").contains("ppm")
+    expect grades(1) == "\{{grade("Au", "3.00", "0.8000")}}"
+
+    expect conflict(sue.delete("/samples/1")) == "result_is_final"
+    expect conflict(send(gil, 1, `{"Cu":300,"Au":240.0}`)) == "result_withdrawn"
+    expect send(gil, 1, `{"Au":2.4,"Cu":300}`).status() == 204
+    mended = "\{{grade("Au", "4.00", "1.2000")},{copper}}"
+    expect grades(1) == mended
+    for caller in [gil, sue, admin()] {
+      expect conflict(send(caller, 1, `{"Au":240,"Cu":300}`)) == "result_is_final"
+    }
+
+    // A senior can undo a withdrawal that was itself a mistake.
+    expect withdraw(sue, 2, "Wrong sample").status() == 204
+    expect grades(1) == "\{{grade("Au", "1.00", "2.4000")},{copper}}"
+    for caller in [sue, gil] {
+      expect send(caller, 2, `{"Au":0.8}`).status() == 204
+      expect grades(1) == mended and withdrawn(2).int_at("items.size") == 1
+    }
+
+    // The record follows its sample through a correction.
+    expect approve(sue, correct(sue, "/holes/1", span(10, 30), 10.3)).status() == 200
+    moved = gil.get("/samples/1")
+    expect moved.json_at("stretch") == json.encode(span(10.3, 11.3))
+    expect moved.json_at("result.ppm.Au") == "2.4000"
+    kept = gil.get("/samples/1/withdrawn-results")
+    expect kept.json_at("items")
+      == `[{"ppm":{"Au":240.0000,"Cu":300.0000},"reason":"Typed 240 for 2.40","withdrawn_by":3,`
+        + "\"withdrawn_at\":{kept.json_at("items.0.withdrawn_at")}}]"
+    expect kept.text_at("items.0.withdrawn_at").starts_with("2027-03-01T09:")
+    expect withdrawn(3).json_at("items") == "[]" and withdrawn(999).status() == 404
+  })
+}
+
+test "a withdrawal takes a senior, a sample that has a result, and a reason" {
+  with_server(() => {
+    (gil, sue) = set_up()
+    expect withdraw(gil, 1, "Mistyped").status() == 403
+    expect withdraw(anonymous(), 1, "Mistyped").status() == 401
+    expect withdraw(sue, 999, "Mistyped").status() == 404
+    expect conflict(withdraw(sue, add_sample("/holes/1", span(0, 1)).int_at("id"), "Mistyped"))
+      == "no_result"
+    for reason in ["", " ", "\t\n", "\u{a0}\u{3000}", "\0", "x".repeat(2_001), "é".repeat(1_001)] {
+      expect withdraw(sue, 1, reason).status() == 400
+    }
+
+    for body in ["", `{}`, `{"reason":null}`] {
+      expect sue.post("/samples/1/withdraw-result", body).status() == 400
+    }
+
+    expect withdrawn(1).json_at("items") == "[]"
+    expect withdraw(admin(), 1, "x".repeat(2_000)).status() == 204
+  })
+}
+
+test "a withdrawal changes nothing of a sample but its result" {
+  with_server(() => {
+    hole = add_hole(admin(), "DH-1")
+    accept(hole, [interval(0, 1, "till"), interval(1, 2, "shale")])
+    sample = add_sample(hole, span(0.5, 1.5))
+    paths: List<Text> = ["/samples/1", "{hole}/samples", "{hole}/flagged-samples", "/report"]
+    before = paths.map(path => admin().get(path).body)
+    expect record_result(sample, `{"Au":1}`).status() == 204
+    expect withdraw(admin(), 1, "Mistyped").status() == 204
+    expect paths.map(path => admin().get(path).body) == before
+  })
+}
+
+test "a geologist can't bring back any result that was withdrawn from that sample" {
+  with_server(() => {
+    (gil, sue) = set_up()
+    expect withdraw(sue, 1, "first").status() == 204
+
+    // None of these is the same as one before it, though the last was another sample's.
+    expect withdraw(sue, 3, "elsewhere").status() == 204
+    others = [`{"Au":240}`, `{"Au":240,"Cu":300,"U":0}`, `{"Au":240.0001,"Cu":300}`, `{"Au":5}`]
+    for ppm in others {
+      expect send(gil, 1, ppm).status() == 204 and withdraw(sue, 1, ppm).status() == 204
+    }
+
+    for ppm in others { expect conflict(send(gil, 1, ppm)) == "result_withdrawn" }
+    expect conflict(send(gil, 1, `{"Au":240,"Cu":300}`)) == "result_withdrawn"
+
+    // They're listed oldest first.
+    page = gil.get("/samples/1/withdrawn-results?limit=4")
+    expect List.filled_by(page.int_at("items.size"), i => page.text_at("items.{i}.reason"))
+      == ["first", others[0], others[1], others[2]]
+    rest = gil.get("/samples/1/withdrawn-results?after={page.text_at("next")}")
+    expect rest.int_at("items.size") == 1 and rest.json_at("items.0.ppm") == `{"Au":5.0000}`
+  })
+}
+
+test "a withdrawal that's sent again with its key leaves the next result alone" {
+  with_server(() => {
+    (gil, sue) = set_up()
+    retrying = sue.with_header("idempotency-key", "k")
+    _ = simulate(only: [:lost_reply], () => withdraw(retrying, 3, "Mistyped"))
+    expect withdraw(retrying, 3, "Mistyped").status() == 204
+    expect send(gil, 3, `{"Au":0.5}`).status() == 204
+    expect withdraw(retrying, 3, "Mistyped").status() == 204
+    expect grades(2) == "\{{grade("Au", "4.00", "0.5000")}}"
+    expect withdrawn(3).int_at("items.size") == 1
+  })
+}
+
+test "a result that was stored before there were withdrawals can be withdrawn" {
+  rows: Sql = """
+    insert into hole (name) values ('DH-1');
+    insert into sample (hole_id, number, top, bottom, assay)
+      values (1, 'A', 0, 1, '\{"ppm":\{"Au":240}}')
+    """
+  before_withdrawals = database.Migrations.steps[..26]
+  test_db.run(main.main, before_withdrawals, inserts: [rows], () => {
+    expect withdraw(admin(), 1, "Mistyped").status() == 204
+    expect withdrawn(1).json_at("items.0.ppm") == `{"Au":240.0000}`
+    expect conflict(send(add_account("gil", "geologist"), 1, `{"Au":240}`)) == "result_withdrawn"
+  })
+}
