@@ -89,6 +89,8 @@ A proof here covers every input, for calls that return. It can't see what a SQL 
 
 **Of an approval:** what it saves is the effect of the pending change that it read, on the log and samples that it read for that hole. It saves once, and succeeds only if it has also asked to record the change as approved, with that effect, and for a correction, to move the samples and photographs. The compiler checks that no other route uses the one function in src/access that lets intervals be written, and that approving takes a caller who was admitted as a senior geologist or an admin. Finding a caller's role and admitting them are only tested.
 
+**Of a withdrawal:** the compiler checks that no other route uses the one function in src/access that lets a withdrawn result be added, and that it takes a caller who was admitted as a senior geologist or an admin. Keeping the record is the database's rule, below.
+
 **Of signing in:** a caller who came with a stored token is never account 1. That ADMIN_TOKEN is compared with the current setting is only tested.
 
 **Of the report:**
@@ -107,9 +109,9 @@ The database refuses a transaction, from any program, unless:
 These don't stop the database's owner from turning a rule off, and the database takes a program's word for who decided or withdrew. So a program that has its password can forge an approval or a withdrawal.
 
 ### Only tested
-The SQL that loads and saves, the rest of sign-in, the other routes' roles, superseding, storing photographs, the limits on samples and photographs, the order of the report's lines, and the JSON that's sent.
-- A model that keeps a cell for each centimeter is compared with the server, on two holes and three metals, and on reports of holes with up to 1,001 samples.
-- Simulations race pairs of requests, in 16 or so orders each, and lose replies and crash the server during an approval.
+The SQL that loads and saves, the rest of sign-in, the other routes' roles, superseding, recording and withdrawing results, storing photographs, the limits on samples and photographs, the order of the report's lines, and the JSON that's sent.
+- A model that keeps a cell for each centimeter is compared with the server, on two holes and three metals, while results are withdrawn and recorded again, and on reports of holes with up to 1,001 samples.
+- Simulations race two or three requests, in 16 or so orders each, and lose replies and crash the server during an approval.
 - A search sends generated requests, and fails on a 500. Another tries every route as each role, apart from the three for accounts, which have plain tests.
 - Every route that writes is tried with a token that's replaced while the request is arriving.
 - Every route is tried with query names that it takes and ones that it doesn't.

@@ -4,7 +4,7 @@ import format { Flat }
 import json { Json }
 import keys
 import random
-import server/scenarios { Reply }
+import server/scenarios { Reply, TestClient }
 import ./assays { Ppm }
 import ./depths { Meters, Span }
 import ./drill_log { Description, Interval }
@@ -64,6 +64,7 @@ data Model {
   hole: Text,
   cells: List<Cell>,
   results: Map<Int, Contents> = Map(),
+  withdrawn: List<(Int, Contents)> = [],
   photo_ids: List<Int> = [],
 }
 
@@ -137,6 +138,31 @@ fn Model.act(edit self, action: Action) {
       @photo_ids.push(id)
       for at in top..top + length { @cells[at].photos.push(id) }
     }
+  }
+}
+
+fn Model.withdraw(edit self, caller: TestClient, is_senior: Bool, id: Int) {
+  reply = team.withdraw(caller, id, "Mistyped")
+  if not is_senior {
+    expect reply.status() == 403
+  } else if @results[id].is_empty() {
+    expect reply.text_at("code") == "no_result"
+  } else {
+    expect reply.status() == 204
+    @withdrawn.push((id, @results[id]))
+    @results[id] = Contents()
+  }
+}
+
+fn Model.record(edit self, caller: TestClient, is_senior: Bool, id: Int, contents: Contents) {
+  reply = caller.put("/samples/{id}/result", "\{\"ppm\":{json.encode(in_ppm(contents))}}")
+  if not @results[id].is_empty() and @results[id] != contents {
+    expect reply.text_at("code") == "result_is_final"
+  } else if @results[id].is_empty() and not is_senior and @withdrawn.has((id, copy contents)) {
+    expect reply.text_at("code") == "result_withdrawn"
+  } else {
+    expect reply.status() == 204
+    @results[id] = contents
   }
 }
 
@@ -222,6 +248,8 @@ fn Model.check_samples(self) {
       if not @results[id].is_empty() {
         expect json.decode<Map<Text, Ppm>>(listed.json_at("items.{count}.result.ppm"))
           == in_ppm(@results[id])
+      } else {
+        expect not listed.json_at("items.{count}").contains("result")
       }
 
       count += 1
@@ -231,6 +259,16 @@ fn Model.check_samples(self) {
   }
 
   expect listed.int_at("items.size") == count
+}
+
+fn Model.check_withdrawn(self) {
+  for id, _ in @results {
+    listed = admin().get("/samples/{id}/withdrawn-results")
+    expect List.filled_by(
+      listed.int_at("items.size"),
+      i => json.decode<Map<Text, Ppm>>(listed.json_at("items.{i}.ppm")),
+    ) == @withdrawn.filter(each => each.0 == id).map(each => in_ppm(each.1))
+  }
 }
 
 fn Model.check_photos(self) {
@@ -315,6 +353,35 @@ test "the server agrees with a list of centimeters" {
     }
 
     check_report("/report?hole=2", models[1..])
+  })
+}
+
+// There are only a few results to send, so that one often comes again after it's been withdrawn.
+test "the server agrees with the model while results are withdrawn and recorded" {
+  set_time_limit(5m)
+  var rng = random.new(each(0..4))
+  team.with_server(() => {
+    callers = [team.add_account("gil", "geologist"), team.add_account("sue", "senior")]
+    var model = Model("DH-1", hole_size)
+    for top in [1, 6] { model.act(:sample(top, 3, random_contents(edit rng))) }
+    results = List.filled_by(3, _ => {
+      var contents = random_contents(edit rng)
+      contents["Au"] = rng.below(3)
+      contents
+    })
+
+    for _ in 0..60 {
+      (who, id) = (rng.below(2), model.results.keys()[rng.below(model.results.size)])
+      match rng.below(5) {
+        0 => model.act(random_action(edit rng))
+        1 | 2 => model.withdraw(callers[who], who == 1, id)
+        else => model.record(callers[who], who == 1, id, results[rng.below(3)])
+      }
+
+      model.check_samples()
+      model.check_withdrawn()
+      check_report("/report", [model])
+    }
   })
 }
 

@@ -1,4 +1,4 @@
-// Pairs of different requests that touch the same rows. Each has to end as if one had come first.
+// Requests that touch the same rows at once. They have to end as if they had come one at a time.
 import json
 import keys
 import tasks
@@ -6,7 +6,7 @@ import server/scenarios
 import ./sketches { interval, span }
 import ./team {
   accept, add_account, add_hole, add_sample, admin, approve, correct, describe, details, outline,
-  record_result, with_server,
+  record_result, with_server, withdraw,
 }
 
 with scenarios
@@ -75,6 +75,61 @@ test "a result that's accepted outlasts a deletion that was sent at the same tim
     } else {
       expect statuses == [404, 204] and shown.status() == 404
     }
+  })
+}
+
+test "of two seniors who withdraw a result at once, one does, and it's kept once" {
+  with_server(() => {
+    seniors = [add_account("sue", "senior"), add_account("sam", "senior")]
+    hole = add_hole(admin(), "DH-1")
+    accept(hole, [interval(0, 30, "granite")])
+    _ = record_result(add_sample(hole, span(0, 4)), `{"Au":5}`)
+    replies = simulate(only: [], () => tasks.map_index(2, i => withdraw(seniors[i], 1, "Mistyped")))
+
+    winner = if replies[0].status() == 204 { 0 } else { 1 }
+    expect replies[winner].status() == 204
+    expect replies[1 - winner].status() == 409
+      and replies[1 - winner].text_at("code") == "no_result"
+    kept = admin().get("/samples/1/withdrawn-results")
+    expect kept.int_at("items.size") == 1 and kept.int_at("items.0.withdrawn_by") == 2 + winner
+    expect admin().get("/report?hole=1").json_at("rock_types")
+      == `[{"rock_type":"granite","sampled_length":4.00,"flagged_length":0.00,"metals":{}}]`
+  })
+}
+
+test "neither an old file nor a deletion that races a withdrawal undoes it" {
+  with_server(() => {
+    gil = add_account("gil", "geologist")
+    _ = record_result(add_sample(add_hole(gil, "DH-1"), span(0, 2)), `{"Au":240}`)
+    replies = simulate(only: [], () => tasks.map_index(3, i => match i {
+      0 => withdraw(admin(), 1, "Mistyped")
+      1 => gil.put("/samples/1/result", `{"ppm":{"Au":240}}`)
+      else => gil.delete("/samples/1")
+    }))
+
+    expect replies[0].status() == 204 and replies[2].text_at("code") == "result_is_final"
+    expect replies[1].status() == 204 or replies[1].text_at("code") == "result_withdrawn"
+    expect gil.get("/report").json_at("rock_types.0.metals") == "\{}"
+    expect gil.get("/samples/1/withdrawn-results").int_at("items.size") == 1
+  })
+}
+
+test "a sample whose result is withdrawn during a correction is moved, and has no result" {
+  with_server(() => {
+    hole = add_hole(admin(), "DH-1")
+    _ = record_result(add_sample(hole, span(1, 2)), `{"Au":1}`)
+    change = correct(admin(), hole, span(0, 3), 5)
+    statuses = simulate(only: [], () => tasks.map_index(2, i => {
+      if i == 0 {
+        approve(admin(), change).status()
+      } else {
+        withdraw(admin(), 1, "Wrong").status()
+      }
+    }))
+
+    shown = admin().get("/samples/1")
+    expect statuses == [200, 204] and not shown.contains("ppm")
+    expect shown.json_at("stretch") == json.encode(span(6, 7))
   })
 }
 

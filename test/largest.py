@@ -46,6 +46,17 @@ def add_all_but_one_sample_and_photo():
         """)
 
 
+def withdraw_and_record_again(service, sample, result):
+    """Fills more than a page with the largest withdrawals, since JSON spends six bytes on U+0001."""
+    reason = "\x01" * 2_000
+    for _ in range(201):
+        service.must("POST", f"{sample}/withdraw-result", {"reason": reason})
+        service.must("PUT", f"{sample}/result", result)
+    page = timed(service, "GET", f"{sample}/withdrawn-results")
+    assert [(each["ppm"], each["reason"]) for each in page["items"]] == [(result["ppm"], reason)] * 200
+    assert len(service.must("GET", f"{sample}/withdrawn-results?after={page['next']}")["items"]) == 1
+
+
 with running() as service:
     service.must("POST", "/holes", {"name": "deep"})
     whole = {"stretch": span(0, MOST), "intervals": [interval(meter) for meter in range(MOST)]}
@@ -55,7 +66,9 @@ with running() as service:
 
     add_all_but_one_sample_and_photo()
     sample = timed(service, "POST", "/holes/1/samples", {"number": "last", "stretch": span(0.5, 1.5)})
-    timed(service, "PUT", f"/samples/{sample['id']}/result", {"ppm": {metal: 0 for metal in METALS}})
+    result = {"ppm": {metal: 0 for metal in METALS}}
+    timed(service, "PUT", f"/samples/{sample['id']}/result", result)
+    withdraw_and_record_again(service, f"/samples/{sample['id']}", result)
     extra = {"number": "extra", "stretch": span(0, 0.5)}
     assert service.call("POST", "/holes/1/samples", extra)[1]["code"] == "too_many_samples"
 
