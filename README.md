@@ -95,7 +95,7 @@ A proof here covers every input, for calls that return. It can't see what a SQL 
 
 **Of the report:**
 - Each sampled rock type has one line. Its sampled, flagged and assayed lengths are what counting the samples' centimeters one by one gives. Each average is weighted by those centimeters, and rounded to the nearest 0.0001 ppm, a half up.
-- Every sample of the chosen holes is counted once, against its own hole's log, however many batches and holes there are. This supposes that the queries return what's stored. That, and choosing the holes, are only tested.
+- Every sample of the chosen holes is counted once, against its own hole's log, however many batches and holes there are. The route's handler looks up the holes that its request names, and returns that report unchanged. This supposes that the queries return what's stored. That, reading the query string, and looking up the holes are only tested.
 - An average is never outside the range of its samples' results, and a flagged or an assayed length is never more than the sampled one.
 
 ### Checked as it runs

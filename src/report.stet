@@ -30,6 +30,12 @@ const max_running = 8
 
 // A snapshot sees the database at one moment, so a change is in the report whole or not at all.
 fn show_report(_: Geologist, filter: ReportFilter) -> Report {
+  // The holes are chosen by the request's own filter, and the reply is their report, unchanged.
+  claim before chosen_holes(_, wanted) { wanted == filter.hole }
+  claim if succeeds {
+    any make_report(_, asked) returned report { asked == filter and identical(result, report) }
+  }
+
   slots.run_when_free(
     "reports",
     () => max_running,
