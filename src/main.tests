@@ -152,6 +152,9 @@ fn set_up_team(name: Str) -> Customer {
   mistyped = team.add_sample(hole, span(2, 3))
   _ = team.record_result(mistyped, `{"Au":240}`)
   _ = team.withdraw(senior, mistyped.int_at("id"), "Mistyped by {name}")
+
+  // Neither of the people may send this. Without an example, the search takes five times as long.
+  _ = admin().get("/accounts")
   Customer {
     people: [senior, junior],
     never_changes: [
