@@ -91,7 +91,7 @@ A proof here covers every input, for calls that return. It can't see what a SQL 
 
 **Of a withdrawal:** the compiler checks that no other route uses the one function in src/access that lets a withdrawn result be added, and that it takes a caller who was admitted as a senior geologist or an admin. Keeping the record is the database's rule, below.
 
-**Of signing in:** a caller who came with a stored token is never account 1. That ADMIN_TOKEN is compared with the current setting is only tested.
+**Of signing in:** no caller is both account 1 and known by a stored token. Telling which token a request came with, and that an old ADMIN_TOKEN stops working, are only tested.
 
 **Of the report:**
 - Each sampled rock type has one line. Its sampled, flagged and assayed lengths are what counting the samples' centimeters one by one gives. Each average is weighted by those centimeters, and rounded to the nearest 0.0001 ppm, a half up.
