@@ -1,15 +1,21 @@
 # Notes
 
+## Open questions
+- Should the values of an ambiguous or a repeated row be checked? For now they aren't, like those of a row with no match, so such a row has one problem.
+- Should `< 0.005`, with a space, be read as `<0.005`? For now it's refused, in a batch and in a PUT.
+
 ## Rules that must always hold
 1. No two accepted intervals of a hole overlap.
 2. A new description changes nothing outside its own stretch.
 3. Neighbors are joined when all their descriptive fields agree, and only then.
 4. A sample stays tied to the rock that it was cut from, and is flagged if it crosses a boundary.
-5. A sample's laboratory result is never altered. Every result ever recorded can still be read, exactly as it was recorded.
+5. A laboratory's value is never altered. Every value ever recorded can still be read, unchanged, as current or as withdrawn.
 6. The report counts each centimeter of each sample exactly once.
 7. Only a change that a senior geologist has approved reaches the log and the report, and it does so once.
-8. The report uses a sample's current result alone, and only a senior geologist or an admin can take a result out of it.
+8. The report uses a sample's current result alone, and only a senior geologist or an admin can take a value out of it.
 9. Once ADMIN_TOKEN is changed, only the new value signs in as account 1.
+10. A batch is recorded whole or not at all, and each value reaches only the sample that its row names.
+11. No geologist can bring back a withdrawn value, by any route.
 
 ## Other rules
 - On every route but `/healthz`, a query name that the route doesn't take gets 400 `unknown_name`, with that name as `field`, and nothing is done.
@@ -29,9 +35,15 @@
 - Photographs aren't descriptive fields. They belong to the depths that they show, so they outlast a new description and don't keep neighbors apart.
 - A photograph may show any length of core. Each correction can divide it, so thousands that each span a hundred corrections can make a page of intervals, or a long correction, too large for one request.
 - A hole's samples can't overlap, even as field duplicates.
-- A result is one set of plain numbers, so "below the detection limit" has to be turned into one first. While a sample has a result, a different one is refused, even for another metal.
-- A senior geologist may withdraw a result, with a reason that isn't blank. The sample is then shown and reported like one with no result, and can take a new one.
-- If a sample has no result, a geologist can't send it the same metals and values as one that was withdrawn from it (409 `result_withdrawn`). A senior geologist can.
+- A result grows metal by metal, in a batch and by a PUT alike. A new metal is added, an equal value changes nothing, and a different one is refused (`result_is_final`), as is each metal past the 118th (`too_many_metals`).
+- A geologist can't add a value that was ever withdrawn for that sample and metal (`result_withdrawn`). A senior geologist can, and sending it again then changes nothing, whoever does.
+- A refused PUT adds nothing. If it breaks several rules, its code is the first of `result_is_final`, `result_withdrawn` and `too_many_metals`.
+- A value below detection, such as `"<0.0050"`, has a limit above zero, and equals only the same limit. The report counts it as exactly half the limit, and rounds only the average.
+- A senior geologist may withdraw a whole result or some of its metals, with a reason that isn't blank. The sample is then shown and reported as if it had never had those, and can take new values for them. A metal that's listed twice counts once, and `"metals": null` is refused.
+- Withdrawing a batch takes just the values that it added and that haven't been withdrawn since. One that was withdrawn and recorded again belongs to whatever recorded it again. A value that a later batch only repeated still belongs to the first.
+- A batch is in UTF-8, and anything else is `bad_csv`, as is a row with more or fewer cells than the header. Column names are case-sensitive, and an empty file is `bad_header`.
+- A batch's 2,000 rows include those with no match, but not the header or blank lines. A row of empty cells isn't a blank line, and has no match. A batch that adds nothing is still recorded.
+- A number in a batch may have a sign or an exponent, as in `5E-03`. The number after `>` has to meet the same limits as any other, though it isn't kept.
 - A sample that has ever had a result can't be deleted.
 - Each centimeter of a sample that crosses a boundary counts under the rock type at that depth, at the sample's one result. The report says how much of each length came from such samples.
 - The edge of undescribed rock counts as a boundary. A sample that's wholly in undescribed rock isn't flagged.
@@ -41,5 +53,5 @@
 - A description can't have control characters, apart from tabs and line breaks.
 - A depth with more than two decimal places, or a content with more than four, is refused and not rounded.
 - Holes' names are unique, and so are samples' numbers within a hole.
-- Depths run from 0 to 20,000 m. A hole can have 10,000 each of intervals, samples and photographs, and a result 118 metals. There's no limit on holes, proposals or withdrawn results, each of which is kept for good.
-- A photograph can have 20 MB, and a description's request 32 MB. Notes and reasons can have 2,000 bytes, the other descriptive fields 100 bytes, and names and numbers 100 characters.
+- Depths run from 0 to 20,000 m. A hole can have 10,000 each of intervals, samples and photographs, and a result 118 metals. There's no limit on holes, proposals, batches or withdrawn results, each of which is kept for good.
+- A photograph can have 20 MB, a batch 4 MB and a description's request 32 MB. Notes and reasons can have 2,000 bytes, the other descriptive fields 100 bytes, and names and numbers 100 characters.
