@@ -75,6 +75,20 @@ test "a result is recorded once, and outlasts a new description" {
   })
 }
 
+test "a value below detection is shown as text, and equals only the same limit" {
+  with_server(() => {
+    sample = add_sample(add_hole(admin(), "DH-1"), span(0, 2))
+    expect record_result(sample, `{"Au":"<0.005","Cu":"2.4"}`).status() == 204
+    expect record_result(sample, `{"Au":"<0.00500","Cu":2.4}`).status() == 204
+    for other in [`"<0.01"`, "0.005", "0.0025", "0"] {
+      expect record_result(sample, "\{\"Au\":{other},\"Cu\":2.4}").text_at("code")
+        == "result_is_final"
+    }
+
+    expect admin().get("/samples/1").json_at("result.ppm") == `{"Au":"<0.0050","Cu":2.4000}`
+  })
+}
+
 test "a result that can't be kept exactly is refused" {
   with_server(() => {
     sample = add_sample(add_hole(admin(), "DH-1"), span(0, 2))
@@ -88,6 +102,13 @@ test "a result that can't be kept exactly is refused" {
       `{"":1}`,
       `{"Gold":1}`,
       `{"Au":1,"Au":2}`,
+      `{"Au":"<0"}`,
+      `{"Au":"<-1"}`,
+      `{"Au":"<0.00005"}`,
+      `{"Au":"<1000001"}`,
+      `{"Au":"<"}`,
+      `{"Au":">10"}`,
+      `{"Au":"-1"}`,
     ] {
       expect record_result(sample, bad).status() == 400
     }

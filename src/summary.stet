@@ -54,7 +54,7 @@ spec fn RockLine.is_of(self, samples: [Counted]) -> Bool {
 spec fn states(line: MetalLine?, assayed: Int, weighted: Int) -> Bool {
   shown = line else return assayed == 0
   shown.assayed_length.units == assayed
-    and -assayed < 2 * (shown.average_ppm.units * assayed - weighted) <= assayed
+    and -assayed < 2 * shown.average_ppm.units * assayed - weighted <= assayed
 }
 
 pub fn Report.of(totals: Totals) -> Report {
@@ -111,14 +111,14 @@ pub proof fn averages_stay_among_results(
 ) {
   require line.is_of(samples)
   require every sample in samples {
-    if sample.share(line.rock_type, :sampled) > 0 and sample.contents.get(metal) is some(content) {
-      poorest <= content <= richest
+    if sample.share(line.rock_type, :sampled) > 0 and sample.contents.get(metal) is some(value) {
+      2 * poorest.units <= figures.doubled(value) <= 2 * richest.units
     }
   }
 
   claim if line.metals.get(metal) is some(shown) { poorest <= shown.average_ppm <= richest }
 
-  figures.weighted_is_between(samples, line.rock_type, metal, poorest.units, richest.units)
+  figures.weighted_is_between(samples, line.rock_type, metal, 2 * poorest.units, 2 * richest.units)
 }
 
 // Nor does it say that more rock was flagged or assayed than was sampled.

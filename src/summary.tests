@@ -25,3 +25,11 @@ test "a half is rounded up, and less than a half down" {
   expect metals.get("Au") == MetalLine { assayed_length: 2, average_ppm: 0.0001 }
   expect metals.get("Cu") == MetalLine { assayed_length: 3, average_ppm: 0 }
 }
+
+test "a value below detection counts as exactly half its limit, and only the average is rounded" {
+  results = [`{"Au":"<0.0001","Cu":"<0.0001","U":"<5"}`, `{"Cu":0,"U":1}`]
+  metals = report_of("aa", results).rock_types[0].metals
+  expect metals.get("Au") == MetalLine { assayed_length: 1, average_ppm: 0.0001 }
+  expect metals.get("Cu") == MetalLine { assayed_length: 2, average_ppm: 0 }
+  expect metals.get("U") == MetalLine { assayed_length: 2, average_ppm: 1.75 }
+}

@@ -1,5 +1,5 @@
 // Adds up sampled length and metal by rock type. Nothing is rounded until an average is asked for.
-import ./assays { Content, Metal, Ppm }
+import ./assays { Ppm, Value, Values }
 import ./depths { Meters, Span }
 import ./drill_log { DrillLog }
 import ./figures { Counted, Figure, per_centimeter }
@@ -25,7 +25,7 @@ pub data RockTotal {
   metals: Map<Text, MetalTotal> = Map(),
 }
 
-// `weighted` is the sum of content times length, each in its smallest unit.
+// `weighted` is the sum of content times length, in halves of 0.0001 ppm and in centimeters.
 pub data MetalTotal { assayed_length: Meters = 0, weighted: i128 = 0 }
 
 pub fn Totals.empty() -> Totals { Totals {} }
@@ -55,7 +55,7 @@ pub spec fn RockTotal.figure(self, figure: Figure) -> Int {
 }
 
 // `contents` is empty for a sample that has no result yet.
-pub fn Totals.add_sample(edit self, log: DrillLog, sample: Span, contents: Map<Metal, Content>) {
+pub fn Totals.add_sample(edit self, log: DrillLog, sample: Span, contents: Values) {
   claim identical(@counted, old @counted + [Counted { log, stretch: sample, contents }])
 
   placement = links.place(log, sample)
@@ -91,7 +91,7 @@ fn add_part(
   rock_type: Text?,
   length: Meters,
   is_flagged: Bool,
-  contents: Map<Metal, Content>,
+  contents: Values,
 ) {
   claim if length > 0 and has_no_empty_total(old by_rock) { has_no_empty_total(by_rock) }
   claim whole_length(by_rock) == whole_length(old by_rock) + length
@@ -108,7 +108,7 @@ fn add_part(
   by_rock.get_or_insert(rock_type, RockTotal {}).add(length, is_flagged, contents)
 }
 
-fn RockTotal.add(edit self, length: Meters, is_flagged: Bool, contents: Map<Metal, Content>) {
+fn RockTotal.add(edit self, length: Meters, is_flagged: Bool, contents: Values) {
   claim @sampled_length == old @sampled_length + length
   claim every figure: Figure {
     @figure(figure)
@@ -117,7 +117,7 @@ fn RockTotal.add(edit self, length: Meters, is_flagged: Bool, contents: Map<Meta
 
   @sampled_length += length
   if is_flagged { @flagged_length += length }
-  for metal, content in contents {
+  for metal, value in contents {
     invariant every name: Text {
       @figure(:assayed(name))
         == (old self).figure(:assayed(name))
@@ -140,16 +140,24 @@ fn RockTotal.add(edit self, length: Meters, is_flagged: Bool, contents: Map<Meta
 
     edit sums = @metals.get_or_insert(metal, MetalTotal {})
     sums.assayed_length += length
-    sums.weighted += i128(content.units) * length.units
+    sums.weighted += i128(in_halves(value)) * length.units
+  }
+}
+
+// A value below detection counts as half its limit, which may be half of a Ppm's smallest unit.
+fn in_halves(value: Value) -> Int {
+  match value {
+    :measured(content) => 2 * content.units
+    :below(limit) => limit.units
   }
 }
 
 // The average is weighted by length, and a half is rounded up.
 pub fn MetalTotal.average(self) -> Ppm {
   require @assayed_length > 0 and @weighted >= 0
-  claim 2 * (result.units * @assayed_length.units - @weighted) <= @assayed_length.units
-  claim 2 * (@weighted - result.units * @assayed_length.units) < @assayed_length.units
+  claim 2 * result.units * @assayed_length.units - @weighted <= @assayed_length.units
+  claim @weighted - 2 * result.units * @assayed_length.units < @assayed_length.units
 
   length = i128(@assayed_length.units)
-  Ppm.units(Int((2 * @weighted + length) / (2 * length)))
+  Ppm.units(Int((@weighted + length) / (2 * length)))
 }

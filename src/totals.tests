@@ -1,9 +1,10 @@
+import ./assays { Content }
 import ./depths { max_depth }
 import ./sketches { interval, log_of, sketch, span }
 
-fn gold(content: Content) -> Map<Metal, Content> {
-  var contents = Map<Metal, Content>()
-  contents["Au"] = content
+fn gold(content: Content) -> Values {
+  var contents = Values()
+  contents["Au"] = :measured(content)
   contents
 }
 
