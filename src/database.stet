@@ -260,5 +260,33 @@ pub Migrations is db.Schema {
         """,
     ),
     db_rules.drop("result_is_never_altered"),
+    // The same trigger, value by value. A result may gain metals, and may lose those that the same
+    // transaction has copied. An older build can't read a value below detection, and would let a
+    // geologist bring back part of a withdrawn result.
+    db.step(
+      "value_leaves_only_by_withdrawal",
+      """
+        create or replace function require_withdrawal() returns trigger language plpgsql as $$
+          declare
+            was jsonb := old.assay -> 'ppm';
+            stays jsonb := new.assay -> 'ppm';
+            removed jsonb;
+            is_kept boolean;
+          begin
+            if new.assay is null or jsonb_typeof(stays) = 'object' and stays <> '\{}' then
+              if stays @> was then return null; end if;
+              select jsonb_object_agg(key, value) into removed from jsonb_each(was)
+                where stays -> key is null;
+              execute format(
+                'select exists (select 1 from %I.withdrawn_result
+                  where sample_id = $1 and assay = $2 and withdrawn_at = $3)', tg_table_schema)
+                into is_kept using old.id, jsonb_build_object('ppm', removed), now();
+              if is_kept and coalesce(stays || removed, removed) @> was then return null; end if;
+            end if;
+            raise integrity_constraint_violation
+              using constraint = tg_name, message = 'a value can only be withdrawn';
+          end $$
+        """,
+    ).block_rollback(),
   ]
 }

@@ -101,6 +101,36 @@ test "the database lets a result go only as a senior geologist withdraws it, wit
   })
 }
 
+fn set_first(ppm: Str) -> Sql {
+  "update sample set assay = jsonb_build_object('ppm', {ppm}::jsonb) where id = 1"
+}
+
+test "the database lets a result gain a metal, and lose only those that are withdrawn" {
+  with_server(() => {
+    _ = record_result(add_sample(add_hole(admin(), "DH-1"), span(1, 2)), `{"Au":1,"Cu":"<2"}`)
+    rule = "result_is_never_altered_or_lost"
+    for ppm in [
+      `{"Au":2,"Cu":"<2.0000"}`,
+      `{"Au":[1],"Cu":"<2.0000"}`,
+      `{"Au":null,"Cu":"<2.0000"}`,
+      `{"Au":1,"Cu":2,"Zn":3}`,
+      `{"Cu":2}`,
+      `{"Au":1}`,
+      `{"Zn":3}`,
+      `{}`,
+      `[]`,
+    ] {
+      expect breaks(rule, set_first(ppm))
+      expect breaks(rule, withdrawing(1, gold, set_first(ppm)))
+    }
+
+    expect breaks(rule, withdrawing(1, gold, clear_first))
+    expect breaks(rule, set_first(`{"Cu":"<2.0000"}`))
+    expect refusal(set_first(`{"Au":1,"Cu":"<2.0000","Zn":3}`)) is none
+    expect refusal(withdrawing(1, gold, set_first(`{"Cu":"<2.0000","Zn":3}`))) is none
+  })
+}
+
 test "the database keeps a withdrawn result as it is, with its sample" {
   with_server(() => {
     _ = record_result(add_sample(add_hole(admin(), "DH-1"), span(1, 2)), `{"Au":1}`)
