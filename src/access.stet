@@ -184,8 +184,8 @@ pub fn writable_samples(_: Geologist) -> sql.Writable<Samples, sql.Everyone> { S
 pub type WithdrawnResults {}
 WithdrawnResults is tables.Shared { name = "withdrawn_result" }
 
-pub fn withdrawn_results(sample_id: Int) -> sql.Rows<WithdrawnResults> {
-  WithdrawnResults.rows().where("sample_id = {sample_id}").read_only()
+pub fn withdrawn_results(sample_ids: [Int]) -> sql.Rows<WithdrawnResults> {
+  WithdrawnResults.rows().where("sample_id = any({sample_ids})").read_only()
 }
 
 // The database only lets a result leave its sample once it has been added here.

@@ -49,5 +49,6 @@ pub fn Value.read(text: Str, to_ppm: fn(Str) -> Ppm?) -> Value? {
 
 pub type Values = Map<Metal, Value>
 
-pub data Assay { ppm: Map<Metal, Value> } where 1 <= ppm.size <= 118, "must have 1 to 118 metals"
+// src/additions keeps a sample's result to 118 metals.
+pub data Assay { ppm: Map<Metal, Value> } where 1 <= ppm.size, "must have a metal"
 pub Assay is Json { is_saved = true }

@@ -156,14 +156,19 @@ fn Model.withdraw(edit self, caller: TestClient, is_senior: Bool, id: Int) {
 
 fn Model.record(edit self, caller: TestClient, is_senior: Bool, id: Int, contents: Contents) {
   reply = caller.put("/samples/{id}/result", "\{\"ppm\":{json.encode(in_ppm(contents))}}")
-  if not @results[id].is_empty() and @results[id] != contents {
+  if contents.any((metal, value) => @results[id].get(metal) is some(held) and held != value) {
     expect reply.text_at("code") == "result_is_final"
-  } else if @results[id].is_empty() and not is_senior and @withdrawn.has((id, copy contents)) {
+  } else if not is_senior and contents.any((metal, value) => @would_bring_back(id, metal, value)) {
     expect reply.text_at("code") == "result_withdrawn"
   } else {
     expect reply.status() == 204
-    @results[id] = contents
+    for metal, value in contents { @results[id][metal] = value }
   }
+}
+
+fn Model.would_bring_back(self, id: Int, metal: Str, value: Int) -> Bool {
+  not @results[id].has(metal)
+    and @withdrawn.any(each => each.0 == id and each.1.get(metal) == value)
 }
 
 // Returns the runs of neighboring cells that pass a test.

@@ -10,12 +10,14 @@ import server/row
 import server/row_ids { Id }
 import server/verbs { Verbs }
 import ./access { Bearer, Geologist, Samples, Senior }
+import ./additions { Refusal, max_metals }
 import ./assays { Assay }
 import ./depths { Span }
 import ./drill_log { DrillLog, Notes }
 import ./holes { Label, Paging }
 import ./links { LinkedSample, Placement }
 import ./logs
+import ./results
 
 pub fn add_routes(edit router: http.Router<Bearer>) {
   router.change("POST /holes/:hole_id/samples", add_sample)
@@ -93,42 +95,38 @@ fn show_sample(_: Geologist, edit tx: Tx, id: Int) -> SampleView {
 
 // This is for a sample that was entered by mistake.
 fn delete_sample(caller: Geologist, edit tx: Tx, id: Int) {
-  if find_sample(edit tx, id).assay is not none { fail result_is_final() }
-  if tx.one<Int>("select 1 from {access.withdrawn_results(id)} limit 1") is not none {
+  if find_sample(edit tx, id).assay is not none { fail conflict(:result_is_final) }
+  if tx.one<Int>("select 1 from {access.withdrawn_results([id])} limit 1") is not none {
     fail error.conflict("the sample has a withdrawn result, which is kept", code: "result_is_final")
   }
 
   tx.must_change("delete from {access.writable_samples(caller)} where id = {id}")
 }
 
-// Sending the same result again does no harm, so a laboratory's file can be imported twice. Nor
-// does a geologist's import bring back a result that has since been withdrawn.
+// Sending the same values again does no harm. If any is refused, none is added.
 fn record_result(caller: Geologist, edit tx: Tx, id: Int, assay: Assay) {
-  if find_sample(edit tx, id).assay is some(recorded) {
-    if recorded.value != assay { fail result_is_final() }
-    return
+  var additions = results.begin_additions(edit tx, caller, [id])
+  var addition = error.found(additions.swap_remove(id))
+  var refusals = List<Refusal>()
+  for metal, value in assay.ppm {
+    if addition.offer(metal, value) is :refused(refusal) { refusals.push(refusal) }
   }
 
-  if not caller.is_senior() and was_withdrawn(edit tx, id, assay) {
-    fail error.conflict(
-      "that result was withdrawn, so only a senior geologist may record it again",
+  if refusals.min_by(refusal => Int(refusal)) is some(first) { fail conflict(first) }
+  results.save(edit tx, caller, addition)
+}
+
+fn conflict(refusal: Refusal) -> error.Error {
+  match refusal {
+    :result_is_final =>
+      error.conflict("the sample has a laboratory result, which is final", code: "result_is_final")
+    :result_withdrawn => error.conflict(
+      "one of those values was withdrawn, so only a senior geologist may record it again",
       code: "result_withdrawn",
     )
+    :too_many_metals =>
+      error.conflict("a result can have {max_metals} metals", code: "too_many_metals")
   }
-
-  tx.must_change(
-    "update {access.writable_samples(caller)} set assay = {json.AsText(assay)} where id = {id}"
-  )
-}
-
-// jsonb compares numbers by their value, and takes the metals in any order.
-fn was_withdrawn(edit tx: Tx, id: Int, assay: Assay) -> Bool {
-  same = access.withdrawn_results(id).where("assay = {json.AsText(assay)}::jsonb")
-  tx.one<Int>("select 1 from {same} limit 1") is not none
-}
-
-fn result_is_final() -> error.Error {
-  error.conflict("the sample has a laboratory result, which is final", code: "result_is_final")
 }
 
 type Reason = Notes where not unicode.trim(it).is_empty(), "can't be blank"
@@ -154,7 +152,7 @@ data WithdrawnView is Json { assay: Flat<Assay>, withdrawn: Flat<Withdrawn> }
 
 fn list_withdrawn(_: Geologist, edit tx: Tx, id: Int, paging: Paging) -> Page<WithdrawnView> {
   _ = find_sample(edit tx, id)
-  page = tx.page<StoredWithdrawn>(access.withdrawn_results(id), "id", paging.page())
+  page = tx.page<StoredWithdrawn>(access.withdrawn_results([id]), "id", paging.page())
   items = page.items.map(each => WithdrawnView {
     assay: Flat(each.assay.value),
     withdrawn: Flat(each.withdrawn),

@@ -65,13 +65,34 @@ test "a result is recorded once, and outlasts a new description" {
     sample = add_sample(hole, span(0, 2))
     expect record_result(sample, `{"Au":0.0125,"Cu":3400}`).status() == 204
     expect record_result(sample, `{"Cu":3400.0,"Au":0.0125}`).status() == 204
-    for other in [`{"Au":0.0126,"Cu":3400}`, `{"Au":0.0125}`, `{"Zn":1}`] {
+    expect record_result(sample, `{"Au":0.0125}`).status() == 204
+    for other in [`{"Au":0.0126,"Cu":3400}`, `{"Au":0.0126}`, `{"Zn":1,"Cu":0}`] {
       expect record_result(sample, other).text_at("code") == "result_is_final"
     }
 
     expect admin().delete("/samples/1").text_at("code") == "result_is_final"
     accept(hole, [interval(0, 1, "till")])
     expect admin().get("/samples/1").json_at("result.ppm") == `{"Au":0.0125,"Cu":3400.0000}`
+  })
+}
+
+test "a result grows metal by metal, up to 118 of them" {
+  with_server(() => {
+    sample = add_sample(add_hole(admin(), "DH-1"), span(0, 2))
+    ppm = List.filled_by(119, i => "\"{team.symbol(i)}\":{i}")
+    expect record_result(sample, "\{{ppm.join(",")}}").text_at("code") == "too_many_metals"
+    expect record_result(sample, "\{{ppm[..117].join(",")}}").status() == 204
+    refused = record_result(sample, "\{{ppm[117..].join(",")}}")
+    expect refused.status() == 409 and refused.text_at("code") == "too_many_metals"
+    expect record_result(sample, `{"X":1,"Y":1,"Aa":1}`).text_at("code") == "result_is_final"
+
+    for _ in 0..2 {
+      expect record_result(sample, "\{{ppm[118]}}").status() == 204
+    }
+
+    expect record_result(sample, "\{{ppm[117]}}").text_at("code") == "too_many_metals"
+    expect admin().get("/samples/1").json_at("result.ppm")
+      == "\{{(ppm[..117] + ppm[118..]).join(".0000,")}.0000}"
   })
 }
 
@@ -124,5 +145,16 @@ test "of two results that arrive at once, the one that was accepted is kept" {
     expect statuses.sorted() == [204, 409]
     expect admin().get("/samples/1").json_at("result.ppm")
       == results[if statuses[0] == 204 { 0 } else { 1 }]
+  })
+}
+
+test "two metals that arrive at once are both kept" {
+  with_server(() => {
+    sample = add_sample(add_hole(admin(), "DH-1"), span(0, 2))
+    sent = [`{"Au":1}`, `{"Cu":2}`]
+    statuses =
+      simulate(only: [], () => tasks.map_index(2, i => record_result(sample, sent[i]).status()))
+    expect statuses == [204, 204]
+    expect admin().get("/samples/1").json_at("result.ppm") == `{"Au":1.0000,"Cu":2.0000}`
   })
 }

@@ -75,6 +75,9 @@ pub fn record_result(sample: Reply, ppm: Str) -> Reply {
   admin().put("/samples/{sample.int_at("id")}/result", "\{\"ppm\":{ppm}}")
 }
 
+// Returns Aa, Ab and so on, for a test that needs many metals.
+pub fn symbol(index: Int) -> Text { "{Char(u8('A' + index / 26))}{Char(u8('a' + index % 26))}" }
+
 pub fn withdraw(client: TestClient, sample_id: Int, reason: Str) -> Reply {
   client.post("/samples/{sample_id}/withdraw-result", json.object().text("reason", reason).finish())
 }

@@ -64,7 +64,9 @@ test "a mistyped result is withdrawn and replaced, and its record is kept" {
 
     expect conflict(sue.delete("/samples/1")) == "result_is_final"
     expect conflict(send(gil, 1, `{"Cu":300,"Au":240.0}`)) == "result_withdrawn"
-    expect send(gil, 1, `{"Au":2.4,"Cu":300}`).status() == 204
+    expect conflict(send(gil, 1, `{"Au":2.4,"Cu":300}`)) == "result_withdrawn"
+    expect send(gil, 1, `{"Au":2.4}`).status() == 204
+    expect send(sue, 1, `{"Cu":300}`).status() == 204
     mended = "\{{grade("Au", "4.00", "1.2000")},{copper}}"
     expect grades(1) == mended
     for caller in [gil, sue, admin()] {
@@ -127,20 +129,29 @@ test "a withdrawal changes nothing of a sample but its result" {
   })
 }
 
-test "a geologist can't bring back any result that was withdrawn from that sample" {
+test "a geologist can't bring back any value that was withdrawn from that sample" {
   with_server(() => {
     (gil, sue) = set_up()
     expect withdraw(sue, 1, "first").status() == 204
 
-    // None of these is the same as one before it, though the last was another sample's.
+    // None of these is the same as one before it, though one was another metal's, and the last was
+    // another sample's.
     expect withdraw(sue, 3, "elsewhere").status() == 204
-    others = [`{"Au":240}`, `{"Au":240,"Cu":300,"U":0}`, `{"Au":240.0001,"Cu":300}`, `{"Au":5}`]
+    others = [`{"Au":"<240"}`, `{"Au":300,"U":0}`, `{"Au":240.0001,"Cu":301}`, `{"Au":5}`]
     for ppm in others {
       expect send(gil, 1, ppm).status() == 204 and withdraw(sue, 1, ppm).status() == 204
     }
 
     for ppm in others { expect conflict(send(gil, 1, ppm)) == "result_withdrawn" }
-    expect conflict(send(gil, 1, `{"Au":240,"Cu":300}`)) == "result_withdrawn"
+    for ppm in [`{"Au":240,"Cu":300}`, `{"Au":240}`, `{"Zn":1,"Cu":300}`, `{"Au":1,"U":0}`] {
+      expect conflict(send(gil, 1, ppm)) == "result_withdrawn"
+    }
+
+    // Nor can one be added to a result that has other metals.
+    expect send(gil, 1, `{"Zn":2}`).status() == 204
+    expect conflict(send(gil, 1, `{"Zn":2,"Cu":300}`)) == "result_withdrawn"
+    expect conflict(send(gil, 1, `{"Cu":300,"Zn":3}`)) == "result_is_final"
+    expect gil.get("/samples/1").json_at("result.ppm") == `{"Zn":2.0000}`
 
     // They're listed oldest first.
     page = gil.get("/samples/1/withdrawn-results?limit=4")

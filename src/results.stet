@@ -1,0 +1,43 @@
+// Loads and saves samples' results.
+import json
+import sql { Row }
+import server/db { Tx }
+import ./access { Geologist }
+import ./additions { Addition }
+import ./assays { Assay, Values }
+
+data StoredResult is Row { sample_id: Int, assay: json.AsText<Assay>? }
+
+fn StoredResult.values(self) -> Values {
+  if @assay is some(assay) { assay.value.ppm } else { Map() }
+}
+
+// Returns an empty addition for each of these samples that exists.
+pub fn begin_additions(edit tx: Tx, caller: Geologist, sample_ids: [Int]) -> Map<Int, Addition> {
+  var barred = Map<Int, List<Values>>()
+  if not caller.is_senior() {
+    withdrawn = tx.all<StoredResult>(
+      "select distinct sample_id, assay from {access.withdrawn_results(sample_ids)}"
+    )
+    for each in withdrawn { barred.get_or_insert(each.sample_id, []).push(each.values()) }
+  }
+
+  current = tx.all<StoredResult>(
+    "select id as sample_id, assay from {access.samples()} where id = any({sample_ids})"
+  )
+  Map.of(current, stored => {
+    id = stored.sample_id
+    (id, Addition(id, stored.values(), barred.swap_remove(id) else []))
+  })
+}
+
+// The values that the sample already has stay in the database, and aren't written back.
+pub fn save(edit tx: Tx, caller: Geologist, addition: Addition) {
+  if addition.added.is_empty() { return }
+  tx.must_change("""
+    update {access.writable_samples(caller)}
+    set assay = jsonb_build_object(
+      'ppm', coalesce(assay -> 'ppm', '\{}') || {json.AsText(addition.added)}::jsonb)
+    where id = {addition.sample_id}
+    """)
+}
