@@ -17,14 +17,16 @@ import ./logs
 import ./photos
 import ./query_names
 import ./report
+import ./results
 import ./samples
 
 // Whatever routes are added, only an approval writes to a log, and that takes a senior geologist.
 claim never uses access.writable_intervals except [logs.save]
 claim never uses logs.save except [changes.approve]
 
-// Only a withdrawal takes a result out of the report, and that takes a senior geologist too.
-claim never uses access.writable_withdrawn_results except [samples.withdraw_result]
+// Only a withdrawal takes a value out of the report, and that takes a senior geologist too.
+claim never uses access.writable_withdrawn_results except [results.withdraw]
+claim never uses results.withdraw except [samples.withdraw_result]
 
 fn add_routes(edit router: http.Router<Bearer>) {
   accounts.add_routes(edit router)

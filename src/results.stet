@@ -2,9 +2,9 @@
 import json
 import sql { Row }
 import server/db { Tx }
-import ./access { Geologist }
+import ./access { Geologist, Senior }
 import ./additions { Addition }
-import ./assays { Assay, Values }
+import ./assays { Assay, Metal, Values }
 
 data StoredResult is Row { sample_id: Int, assay: json.AsText<Assay>? }
 
@@ -39,5 +39,23 @@ pub fn save(edit tx: Tx, caller: Geologist, addition: Addition) {
     set assay = jsonb_build_object(
       'ppm', coalesce(assay -> 'ppm', '\{}') || {json.AsText(addition.added)}::jsonb)
     where id = {addition.sample_id}
+    """)
+}
+
+// Moves some of a sample's current metals into one withdrawn result.
+pub fn withdraw(edit tx: Tx, senior: Senior, sample_id: Int, metals: [Metal], reason: Str) {
+  tx.execute("""
+    insert into {access.writable_withdrawn_results(senior)} (sample_id, assay, reason, withdrawn_by)
+    values (
+      {sample_id},
+      (select jsonb_build_object('ppm', jsonb_object_agg(held.key, held.value))
+        from {access.samples()}, jsonb_each(sample.assay -> 'ppm') held
+        where sample.id = {sample_id} and held.key = any({metals})),
+      {reason}, {senior.caller.account_id})
+    """)
+  tx.must_change("""
+    update {access.writable_samples(senior.caller)}
+    set assay = nullif(jsonb_build_object('ppm', (assay -> 'ppm') - {metals}::text[]), '\{"ppm": \{}}')
+    where id = {sample_id}
     """)
 }

@@ -11,7 +11,7 @@ import server/row_ids { Id }
 import server/verbs { Verbs }
 import ./access { Bearer, Geologist, Samples, Senior }
 import ./additions { Refusal, max_metals }
-import ./assays { Assay }
+import ./assays { Assay, Metal }
 import ./depths { Span }
 import ./drill_log { DrillLog, Notes }
 import ./holes { Label, Paging }
@@ -131,19 +131,22 @@ fn conflict(refusal: Refusal) -> error.Error {
 
 type Reason = Notes where not unicode.trim(it).is_empty(), "can't be blank"
 
-data Withdrawal is Json { reason: Reason }
+type Metals = List<Metal> where not it.is_empty(), "must have a metal"
+
+// With no metals named, the whole result is withdrawn. A null is refused, since some clients write
+// an empty list as one.
+data Withdrawal { reason: Reason, metals: Metals? }
+Withdrawal is Json { null_is_none = false }
 
 fn withdraw_result(senior: Senior, edit tx: Tx, id: Int, withdrawal: Withdrawal) {
-  if find_sample(edit tx, id).assay is none {
-    fail error.conflict("the sample has no result to withdraw", code: "no_result")
+  assay = find_sample(edit tx, id).assay
+    else fail error.conflict("the sample has no result to withdraw", code: "no_result")
+  metals = withdrawal.metals else assay.value.ppm.keys()
+  if not metals.all(metal => assay.value.ppm.has(metal)) {
+    fail error.conflict("the sample has no value for one of those metals", code: "no_result")
   }
 
-  tx.execute("""
-    insert into {access.writable_withdrawn_results(senior)} (sample_id, assay, reason, withdrawn_by)
-    values ({id}, (select assay from {access.samples()} where sample.id = {id}),
-      {withdrawal.reason}, {senior.caller.account_id})
-    """)
-  tx.must_change("update {access.writable_samples(senior.caller)} set assay = null where id = {id}")
+  results.withdraw(edit tx, senior, id, metals, withdrawal.reason)
 }
 
 data Withdrawn is Json, Row { reason: Text, withdrawn_by: Int, withdrawn_at: Moment }

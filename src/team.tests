@@ -82,6 +82,11 @@ pub fn withdraw(client: TestClient, sample_id: Int, reason: Str) -> Reply {
   client.post("/samples/{sample_id}/withdraw-result", json.object().text("reason", reason).finish())
 }
 
+pub fn withdraw_metals(client: TestClient, sample_id: Int, metals: [Text]) -> Reply {
+  body = json.object().text("reason", "Mistyped").put("metals", metals).finish()
+  client.post("/samples/{sample_id}/withdraw-result", body)
+}
+
 pub fn correct(client: TestClient, hole: Str, stretch: Span, new_top: Meters) -> Reply {
   client.post(
     "{hole}/corrections",

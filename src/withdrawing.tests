@@ -9,7 +9,7 @@ import ./main
 import ./sketches { interval, span }
 import ./team {
   accept, add_account, add_hole, add_sample, admin, approve, correct, record_result, with_server,
-  withdraw,
+  withdraw, withdraw_metals,
 }
 
 with scenarios
@@ -113,6 +113,31 @@ test "a withdrawal takes a senior, a sample that has a result, and a reason" {
 
     expect withdrawn(1).json_at("items") == "[]"
     expect withdraw(admin(), 1, "x".repeat(2_000)).status() == 204
+  })
+}
+
+test "a withdrawal that names metals takes just those, or nothing" {
+  with_server(() => {
+    (gil, sue) = set_up()
+    expect send(gil, 1, `{"Zn":"<5","U":1}`).status() == 204
+    expect withdraw_metals(gil, 1, ["Au"]).status() == 403
+    expect conflict(withdraw_metals(sue, 1, ["Au", "Pb"])) == "no_result"
+    for metals in ["[]", "null", `["gold"]`, `"Au"`] {
+      body = "\{\"reason\":\"Mistyped\",\"metals\":{metals}}"
+      expect sue.post("/samples/1/withdraw-result", body).status() == 400
+    }
+
+    expect withdraw_metals(sue, 1, ["Zn", "Au", "Zn"]).status() == 204
+    expect gil.get("/samples/1").json_at("result.ppm") == `{"U":1.0000,"Cu":300.0000}`
+    expect conflict(withdraw_metals(sue, 1, ["Au"])) == "no_result"
+    expect conflict(send(gil, 1, `{"Zn":"<5.0"}`)) == "result_withdrawn"
+
+    // Once its last metal is withdrawn, the sample has no result.
+    expect withdraw_metals(sue, 1, ["Cu", "U"]).status() == 204
+    expect not gil.get("/samples/1").contains("ppm")
+    kept = withdrawn(1)
+    expect List.filled_by(kept.int_at("items.size"), i => kept.json_at("items.{i}.ppm"))
+      == [`{"Au":240.0000,"Zn":"<5.0000"}`, `{"U":1.0000,"Cu":300.0000}`]
   })
 }
 
