@@ -1,0 +1,131 @@
+// Reads a laboratory's CSV file. It knows nothing of the samples that the rows name.
+import csv
+import json { Json }
+import unicode
+import ./assays { Limit, Metal, Ppm, Value }
+
+pub type Code = bad_csv | bad_header | bad_value
+
+// Why a file is refused. Its first line is 1, and only a value's problem has a column.
+pub data Problem { line: Int, code: Code, column: Text? = none }
+pub Problem is Json
+
+pub const max_rows = 2_000
+
+pub data TooManyRows {}
+
+pub type Unit = ppb | ppm | pct
+
+// One of the header's metals.
+pub data Column { metal: Metal, unit: Unit }
+
+pub fn Column.name(self) -> Text { "{@metal}_{@unit.name}" }
+
+pub type Cell = empty | value(Value) | over_range | bad
+
+// It has a cell for each of its sheet's columns.
+pub data SheetRow { line: Int, hole: Text?, number: Text, cells: List<Cell> }
+
+pub data Sheet { columns: List<Column>, rows: List<SheetRow> }
+
+// A header with any more than `sample`, `hole` and every possible symbol is a bad one.
+const max_columns = 2 + 26 * 27
+
+// Fails with the file's first malformed line or its bad header, as a Problem, or with TooManyRows.
+pub fn Sheet.read(file: [u8]) -> Sheet {
+  text = csv.repair(as_text(file), ',', csv.Leniency { trim_around_quotes: true })
+  var reader = csv.reader(text, ',')
+  reader.max_cells = max_columns
+
+  names = next_cells(edit reader, too_wide: :bad_header)
+    else fail Problem { line: 1, code: :bad_header }
+  header = Header.of(names) else fail Problem { line: reader.line, code: :bad_header }
+  var rows = List<SheetRow>()
+  while next_cells(edit reader, too_wide: :bad_csv) is some(cells) {
+    if rows.size == max_rows { fail TooManyRows {} }
+    if cells.size != names.size { fail Problem { line: reader.line, code: :bad_csv } }
+    rows.push(header.read_row(reader.line, cells))
+  }
+
+  Sheet { columns: header.columns.values(), rows }
+}
+
+fn as_text(file: [u8]) -> Str {
+  if file.utf8() is some(text) { return text.trim_prefix("\u{feff}") }
+  var line = 1
+  for part in file.split('\n') {
+    if part.utf8() is none { break }
+    line += 1
+  }
+
+  fail Problem { line, code: :bad_csv }
+}
+
+// Returns the next row that isn't blank, without the spaces around its cells.
+fn next_cells(edit reader: csv.Reader, too_wide: Code) -> List<Text>? {
+  loop {
+    has_row = reader.next() catch e {
+      fail Problem {
+        line: e.line,
+        code: if e.kind is :too_many_cells { too_wide } else { :bad_csv },
+      }
+    }
+
+    if not has_row { return none }
+    cells = reader.row.map(cell => Text(unicode.trim(cell)))
+    if cells != [""] { return cells }
+  }
+}
+
+// Where each column is in a row.
+data Header { sample_at: Int, hole_at: Int?, columns: Map<Int, Column> }
+
+fn Header.of(names: [Text]) -> Header? {
+  var columns = Map<Int, Column>(), metals = Set<Text>()
+  for at, name in names {
+    if name == "sample" or name == "hole" { continue }
+    (symbol, unit) = name.cut('_')
+    columns[at] = Column { metal: try Metal.of(symbol), unit: try Unit.from_name(try unit) }
+    metals.add(symbol)
+  }
+
+  if columns.is_empty() or metals.size < columns.size or Set.of(names).size < names.size {
+    return none
+  }
+
+  Header { sample_at: try names.find("sample"), hole_at: names.find("hole"), columns }
+}
+
+fn Header.read_row(self, line: Int, cells: [Text]) -> SheetRow {
+  SheetRow {
+    line,
+    hole: if @hole_at is some(at) and not cells[at].is_empty() { cells[at] } else { none },
+    number: cells[@sample_at],
+    cells: @columns.map((at, column) => Cell.read(cells[at], column.unit)),
+  }
+}
+
+fn Cell.read(text: Str, unit: Unit) -> Cell {
+  if text.is_empty() { return :empty }
+  if text.strip_prefix(">") is some(limit) {
+    return if unit.to_ppm(limit) is some(ppm) and Limit.of(ppm) is not none {
+      :over_range
+    } else {
+      :bad
+    }
+  }
+
+  :value(Value.read(text, number => unit.to_ppm(number)) else return :bad)
+}
+
+// The last place of each of these is 0.0001 ppm, so converting rounds nothing.
+type Ppb = Decimal(1)
+type Percent = Decimal(8)
+
+fn Unit.to_ppm(self, number: Str) -> Ppm? {
+  match self {
+    :ppb => Ppm.units((try Ppb.read(number)).units)
+    :ppm => Ppm.read(number)
+    :pct => Ppm.units((try Percent.read(number)).units)
+  }
+}
