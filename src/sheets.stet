@@ -4,7 +4,15 @@ import json { Json }
 import unicode
 import ./assays { Limit, Metal, Ppm, Value }
 
-pub type Code = bad_csv | bad_header | bad_value
+pub type Code =
+  | bad_csv
+  | bad_header
+  | ambiguous_sample
+  | repeated_sample
+  | bad_value
+  | result_is_final
+  | result_withdrawn
+  | too_many_metals
 
 // Why a file is refused. Its first line is 1, and only a value's problem has a column.
 pub data Problem { line: Int, code: Code, column: Text? = none }
