@@ -193,6 +193,17 @@ pub fn writable_withdrawn_results(_: Senior) -> sql.Writable<WithdrawnResults, s
   WithdrawnResults.rows()
 }
 
+pub type Batches {}
+Batches is tables.Shared { name = "batch" }
+
+pub Batches is row_ids.Table {
+  Key = Int
+  fn column() -> row_ids.Column { Batches.whole().ids_in("id") }
+}
+
+pub fn batches() -> sql.Rows<Batches> { Batches.rows().read_only() }
+pub fn writable_batches(_: Geologist) -> sql.Writable<Batches, sql.Everyone> { Batches.rows() }
+
 pub type Photos {}
 Photos is tables.Shared { name = "photo" }
 

@@ -288,5 +288,30 @@ pub Migrations is db.Schema {
           end $$
         """,
     ).block_rollback(),
+    // `sample_ids` has the samples that a batch added to. A sample's `batches` says which of its
+    // current values came from which.
+    db.step(
+      "create_batch",
+      """
+        create table batch (
+          id bigserial primary key,
+          name text not null,
+          imported_by bigint not null references account,
+          imported_at timestamptz not null default now(),
+          added bigint not null,
+          unchanged bigint not null,
+          unknown_lines bigint[] not null,
+          over_range_lines bigint[] not null,
+          sample_ids bigint[] not null)
+        """,
+    ),
+    db.step(
+      "add_sample_batches",
+      "alter table sample add column batches jsonb not null default '\{}'",
+    ),
+    db.step(
+      "index_sample_by_number",
+      "create index concurrently if not exists sample_by_number on sample (number, hole_id)",
+    ),
   ]
 }

@@ -10,6 +10,7 @@ import server/db { Db, Tx }
 import server/http
 import ./access { Bearer, Role }
 import ./accounts
+import ./batches
 import ./changes
 import ./database
 import ./holes
@@ -33,6 +34,7 @@ fn add_routes(edit router: http.Router<Bearer>) {
   holes.add_routes(edit router)
   changes.add_routes(edit router)
   samples.add_routes(edit router)
+  batches.add_routes(edit router)
   photos.add_routes(edit router)
   report.add_routes(edit router)
   router.health("/healthz", () => true)

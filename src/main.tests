@@ -152,6 +152,7 @@ fn set_up_team(name: Str) -> Customer {
   mistyped = team.add_sample(hole, span(2, 3))
   _ = team.record_result(mistyped, `{"Au":240}`)
   _ = team.withdraw(senior, mistyped.int_at("id"), "Mistyped by {name}")
+  _ = team.import_batch(junior, "gold", "hole,sample,Au_ppb\n{name},S-2.00,2400")
 
   // Neither of the people may send this. Without an example, the search takes five times as long.
   _ = admin().get("/accounts")

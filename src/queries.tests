@@ -46,23 +46,27 @@ table documented_names(route: Str) -> List<Text> {
   "GET /holes/:hole_id/changes"        => paging + ["status"]
   "GET /holes/:hole_id/samples"        => paging
   "GET /samples/:id/withdrawn-results" => paging
+  "GET /batches"                       => paging
+  "POST /batches"                      => ["name"]
   "GET /holes/:hole_id/photos"         => paging
   "POST /holes/:hole_id/photos"        => ["top", "bottom"]
   "GET /report"                        => ["hole"]
   else                                 => []
 }
 
-// No name has "?" as a valid value. So a route that reads the name refuses the value, and one that
+// No name has "? " as a valid value. So a route that reads the name refuses the value, and one that
 // doesn't has to refuse the name. This finds each route by itself, including any that are added.
 test "no route ignores a name in its query" {
-  names: List<Text> = ["after", "limit", "status", "top", "bottom", "hole", "id", "Limit", "force"]
+  names: List<Text> = [
+    "after", "limit", "status", "top", "bottom", "hole", "name", "id", "Limit", "force",
+  ]
   with_server(() => {
     hole = add_hole(admin(), "DH-1")
     _ = team.add_sample(hole, span(0, 1))
     for (method, pattern) in scenarios.served_routes().filter(route => route.1 != "/healthz") {
       (route, path) = ("{method} {pattern}", scenarios.fill_in_path(pattern, ["1"])[0])
       for name in names {
-        reply = admin().call(method, "{path}?{name}=%3F", "")
+        reply = admin().call(method, "{path}?{name}=%3F%20", "")
         refused = if documented_names(route).has(name) { none } else { some(name) }
         expect (route, name, reply.status(), unknown_name(reply)) == (route, name, 400, refused)
       }

@@ -32,12 +32,19 @@ pub fn begin_additions(edit tx: Tx, caller: Geologist, sample_ids: [Int]) -> Map
 }
 
 // The values that the sample already has stay in the database, and aren't written back.
-pub fn save(edit tx: Tx, caller: Geologist, addition: Addition) {
+pub fn save(edit tx: Tx, caller: Geologist, addition: Addition, batch_id: Int? = none) {
   if addition.added.is_empty() { return }
+  batches: Map<Text, Int> = if batch_id is some(id) {
+    Map.of(addition.added.keys(), metal => (copy metal, id))
+  } else {
+    Map()
+  }
+
   tx.must_change("""
     update {access.writable_samples(caller)}
     set assay = jsonb_build_object(
-      'ppm', coalesce(assay -> 'ppm', '\{}') || {json.AsText(addition.added)}::jsonb)
+      'ppm', coalesce(assay -> 'ppm', '\{}') || {json.AsText(addition.added)}::jsonb),
+      batches = batches || {json.AsText(batches)}::jsonb
     where id = {addition.sample_id}
     """)
 }
@@ -55,7 +62,8 @@ pub fn withdraw(edit tx: Tx, senior: Senior, sample_id: Int, metals: [Metal], re
     """)
   tx.must_change("""
     update {access.writable_samples(senior.caller)}
-    set assay = nullif(jsonb_build_object('ppm', (assay -> 'ppm') - {metals}::text[]), '\{"ppm": \{}}')
+    set assay = nullif(jsonb_build_object('ppm', (assay -> 'ppm') - {metals}::text[]), '\{"ppm": \{}}'),
+      batches = batches - {metals}::text[]
     where id = {sample_id}
     """)
 }

@@ -36,14 +36,26 @@ const max_samples = 10_000
 
 data NewSample is Json { number: Label, stretch: Span }
 data Sample is Json, Row { id: Id<Samples>, hole_id: Int, number: Text, stretch: Span }
-data StoredSample is Row { sample: Sample, assay: json.AsText<Assay>? }
-data SampleView is Json { sample: Flat<Sample>, placement: Flat<Placement>, result: Assay? }
+
+data StoredSample is Row {
+  sample: Sample,
+  assay: json.AsText<Assay>?,
+  batches: json.AsText<Map<Text, Int>>,
+}
+
+data SampleView is Json {
+  sample: Flat<Sample>,
+  placement: Flat<Placement>,
+  result: Assay?,
+  batches: Map<Text, Int>,
+}
 
 fn StoredSample.view(self, log: DrillLog) -> SampleView {
   SampleView {
     sample: Flat(@sample),
     placement: Flat(links.place(log, @sample.stretch)),
     result: @assay.map(assay => assay.value),
+    batches: @batches.value,
   }
 }
 

@@ -87,6 +87,10 @@ pub fn withdraw_metals(client: TestClient, sample_id: Int, metals: [Text]) -> Re
   client.post("/samples/{sample_id}/withdraw-result", body)
 }
 
+pub fn import_batch(client: TestClient, name: Str, file: Str) -> Reply {
+  client.post("/batches?name={name}", file, :text)
+}
+
 pub fn correct(client: TestClient, hole: Str, stretch: Span, new_top: Meters) -> Reply {
   client.post(
     "{hole}/corrections",

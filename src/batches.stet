@@ -1,0 +1,141 @@
+// The routes for laboratories' batches of results.
+import error
+import json { Json }
+import sql { Row }
+import server/db { Page, Tx }
+import server/http { Created }
+import server/row
+import server/row_ids { Id }
+import server/verbs { Verbs }
+import ./access { Batches, Bearer, Geologist }
+import ./holes { Label, Paging }
+import ./imports { Import, Match }
+import ./results
+import ./sheets { Problem, Sheet, SheetRow, TooManyRows }
+
+pub fn add_routes(edit router: http.Router<Bearer>) {
+  // A batch may lose to other writes a few times, and then wait for its turn to run alone.
+  router.with(http.Options { cpu: 10s, time_limit: 2m }, large => {
+    large.with(http.Options { max_body: 4_000_000 }, group => {
+      group.change("POST /batches", import_batch)
+    })
+
+    large.read("GET /batches", list_batches)
+  })
+}
+
+data NewBatch is http.Query { name: Label }
+
+data Batch is Json, Row {
+  id: Id<Batches>,
+  name: Text,
+  imported_by: Int,
+  imported_at: Moment,
+  added: Int,
+  unchanged: Int,
+  unknown_lines: List<Int>,
+  over_range_lines: List<Int>,
+}
+
+type Imported = recorded(Batch) | refused(Refused)
+
+// It's about the request's own file, and shows nothing that's stored.
+data Refused is Json { error: Literal, code: Literal, problems: List<Problem> }
+Refused is row_ids.Searchable { skip problems }
+
+Imported is http.Reply {
+  fn respond(take self) -> http.Response {
+    match take self {
+      :recorded(batch) => Created(batch).respond()
+      :refused(refused) => http.json(422, json.encode(refused))
+    }
+  }
+}
+
+fn refuse(take problems: List<Problem>) -> Imported {
+  :refused(Refused {
+    error: "the file has problems, so none of it was recorded",
+    code: "batch_refused",
+    problems,
+  })
+}
+
+fn import_batch(caller: Geologist, edit tx: Tx, new: NewBatch, body: http.Body) -> Imported {
+  sheet = Sheet.read(body.bytes) catch e {
+    match e {
+      Problem(problem) => return refuse([problem])
+      TooManyRows(_) => fail error.new(413, "a batch can have {sheets.max_rows} rows")
+    }
+  }
+
+  planned = plan(edit tx, caller, sheet)
+  if not planned.problems.is_empty() { return refuse(planned.problems) }
+  :recorded(record(edit tx, caller, new.name, planned))
+}
+
+// Looking up a few rows at a time lets other requests run in between.
+const rows_at_a_time = 100
+
+fn plan(edit tx: Tx, caller: Geologist, sheet: Sheet) -> Import {
+  var planned = Import.empty()
+  for rows in sheet.rows.chunks(rows_at_a_time) {
+    named = find_named(edit tx, rows)
+    additions = results.begin_additions(edit tx, caller, named.map(each => each.sample_id))
+    for each in rows {
+      found: Match = match named.filter(sample => sample.line == each.line) {
+        [] => :no_sample
+        [only] => :one(additions[only.sample_id])
+        else => :several
+      }
+
+      planned.add_row(sheet.columns, each, found)
+    }
+  }
+
+  planned
+}
+
+data SampleName is Json { line: Int, hole: Text?, number: Text }
+data NamedSample is Row { line: Int, sample_id: Int }
+
+// Returns up to two samples for each row, which is enough to tell that it's ambiguous. Ordering
+// them keeps the database to its index, however common a number is.
+fn find_named(edit tx: Tx, rows: [SheetRow]) -> List<NamedSample> {
+  // No stored name has a NUL, and the database would refuse to look for one.
+  names = rows
+    .filter(each => not each.number.has('\0') and not (each.hole else "").has('\0'))
+    .map(each => SampleName { line: each.line, hole: each.hole, number: each.number })
+  tx.all<NamedSample>("""
+    select named.line, found.id as sample_id
+    from json_to_recordset({json.encode(names)}::json) as named (line bigint, hole text, number text),
+      lateral (
+        (select sample.id from {access.samples()}
+          where named.hole is null and sample.number = named.number order by sample.hole_id limit 2)
+        union all
+        select sample.id from {access.samples()}
+          where sample.number = named.number
+            and sample.hole_id = (select hole.id from {access.holes()} where hole.name = named.hole)
+      ) found
+    """)
+}
+
+// Samples are written in order of id, so that two batches can't deadlock.
+fn record(edit tx: Tx, caller: Geologist, name: Str, planned: Import) -> Batch {
+  grown = planned.additions.values()
+    .filter(each => not each.added.is_empty())
+    .sorted_by(each => each.sample_id)
+  batch = row.required(tx.execute_one<Batch>("""
+    insert into {access.writable_batches(caller)}
+      (name, imported_by, added, unchanged, unknown_lines, over_range_lines, sample_ids)
+    values ({name}, {caller.account_id}, {grown.sum(each => each.added.size)}, {planned.unchanged},
+      {planned.unknown_lines}::int8[], {planned.over_range_lines}::int8[],
+      {grown.map(each => each.sample_id)}::int8[])
+    returning *
+    """))
+  for addition in grown { results.save(edit tx, caller, addition, batch.id.value) }
+  batch
+}
+
+fn list_batches(_: Geologist, paging: Paging) -> Page<Batch> {
+  db.page<Batch>(access.batches(), "id", paging.page())
+}

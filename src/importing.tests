@@ -1,0 +1,177 @@
+import json
+import keys
+import server/scenarios { Reply, TestClient, anonymous }
+import ./sketches { interval, span }
+import ./team { accept, add_account, add_hole, admin, import_batch, with_server }
+
+with scenarios
+with keys.Keys, KeyChecks = team.fake_keys()
+
+// Returns accounts 2 and 3, a geologist and a senior. Both holes have a sample X.
+fn set_up() -> (TestClient, TestClient) {
+  people = (add_account("gil", "geologist"), add_account("sue", "senior"))
+  for name in ["DH-1", "DH-2"] {
+    accept(add_hole(admin(), name), [interval(0, 30, "granite")])
+  }
+
+  for (hole_id, number, stretch) in [
+    (1, "A1", span(0, 1)),
+    (1, "A2", span(1, 4)),
+    (1, "X", span(4, 6)),
+    (2, "X", span(0, 2)),
+    (2, "B1", span(2, 4)),
+  ] {
+    body = json.object().text("number", number).put("stretch", stretch).finish()
+    expect admin().post("/holes/{hole_id}/samples", body).status() == 201
+  }
+
+  people
+}
+
+// In `file`, " / " stands for a line break.
+fn send(client: TestClient, name: Str, file: Str) -> Reply {
+  import_batch(client, name, file.replace(" / ", "\n"))
+}
+
+fn put(client: TestClient, sample_id: Int, ppm: Str) -> Reply {
+  client.put("/samples/{sample_id}/result", "\{\"ppm\":{ppm}}")
+}
+
+fn counts(batch: Reply) -> Text {
+  expect batch.status() == 201
+  "{batch.int_at("added")} added, {batch.int_at("unchanged")} unchanged, "
+    + "unknown {batch.json_at("unknown_lines")}, over {batch.json_at("over_range_lines")}"
+}
+
+data Listed { line: Int, code: Text, column: Text? }
+Listed is json.Json
+
+fn problems(refused: Reply) -> List<Text> {
+  expect refused.status() == 422 and refused.text_at("code") == "batch_refused"
+  json.decode_strict<List<Listed>>(refused.json_at("problems"))
+    .map(each => "{each.line} {each.code} {each.column else "-"}")
+}
+
+// Returns the sample's values, and the batches that they came from.
+fn values(sample_id: Int) -> (Text, Text) {
+  shown = admin().get("/samples/{sample_id}")
+  (
+    if shown.contains("ppm") { shown.json_at("result.ppm") } else { "none" },
+    shown.json_at("batches"),
+  )
+}
+
+fn grade(hole_id: Int, metal: Str) -> Text {
+  (report, line) = (admin().get("/report?hole={hole_id}"), "rock_types.0.metals.{metal}")
+  "{report.json_at("{line}.average_ppm")} over {report.json_at("{line}.assayed_length")}"
+}
+
+fn batch_count() -> Int { admin().get("/batches").int_at("items.size") }
+
+// ## One story, whose parts run in order
+
+fn import_gold(gil: TestClient) {
+  gold = send(gil, "GOLD", "sample,Au_ppb / A1,2400 / BLANK,<5 / A2,<5 / BLANK,n.a.")
+  expect counts(gold) == "2 added, 0 unchanged, unknown [3,5], over []"
+  expect (gold.int_at("id"), gold.text_at("name"), gold.int_at("imported_by")) == (1, "GOLD", 2)
+  expect gold.text_at("imported_at").starts_with("2027-03-01T09:")
+  expect gil.get("/report?hole=1").json_at("rock_types.0.sampled_length") == "6.00"
+  expect grade(1, "Au") == "0.6019 over 4.00"
+
+  file = "\u{feff}sample,Au_ppb\r\n\"A1\",2400\r\nBLANK,<5\r\nA2,<5\r\nBLANK,n.a.\r\n"
+  again = send(gil, "AGAIN", file)
+  expect counts(again) == "0 added, 2 unchanged, unknown [3,5], over []"
+  expect values(1) == (`{"Au":2.4000}`, `{"Au":1}`)
+    and values(2) == (`{"Au":"<0.0050"}`, `{"Au":1}`)
+  expect gil.get("/batches").json_at("items") == "[{gold.body},{again.body}]"
+}
+
+fn send_bad_files(gil: TestClient) {
+  file = "sample,Au_ppm,Cu_pct / A1,2.5,0.03 / X,1,0.1 / A2,0.005,101 / A1,2.4,"
+  expect problems(send(gil, "BAD", file)) == [
+    "2 result_is_final Au_ppm",
+    "3 ambiguous_sample -",
+    "4 result_is_final Au_ppm",
+    "4 bad_value Cu_pct",
+    "5 repeated_sample -",
+  ]
+  for header in ["sample,Au", "sample,Au_ppm,Au_ppb"] {
+    expect problems(send(gil, "BAD", header)) == ["1 bad_header -"]
+  }
+
+  for row in ["A1,0.05", "A1,-5", "A1,<0"] {
+    expect problems(send(gil, "BAD", "sample,Ag_ppb / {row}")) == ["2 bad_value Ag_ppb"]
+  }
+
+  expect problems(send(gil, "BAD", "sample,Ag_ppb / A1,1,2")) == ["2 bad_csv -"]
+  expect problems(send(gil, "BAD", "sample,Ag_ppb / A2,x / A1,1,2")) == ["3 bad_csv -"]
+  expect values(1).0 == `{"Au":2.4000}` and batch_count() == 2
+}
+
+fn add_more_metals(gil: TestClient) {
+  file = "hole,sample,Au_ppm,Cu_pct / ,A1,2.40,0.03 / DH-1,X,>10,1.5 / DH-2,X,<0.0001,"
+  expect counts(send(gil, "MORE", file)) == "3 added, 1 unchanged, unknown [], over [3]"
+  expect grade(1, "Cu") == "10100.0000 over 3.00" and grade(1, "Au") == "0.6019 over 4.00"
+  expect put(gil, 3, `{"Au":14.2}`).status() == 204
+  expect grade(1, "Au") == "5.1346 over 6.00" and values(3).1 == `{"Cu":3}`
+  expect gil.get("/holes/1/samples").json_at("items.0.batches") == `{"Au":1,"Cu":3}`
+
+  expect grade(2, "Au") == "0.0001 over 2.00"
+  expect put(gil, 5, `{"Au":0}`).status() == 204
+  expect grade(2, "Au") == "0.0000 over 4.00"
+  expect put(gil, 2, `{"Au":"<0.005","Zn":40}`).status() == 204
+  refused = put(gil, 2, `{"Au":"<0.01","Pb":7}`)
+  expect refused.status() == 409 and refused.text_at("code") == "result_is_final"
+  expect values(2) == (`{"Au":"<0.0050","Zn":40.0000}`, `{"Au":1}`)
+}
+
+test "gold comes first, bad files add nothing, and other metals follow" {
+  with_server(() => {
+    (gil, _) = set_up()
+    import_gold(gil)
+    send_bad_files(gil)
+    add_more_metals(gil)
+  })
+}
+
+// ## Other cases
+
+test "a row names a sample by its exact number, and by its hole's exact name" {
+  with_server(() => {
+    (gil, _) = set_up()
+    rows = "DH-2,A1,1 / dh-1,A1,1 / 1,A1,1 / ,a1,1 / ,A%,1 / ,1,1 / DH-1,,1 / ,A1\0,1 / DH-1\0,A1,1"
+    expect counts(send(gil, "B", "hole,sample,Au_ppm / {rows} / DH-2,X,7"))
+      == "1 added, 0 unchanged, unknown [2,3,4,5,6,7,8,9,10], over []"
+    expect [1, 2, 3, 4, 5].map(id => values(id).0)
+      == ["none", "none", "none", `{"Au":7.0000}`, "none"]
+
+    // These two rows are looked up separately.
+    blanks = ",BLANK,1 / ".repeat(150)
+    expect problems(send(gil, "B", "hole,sample,Au_ppm / ,A1,1 / {blanks}DH-1,A1,1"))
+      == ["153 repeated_sample -"]
+  })
+}
+
+test "a batch takes a caller, a name and a file within the limits" {
+  with_server(() => {
+    (gil, _) = set_up()
+    file = "sample,Au_ppm / A1,1"
+    expect send(anonymous(), "B", file).status() == 401
+      and anonymous().get("/batches").status() == 401
+    expect gil.post("/batches", "sample,Au_ppm", :text).status() == 400
+    for name in ["", "%20B", "%00", "x".repeat(101)] {
+      expect send(gil, name, file).status() == 400
+    }
+
+    expect send(gil, "B", file + " / BLANK,1".repeat(2_000)).status() == 413
+    metals = List.filled_by(120, i => "{team.symbol(i)}_ppm")
+    expect problems(send(gil, "B", "sample,{metals.join(",")} / A1{",1".repeat(120)}"))
+      == ["2 too_many_metals Eo_ppm", "2 too_many_metals Ep_ppm"]
+    expect batch_count() == 0 and values(1) == ("none", "\{}")
+
+    for _ in 0..3 { expect send(gil, "x".repeat(100), file).status() == 201 }
+    next = gil.get("/batches?limit=2").text_at("next")
+    rest = gil.get("/batches?after={next}")
+    expect rest.int_at("items.size") == 1 and rest.int_at("items.0.id") == 3
+  })
+}
