@@ -7,10 +7,11 @@ import server/http { Created }
 import server/row
 import server/row_ids { Id }
 import server/verbs { Verbs }
-import ./access { Batches, Bearer, Geologist }
+import ./access { Batches, Bearer, Geologist, Senior }
+import ./assays { Metal }
 import ./holes { Label, Paging }
 import ./imports { Import, Match }
-import ./results
+import ./results { Reason }
 import ./sheets { Problem, Sheet, SheetRow, TooManyRows }
 
 pub fn add_routes(edit router: http.Router<Bearer>) {
@@ -20,6 +21,7 @@ pub fn add_routes(edit router: http.Router<Bearer>) {
       group.change("POST /batches", import_batch)
     })
 
+    large.change("POST /batches/:id/withdraw", withdraw_batch)
     large.read("GET /batches", list_batches)
   })
 }
@@ -138,4 +140,26 @@ fn record(edit tx: Tx, caller: Geologist, name: Str, planned: Import) -> Batch {
 
 fn list_batches(_: Geologist, paging: Paging) -> Page<Batch> {
   db.page<Batch>(access.batches(), "id", paging.page())
+}
+
+data Withdrawal is Json { reason: Reason }
+data Reached is Row { id: Int, sample_ids: List<Int> }
+data StillCurrent is Row { sample_id: Int, metals: List<Metal> }
+
+// A value that has been withdrawn and recorded again no longer names this batch, so it stays.
+fn withdraw_batch(senior: Senior, edit tx: Tx, id: Int, withdrawal: Withdrawal) {
+  batch = error.found(tx.find<Reached>(access.batches(), id))
+  current = tx.all<StillCurrent>("""
+    select sample.id as sample_id, array_agg(source.key) as metals
+    from {access.samples()}, jsonb_each_text(sample.batches) source
+    where sample.id = any({batch.sample_ids}) and source.value::bigint = {id}
+    group by sample.id order by sample.id
+    """)
+  if current.is_empty() {
+    fail error.conflict("the batch has no values left to withdraw", code: "no_result")
+  }
+
+  for each in current {
+    results.withdraw(edit tx, senior, each.sample_id, each.metals, withdrawal.reason)
+  }
 }

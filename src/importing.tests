@@ -1,8 +1,16 @@
 import json
 import keys
+import sql
+import server/db { Schema }
 import server/scenarios { Reply, TestClient, anonymous }
+import server/test_db
+import ./database
+import ./main
 import ./sketches { interval, span }
-import ./team { accept, add_account, add_hole, admin, import_batch, with_server }
+import ./team {
+  accept, add_account, add_hole, admin, import_batch, with_server, withdraw, withdraw_batch,
+  withdraw_metals,
+}
 
 with scenarios
 with keys.Keys, KeyChecks = team.fake_keys()
@@ -66,6 +74,16 @@ fn grade(hole_id: Int, metal: Str) -> Text {
   "{report.json_at("{line}.average_ppm")} over {report.json_at("{line}.assayed_length")}"
 }
 
+fn withdrawn(sample_id: Int) -> List<Text> {
+  kept = admin().get("/samples/{sample_id}/withdrawn-results")
+  List.filled_by(kept.int_at("items.size"), i => kept.json_at("items.{i}.ppm"))
+}
+
+fn conflict(reply: Reply) -> Text {
+  expect reply.status() == 409
+  reply.text_at("code")
+}
+
 fn batch_count() -> Int { admin().get("/batches").int_at("items.size") }
 
 // ## One story, whose parts run in order
@@ -120,17 +138,58 @@ fn add_more_metals(gil: TestClient) {
   expect put(gil, 5, `{"Au":0}`).status() == 204
   expect grade(2, "Au") == "0.0000 over 4.00"
   expect put(gil, 2, `{"Au":"<0.005","Zn":40}`).status() == 204
-  refused = put(gil, 2, `{"Au":"<0.01","Pb":7}`)
-  expect refused.status() == 409 and refused.text_at("code") == "result_is_final"
+  expect conflict(put(gil, 2, `{"Au":"<0.01","Pb":7}`)) == "result_is_final"
   expect values(2) == (`{"Au":"<0.0050","Zn":40.0000}`, `{"Au":1}`)
 }
 
-test "gold comes first, bad files add nothing, and other metals follow" {
+fn withdraw_gold(gil: TestClient, sue: TestClient) {
+  expect withdraw_batch(gil, 1, "Standard failed").status() == 403
+  expect conflict(withdraw_batch(sue, 2, "Standard failed")) == "no_result"
+  expect withdraw_batch(sue, 999, "Standard failed").status() == 404
+  for reason in [" ", "x".repeat(2_001)] { expect withdraw_batch(sue, 1, reason).status() == 400 }
+  expect withdraw_batch(sue, 1, "Standard failed").status() == 204
+
+  expect values(1) == (`{"Cu":300.0000}`, `{"Cu":3}`) and withdrawn(1) == [`{"Au":2.4000}`]
+  expect values(2) == (`{"Zn":40.0000}`, "\{}") and withdrawn(2) == [`{"Au":"<0.0050"}`]
+  kept = gil.get("/samples/2/withdrawn-results")
+  expect kept.text_at("items.0.reason") == "Standard failed"
+    and kept.int_at("items.0.withdrawn_by") == 3
+  expect grade(1, "Au") == "14.2000 over 2.00" and batch_count() == 3
+}
+
+fn import_gold_again(gil: TestClient, sue: TestClient) {
+  file = "sample,Au_ppm,Ag_ppm / A1,2.4,9 / A2,0.02,"
+  expect problems(send(gil, "REDO", file)) == ["2 result_withdrawn Au_ppm"]
+  expect counts(send(sue, "REDO", file)) == "3 added, 0 unchanged, unknown [], over []"
+  expect grade(1, "Au") == "5.1433 over 6.00"
+  expect conflict(withdraw_batch(sue, 1, "Standard failed")) == "no_result"
+  expect values(1) == (`{"Ag":9.0000,"Au":2.4000,"Cu":300.0000}`, `{"Ag":4,"Au":4,"Cu":3}`)
+}
+
+fn withdraw_from_samples(gil: TestClient, sue: TestClient) {
+  expect conflict(withdraw_metals(sue, 3, ["Cu", "Pb"])) == "no_result"
+  expect withdraw_metals(sue, 3, []).status() == 400
+  expect withdraw_metals(sue, 3, ["Cu"]).status() == 204
+  expect values(3) == (`{"Au":14.2000}`, "\{}") and grade(1, "Cu") == "300.0000 over 1.00"
+
+  expect withdraw(sue, 1, "Wrong bag").status() == 204
+  expect conflict(put(gil, 1, `{"Au":2.6,"Cu":300}`)) == "result_withdrawn"
+  expect put(gil, 1, `{"Au":2.6}`).status() == 204
+
+  // REDO's gold was replaced in one sample, so only the other's goes with it.
+  expect withdraw_batch(sue, 4, "Blank failed").status() == 204
+  expect values(1) == (`{"Au":2.6000}`, "\{}") and values(2).0 == `{"Zn":40.0000}`
+}
+
+test "gold comes first, other metals follow, and a batch that fails its checks is thrown out" {
   with_server(() => {
-    (gil, _) = set_up()
+    (gil, sue) = set_up()
     import_gold(gil)
     send_bad_files(gil)
     add_more_metals(gil)
+    withdraw_gold(gil, sue)
+    import_gold_again(gil, sue)
+    withdraw_from_samples(gil, sue)
   })
 }
 
@@ -173,5 +232,26 @@ test "a batch takes a caller, a name and a file within the limits" {
     next = gil.get("/batches?limit=2").text_at("next")
     rest = gil.get("/batches?after={next}")
     expect rest.int_at("items.size") == 1 and rest.int_at("items.0.id") == 3
+  })
+}
+
+test "results and withdrawals that were stored before there were batches follow the same rules" {
+  rows: Sql = """
+    insert into hole (name) values ('DH-1');
+    insert into sample (hole_id, number, top, bottom, assay)
+      values (1, 'A1', 0, 1, '\{"ppm":\{"Au":2.4}}');
+    insert into withdrawn_result (sample_id, assay, reason, withdrawn_by)
+      values (1, '\{"ppm":\{"Au":240,"Cu":300}}', 'Mistyped', 1)
+    """
+  before_batches = database.Migrations.steps[..32]
+  test_db.run(main.main, before_batches, inserts: [rows], () => {
+    gil = add_account("gil", "geologist")
+    expect values(1) == (`{"Au":2.4000}`, "\{}")
+    expect problems(send(gil, "B", "sample,Cu_pct / A1,0.03")) == ["2 result_withdrawn Cu_pct"]
+    expect counts(send(gil, "B", "sample,Zn_ppm,Cu_ppm,Au_ppm / A1,40,310,2.4"))
+      == "2 added, 1 unchanged, unknown [], over []"
+    expect withdraw_batch(admin(), 1, "Standard failed").status() == 204
+    expect values(1).0 == `{"Au":2.4000}`
+    expect withdrawn(1) == [`{"Au":240.0000,"Cu":300.0000}`, `{"Cu":310.0000,"Zn":40.0000}`]
   })
 }

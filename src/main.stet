@@ -27,7 +27,7 @@ claim never uses logs.save except [changes.approve]
 
 // Only a withdrawal takes a value out of the report, and that takes a senior geologist too.
 claim never uses access.writable_withdrawn_results except [results.withdraw]
-claim never uses results.withdraw except [samples.withdraw_result]
+claim never uses results.withdraw except [samples.withdraw_result, batches.withdraw_batch]
 
 fn add_routes(edit router: http.Router<Bearer>) {
   accounts.add_routes(edit router)

@@ -1,10 +1,12 @@
 // Loads and saves samples' results.
 import json
 import sql { Row }
+import unicode
 import server/db { Tx }
 import ./access { Geologist, Senior }
 import ./additions { Addition }
 import ./assays { Assay, Metal, Values }
+import ./drill_log { Notes }
 
 data StoredResult is Row { sample_id: Int, assay: json.AsText<Assay>? }
 
@@ -49,8 +51,10 @@ pub fn save(edit tx: Tx, caller: Geologist, addition: Addition, batch_id: Int? =
     """)
 }
 
+pub type Reason = Notes where not unicode.trim(it).is_empty(), "can't be blank"
+
 // Moves some of a sample's current metals into one withdrawn result.
-pub fn withdraw(edit tx: Tx, senior: Senior, sample_id: Int, metals: [Metal], reason: Str) {
+pub fn withdraw(edit tx: Tx, senior: Senior, sample_id: Int, metals: [Metal], reason: Reason) {
   tx.execute("""
     insert into {access.writable_withdrawn_results(senior)} (sample_id, assay, reason, withdrawn_by)
     values (

@@ -3,7 +3,6 @@ import error
 import format { Flat }
 import json { Json }
 import sql { Row }
-import unicode
 import server/db { Page, Tx }
 import server/http { Created }
 import server/row
@@ -13,11 +12,11 @@ import ./access { Bearer, Geologist, Samples, Senior }
 import ./additions { Refusal, max_metals }
 import ./assays { Assay, Metal }
 import ./depths { Span }
-import ./drill_log { DrillLog, Notes }
+import ./drill_log { DrillLog }
 import ./holes { Label, Paging }
 import ./links { LinkedSample, Placement }
 import ./logs
-import ./results
+import ./results { Reason }
 
 pub fn add_routes(edit router: http.Router<Bearer>) {
   router.change("POST /holes/:hole_id/samples", add_sample)
@@ -140,8 +139,6 @@ fn conflict(refusal: Refusal) -> error.Error {
       error.conflict("a result can have {max_metals} metals", code: "too_many_metals")
   }
 }
-
-type Reason = Notes where not unicode.trim(it).is_empty(), "can't be blank"
 
 type Metals = List<Metal> where not it.is_empty(), "must have a metal"
 

@@ -91,6 +91,10 @@ pub fn import_batch(client: TestClient, name: Str, file: Str) -> Reply {
   client.post("/batches?name={name}", file, :text)
 }
 
+pub fn withdraw_batch(client: TestClient, batch_id: Int, reason: Str) -> Reply {
+  client.post("/batches/{batch_id}/withdraw", json.object().text("reason", reason).finish())
+}
+
 pub fn correct(client: TestClient, hole: Str, stretch: Span, new_top: Meters) -> Reply {
   client.post(
     "{hole}/corrections",
