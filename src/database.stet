@@ -313,5 +313,33 @@ pub Migrations is db.Schema {
       "index_sample_by_number",
       "create index concurrently if not exists sample_by_number on sample (number, hole_id)",
     ),
+    db_rules.on_update("batch_is_never_altered", "batch", "false"),
+    db_rules.on_delete("batch_is_never_deleted", "batch", "false"),
+    // Otherwise withdrawing a batch could miss one of its values, or take another's. Unlike one of
+    // db_rules, this doesn't run for a sample that only moves.
+    db.step(
+      "value_keeps_its_batch",
+      """
+        create function require_same_batches() returns trigger language plpgsql as $$
+          declare
+            was jsonb := old.assay -> 'ppm';
+            stays jsonb := new.assay -> 'ppm';
+            named_before jsonb := old.batches;
+            named_now jsonb := new.batches;
+          begin
+            if not exists (
+              select 1 from jsonb_object_keys(named_before || named_now) metal
+              where named_now -> metal is distinct from case
+                when stays -> metal is null then null
+                when was -> metal is null then named_now -> metal
+                else named_before -> metal end)
+            then return null; end if;
+            raise integrity_constraint_violation
+              using constraint = tg_name, message = 'a value comes and goes with its batch';
+          end $$;
+        create trigger value_keeps_its_batch after update of assay, batches on sample for each row
+          execute function require_same_batches()
+        """,
+    ),
   ]
 }

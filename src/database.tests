@@ -150,6 +150,25 @@ test "the database keeps a withdrawn result as it is, with its sample" {
   })
 }
 
+test "the database keeps each batch, and which values came from it" {
+  with_server(() => {
+    sample = add_sample(add_hole(admin(), "DH-1"), span(1, 2))
+    _ = team.import_batch(admin(), "gold", "sample,Au_ppm\nS-1.00,1")
+    _ = record_result(sample, `{"Cu":2}`)
+    expect breaks("batch_is_never_altered", "update batch set sample_ids = '\{}'")
+    expect breaks("batch_is_never_deleted", "delete from batch")
+
+    rule = "value_keeps_its_batch"
+    for batches in [`{}`, `{"Au":2}`, `{"Au":1,"Cu":1}`, `{"Au":1,"Zn":1}`] {
+      expect breaks(rule, "update sample set batches = {batches}::jsonb")
+    }
+
+    expect breaks(rule, withdrawing(1, gold, set_first(`{"Cu":2}`)))
+    both: Sql = "update sample set assay = assay #- array['ppm', 'Au'], batches = batches - 'Au'"
+    expect refusal(withdrawing(1, gold, both)) is none
+  })
+}
+
 fn decision(status: Str, account_id: Int?) -> Sql {
   "update change set status = {status}, decided_by = {account_id}, decided_at = now()"
 }
