@@ -23,21 +23,40 @@ table Rock | rock_type: Str | color: Str {
 
 const metals: List<Text> = ["Au", "Cu", "U"]
 
-// In units of 0.0001 ppm. It's empty for a sample that has no result.
-type Contents = Map<Text, Int>
+// In units of 0.0001 ppm.
+data Grade { units: Int, is_below: Bool }
+
+// It's empty for a sample that has no result.
+type Contents = Map<Text, Grade>
 
 fn random_contents(edit rng: random.Rng) -> Contents {
   var contents = Contents()
   for metal in metals {
     most = [3, 1_000, 10_000_000_000][rng.below(3)]
-    if rng.below(2) == 0 { contents[metal] = rng.below(most + 1) }
+    units = rng.below(most + 1)
+    if rng.below(2) == 0 {
+      contents[metal] = Grade { units, is_below: units > 0 and rng.below(3) == 0 }
+    }
   }
 
   contents
 }
 
-fn in_ppm(contents: Contents) -> Map<Text, Ppm> {
-  Map.of_pairs(contents.map((metal, units) => (copy metal, Ppm.units(units))))
+fn Grade.cell(self) -> Text { "{if @is_below { "<" } else { "" }}{Ppm.units(@units)}" }
+
+fn Grade.json(self) -> Text {
+  if @is_below { json.quote(@cell()) } else { @cell() }
+}
+
+fn ppm_json(contents: Contents) -> Text {
+  "\{{contents.map((metal, grade) => "\"{metal}\":{grade.json()}").join(",")}}"
+}
+
+// Returns each member's JSON, so that two objects can be compared in any order.
+fn members(object: Str) -> Map<Text, Text> {
+  Map.of_pairs(
+    json.decode<Map<Text, json.RawJson>>(object).map((name, raw) => (copy name, Text(raw.text())))
+  )
 }
 
 type Action =
@@ -65,6 +84,7 @@ data Model {
   cells: List<Cell>,
   results: Map<Int, Contents> = Map(),
   withdrawn: List<(Int, Contents)> = [],
+  batches: Map<(Int, Text), Int> = Map(),
   photo_ids: List<Int> = [],
 }
 
@@ -130,7 +150,7 @@ fn Model.act(edit self, action: Action) {
       for at in top..top + length { @cells[at].sample = added.int_at("id") }
       @results[added.int_at("id")] = contents
       if not contents.is_empty() {
-        expect record_result(added, json.encode(in_ppm(contents))).status() == 204
+        expect record_result(added, ppm_json(contents)).status() == 204
       }
     }
     :photograph(top, length) => {
@@ -141,34 +161,109 @@ fn Model.act(edit self, action: Action) {
   }
 }
 
-fn Model.withdraw(edit self, caller: TestClient, is_senior: Bool, id: Int) {
-  reply = team.withdraw(caller, id, "Mistyped")
+// With no metals named, it withdraws them all.
+fn Model.withdraw(edit self, caller: TestClient, is_senior: Bool, id: Int, named: [Text]) {
+  reply = if named.is_empty() {
+    team.withdraw(caller, id, "Mistyped")
+  } else {
+    team.withdraw_metals(caller, id, named)
+  }
+
   if not is_senior {
     expect reply.status() == 403
-  } else if @results[id].is_empty() {
+  } else if @results[id].is_empty() or not named.all(metal => @results[id].has(metal)) {
     expect reply.text_at("code") == "no_result"
   } else {
     expect reply.status() == 204
-    @withdrawn.push((id, @results[id]))
-    @results[id] = Contents()
+    @take_out(id, metals.filter(metal => named.is_empty() or named.has(metal)))
   }
+}
+
+fn Model.withdraw_batch(edit self, caller: TestClient, is_senior: Bool, batch_id: Int) {
+  reply = team.withdraw_batch(caller, batch_id, "Standard failed")
+  if not is_senior {
+    expect reply.status() == 403
+  } else if not @batches.values().has(batch_id) {
+    expect reply.text_at("code") == "no_result"
+  } else {
+    expect reply.status() == 204
+    for id in @results.keys() {
+      @take_out(id, metals.filter(metal => @batches.get((id, copy metal)) == batch_id))
+    }
+  }
+}
+
+fn Model.take_out(edit self, id: Int, named: [Text]) {
+  var taken = Contents()
+  for metal in named {
+    taken[metal] = @results[id].swap_remove(metal) else continue
+    _ = @batches.swap_remove((id, copy metal))
+  }
+
+  if not taken.is_empty() { @withdrawn.push((id, taken)) }
+}
+
+fn Model.refusal(self, is_senior: Bool, id: Int, metal: Str, value: Grade) -> Text? {
+  if @results[id].get(metal) is some(held) {
+    return if held == value { none } else { "result_is_final" }
+  }
+
+  was_withdrawn = @withdrawn.any(each => each.0 == id and each.1.get(metal) == value)
+  if was_withdrawn and not is_senior { "result_withdrawn" } else { none }
 }
 
 fn Model.record(edit self, caller: TestClient, is_senior: Bool, id: Int, contents: Contents) {
-  reply = caller.put("/samples/{id}/result", "\{\"ppm\":{json.encode(in_ppm(contents))}}")
-  if contents.any((metal, value) => @results[id].get(metal) is some(held) and held != value) {
-    expect reply.text_at("code") == "result_is_final"
-  } else if not is_senior and contents.any((metal, value) => @would_bring_back(id, metal, value)) {
-    expect reply.text_at("code") == "result_withdrawn"
-  } else {
+  reply = caller.put("/samples/{id}/result", "\{\"ppm\":{ppm_json(contents)}}")
+  refusals = contents.filter_map((metal, value) => @refusal(is_senior, id, metal, value))
+  if refusals.is_empty() {
     expect reply.status() == 204
     for metal, value in contents { @results[id][metal] = value }
+  } else {
+    code = if refusals.has("result_is_final") { "result_is_final" } else { "result_withdrawn" }
+    expect reply.text_at("code") == code
   }
 }
 
-fn Model.would_bring_back(self, id: Int, metal: Str, value: Int) -> Bool {
-  not @results[id].has(metal)
-    and @withdrawn.any(each => each.0 == id and each.1.get(metal) == value)
+// `rows` has a result for each sample's id. Returns the batch's id, if it's recorded.
+fn Model.import_batch(
+  edit self,
+  caller: TestClient,
+  is_senior: Bool,
+  rows: [(Int, Contents)],
+) -> Int? {
+  var file = "sample,{metals.join("_ppm,")}_ppm", problems = List<Text>()
+  for at, (id, contents) in rows {
+    file.add("\n{@results.keys().find(id) else panic("a sample's number is its position")}")
+    for metal in metals {
+      file.add(",")
+      value = contents.get(metal) else continue
+      file.add(value.cell())
+      code = @refusal(is_senior, id, metal, value) else continue
+      problems.push(
+        json.object().put("line", at + 2).text("code", code).text("column", "{metal}_ppm").finish()
+      )
+    }
+  }
+
+  reply = team.import_batch(caller, "batch", file)
+  if not problems.is_empty() {
+    expect reply.json_at("problems") == "[{problems.join(",")}]"
+    return none
+  }
+
+  var added = 0
+  for (id, contents) in rows {
+    for metal, value in contents {
+      if @results[id].has(metal) { continue }
+      @results[id][metal] = value
+      @batches[(id, copy metal)] = reply.int_at("id")
+      added += 1
+    }
+  }
+
+  expect reply.int_at("added") == added
+  expect reply.int_at("unchanged") == rows.sum(row => row.1.size) - added
+  reply.int_at("id")
 }
 
 // Returns the runs of neighboring cells that pass a test.
@@ -251,11 +346,15 @@ fn Model.check_samples(self) {
       expect listed.json_at("items.{count}.stretch") == json.encode(centimeters(top, run.size))
       expect listed.json_at("items.{count}.crosses_boundary") == "{@is_flagged(id)}"
       if not @results[id].is_empty() {
-        expect json.decode<Map<Text, Ppm>>(listed.json_at("items.{count}.result.ppm"))
-          == in_ppm(@results[id])
+        expect members(listed.json_at("items.{count}.result.ppm"))
+          == members(ppm_json(@results[id]))
       } else {
         expect not listed.json_at("items.{count}").contains("result")
       }
+
+      batches = metals.filter_map(metal => (copy metal, try @batches.get((id, copy metal))))
+      expect json.decode<Map<Text, Int>>(listed.json_at("items.{count}.batches"))
+        == Map.of_pairs(batches)
 
       count += 1
     }
@@ -271,8 +370,8 @@ fn Model.check_withdrawn(self) {
     listed = admin().get("/samples/{id}/withdrawn-results")
     expect List.filled_by(
       listed.int_at("items.size"),
-      i => json.decode<Map<Text, Ppm>>(listed.json_at("items.{i}.ppm")),
-    ) == @withdrawn.filter(each => each.0 == id).map(each => in_ppm(each.1))
+      i => members(listed.json_at("items.{i}.ppm")),
+    ) == @withdrawn.filter(each => each.0 == id).map(each => members(ppm_json(each.1)))
   }
 }
 
@@ -331,7 +430,8 @@ fn metals_json(sampled: [SampledCell]) -> Text {
   for metal in metals {
     contents = sampled.filter_map(cell => cell.contents.get(metal))
     if contents.is_empty() { continue }
-    average = Ppm.units(contents.sum()).div(contents.size, :half_up)
+    doubled = contents.sum(grade => if grade.is_below { grade.units } else { 2 * grade.units })
+    average = Ppm.units(doubled).div(2 * contents.size, :half_up)
     line =
       json.object().put("assayed_length", Meters.units(contents.size)).put("average_ppm", average)
     lines = lines.object(metal, line)
@@ -362,7 +462,7 @@ test "the server agrees with a list of centimeters" {
 }
 
 // There are only a few results to send, so that one often comes again after it's been withdrawn.
-test "the server agrees with the model while results are withdrawn and recorded" {
+test "the server agrees with the model while values and batches are recorded and withdrawn" {
   set_time_limit(5m)
   var rng = random.new(each(0..4))
   team.with_server(() => {
@@ -371,16 +471,28 @@ test "the server agrees with the model while results are withdrawn and recorded"
     for top in [1, 6] { model.act(:sample(top, 3, random_contents(edit rng))) }
     results = List.filled_by(3, _ => {
       var contents = random_contents(edit rng)
-      contents["Au"] = rng.below(3)
+      contents["Au"] = Grade { units: 1 + rng.below(2), is_below: rng.below(2) == 0 }
       contents
     })
 
-    for _ in 0..60 {
+    var batch_ids = List<Int>()
+    for _ in 0..120 {
       (who, id) = (rng.below(2), model.results.keys()[rng.below(model.results.size)])
-      match rng.below(5) {
+      match rng.below(10) {
         0 => model.act(random_action(edit rng))
-        1 | 2 => model.withdraw(callers[who], who == 1, id)
-        else => model.record(callers[who], who == 1, id, results[rng.below(3)])
+        1 | 2 => model.withdraw(callers[who], who == 1, id, [])
+        3 => model.withdraw(callers[who], who == 1, id, metals.filter(_ => rng.below(2) == 0))
+        4 | 5 => model.record(callers[who], who == 1, id, results[rng.below(3)])
+        6 | 7 => if rng.choice(batch_ids.last_items(3)) is some(batch_id) {
+          model.withdraw_batch(callers[who], who == 1, batch_id)
+        }
+        else => {
+          ids = model.results.keys().filter(each => each == id or rng.below(2) == 0)
+          rows = ids.reversed().map(each => (each, copy results[rng.below(3)]))
+          if model.import_batch(callers[who], who == 1, rows) is some(batch_id) {
+            batch_ids.push(batch_id)
+          }
+        }
       }
 
       model.check_samples()
@@ -398,11 +510,7 @@ fn Model.add_many_samples(edit self, hole_id: Int, count: Int, edit rng: random.
     (id, length) = (hole_id * 10_000 + at * 7_919 % 10_000, 1 + rng.below(3))
     contents = random_contents(edit rng)
     for cell in top..top + length { @cells[cell].sample = id }
-    assay: Text? = if contents.is_empty() {
-      none
-    } else {
-      "\{\"ppm\":{json.encode(in_ppm(contents))}}"
-    }
+    assay: Text? = if contents.is_empty() { none } else { "\{\"ppm\":{ppm_json(contents)}}" }
 
     rows.push(SampleRow {
       id,
