@@ -1,6 +1,7 @@
 import json
 import keys
 import sql
+import tasks
 import server/db { Schema }
 import server/scenarios { Reply, TestClient, anonymous }
 import server/test_db
@@ -253,5 +254,85 @@ test "results and withdrawals that were stored before there were batches follow 
     expect withdraw_batch(admin(), 1, "Standard failed").status() == 204
     expect values(1).0 == `{"Au":2.4000}`
     expect withdrawn(1) == [`{"Au":240.0000,"Cu":300.0000}`, `{"Cu":310.0000,"Zn":40.0000}`]
+  })
+}
+
+// ## Races and failures
+
+test "of two batches that disagree and arrive at once, one is recorded whole" {
+  with_server(() => {
+    (gil, _) = set_up()
+    rows = ["DH-2,X,1 / DH-2,B1,1", "DH-2,B1,2 / DH-2,X,2"]
+    statuses = simulate(only: [], () => tasks.map_index(2, i => {
+      send(gil, "NICKEL", "hole,sample,Ni_ppm / {rows[i]}").status()
+    }))
+
+    expect statuses.sorted() == [201, 422] and batch_count() == 1
+    accepted = if statuses[0] == 201 { `{"Ni":1.0000}` } else { `{"Ni":2.0000}` }
+    expect values(4).0 == accepted and values(5) == values(4)
+  })
+}
+
+test "a geologist's batch that races a withdrawal doesn't undo it" {
+  with_server(() => {
+    (gil, sue) = set_up()
+    _ = send(gil, "GOLD", "sample,Au_ppm / A1,1 / A2,2")
+    statuses = simulate(only: [], () => tasks.map_index(3, i => match i {
+      0 => withdraw_batch(sue, 1, "Standard failed").status()
+      1 => withdraw(admin(), 2, "Wrong bag").status()
+      else => send(gil, "AGAIN", "sample,Au_ppm,Cu_ppm / A1,1,3").status()
+    }))
+
+    expect statuses is [204, 204 | 409, 201 | 422]
+    expect values(1).0 == if statuses[2] == 201 { `{"Cu":3.0000}` } else { "none" }
+    expect values(2).0 == "none"
+    expect withdrawn(1) == [`{"Au":1.0000}`] and withdrawn(2) == [`{"Au":2.0000}`]
+  })
+}
+
+test "a batch that races a deletion either keeps the sample or skips its row" {
+  with_server(() => {
+    (gil, _) = set_up()
+    replies = simulate(only: [], () => tasks.map_index(2, i => {
+      if i == 0 {
+        send(gil, "GOLD", "sample,Au_ppm / A1,1 / A2,2")
+      } else {
+        gil.delete("/samples/1")
+      }
+    }))
+
+    if replies[1].status() == 204 {
+      expect counts(replies[0]) == "1 added, 0 unchanged, unknown [2], over []"
+    } else {
+      expect conflict(replies[1]) == "result_is_final" and values(1).0 == `{"Au":1.0000}`
+    }
+  })
+}
+
+test "a batch is recorded and withdrawn whole, and once, whatever fails" {
+  with_server(() => {
+    (gil, sue) = set_up()
+    importer = gil.with_header("idempotency-key", "k")
+    withdrawer = sue.with_header("idempotency-key", "k")
+    file = "sample,Au_ppm / A1,1 / A2,1 / B1,1"
+    simulate(() => {
+      if send(importer, "GOLD", file).end is :status(201) {
+        _ = withdraw_batch(withdrawer, 1, "Standard failed")
+      }
+    })
+
+    scenarios.start([])
+    for id in [2, 5] {
+      expect values(id) == values(1) and withdrawn(id) == withdrawn(1)
+    }
+
+    expect batch_count() == withdrawn(1).size + Int(values(1).0 != "none")
+
+    retried = send(importer, "GOLD", file)
+    expect counts(retried) == "3 added, 0 unchanged, unknown [], over []" and batch_count() == 1
+    expect withdraw_batch(withdrawer, retried.int_at("id"), "Standard failed").status() == 204
+    for id in [1, 2, 5] {
+      expect values(id).0 == "none" and withdrawn(id) == [`{"Au":1.0000}`]
+    }
   })
 }
