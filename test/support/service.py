@@ -11,12 +11,16 @@ TOKEN = "the-admin-token-for-scripts"
 
 
 class Service:
-    def __init__(self, port):
+    def __init__(self, port, token=TOKEN):
         self.port = port
+        self.token = token
+
+    def signed_in(self, token):
+        return Service(self.port, token)
 
     def call(self, method, path, body=None):
         """Returns the status and the reply, whose numbers are exact."""
-        headers = {"authorization": f"Bearer {TOKEN}"}
+        headers = {"authorization": f"Bearer {self.token}"}
         if isinstance(body, dict):
             body = json.dumps(body, separators=(",", ":"))
             headers["content-type"] = "application/json"
