@@ -63,6 +63,9 @@ fn refuse(take problems: List<Problem>) -> Imported {
 }
 
 fn import_batch(caller: Geologist, edit tx: Tx, new: NewBatch, body: http.Body) -> Imported {
+  // Nothing is recorded of a file that has a problem.
+  claim before record(_, _, _, recorded) { recorded.problems.is_empty() }
+
   sheet = Sheet.read(body.bytes) catch e {
     match e {
       Problem(problem) => return refuse([problem])

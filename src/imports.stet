@@ -22,6 +22,24 @@ pub fn Import.empty() -> Import { Import {} }
 pub fn Import.add_row(edit self, columns: [Column], row: SheetRow, take found: Match) {
   require row.cells.size == columns.size
 
+  // A row changes nothing for a sample that it doesn't name, or that an earlier row named.
+  spec named = new_sample(old found, old @additions)
+  claim every id: Int {
+    id == named or identical(@additions.get(id), (old @additions).get(id))
+  }
+
+  // Its own sample gains nothing but the row's values, and all of them unless the file is refused.
+  claim if named is some(id) and (old found) is :one(before) {
+    @additions.get(id) is some(after)
+      and gains_only(before, after, columns, row.cells)
+      and (not @problems.is_empty() or has_all(after, columns, row.cells))
+  }
+
+  // A file that's refused stays so.
+  claim if @problems.is_empty() {
+    (old @problems).is_empty() and ((old found) is :no_sample or named is not none)
+  }
+
   match take found {
     :no_sample => @unknown_lines.push(row.line)
     :several => @refuse(Problem { line: row.line, code: :ambiguous_sample })
@@ -33,8 +51,45 @@ pub fn Import.add_row(edit self, columns: [Column], row: SheetRow, take found: M
   }
 }
 
+spec fn new_sample(found: Match, earlier: Map<Int, Addition>) -> Int? {
+  if found is :one(addition) and not earlier.has(addition.sample_id) {
+    addition.sample_id
+  } else {
+    none
+  }
+}
+
+spec fn gains_only(before: Addition, after: Addition, columns: [Column], cells: [Cell]) -> Bool {
+  identical(after.current, before.current)
+    and identical(after.barred, before.barred)
+    and every metal: Text {
+      after.added.get(metal) == before.added.get(metal)
+        or any at in 0..min(columns.size, cells.size) {
+          columns[at].metal == metal
+            and cells[at] is :value(value)
+            and after.added.get(metal) == value
+        }
+    }
+}
+
+spec fn has_all(after: Addition, columns: [Column], cells: [Cell]) -> Bool {
+  every at in 0..min(columns.size, cells.size) {
+    match cells[at] {
+      :empty | :over_range => true
+      :bad => false
+      :value(value) =>
+        (after.current.get(columns[at].metal) else after.added.get(columns[at].metal)) == value
+    }
+  }
+}
+
 fn Import.add_cells(edit self, columns: [Column], row: SheetRow, take addition: Addition) {
   for at, column in columns {
+    invariant gains_only(old addition, addition, columns, row.cells)
+    invariant if @problems.is_empty() {
+      (old @problems).is_empty() and has_all(addition, columns[..at], row.cells)
+    }
+
     code: Code = match row.cells[at] {
       :empty | :over_range => continue
       :bad => :bad_value

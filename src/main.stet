@@ -10,6 +10,7 @@ import server/db { Db, Tx }
 import server/http
 import ./access { Bearer, Role }
 import ./accounts
+import ./additions
 import ./batches
 import ./changes
 import ./database
@@ -28,6 +29,9 @@ claim never uses logs.save except [changes.approve]
 // Only a withdrawal takes a value out of the report, and that takes a senior geologist too.
 claim never uses access.writable_withdrawn_results except [results.withdraw]
 claim never uses results.withdraw except [samples.withdraw_result, batches.withdraw_batch]
+
+// A value is only saved as part of an Addition that began from what's stored for that caller.
+claim never uses additions.Addition.new except [results.begin_additions]
 
 fn add_routes(edit router: http.Router<Bearer>) {
   accounts.add_routes(edit router)
