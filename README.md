@@ -1,6 +1,6 @@
 # Splicing a drill log
 
-An HTTP service, on Postgres, that keeps the logs of drill holes. Geologists describe depth intervals, and record samples and photographs. A senior geologist can lay a new description over a stretch, or correct a misplaced depth marker. When that change is approved, the service trims and divides the old intervals, joins identical neighbors, relinks the samples and flags those that now cross a boundary. A report gives sampled length and average metal content by rock type across holes.
+An HTTP service, on Postgres, that keeps the logs of drill holes. Geologists describe depth intervals, record samples and photographs, and import laboratories' results. A senior geologist can lay a new description over a stretch, or correct a misplaced depth marker. When that change is approved, the service trims and divides the old intervals, joins identical neighbors, relinks the samples and flags those that now cross a boundary. A report gives sampled length and average metal content by rock type across holes.
 
 NOTES.md has the rules and the limits.
 
@@ -13,6 +13,8 @@ It needs Postgres 14 or later. Build it with `stet build`, which writes tmp/main
 That serves http://127.0.0.1:8080 on a development database. To use your own, set `DATABASE_URL` and run the program by itself. It creates its tables. `HOST` and `PORT` say where it listens, and `HOSTS` lists the names that it answers to.
 
 Keep the service's database password to the service. Give any other program a read-only role of its own.
+
+To upgrade from a build that has no batches, stop every copy of it first. It won't start again on the upgraded database.
 
 ## An example
 Depths and lengths are in meters, to two places. Metal content is in parts per million, to four.
@@ -45,6 +47,17 @@ Depths and lengths are in meters, to two places. Metal content is in parts per m
 
 The report has 1.25 m of granite and 0.75 m of quartz vein, each at 2.4 ppm of gold.
 
+## Importing a batch
+A laboratory's CSV file can have up to 2,000 rows and 4 MB.
+
+    api '/batches?name=LAB-42' -H 'content-type: text/csv' --data-binary $'sample,Ag_ppb,Zn_pct\nA-100,<5,0.02\nBLANK,<5,'
+
+- The header has `sample`, optionally `hole`, and metals in `ppb`, `ppm` or `pct`, in any order.
+- A row names a sample by its exact number, in the hole of that name, or in any if it gives none. A row with no match is skipped, and listed in `unknown_lines`.
+- A cell is empty, a number, or `<` or `>` before a number above zero. A `>` cell is skipped, and listed in `over_range_lines`. A `<` one is shown as text, such as `"<0.0050"`, and the report counts it as half.
+- The reply also counts the values that were `added`, and those that the samples already had, as `unchanged`.
+- Any problem refuses the whole file, with 422 `batch_refused` and the first 100 `problems`. Each has its `line`, a value's `column`, and a `code`: `bad_csv`, `bad_header`, `ambiguous_sample`, `repeated_sample`, `bad_value`, `result_is_final`, `result_withdrawn` or `too_many_metals`.
+
 ## Routes
 The roles are `geologist`, `senior` and `admin`, and each may do all that the ones before it may. `ADMIN_TOKEN` signs in as account 1, and nothing else does. To change it, restart every copy of the server with the new value.
 
@@ -60,11 +73,13 @@ The roles are `geologist`, `senior` and `admin`, and each may do all that the on
 | `GET /changes/:id` | geologist | Shows a change and its `effect`: what it would do now, or what it did. One that can't be approved now has an `obstacle` instead |
 | `POST /changes/:id/approve`, `…/reject` | senior | Decides a pending change |
 | `POST /holes/:id/samples` | geologist | Adds a sample |
-| `GET /holes/:id/samples`, `GET /samples/:id` | geologist | Shows samples, with their results and their links to intervals |
+| `GET /holes/:id/samples`, `GET /samples/:id` | geologist | Shows samples, with their results, the `batches` that added each metal, and their links to intervals |
 | `GET /holes/:id/flagged-samples` | geologist | Lists all the samples that cross a boundary |
-| `PUT /samples/:id/result` | geologist | Records the laboratory's result |
-| `POST /samples/:id/withdraw-result` | senior | Takes the result out of the sample and the report, and keeps it with the `reason` that's sent |
+| `PUT /samples/:id/result` | geologist | Adds metals to the sample's result. A value that's already there can't be changed |
+| `POST /samples/:id/withdraw-result` | senior | Takes the result, or just its `metals` if any are listed, out of the sample and the report, and keeps it with the `reason` that's sent |
 | `GET /samples/:id/withdrawn-results` | geologist | Lists those, oldest first, each with its `ppm`, `reason`, `withdrawn_by` and `withdrawn_at` |
+| `POST /batches?name=`, `GET /batches` | geologist | Imports a laboratory's file, and lists those that were imported, oldest first |
+| `POST /batches/:id/withdraw` | senior | Withdraws the values that the batch added and that haven't been withdrawn since, with the `reason` that's sent |
 | `DELETE /samples/:id` | geologist | Deletes a sample that has never had a result |
 | `POST /holes/:id/photos?top=&bottom=` | geologist | Stores the body, a JPEG or a PNG, as a photograph of those depths |
 | `GET /holes/:id/photos`, `GET /photos/:id` | geologist | Lists photographs, and sends one |
@@ -89,14 +104,20 @@ A proof here covers every input, for calls that return. It can't see what a SQL 
 
 **Of an approval:** what it saves is the effect of the pending change that it read, on the log and samples that it read for that hole. It saves once, and succeeds only if it has also asked to record the change as approved, with that effect, and for a correction, to move the samples and photographs. The compiler checks that no other route uses the one function in src/access that lets intervals be written, and that approving takes a caller who was admitted as a senior geologist or an admin. Finding a caller's role and admitting them are only tested.
 
-**Of a withdrawal:** the compiler checks that no other route uses the one function in src/access that lets a withdrawn result be added, and that it takes a caller who was admitted as a senior geologist or an admin. Keeping the record is the database's rule, below.
+**Of adding to a result,** by a PUT or a batch, as it's worked out in memory:
+- It never overwrites a value, takes a result past 118 metals, or adds a value that's among the withdrawn ones that were loaded for that caller. Loading a sample's values, and for a geologist its withdrawn ones, is only tested.
+- A value is unchanged exactly when the sample has the same one, and is refused only if it would break one of those three rules.
+- A batch's row adds nothing but its own values, and only to the sample that was found for it. Unless the file has a problem, that sample then has every one of them. Reading the CSV, converting units and finding the sample are only tested.
+- A row that's ambiguous or repeated, or that has a bad or a refused value, gives the file a problem, and a file with a problem isn't recorded. Which problems are listed, and saving the values, are only tested.
+
+**Of a withdrawal:** the compiler checks that only the two routes that withdraw use the one function in src/access that lets a withdrawn result be added, and that it takes a caller who was admitted as a senior geologist or an admin. Keeping the record is the database's rule, below.
 
 **Of signing in:** no caller is both account 1 and known by a stored token. Telling which token a request came with, and that an old ADMIN_TOKEN stops working, are only tested.
 
 **Of the report:**
-- Each sampled rock type has one line. Its sampled, flagged and assayed lengths are what counting the samples' centimeters one by one gives. Each average is weighted by those centimeters, and rounded to the nearest 0.0001 ppm, a half up.
+- Each sampled rock type has one line. Its sampled, flagged and assayed lengths are what counting the samples' centimeters one by one gives. Each average is weighted by those centimeters, counts a value below detection as exactly half its limit, and is rounded to the nearest 0.0001 ppm, a half up.
 - Every sample of the chosen holes is counted once, against its own hole's log, however many batches and holes there are. The route's handler looks up the holes that its request names, and returns that report unchanged. This supposes that the queries return what's stored. That, reading the query string, and looking up the holes are only tested.
-- An average is never outside the range of its samples' results, and a flagged or an assayed length is never more than the sampled one.
+- An average is never outside the range of what its samples count as, once that's rounded outward to 0.0001 ppm, and a flagged or an assayed length is never more than the sampled one.
 
 ### Checked as it runs
 The database refuses a transaction, from any program, unless:
@@ -104,21 +125,22 @@ The database refuses a transaction, from any program, unless:
 - Each interval that it writes overlaps or touches a change that it approves, and each sample that it moves stays within a correction that it approves. It doesn't check that the rows are what that change asked for.
 - A change begins as pending, and what it asks for is never edited. Its decision names a senior geologist or an admin, and is never changed or deleted.
 - Samples don't overlap, and keep their length, hole and number.
-- A result is never changed or deleted, whether it's current or withdrawn. It leaves its sample only if the same transaction keeps an exact copy as withdrawn, in the name of a senior geologist or an admin.
+- A value is never changed or deleted, whether it's current or withdrawn. It leaves its sample only if the same transaction keeps an exact copy as withdrawn, in the name of a senior geologist or an admin.
+- A batch is never changed or deleted, and a current value keeps the batch that it came with.
 
-These don't stop the database's owner from turning a rule off, and the database takes a program's word for who decided or withdrew. So a program that has its password can forge an approval or a withdrawal.
+These don't stop the database's owner from turning a rule off, and the database takes a program's word for who decided or withdrew. So a program that has its password can forge an approval or a withdrawal. Nor does the database check a value that's added to a result.
 
 ### Only tested
-The SQL that loads and saves, the rest of sign-in, the other routes' roles, superseding, recording and withdrawing results, storing photographs, the limits on samples and photographs, the order of the report's lines, and the JSON that's sent.
-- A model that keeps a cell for each centimeter is compared with the server, on two holes and three metals, while results are withdrawn and recorded again, and on reports of holes with up to 1,001 samples.
-- Simulations race two or three requests, in 16 or so orders each, and lose replies and crash the server during an approval.
+The SQL that loads and saves, the rest of sign-in, the other routes' roles, superseding, the rest of recording and withdrawing results and batches, storing photographs, the limits on samples and photographs, the order of the report's lines, and the JSON that's sent.
+- A model that keeps a cell for each centimeter is compared with the server, on two holes and three metals, while values and batches are recorded, withdrawn and recorded again, and on reports of holes with up to 1,001 samples.
+- Simulations race two or three requests, in 16 or so orders each, and lose replies and crash the server during an approval, an import and a batch's withdrawal.
 - A search sends generated requests, and fails on a 500. Another tries every route as each role, apart from the three for accounts, which have plain tests.
 - Every route that writes is tried with a token that's replaced while the request is arriving.
 - Every route is tried with query names that it takes and ones that it doesn't.
 - The database's rules are tried by direct writes that break them.
-- The scripts in test/ race two copies of the built program, run a hole that's at every limit and one whose photographs are much divided, and keep working beside a large approval and beside 40 reports. They need Python 3 and psql.
+- The scripts in test/ race two copies of the built program, run a hole that's at every limit and one whose photographs are much divided, import and withdraw the largest batch, and keep working beside that, beside a large approval and beside 40 reports. They need Python 3 and psql.
 
-A report of a million samples in 2,000 holes, with 40 metals each, took 8 seconds.
+A report of a million samples in 2,000 holes, with 40 metals each, took 8 seconds. A batch of 2,000 samples with 118 metals each took 5, while other results were being recorded.
 
 ## The code
-src/drill_log, shifts, links, edits, totals and summary have the rules, and don't touch the database. src/centimeters and figures say what the report should be, for claims alone. src/holes, changes, samples, photos, report and accounts have the routes. src/logs loads and saves a hole, src/access says who may write what, src/query_names lists each route's query names, and src/database has the tables.
+src/drill_log, shifts, links, edits, additions, sheets, imports, totals and summary have the rules, and don't touch the database. src/centimeters and figures say what the report should be, for claims alone. src/holes, changes, samples, batches, photos, report and accounts have the routes. src/logs loads and saves a hole, src/results does so for results, src/access says who may write what, src/query_names lists each route's query names, and src/database has the tables.
