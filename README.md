@@ -108,7 +108,7 @@ A proof here covers every input, for calls that return. It can't see what a SQL 
 - It never overwrites a value, takes a result past 118 metals, or adds a value that's among the withdrawn ones that were loaded for that caller. Loading a sample's values, and for a geologist its withdrawn ones, is only tested.
 - A value is unchanged exactly when the sample has the same one, and is refused only if it would break one of those three rules.
 - A batch's row adds nothing but its own values, and only to the sample that was found for it. Unless the file has a problem, that sample then has every one of them. Reading the CSV, converting units and finding the sample are only tested.
-- A row that's ambiguous or repeated, or that has a bad or a refused value, gives the file a problem, and a file with a problem isn't recorded. Which problems are listed, and saving the values, are only tested.
+- A row that's ambiguous or repeated, or that has a bad or a refused value, gives the file a problem, and a file with a problem isn't recorded. Putting every row through this, which problems are listed, that a refused PUT adds nothing, and saving the values are only tested.
 
 **Of a withdrawal:** the compiler checks that only the two routes that withdraw use the one function in src/access that lets a withdrawn result be added, and that it takes a caller who was admitted as a senior geologist or an admin. Keeping the record is the database's rule, below.
 
