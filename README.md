@@ -133,7 +133,7 @@ These don't stop the database's owner from turning a rule off, and the database 
 ### Only tested
 The SQL that loads and saves, the rest of sign-in, the other routes' roles, superseding, the rest of recording and withdrawing results and batches, storing photographs, the limits on samples and photographs, the order of the report's lines, and the JSON that's sent.
 - A model that keeps a cell for each centimeter is compared with the server, on two holes and three metals, while values and batches are recorded, withdrawn and recorded again, and on reports of holes with up to 1,001 samples.
-- Simulations race two or three requests, in 16 or so orders each, and lose replies and crash the server during an approval, an import and a batch's withdrawal.
+- Simulations race two or three requests, in 10 to 16 orders each, and lose replies and crash the server during an approval, an import and a batch's withdrawal.
 - A search sends generated requests, and fails on a 500. Another tries every route as each role, apart from the three for accounts, which have plain tests.
 - Every route that writes is tried with a token that's replaced while the request is arriving.
 - Every route is tried with query names that it takes and ones that it doesn't.

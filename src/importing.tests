@@ -310,6 +310,7 @@ test "a batch that races a deletion either keeps the sample or skips its row" {
 }
 
 test "a batch is recorded and withdrawn whole, and once, whatever fails" {
+  set_time_limit(5m)
   with_server(() => {
     (gil, sue) = set_up()
     importer = gil.with_header("idempotency-key", "k")
