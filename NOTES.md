@@ -1,8 +1,7 @@
 # Notes
 
 ## Open questions
-- Should the values of an ambiguous or a repeated row be checked? For now they aren't, like those of a row with no match, so such a row has one problem.
-- Should `< 0.005`, with a space, be read as `<0.005`? For now it's refused, in a batch and in a PUT.
+- Should a geologist be able to replace values with a reissued file? The ticket gives a reissue the same callers as any import, but replacing a value takes it out of the report, which rule 8 keeps for a senior geologist or an admin. For now the rule wins: a geologist's reissue that has no problems and would replace a value gets 403 `needs_senior`. One that replaces nothing is recorded.
 
 ## Rules that must always hold
 1. No two accepted intervals of a hole overlap.
@@ -16,6 +15,8 @@
 9. Once ADMIN_TOKEN is changed, only the new value signs in as account 1.
 10. A batch is recorded whole or not at all, and each value reaches only the sample that its row names.
 11. No geologist can bring back a withdrawn value, by any route.
+12. A reissue replaces no value but those that the batches it names added.
+13. A reissue that's refused changes nothing.
 
 ## Other rules
 - On every route but `/healthz`, a query name that the route doesn't take gets 400 `unknown_name`, with that name as `field`, and nothing is done.
@@ -35,8 +36,10 @@
 - Photographs aren't descriptive fields. They belong to the depths that they show, so they outlast a new description and don't keep neighbors apart.
 - A photograph may show any length of core. Each correction can divide it, so thousands that each span a hundred corrections can make a page of intervals, or a long correction, too large for one request.
 - A hole's samples can't overlap, even as field duplicates.
-- A result grows metal by metal, in a batch and by a PUT alike. A new metal is added, an equal value changes nothing, and a different one is refused (`result_is_final`), as is each metal past the 118th (`too_many_metals`).
-- A geologist can't add a value that was ever withdrawn for that sample and metal (`result_withdrawn`). A senior geologist can, and sending it again then changes nothing, whoever does.
+- A result grows metal by metal, in a batch and by a PUT alike. A new metal is added, an equal value changes nothing, and a different one is refused (`result_is_final`) unless a reissue replaces it. So is each new metal past the 118th (`too_many_metals`).
+- A value that a reissue replaces is withdrawn, in the name of whoever sent the file. The new one counts as added by the new batch, so it's that batch that a later reissue has to name.
+- A reissue may name a batch twice, or one that has no values left. Where a named batch's value has been withdrawn, the file's is a new value like any other. An id that's no batch gets 404 before the file is read.
+- A geologist can't add a value that was ever withdrawn or replaced for that sample and metal (`result_withdrawn`). A senior geologist can, and sending it again then changes nothing, whoever does.
 - A refused PUT adds nothing. If it breaks several rules, its code is the first of `result_is_final`, `result_withdrawn` and `too_many_metals`.
 - A value below detection, such as `"<0.0050"`, has a limit above zero, and equals only the same limit. The report counts it as exactly half the limit, and rounds only the average.
 - A senior geologist may withdraw a whole result or some of its metals, with a reason that isn't blank. The sample is then shown and reported as if it had never had those, and can take new values for them. A metal that's listed twice counts once, and `"metals": null` is refused.
@@ -44,6 +47,8 @@
 - A batch is in UTF-8, and anything else is `bad_csv`, as is a row with more or fewer cells than the header. Column names are case-sensitive, and an empty file is `bad_header`.
 - A batch's 2,000 rows include those with no match, but not the header or blank lines. A row of empty cells isn't a blank line, and has no match. A batch that adds nothing is still recorded.
 - A number in a batch may have a sign or an exponent, as in `5E-03`. The number after `>` has to meet the same limits as any other, though it isn't kept.
+- Spaces after `<` or `>` are ignored in a file's cell, as those around it are. A PUT refuses them.
+- The values of an ambiguous or a repeated row aren't checked, so such a row has one problem.
 - A sample that has ever had a result can't be deleted.
 - Each centimeter of a sample that crosses a boundary counts under the rock type at that depth, at the sample's one result. The report says how much of each length came from such samples.
 - The edge of undescribed rock counts as a boundary. A sample that's wholly in undescribed rock isn't flagged.
