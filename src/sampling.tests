@@ -128,6 +128,7 @@ test "a result that can't be kept exactly is refused" {
       `{"Au":"<0.00005"}`,
       `{"Au":"<1000001"}`,
       `{"Au":"<"}`,
+      `{"Au":"< 0.005"}`,
       `{"Au":">10"}`,
       `{"Au":"-1"}`,
     ] {

@@ -116,14 +116,14 @@ fn Header.read_row(self, line: Int, cells: [Text]) -> SheetRow {
 fn Cell.read(text: Str, unit: Unit) -> Cell {
   if text.is_empty() { return :empty }
   if text.strip_prefix(">") is some(limit) {
-    return if unit.to_ppm(limit) is some(ppm) and Limit.of(ppm) is not none {
+    return if unit.to_ppm(unicode.trim(limit)) is some(ppm) and Limit.of(ppm) is not none {
       :over_range
     } else {
       :bad
     }
   }
 
-  :value(Value.read(text, number => unit.to_ppm(number)) else return :bad)
+  :value(Value.read(text, number => unit.to_ppm(unicode.trim(number))) else return :bad)
 }
 
 // The last place of each of these is 0.0001 ppm, so converting rounds nothing.

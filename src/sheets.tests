@@ -70,7 +70,7 @@ test "a cell is converted exactly, and then has to meet the limits" {
   expect Cell.read("<100.000000000", :pct) == :value(:below(1_000_000))
   expect Cell.read(">100", :pct) == :over_range
   for text in [
-    "0.05", "-5", "<0", ">0", ">-1", ">0.05", "<", ">", "<<5", "><5", "< 5", "1,5", "n.a.", "NaN",
+    "0.05", "-5", "<0", ">0", ">-1", ">0.05", "<", ">", "<<5", "><5", "1,5", "n.a.", "NaN",
     "1e99",
   ] {
     expect (text, Cell.read(text, :ppb)) == (text, Cell.bad)
@@ -78,6 +78,15 @@ test "a cell is converted exactly, and then has to meet the limits" {
 
   for text in ["100.00000001", "<101", ">101", "0.000000001"] {
     expect (text, Cell.read(text, :pct)) == (text, Cell.bad)
+  }
+}
+
+test "spaces after < or > are ignored, and those inside a number aren't" {
+  spaces = each(" ", "   ", "\t", "\u{a0}")
+  expect Cell.read("<{spaces}5", :ppb) == :value(:below(0.005))
+  expect Cell.read(">{spaces}10000", :ppb) == :over_range
+  for text in ["<{spaces}0", ">{spaces}0", "<{spaces}<5", ">{spaces}10{spaces}000", "1{spaces}0"] {
+    expect (text, Cell.read(text, :ppb)) == (text, Cell.bad)
   }
 }
 
