@@ -1,5 +1,6 @@
-// Works out what a batch would add to each sample, and what's wrong with it, a row at a time.
+// Works out what a batch would add or replace in each sample, and what's wrong, a row at a time.
 import ./additions { Addition, Refusal }
+import ./assays { Values }
 import ./sheets { Cell, Code, Column, Problem, SheetRow }
 
 // The samples that a row names. If there's just one, this has an empty addition to it.
@@ -62,14 +63,17 @@ spec fn new_sample(found: Match, earlier: Map<Int, Addition>) -> Int? {
 spec fn gains_only(before: Addition, after: Addition, columns: [Column], cells: [Cell]) -> Bool {
   identical(after.current, before.current)
     and identical(after.barred, before.barred)
-    and every metal: Text {
-      after.added.get(metal) == before.added.get(metal)
-        or any at in 0..min(columns.size, cells.size) {
-          columns[at].metal == metal
-            and cells[at] is :value(value)
-            and after.added.get(metal) == value
-        }
+    and identical(after.replaceable, before.replaceable)
+    and differs_only_by(before.added, after.added, columns, cells)
+    and differs_only_by(before.replacements, after.replacements, columns, cells)
+}
+
+spec fn differs_only_by(before: Values, after: Values, columns: [Column], cells: [Cell]) -> Bool {
+  every metal: Text {
+    after.get(metal) == before.get(metal) or any at in 0..min(columns.size, cells.size) {
+      columns[at].metal == metal and cells[at] is :value(value) and after.get(metal) == value
     }
+  }
 }
 
 spec fn has_all(after: Addition, columns: [Column], cells: [Cell]) -> Bool {
@@ -77,8 +81,7 @@ spec fn has_all(after: Addition, columns: [Column], cells: [Cell]) -> Bool {
     match cells[at] {
       :empty | :over_range => true
       :bad => false
-      :value(value) =>
-        (after.current.get(columns[at].metal) else after.added.get(columns[at].metal)) == value
+      :value(value) => after.final_value(columns[at].metal) == value
     }
   }
 }
@@ -94,7 +97,7 @@ fn Import.add_cells(edit self, columns: [Column], row: SheetRow, take addition: 
       :empty | :over_range => continue
       :bad => :bad_value
       :value(value) => match addition.offer(column.metal, value) {
-        :added => continue
+        :added | :replaced => continue
         :unchanged => {
           @unchanged += 1
           continue

@@ -1,5 +1,4 @@
 import json
-import ./assays { Values }
 import ./sheets { Sheet }
 
 // Sample 1 has Au 1, and its Cu 2 was withdrawn. Any other number is an empty sample's id.
@@ -45,4 +44,35 @@ test "only the first 100 problems are kept" {
   rows = List.filled_by(40, i => "{i + 2},x,x,x")
   problems = import_of("sample,Au_ppm,Cu_ppm,U_ppm\n{rows.join("\n")}").outline()
   expect problems.size == 100 and problems[99] == "35 bad_value Au_ppm"
+}
+
+// Batches 1, 2 and 3 added the sample's Au, Cu and Zn, and a PUT its Pb. Its Cu 9 was withdrawn.
+fn reissue(file: Str, named: [Int]) -> Import {
+  sheet = Sheet.read(file)
+  addition = Addition(
+    1,
+    json.decode<Values>(`{"Au":1,"Cu":2,"Zn":3,"Pb":4}`),
+    [json.decode<Values>(`{"Cu":9}`)],
+    json.decode<Map<Text, Int>>(`{"Au":1,"Cu":2,"Zn":3}`),
+    Set.of(named),
+  )
+  var planned = Import.empty()
+  planned.add_row(sheet.columns, sheet.rows[0], :one(addition))
+  planned
+}
+
+test "a reissue replaces the values that differ, and leaves those that it doesn't give" {
+  zinc = each("", ">5")
+  planned = reissue("sample,Au_ppm,Cu_pct,Zn_ppm,U_ppm\n1,<1,0.0002,{zinc},7", [1, 2, 3])
+  expect json.encode(planned.additions[1].replacements) == `{"Au":"<1.0000"}`
+  expect json.encode(planned.additions[1].added) == `{"U":7.0000}`
+  expect planned.unchanged == 1 and planned.problems == []
+}
+
+test "a reissue can't replace another batch's value or a PUT's, or bring back a barred one" {
+  file = "sample,Au_ppm,Cu_ppm,Zn_ppm,Pb_ppm\n1,9,9,9,9"
+  expect reissue(file, [1, 2, 4]).outline()
+    == ["2 result_withdrawn Cu_ppm", "2 result_is_final Zn_ppm", "2 result_is_final Pb_ppm"]
+  expect reissue(file, []).problems.map(problem => problem.code)
+    == List.filled(4, Code.result_is_final)
 }
