@@ -76,10 +76,15 @@ pub Admin is verbs.Caller<Bearer> {
 
 pub fn Geologist.is_senior(self) -> Bool { @role >= senior_rank }
 
-pub fn must_be_senior(caller: Geologist) {
+// This is for a route that only needs a senior geologist for some of its requests.
+pub fn must_be_senior(caller: Geologist) -> Senior {
+  claim succeeds == (caller.role >= Int(Role.senior))
+
   if not caller.is_senior() {
     fail error.forbidden("only a senior geologist may do that", code: "needs_senior")
   }
+
+  Senior { caller }
 }
 
 const first_admin = Bearer { account_id: first_admin_id, token_hash: none }

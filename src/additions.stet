@@ -26,8 +26,7 @@ pub type Addition {
       and @barred.all(withdrawn => withdrawn.get(metal) != value)
   }
 
-// `batches` says which batch added each current value, and `reissued` which ones are being
-// replaced.
+// `batches` says which batch added each current value, and `reissued` has those that a file names.
 pub fn Addition.new(
   sample_id: Int,
   take current: Values,

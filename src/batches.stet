@@ -26,7 +26,8 @@ pub fn add_routes(edit router: http.Router<Bearer>) {
   })
 }
 
-data NewBatch is http.Query { name: Label }
+// A reissued file names the batches whose values it `replaces`.
+data NewBatch is http.Query { name: Label, replaces: List<Int> = [] }
 
 data Batch is Json, Row {
   id: Id<Batches>,
@@ -34,6 +35,7 @@ data Batch is Json, Row {
   imported_by: Int,
   imported_at: Moment,
   added: Int,
+  replaced: Int,
   unchanged: Int,
   unknown_lines: List<Int>,
   over_range_lines: List<Int>,
@@ -66,6 +68,7 @@ fn import_batch(caller: Geologist, edit tx: Tx, new: NewBatch, body: http.Body) 
   // Nothing is recorded of a file that has a problem.
   claim before record(_, _, _, recorded) { recorded.problems.is_empty() }
 
+  reissued = existing_batches(edit tx, new.replaces)
   sheet = Sheet.read(body.bytes) catch e {
     match e {
       Problem(problem) => return refuse([problem])
@@ -73,19 +76,28 @@ fn import_batch(caller: Geologist, edit tx: Tx, new: NewBatch, body: http.Body) 
     }
   }
 
-  planned = plan(edit tx, caller, sheet)
+  planned = plan(edit tx, caller, sheet, reissued)
   if not planned.problems.is_empty() { return refuse(planned.problems) }
   :recorded(record(edit tx, caller, new.name, planned))
+}
+
+fn existing_batches(edit tx: Tx, ids: [Int]) -> Set<Int> {
+  wanted = Set.of(ids)
+  if wanted.is_empty() { return wanted }
+  found = tx.all<Int>("select id from {access.batches()} where id = any({ids})")
+  if found.size < wanted.size { fail error.not_found("one of those batches doesn't exist") }
+  wanted
 }
 
 // Looking up a few rows at a time lets other requests run in between.
 const rows_at_a_time = 100
 
-fn plan(edit tx: Tx, caller: Geologist, sheet: Sheet) -> Import {
+fn plan(edit tx: Tx, caller: Geologist, sheet: Sheet, reissued: Set<Int>) -> Import {
   var planned = Import.empty()
   for rows in sheet.rows.chunks(rows_at_a_time) {
     named = find_named(edit tx, rows)
-    additions = results.begin_additions(edit tx, caller, named.map(each => each.sample_id))
+    additions =
+      results.begin_additions(edit tx, caller, named.map(each => each.sample_id), reissued)
     for each in rows {
       found: Match = match named.filter(sample => sample.line == each.line) {
         [] => :no_sample
@@ -125,19 +137,30 @@ fn find_named(edit tx: Tx, rows: [SheetRow]) -> List<NamedSample> {
 }
 
 // Samples are written in order of id, so that two batches can't deadlock.
-fn record(edit tx: Tx, caller: Geologist, name: Str, planned: Import) -> Batch {
-  grown = planned.additions.values()
-    .filter(each => not each.added.is_empty())
+fn record(edit tx: Tx, caller: Geologist, name: Label, planned: Import) -> Batch {
+  changed = planned.additions.values()
+    .filter(each => not each.added.is_empty() or not each.replacements.is_empty())
     .sorted_by(each => each.sample_id)
+  replaced = changed.sum(each => each.replacements.size)
+
+  // Replacing a value takes it out of the report, as any other withdrawal does.
+  withdrawer = if replaced > 0 { some(access.must_be_senior(caller)) } else { none }
   batch = row.required(tx.execute_one<Batch>("""
     insert into {access.writable_batches(caller)}
-      (name, imported_by, added, unchanged, unknown_lines, over_range_lines, sample_ids)
-    values ({name}, {caller.account_id}, {grown.sum(each => each.added.size)}, {planned.unchanged},
-      {planned.unknown_lines}::int8[], {planned.over_range_lines}::int8[],
-      {grown.map(each => each.sample_id)}::int8[])
+      (name, imported_by, added, replaced, unchanged, unknown_lines, over_range_lines, sample_ids)
+    values ({name}, {caller.account_id}, {changed.sum(each => each.added.size)}, {replaced},
+      {planned.unchanged}, {planned.unknown_lines}::int8[], {planned.over_range_lines}::int8[],
+      {changed.map(each => each.sample_id)}::int8[])
     returning *
     """))
-  for addition in grown { results.save(edit tx, caller, addition, batch.id.value) }
+  for addition in changed {
+    if withdrawer is some(senior) and not addition.replacements.is_empty() {
+      results.withdraw_replaced(edit tx, senior, addition, name)
+    }
+
+    results.save(edit tx, caller, addition, batch.id.value)
+  }
+
   batch
 }
 

@@ -81,7 +81,7 @@ fn propose_description(
   hole_id: Int,
   new: DescriptionRequest,
 ) -> Created<Change> {
-  if logs.describes_any_of(edit tx, hole_id, new.stretch) { access.must_be_senior(caller) }
+  if logs.describes_any_of(edit tx, hole_id, new.stretch) { _ = access.must_be_senior(caller) }
   request = Edit.describe(NewDescription { stretch: new.stretch, intervals: new.intervals })
   propose(edit tx, caller, hole_id, request, new.reason)
 }

@@ -341,5 +341,9 @@ pub Migrations is db.Schema {
           execute function require_same_batches()
         """,
     ),
+    db.step(
+      "add_batch_replaced",
+      "alter table batch add column replaced bigint not null default 0",
+    ),
   ]
 }

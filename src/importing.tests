@@ -38,11 +38,11 @@ fn set_up() -> (TestClient, TestClient) {
 }
 
 // In `file`, " / " stands for a line break.
-fn send(client: TestClient, name: Str, file: Str) -> Reply {
-  import_batch(client, name, file.replace(" / ", "\n"))
+pub fn send(client: TestClient, name: Str, file: Str, replaces: [Int] = []) -> Reply {
+  import_batch(client, name, file.replace(" / ", "\n"), replaces)
 }
 
-fn put(client: TestClient, sample_id: Int, ppm: Str) -> Reply {
+pub fn put(client: TestClient, sample_id: Int, ppm: Str) -> Reply {
   client.put("/samples/{sample_id}/result", "\{\"ppm\":{ppm}}")
 }
 
@@ -55,14 +55,14 @@ fn counts(batch: Reply) -> Text {
 data Listed { line: Int, code: Text, column: Text? }
 Listed is json.Json
 
-fn problems(refused: Reply) -> List<Text> {
+pub fn problems(refused: Reply) -> List<Text> {
   expect refused.status() == 422 and refused.text_at("code") == "batch_refused"
   json.decode_strict<List<Listed>>(refused.json_at("problems"))
     .map(each => "{each.line} {each.code} {each.column else "-"}")
 }
 
 // Returns the sample's values, and the batches that they came from.
-fn values(sample_id: Int) -> (Text, Text) {
+pub fn values(sample_id: Int) -> (Text, Text) {
   shown = admin().get("/samples/{sample_id}")
   (
     if shown.contains("ppm") { shown.json_at("result.ppm") } else { "none" },
@@ -70,22 +70,22 @@ fn values(sample_id: Int) -> (Text, Text) {
   )
 }
 
-fn grade(hole_id: Int, metal: Str) -> Text {
+pub fn grade(hole_id: Int, metal: Str) -> Text {
   (report, line) = (admin().get("/report?hole={hole_id}"), "rock_types.0.metals.{metal}")
   "{report.json_at("{line}.average_ppm")} over {report.json_at("{line}.assayed_length")}"
 }
 
-fn withdrawn(sample_id: Int) -> List<Text> {
+pub fn withdrawn(sample_id: Int) -> List<Text> {
   kept = admin().get("/samples/{sample_id}/withdrawn-results")
   List.filled_by(kept.int_at("items.size"), i => kept.json_at("items.{i}.ppm"))
 }
 
-fn conflict(reply: Reply) -> Text {
+pub fn conflict(reply: Reply) -> Text {
   expect reply.status() == 409
   reply.text_at("code")
 }
 
-fn batch_count() -> Int { admin().get("/batches").int_at("items.size") }
+pub fn batch_count() -> Int { admin().get("/batches").int_at("items.size") }
 
 // ## One story, whose parts run in order
 

@@ -28,7 +28,14 @@ claim never uses logs.save except [changes.approve]
 
 // Only a withdrawal takes a value out of the report, and that takes a senior geologist too.
 claim never uses access.writable_withdrawn_results except [results.withdraw]
-claim never uses results.withdraw except [samples.withdraw_result, batches.withdraw_batch]
+
+claim never uses results.withdraw except [
+  samples.withdraw_result,
+  batches.withdraw_batch,
+  results.withdraw_replaced,
+]
+
+claim never uses results.withdraw_replaced except [batches.record]
 
 // A value is only saved as part of an Addition that began from what's stored for that caller.
 claim never uses additions.Addition.new except [results.begin_additions]

@@ -7,6 +7,7 @@ import ./access { Geologist, Senior }
 import ./additions { Addition }
 import ./assays { Assay, Metal, Values }
 import ./drill_log { Notes }
+import ./holes { Label }
 
 data StoredResult is Row { sample_id: Int, assay: json.AsText<Assay>? }
 
@@ -14,8 +15,16 @@ fn StoredResult.values(self) -> Values {
   if @assay is some(assay) { assay.value.ppm } else { Map() }
 }
 
-// Returns an empty addition for each of these samples that exists.
-pub fn begin_additions(edit tx: Tx, caller: Geologist, sample_ids: [Int]) -> Map<Int, Addition> {
+data StoredBatches is Row { sample_id: Int, batches: json.AsText<Map<Text, Int>> }
+
+// Returns an empty addition for each of these samples that exists. It may replace the values that
+// the `reissued` batches added.
+pub fn begin_additions(
+  edit tx: Tx,
+  caller: Geologist,
+  sample_ids: [Int],
+  reissued: Set<Int> = Set(),
+) -> Map<Int, Addition> {
   var barred = Map<Int, List<Values>>()
   if not caller.is_senior() {
     withdrawn = tx.all<StoredResult>(
@@ -24,20 +33,40 @@ pub fn begin_additions(edit tx: Tx, caller: Geologist, sample_ids: [Int]) -> Map
     for each in withdrawn { barred.get_or_insert(each.sample_id, []).push(each.values()) }
   }
 
+  var batches = Map<Int, Map<Text, Int>>()
+  if not reissued.is_empty() {
+    sources = tx.all<StoredBatches>(
+      "select id as sample_id, batches from {access.samples()} where id = any({sample_ids})"
+    )
+    for each in take sources { batches[each.sample_id] = each.batches.value }
+  }
+
   current = tx.all<StoredResult>(
     "select id as sample_id, assay from {access.samples()} where id = any({sample_ids})"
   )
   Map.of(current, stored => {
     id = stored.sample_id
-    (id, Addition(id, stored.values(), barred.swap_remove(id) else []))
+    (
+      id,
+      Addition(
+        id,
+        stored.values(),
+        barred.swap_remove(id) else [],
+        batches.swap_remove(id) else Map(),
+        reissued,
+      ),
+    )
   })
 }
 
-// The values that the sample already has stay in the database, and aren't written back.
+// The values that the sample already has stay in the database, and aren't written back. The
+// database refuses a replacement unless `withdraw_replaced` has made room for it.
 pub fn save(edit tx: Tx, caller: Geologist, addition: Addition, batch_id: Int? = none) {
-  if addition.added.is_empty() { return }
+  var values = copy addition.added
+  for metal, value in addition.replacements { values[metal] = value }
+  if values.is_empty() { return }
   batches: Map<Text, Int> = if batch_id is some(id) {
-    Map.of(addition.added.keys(), metal => (copy metal, id))
+    Map.of(values.keys(), metal => (copy metal, id))
   } else {
     Map()
   }
@@ -45,7 +74,7 @@ pub fn save(edit tx: Tx, caller: Geologist, addition: Addition, batch_id: Int? =
   tx.must_change("""
     update {access.writable_samples(caller)}
     set assay = jsonb_build_object(
-      'ppm', coalesce(assay -> 'ppm', '\{}') || {json.AsText(addition.added)}::jsonb),
+      'ppm', coalesce(assay -> 'ppm', '\{}') || {json.AsText(values)}::jsonb),
       batches = batches || {json.AsText(batches)}::jsonb
     where id = {addition.sample_id}
     """)
@@ -70,4 +99,15 @@ pub fn withdraw(edit tx: Tx, senior: Senior, sample_id: Int, metals: [Metal], re
       batches = batches - {metals}::text[]
     where id = {sample_id}
     """)
+}
+
+// Moves the values that an addition replaces into one withdrawn result.
+pub fn withdraw_replaced(edit tx: Tx, senior: Senior, addition: Addition, batch_name: Label) {
+  withdraw(
+    edit tx,
+    senior,
+    addition.sample_id,
+    addition.replacements.keys(),
+    "Replaced by {batch_name}",
+  )
 }

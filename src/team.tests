@@ -87,8 +87,8 @@ pub fn withdraw_metals(client: TestClient, sample_id: Int, metals: [Text]) -> Re
   client.post("/samples/{sample_id}/withdraw-result", body)
 }
 
-pub fn import_batch(client: TestClient, name: Str, file: Str) -> Reply {
-  client.post("/batches?name={name}", file, :text)
+pub fn import_batch(client: TestClient, name: Str, file: Str, replaces: [Int] = []) -> Reply {
+  client.post("/batches?name={name}{replaces.map(id => "&replaces={id}").join("")}", file, :text)
 }
 
 pub fn withdraw_batch(client: TestClient, batch_id: Int, reason: Str) -> Reply {

@@ -1,0 +1,172 @@
+import json
+import keys
+import server/scenarios { Reply, TestClient }
+import server/test_db
+import ./importing { batch_count, conflict, grade, problems, put, send, values, withdrawn }
+import ./sketches { interval, span }
+import ./team { accept, add_account, add_hole, admin, with_server, withdraw_batch, withdraw_metals }
+
+with scenarios
+with keys.Keys, KeyChecks = team.fake_keys()
+
+const gold = 1
+
+// Returns account 2, a senior, who has imported GOLD and then given sample 3 its copper by a PUT.
+fn set_up() -> TestClient {
+  sue = add_account("sue", "senior")
+  accept(add_hole(sue, "DH-1"), [interval(0, 30, "granite")])
+  for (number, stretch) in [("A1", span(0, 1)), ("A2", span(1, 4)), ("A3", span(4, 6))] {
+    body = json.object().text("number", number).put("stretch", stretch).finish()
+    expect sue.post("/holes/1/samples", body).status() == 201
+  }
+
+  first = send(sue, "GOLD", "sample,Au_ppm,Cu_ppm / A1,24,300 / A2,<0.005,100 / A3,1,")
+  expect first.int_at("id") == gold and put(sue, 3, `{"Cu":50}`).status() == 204
+  sue
+}
+
+// Returns how many values were added, replaced and unchanged.
+fn counts(batch: Reply) -> (Int, Int, Int) {
+  expect batch.status() == 201
+  (batch.int_at("added"), batch.int_at("replaced"), batch.int_at("unchanged"))
+}
+
+fn withdrawal(sample_id: Int, at: Int) -> (Int, Text) {
+  kept = admin().get("/samples/{sample_id}/withdrawn-results")
+  (kept.int_at("items.{at}.withdrawn_by"), kept.text_at("items.{at}.reason"))
+}
+
+// All that an import can write.
+fn stored() -> List<List<Text?>> {
+  test_db.rows("""
+    select sample::text from sample
+    union all select withdrawn_result::text from withdrawn_result
+    union all select batch::text from batch
+    order by 1
+    """)
+}
+
+// ## One story, whose parts run in order
+
+const rev1_file: Str = "sample,Au_ppm,Cu_ppm / A1,2.4,300 / A2,0.02,100 / A3,1,50"
+
+fn correct_two_values(sue: TestClient) -> Int {
+  expect problems(send(sue, "REV1", rev1_file))
+    == ["2 result_is_final Au_ppm", "3 result_is_final Au_ppm"]
+  rev1 = send(sue, "REV1", rev1_file, [gold])
+  expect counts(rev1) == (0, 2, 4) and grade(1, "Au") == "0.7433 over 6.00"
+  expect values(1) == (`{"Au":2.4000,"Cu":300.0000}`, `{"Au":2,"Cu":1}`)
+  expect withdrawn(1) == [`{"Au":24.0000}`] and withdrawal(1, 0) == (2, "Replaced by REV1")
+  expect withdrawn(2) == [`{"Au":"<0.0050"}`] and withdrawn(3) == []
+  rev1.int_at("id")
+}
+
+fn send_it_again(sue: TestClient) {
+  expect counts(send(sue, "AGAIN", rev1_file, [gold])) == (0, 0, 6) and withdrawn(1).size == 1
+}
+
+fn reach_past_the_named_batch(sue: TestClient) {
+  before = stored()
+  expect problems(send(sue, "BAD", "sample,Au_ppm,Cu_ppm / A3,1.5,60 / A1,2.5,", [gold]))
+    == ["2 result_is_final Cu_ppm", "3 result_is_final Au_ppm"]
+  expect values(3).0 == `{"Au":1.0000,"Cu":50.0000}` and withdrawn(3) == [] and stored() == before
+}
+
+fn reissue_a_second_time(sue: TestClient, rev1: Int) -> Int {
+  file = "sample,Au_ppb,Cu_pct,Ag_ppm / A1,2500,0.031,< 0.5 / A2,> 10000,,"
+  rev2 = send(sue, "REV2", file, [gold, rev1])
+  expect counts(rev2) == (1, 2, 0) and rev2.json_at("over_range_lines") == "[3]"
+  expect values(1) == (`{"Ag":"<0.5000","Au":2.5000,"Cu":310.0000}`, `{"Ag":4,"Au":4,"Cu":4}`)
+  expect withdrawn(1) == [`{"Au":24.0000}`, `{"Au":2.4000,"Cu":300.0000}`]
+  expect withdrawal(1, 1) == (2, "Replaced by REV2")
+  expect values(2) == (`{"Au":0.0200,"Cu":100.0000}`, `{"Au":2,"Cu":1}`)
+  expect grade(1, "Au") == "0.7600 over 6.00" and grade(1, "Cu") == "118.3333 over 6.00"
+  rev2.int_at("id")
+}
+
+fn withdraw_last_and_first(sue: TestClient, rev2: Int) {
+  expect withdraw_batch(sue, rev2, "Standard failed").status() == 204
+  expect values(1).0 == "none" and grade(1, "Au") == "0.4120 over 5.00"
+  expect withdraw_batch(sue, gold, "Standard failed").status() == 204
+  expect values(2).0 == `{"Au":0.0200}` and values(3).0 == `{"Cu":50.0000}`
+}
+
+fn name_no_batch(sue: TestClient) {
+  expect send(sue, "ZINC", "sample,Zn_ppm / A1,40", [999]).status() == 404
+  expect sue.post("/batches?name=ZINC&replaces=x", "sample,Zn_ppm\nA1,40", :text).status() == 400
+  expect values(1).0 == "none" and batch_count() == 4
+  listed = sue.get("/batches")
+  expect List.filled_by(4, i => listed.int_at("items.{i}.replaced")) == [0, 2, 0, 2]
+}
+
+test "a file is reissued twice, and then its last and first issues are withdrawn" {
+  with_server(() => {
+    sue = set_up()
+    rev1 = correct_two_values(sue)
+    send_it_again(sue)
+    reach_past_the_named_batch(sue)
+    withdraw_last_and_first(sue, reissue_a_second_time(sue, rev1))
+    name_no_batch(sue)
+  })
+}
+
+// ## Other cases
+
+test "a geologist's reissue is recorded only if it replaces nothing" {
+  with_server(() => {
+    sue = set_up()
+    gil = add_account("gil", "geologist")
+    before = stored()
+    refused = send(gil, "REV1", "sample,Au_ppm,Zn_ppm / A1,24,40 / A2,0.02,", [gold])
+    expect refused.status() == 403 and refused.text_at("code") == "needs_senior"
+    expect problems(send(gil, "REV1", "sample,Au_ppm,Cu_ppm / A3,2,60", [gold]))
+      == ["2 result_is_final Cu_ppm"]
+    expect stored() == before
+
+    expect counts(send(gil, "ZINC", "sample,Au_ppm,Zn_ppm / A1,24,40", [gold])) == (1, 0, 1)
+    expect counts(send(admin(), "REV1", "sample,Zn_ppm / A1,41", [2])) == (0, 1, 0)
+    expect withdrawal(1, 0) == (1, "Replaced by REV1")
+    expect counts(send(sue, "REV2", "sample,Zn_ppm / A1,42", [3])) == (0, 1, 0)
+  })
+}
+
+test "only a senior geologist can bring back a value that was replaced" {
+  with_server(() => {
+    sue = set_up()
+    gil = add_account("gil", "geologist")
+    old_file = "sample,Au_ppm / A1,24"
+    _ = send(sue, "REV1", rev1_file, [gold])
+    expect problems(send(gil, "OLD", old_file, [2])) == ["2 result_withdrawn Au_ppm"]
+    expect counts(send(sue, "OLD", old_file, [2])) == (0, 1, 0)
+
+    // This batch only replaced a value, and takes it when it goes.
+    expect withdraw_batch(sue, 3, "Standard failed").status() == 204
+    expect values(1) == (`{"Cu":300.0000}`, `{"Cu":1}`)
+    expect conflict(put(gil, 1, `{"Au":2.4}`)) == "result_withdrawn"
+    expect withdrawn(1) == [`{"Au":24.0000}`, `{"Au":2.4000}`, `{"Au":24.0000}`]
+  })
+}
+
+test "each id has to be a batch's, though one may be named twice" {
+  with_server(() => {
+    sue = set_up()
+    before = stored()
+    for (ids, status) in [
+      ("2", 404),  // It's the id that this batch would get.
+      ("0", 404),
+      ("-1", 404),
+      ("1&replaces=999", 404),
+      ("1&replaces=x", 400),
+      ("1.5", 400),
+      ("1,1", 400),
+      ("", 400),
+      ("1&replaces=", 400),
+    ] {
+      reply = sue.post("/batches?name=B&replaces={ids}", "sample,Au_ppm\nA1,2.4", :text)
+      expect (ids, reply.status()) == (ids, status)
+    }
+
+    expect send(sue, "B", "no header", [999]).status() == 404 and stored() == before
+    expect counts(send(sue, "REV1", rev1_file, [gold, gold])) == (0, 2, 4)
+  })
+}
