@@ -152,7 +152,16 @@ fn set_up_team(name: Str) -> Customer {
   mistyped = team.add_sample(hole, span(2, 3))
   _ = team.record_result(mistyped, `{"Au":240}`)
   _ = team.withdraw(senior, mistyped.int_at("id"), "Mistyped by {name}")
-  _ = team.import_batch(junior, "gold", "hole,sample,Au_ppb\n{name},S-2.00,2400")
+
+  // The search copies the first import that it sees, so that has to name a batch already.
+  team.write_directly("""
+    insert into batch (name, imported_by, added, unchanged, unknown_lines, over_range_lines, sample_ids)
+    values ('empty', 1, 0, 0, '\{}', '\{}', '\{}')
+    """) catch e {
+    panic("{e}")
+  }
+
+  _ = team.import_batch(junior, "gold", "hole,sample,Au_ppb\n{name},S-2.00,2400", [1])
 
   // Neither of the people may send this. Without an example, the search takes five times as long.
   _ = admin().get("/accounts")

@@ -203,9 +203,19 @@ fn Model.take_out(edit self, id: Int, named: [Text]) {
   if not taken.is_empty() { @withdrawn.push((id, taken)) }
 }
 
-fn Model.refusal(self, is_senior: Bool, id: Int, metal: Str, value: Grade) -> Text? {
+fn Model.refusal(
+  self,
+  is_senior: Bool,
+  id: Int,
+  metal: Str,
+  value: Grade,
+  replaces: [Int] = [],
+) -> Text? {
   if @results[id].get(metal) is some(held) {
-    return if held == value { none } else { "result_is_final" }
+    if held == value { return none }
+    if not replaces.any(named => @batches.get((id, Text(metal))) == named) {
+      return "result_is_final"
+    }
   }
 
   was_withdrawn = @withdrawn.any(each => each.0 == id and each.1.get(metal) == value)
@@ -230,6 +240,7 @@ fn Model.import_batch(
   caller: TestClient,
   is_senior: Bool,
   rows: [(Int, Contents)],
+  replaces: [Int],
 ) -> Int? {
   var file = "sample,{metals.join("_ppm,")}_ppm", problems = List<Text>()
   for at, (id, contents) in rows {
@@ -238,32 +249,44 @@ fn Model.import_batch(
       file.add(",")
       value = contents.get(metal) else continue
       file.add(value.cell())
-      code = @refusal(is_senior, id, metal, value) else continue
+      code = @refusal(is_senior, id, metal, value, replaces) else continue
       problems.push(
         json.object().put("line", at + 2).text("code", code).text("column", "{metal}_ppm").finish()
       )
     }
   }
 
-  reply = team.import_batch(caller, "batch", file)
+  reply = team.import_batch(caller, "batch", file, replaces)
   if not problems.is_empty() {
     expect reply.json_at("problems") == "[{problems.join(",")}]"
     return none
   }
 
-  var added = 0
+  replaced = rows.sum(row => @differing(row.0, row.1).size)
+  if replaced > 0 and not is_senior {
+    expect reply.text_at("code") == "needs_senior"
+    return none
+  }
+
+  var recorded = 0
   for (id, contents) in rows {
+    @take_out(id, @differing(id, contents))
     for metal, value in contents {
       if @results[id].has(metal) { continue }
       @results[id][metal] = value
       @batches[(id, copy metal)] = reply.int_at("id")
-      added += 1
+      recorded += 1
     }
   }
 
-  expect reply.int_at("added") == added
-  expect reply.int_at("unchanged") == rows.sum(row => row.1.size) - added
+  expect reply.int_at("replaced") == replaced and reply.int_at("added") == recorded - replaced
+  expect reply.int_at("unchanged") == rows.sum(row => row.1.size) - recorded
   reply.int_at("id")
+}
+
+// Returns the metals for which the sample has another value.
+fn Model.differing(self, id: Int, contents: Contents) -> List<Text> {
+  contents.keys().filter(metal => @results[id].get(metal) is some(held) and held != contents[metal])
 }
 
 // Returns the runs of neighboring cells that pass a test.
@@ -465,6 +488,7 @@ test "the server agrees with a list of centimeters" {
 test "the server agrees with the model while values and batches are recorded and withdrawn" {
   set_time_limit(5m)
   var rng = random.new(each(0..4))
+  has_reissues = each(false, true)
   team.with_server(() => {
     callers = [team.add_account("gil", "geologist"), team.add_account("sue", "senior")]
     var model = Model("DH-1", hole_size)
@@ -478,7 +502,9 @@ test "the server agrees with the model while values and batches are recorded and
     var batch_ids = List<Int>()
     for _ in 0..120 {
       (who, id) = (rng.below(2), model.results.keys()[rng.below(model.results.size)])
-      match rng.below(10) {
+
+      // A reissue needs batches' values to pile up, so then most steps are imports.
+      match rng.below(if has_reissues { 24 } else { 10 }) {
         0 => model.act(random_action(edit rng))
         1 | 2 => model.withdraw(callers[who], who == 1, id, [])
         3 => model.withdraw(callers[who], who == 1, id, metals.filter(_ => rng.below(2) == 0))
@@ -489,7 +515,8 @@ test "the server agrees with the model while values and batches are recorded and
         else => {
           ids = model.results.keys().filter(each => each == id or rng.below(2) == 0)
           rows = ids.reversed().map(each => (each, copy results[rng.below(3)]))
-          if model.import_batch(callers[who], who == 1, rows) is some(batch_id) {
+          replaces = batch_ids.filter(_ => has_reissues and rng.below(8) > 0)
+          if model.import_batch(callers[who], who == 1, rows, replaces) is some(batch_id) {
             batch_ids.push(batch_id)
           }
         }
