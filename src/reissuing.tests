@@ -1,8 +1,13 @@
 import json
 import keys
+import sql
+import tasks
+import server/db { Schema }
 import server/scenarios { Reply, TestClient }
 import server/test_db
+import ./database
 import ./importing { batch_count, conflict, grade, problems, put, send, values, withdrawn }
+import ./main
 import ./sketches { interval, span }
 import ./team { accept, add_account, add_hole, admin, with_server, withdraw_batch, withdraw_metals }
 
@@ -168,5 +173,105 @@ test "each id has to be a batch's, though one may be named twice" {
 
     expect send(sue, "B", "no header", [999]).status() == 404 and stored() == before
     expect counts(send(sue, "REV1", rev1_file, [gold, gold])) == (0, 2, 4)
+  })
+}
+
+test "a value that was withdrawn, or recorded again, is no longer its first batch's to replace" {
+  with_server(() => {
+    sue = set_up()
+    for id in [1, 2] { expect withdraw_metals(sue, id, ["Au"]).status() == 204 }
+    expect put(sue, 1, `{"Au":24}`).status() == 204
+    expect problems(send(sue, "REV1", rev1_file, [gold])) == ["2 result_is_final Au_ppm"]
+    expect counts(send(sue, "REV1", "sample,Au_ppm / A2,0.02", [gold])) == (1, 0, 0)
+    expect withdrawn(2).size == 1
+  })
+}
+
+test "a result that has 118 metals can have them replaced, and still takes no more" {
+  with_server(() => {
+    sue = set_up()
+    header = "sample,{List.filled_by(116, i => "{team.symbol(i + 26 * 5)}_ppm").join(",")},Au_ppm"
+    expect counts(send(sue, "FULL", "{header} / A1{",1".repeat(116)},24")) == (116, 0, 1)
+    expect problems(send(sue, "REV1", "{header},U_ppm / A1{",2".repeat(118)}", [gold, 2]))
+      == ["2 too_many_metals U_ppm"]
+
+    longest_name = "𝔸".repeat(100)
+    file = "{header} / A1{",2".repeat(117)}"
+    expect counts(send(sue, longest_name.percent_encode(), file, [gold, 2])) == (0, 117, 0)
+    expect withdrawn(1).size == 1 and withdrawal(1, 0) == (2, "Replaced by {longest_name}")
+  })
+}
+
+test "a batch that was stored before there were reissues has replaced nothing, and can be reissued" {
+  rows: Sql = """
+    insert into hole (name) values ('DH-1');
+    insert into batch (name, imported_by, added, unchanged, unknown_lines, over_range_lines, sample_ids)
+      values ('GOLD', 1, 1, 0, '\{}', '\{}', '\{1}');
+    insert into sample (hole_id, number, top, bottom, assay, batches)
+      values (1, 'A1', 0, 1, '\{"ppm":\{"Au":24}}', '\{"Au":1}')
+    """
+  before_reissues = database.Migrations.steps[..39]
+  test_db.run(main.main, before_reissues, inserts: [rows], () => {
+    expect admin().get("/batches").int_at("items.0.replaced") == 0
+    expect counts(send(admin(), "REV1", "sample,Au_ppm / A1,2.4", [gold])) == (0, 1, 0)
+    expect values(1) == (`{"Au":2.4000}`, `{"Au":2}`) and withdrawn(1) == [`{"Au":24.0000}`]
+  })
+}
+
+// ## Races and failures
+
+test "of two reissues that disagree and arrive at once, one is recorded whole" {
+  with_server(() => {
+    sue = set_up()
+    rows = ["A1,5 / A3,5", "A3,6 / A1,6"]
+    replies = simulate(only: [], () => tasks.map_index(2, i => {
+      send(sue, "REV{i}", "sample,Au_ppm / {rows[i]}", [gold])
+    }))
+
+    winner = if replies[0].status() == 201 { 0 } else { 1 }
+    expect counts(replies[winner]) == (0, 2, 0) and batch_count() == 2
+    expect problems(replies[1 - winner]) == ["2 result_is_final Au_ppm", "3 result_is_final Au_ppm"]
+    for id in [1, 3] {
+      expect admin().get("/samples/{id}").json_at("result.ppm.Au") == "{5 + winner}.0000"
+      expect withdrawn(id).size == 1 and withdrawal(id, 0).1 == "Replaced by REV{winner}"
+    }
+  })
+}
+
+test "a reissue that races its batch's withdrawal and a PUT never takes the PUT's value" {
+  with_server(() => {
+    sue = set_up()
+    replies = simulate(only: [], () => tasks.map_index(3, i => match i {
+      0 => withdraw_batch(admin(), gold, "Standard failed")
+      1 => put(admin(), 3, `{"Au":7}`)
+      else => send(sue, "REV1", "sample,Au_ppm / A3,1.5", [gold])
+    }))
+
+    expect replies[0].status() == 204 and withdrawn(3) == [`{"Au":1.0000}`]
+    if replies[1].status() == 204 {
+      expect problems(replies[2]) == ["2 result_is_final Au_ppm"]
+      expect values(3) == (`{"Au":7.0000,"Cu":50.0000}`, "\{}")
+    } else {
+      was_first = withdrawal(3, 0).1 == "Replaced by REV1"
+      expect counts(replies[2]) == if was_first { (0, 1, 0) } else { (1, 0, 0) }
+      expect conflict(replies[1]) == "result_is_final"
+      expect values(3).0 == `{"Au":1.5000,"Cu":50.0000}`
+    }
+  })
+}
+
+test "a reissue is recorded whole, and once, whatever fails" {
+  set_time_limit(5m)
+  with_server(() => {
+    sue = set_up().with_header("idempotency-key", "k")
+    before = stored()
+    _ = simulate(() => send(sue, "REV1", rev1_file, [gold]))
+    scenarios.start([])
+    after_faults = stored()
+
+    expect counts(send(sue, "REV1", rev1_file, [gold])) == (0, 2, 4) and batch_count() == 2
+    expect after_faults == before or after_faults == stored()
+    expect grade(1, "Au") == "0.7433 over 6.00"
+    expect withdrawn(1) == [`{"Au":24.0000}`] and withdrawn(2) == [`{"Au":"<0.0050"}`]
   })
 }
