@@ -1,5 +1,5 @@
 #!/usr/bin/env python3
-"""Imports and withdraws the largest batches, while other people record results."""
+"""Imports, reissues and withdraws the largest batches, while other people record results."""
 import concurrent.futures
 import itertools
 import os
@@ -17,7 +17,7 @@ METALS = SYMBOLS[:118]
 def timed(service, method, path, body=None):
     start = time.monotonic()
     status, reply = service.call(method, path, body)
-    print(f"{time.monotonic() - start:6.2f} s  {status} {method} {path}", flush=True)
+    print(f"{time.monotonic() - start:6.2f} s  {status} {method} {path[:60]}", flush=True)
     return status, reply
 
 
@@ -80,8 +80,21 @@ with running() as service, concurrent.futures.ThreadPoolExecutor(1) as pool:
     assert problem_codes(geologist, b"," * MOST_BYTES) == ["bad_header"]
     assert problem_codes(geologist, b" \n" * (MOST_BYTES // 2)) == ["bad_header"]
 
+    # Each value is replaced, by a request that names its batch as often as a header has room for.
+    first = service.must("POST", "/batches?name=first", full)
+    corrected = file_of(METALS, numbers, "<999999.9998").ljust(MOST_BYTES)
+    path = "/batches?name=corrected" + f"&replaces={first['id']}" * 2_900
+    assert timed(geologist, "POST", path, corrected)[0] == 403
+    status, reissue = beside_other_work(service, pool, other_samples, path, corrected)
+    assert (status, reissue["added"], reissue["replaced"]) == (201, 0, ROWS * 118), reissue
+    sample = service.must("GET", f"/samples/{ROWS}")
+    assert sample["result"]["ppm"] == dict.fromkeys(METALS, "<999999.9998")
+    assert sample["batches"] == dict.fromkeys(METALS, reissue["id"])
+    [_, replaced] = service.must("GET", f"/samples/{ROWS}/withdrawn-results")["items"]
+    assert (replaced["ppm"], replaced["reason"]) == (kept["ppm"], "Replaced by corrected")
+
     blanks = file_of(["Au"], ["BLANK"] * ROWS, "1")
-    for _ in range(198):
+    for _ in range(196):
         geologist.must("POST", "/batches?name=blanks", blanks)
     page = timed(service, "GET", "/batches")[1]["items"]
     assert len(page) == 200 and page[-1]["unknown_lines"] == list(range(2, ROWS + 2))
