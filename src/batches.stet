@@ -8,6 +8,7 @@ import server/row
 import server/row_ids { Id }
 import server/verbs { Verbs }
 import ./access { Batches, Bearer, Geologist, Senior }
+import ./additions { Addition }
 import ./assays { Metal }
 import ./holes { Label, Paging }
 import ./imports { Import, Match }
@@ -67,6 +68,12 @@ fn refuse(take problems: List<Problem>) -> Imported {
 fn import_batch(caller: Geologist, edit tx: Tx, new: NewBatch, body: http.Body) -> Imported {
   // Nothing is recorded of a file that has a problem.
   claim before record(_, _, _, recorded) { recorded.problems.is_empty() }
+  claim if succeeds and result is :refused(_) { record never called }
+
+  // The batches that may lose values are the ones that the request names.
+  claim before Addition.new(_, _, _, _, named) {
+    every id: Int { named.has(id) == new.replaces.has(id) }
+  }
 
   reissued = existing_batches(edit tx, new.replaces)
   sheet = Sheet.read(body.bytes) catch e {
@@ -138,6 +145,9 @@ fn find_named(edit tx: Tx, rows: [SheetRow]) -> List<NamedSample> {
 
 // Samples are written in order of id, so that two batches can't deadlock.
 fn record(edit tx: Tx, caller: Geologist, name: Label, planned: Import) -> Batch {
+  // A geologist never takes a value out of the report.
+  claim if not caller.is_senior() { results.withdraw_replaced never called }
+
   changed = planned.additions.values()
     .filter(each => not each.added.is_empty() or not each.replacements.is_empty())
     .sorted_by(each => each.sample_id)

@@ -63,7 +63,7 @@ spec fn new_sample(found: Match, earlier: Map<Int, Addition>) -> Int? {
 spec fn gains_only(before: Addition, after: Addition, columns: [Column], cells: [Cell]) -> Bool {
   identical(after.current, before.current)
     and identical(after.barred, before.barred)
-    and identical(after.replaceable, before.replaceable)
+    and (every metal in after.replaceable { before.replaceable.has(metal) })
     and differs_only_by(before.added, after.added, columns, cells)
     and differs_only_by(before.replacements, after.replacements, columns, cells)
 }
@@ -81,7 +81,8 @@ spec fn has_all(after: Addition, columns: [Column], cells: [Cell]) -> Bool {
     match cells[at] {
       :empty | :over_range => true
       :bad => false
-      :value(value) => after.final_value(columns[at].metal) == value
+      :value(value) =>
+        after.final_value(columns[at].metal) == value and not after.may_replace(columns[at].metal)
     }
   }
 }

@@ -103,6 +103,13 @@ pub fn withdraw(edit tx: Tx, senior: Senior, sample_id: Int, metals: [Metal], re
 
 // Moves the values that an addition replaces into one withdrawn result.
 pub fn withdraw_replaced(edit tx: Tx, senior: Senior, addition: Addition, batch_name: Label) {
+  // It takes nothing but values that a reissued batch added, and that have a replacement.
+  claim before withdraw(_, _, sample_id, metals, _) {
+    sample_id == addition.sample_id and every metal in metals {
+      addition.replaceable.has(metal) and addition.replacements.has(metal)
+    }
+  }
+
   withdraw(
     edit tx,
     senior,
