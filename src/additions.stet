@@ -46,6 +46,8 @@ pub fn Addition.new(
   Addition { sample_id, current, barred, replaceable }
 }
 
+pub fn Addition.is_empty(self) -> Bool { @added.is_empty() and @replacements.is_empty() }
+
 // In order of precedence, for a reply that can only give one.
 pub type Refusal = result_is_final | result_withdrawn | too_many_metals
 

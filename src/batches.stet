@@ -18,7 +18,8 @@ import ./sheets { Problem, Sheet, SheetRow, TooManyRows }
 pub fn add_routes(edit router: http.Router<Bearer>) {
   // A batch may lose to other writes a few times, and then wait for its turn to run alone.
   router.with(http.Options { cpu: 10s, time_limit: 2m }, large => {
-    large.with(http.Options { max_body: 4_000_000 }, group => {
+    // A geologist's import holds its samples' withdrawn values, and each reissue adds to those.
+    large.with(http.Options { max_body: 4_000_000, memory: 1 << 30 }, group => {
       group.change("POST /batches", import_batch)
     })
 
@@ -148,22 +149,24 @@ fn record(edit tx: Tx, caller: Geologist, name: Label, planned: Import) -> Batch
   // A geologist never takes a value out of the report.
   claim if not caller.is_senior() { results.withdraw_replaced never called }
 
-  changed = planned.additions.values()
-    .filter(each => not each.added.is_empty() or not each.replacements.is_empty())
-    .sorted_by(each => each.sample_id)
-  replaced = changed.sum(each => each.replacements.size)
+  changed_ids = planned.additions
+    .filter_map((id, each) => if each.is_empty() { none } else { some(id) })
+    .sorted()
+  added = changed_ids.sum(id => planned.additions[id].added.size)
+  replaced = changed_ids.sum(id => planned.additions[id].replacements.size)
 
   // Replacing a value takes it out of the report, as any other withdrawal does.
   withdrawer = if replaced > 0 { some(access.must_be_senior(caller)) } else { none }
   batch = row.required(tx.execute_one<Batch>("""
     insert into {access.writable_batches(caller)}
       (name, imported_by, added, replaced, unchanged, unknown_lines, over_range_lines, sample_ids)
-    values ({name}, {caller.account_id}, {changed.sum(each => each.added.size)}, {replaced},
+    values ({name}, {caller.account_id}, {added}, {replaced},
       {planned.unchanged}, {planned.unknown_lines}::int8[], {planned.over_range_lines}::int8[],
-      {changed.map(each => each.sample_id)}::int8[])
+      {changed_ids}::int8[])
     returning *
     """))
-  for addition in changed {
+  for id in changed_ids {
+    addition = planned.additions[id]
     if withdrawer is some(senior) and not addition.replacements.is_empty() {
       results.withdraw_replaced(edit tx, senior, addition, name)
     }

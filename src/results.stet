@@ -62,9 +62,9 @@ pub fn begin_additions(
 // The values that the sample already has stay in the database, and aren't written back. The
 // database refuses a replacement unless `withdraw_replaced` has made room for it.
 pub fn save(edit tx: Tx, caller: Geologist, addition: Addition, batch_id: Int? = none) {
+  if addition.is_empty() { return }
   var values = copy addition.added
   for metal, value in addition.replacements { values[metal] = value }
-  if values.is_empty() { return }
   batches: Map<Text, Int> = if batch_id is some(id) {
     Map.of(values.keys(), metal => (copy metal, id))
   } else {

@@ -33,6 +33,17 @@ def add_samples():
         """)
 
 
+def add_old_issues(count):
+    """Goes straight to the database, as if hole 1's values had all been replaced that many times."""
+    subprocess.run(["psql", os.environ["DATABASE_URL"], "-qv", "ON_ERROR_STOP=1"], check=True, text=True, input=f"""
+        with issue as materialized (
+          select jsonb_build_object('ppm', jsonb_object_agg(metal, n)) as assay
+          from generate_series(1, {count}) n, unnest(array{METALS}) metal group by n)
+        insert into withdrawn_result (sample_id, assay, reason, withdrawn_by)
+          select sample.id, issue.assay, 'Replaced', 1 from sample, issue where hole_id = 1
+        """)
+
+
 def file_of(metals, numbers, cell):
     header = ",".join(["sample", *(f"{metal}_ppm" for metal in metals)])
     return "\n".join([header, *(",".join([number, *[cell] * len(metals)]) for number in numbers)]).encode()
@@ -93,8 +104,13 @@ with running() as service, concurrent.futures.ThreadPoolExecutor(1) as pool:
     [_, replaced] = service.must("GET", f"/samples/{ROWS}/withdrawn-results")["items"]
     assert (replaced["ppm"], replaced["reason"]) == (kept["ppm"], "Replaced by corrected")
 
+    # A geologist's file is checked against every value that its samples have lost.
+    add_old_issues(20)
+    status, repeated = timed(geologist, "POST", "/batches?name=repeated", corrected)
+    assert (status, repeated.get("unchanged")) == (201, ROWS * 118), repeated
+
     blanks = file_of(["Au"], ["BLANK"] * ROWS, "1")
-    for _ in range(196):
+    for _ in range(195):
         geologist.must("POST", "/batches?name=blanks", blanks)
     page = timed(service, "GET", "/batches")[1]["items"]
     assert len(page) == 200 and page[-1]["unknown_lines"] == list(range(2, ROWS + 2))
