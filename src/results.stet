@@ -110,11 +110,6 @@ pub fn withdraw_replaced(edit tx: Tx, senior: Senior, addition: Addition, batch_
     }
   }
 
-  withdraw(
-    edit tx,
-    senior,
-    addition.sample_id,
-    addition.replacements.keys(),
-    "Replaced by {batch_name}",
-  )
+  reason = Reason.of("Replaced by {batch_name}") else panic("a name is far shorter than a reason")
+  withdraw(edit tx, senior, addition.sample_id, addition.replacements.keys(), reason)
 }
