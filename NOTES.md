@@ -38,7 +38,7 @@
 - A hole's samples can't overlap, even as field duplicates.
 - A result grows metal by metal, in a batch and by a PUT alike. A new metal is added, an equal value changes nothing, and a different one is refused (`result_is_final`) unless a reissue replaces it. So is each new metal past the 118th (`too_many_metals`).
 - A value that a reissue replaces is withdrawn, in the name of whoever sent the file. The new one counts as added by the new batch, so it's that batch that a later reissue has to name.
-- A reissue may name a batch twice, or one that has no values left. Where a named batch's value has been withdrawn, the file's is a new value like any other. An id that's no batch gets 404 before the file is read.
+- A reissue may name a batch twice, or one that has no values left. Where a named batch's value has been withdrawn, the file's is a new value like any other. An id that's no batch gets 404 whatever problems the file has, and one that's empty or doesn't fit in 64 bits gets 400.
 - A geologist can't add a value that was ever withdrawn or replaced for that sample and metal (`result_withdrawn`). A senior geologist can, and sending it again then changes nothing, whoever does.
 - A refused PUT adds nothing. If it breaks several rules, its code is the first of `result_is_final`, `result_withdrawn` and `too_many_metals`.
 - A value below detection, such as `"<0.0050"`, has a limit above zero, and equals only the same limit. The report counts it as exactly half the limit, and rounds only the average.

@@ -54,9 +54,20 @@ A laboratory's CSV file can have up to 2,000 rows and 4 MB.
 
 - The header has `sample`, optionally `hole`, and metals in `ppb`, `ppm` or `pct`, in any order.
 - A row names a sample by its exact number, in the hole of that name, or in any if it gives none. A row with no match is skipped, and listed in `unknown_lines`.
-- A cell is empty, a number, or `<` or `>` before a number above zero. A `>` cell is skipped, and listed in `over_range_lines`. A `<` one is shown as text, such as `"<0.0050"`, and the report counts it as half.
+- A cell is empty, a number, or `<` or `>` before a number above zero, with or without spaces. A `>` cell is skipped, and listed in `over_range_lines`. A `<` one is shown as text, such as `"<0.0050"`, and the report counts it as half.
 - The reply also counts the values that were `added`, and those that the samples already had, as `unchanged`.
 - Any problem refuses the whole file, with 422 `batch_refused` and the first 100 `problems`. Each has its `line`, a value's `column`, and a `code`: `bad_csv`, `bad_header`, `ambiguous_sample`, `repeated_sample`, `bad_value`, `result_is_final`, `result_withdrawn` or `too_many_metals`.
+
+### A reissued file
+To correct a batch, name it by its id in `replaces`, which may be repeated. An id that's no batch gets 404.
+
+    api '/batches?name=LAB-42b&replaces=1' -H 'content-type: text/csv' --data-binary $'sample,Ag_ppb,Zn_pct\nA-100,<5,0.025'
+
+- Where a cell differs from a value that a named batch added, the new value takes its place and belongs to the new batch. Any other value that differs is still `result_is_final`.
+- A value that's equal, left out, empty or given as `>` stays, and keeps its batch.
+- Each sample lists the values that it lost as one withdrawn result, with the reason "Replaced by LAB-42b". Withdrawing the new batch doesn't bring them back.
+- The reply and the list of batches count them as `replaced`, apart from `added`.
+- Only a senior geologist or an admin can replace a value. A geologist's file that would do so gets 403 `needs_senior`.
 
 ## Routes
 The roles are `geologist`, `senior` and `admin`, and each may do all that the ones before it may. `ADMIN_TOKEN` signs in as account 1, and nothing else does. To change it, restart every copy of the server with the new value.
@@ -78,7 +89,7 @@ The roles are `geologist`, `senior` and `admin`, and each may do all that the on
 | `PUT /samples/:id/result` | geologist | Adds metals to the sample's result. A value that's already there can't be changed |
 | `POST /samples/:id/withdraw-result` | senior | Takes the result, or just its `metals` if any are listed, out of the sample and the report, and keeps it with the `reason` that's sent |
 | `GET /samples/:id/withdrawn-results` | geologist | Lists those, oldest first, each with its `ppm`, `reason`, `withdrawn_by` and `withdrawn_at` |
-| `POST /batches?name=`, `GET /batches` | geologist | Imports a laboratory's file, and lists those that were imported, oldest first |
+| `POST /batches?name=&replaces=`, `GET /batches` | geologist, or senior if a value is replaced | Imports a laboratory's file or its reissue, and lists those that were imported, oldest first |
 | `POST /batches/:id/withdraw` | senior | Withdraws the values that the batch added and that haven't been withdrawn since, with the `reason` that's sent |
 | `DELETE /samples/:id` | geologist | Deletes a sample that has never had a result |
 | `POST /holes/:id/photos?top=&bottom=` | geologist | Stores the body, a JPEG or a PNG, as a photograph of those depths |
@@ -105,12 +116,17 @@ A proof here covers every input, for calls that return. It can't see what a SQL 
 **Of an approval:** what it saves is the effect of the pending change that it read, on the log and samples that it read for that hole. It saves once, and succeeds only if it has also asked to record the change as approved, with that effect, and for a correction, to move the samples and photographs. The compiler checks that no other route uses the one function in src/access that lets intervals be written, and that approving takes a caller who was admitted as a senior geologist or an admin. Finding a caller's role and admitting them are only tested.
 
 **Of adding to a result,** by a PUT or a batch, as it's worked out in memory:
-- It never overwrites a value, takes a result past 118 metals, or adds a value that's among the withdrawn ones that were loaded for that caller. Loading a sample's values, and for a geologist its withdrawn ones, is only tested.
+- It never overwrites a value, apart from a reissue's replacements. Nor does it take a result past 118 metals, or give it a value that's among the withdrawn ones that were loaded for that caller. Loading a sample's values, and for a geologist its withdrawn ones, is only tested.
 - A value is unchanged exactly when the sample has the same one, and is refused only if it would break one of those three rules.
-- A batch's row adds nothing but its own values, and only to the sample that was found for it. Unless the file has a problem, that sample then has every one of them. Reading the CSV, converting units and finding the sample are only tested.
+- A batch's row adds or puts in place nothing but its own values, and only to the sample that was found for it. Unless the file has a problem, that sample then has every one of them. Reading the CSV, converting units and finding the sample are only tested.
 - A row that's ambiguous or repeated, or that has a bad or a refused value, gives the file a problem, and a file with a problem isn't recorded. Putting every row through this, which problems are listed, that a refused PUT adds nothing, and saving the values are only tested.
 
-**Of a withdrawal:** the compiler checks that only the two routes that withdraw use the one function in src/access that lets a withdrawn result be added, and that it takes a caller who was admitted as a senior geologist or an admin. Keeping the record is the database's rule, below.
+**Of a reissue,** as it's worked out in memory:
+- It replaces a value only with one that differs, and only if the batch that was loaded for that value is one that the request names. It asks to withdraw no value but one that it replaces. Loading each value's batch, and the statements that withdraw and save, are only tested.
+- It never asks to withdraw a value for a caller whose role is below senior.
+- A file that's refused for its problems never reaches the function that records a batch. That nothing else writes, and that a 403, a 404 or a failure changes nothing, are only tested.
+
+**Of a withdrawal:** the compiler checks that only the two routes that withdraw, and a reissue, use the one function in src/access that lets a withdrawn result be added. That takes a caller who was admitted as a senior geologist or an admin, or whose role has been checked since. Keeping the record is the database's rule, below.
 
 **Of signing in:** no caller is both account 1 and known by a stored token. Telling which token a request came with, and that an old ADMIN_TOKEN stops working, are only tested.
 
@@ -132,15 +148,15 @@ These don't stop the database's owner from turning a rule off, and the database 
 
 ### Only tested
 The SQL that loads and saves, the rest of sign-in, the other routes' roles, superseding, the rest of recording and withdrawing results and batches, storing photographs, the limits on samples and photographs, the order of the report's lines, and the JSON that's sent.
-- A model that keeps a cell for each centimeter is compared with the server, on two holes and three metals, while values and batches are recorded, withdrawn and recorded again, and on reports of holes with up to 1,001 samples.
-- Simulations race two or three requests, in 10 to 16 orders each, and lose replies and crash the server during an approval, an import and a batch's withdrawal.
+- A model that keeps a cell for each centimeter is compared with the server, on two holes and three metals, while values and batches are recorded, reissued, withdrawn and recorded again, and on reports of holes with up to 1,001 samples.
+- Simulations race two or three requests, in 10 to 16 orders each, and lose replies and crash the server during an approval, an import, a reissue and a batch's withdrawal.
 - A search sends generated requests, and fails on a 500. Another tries every route as each role, apart from the three for accounts, which have plain tests.
 - Every route that writes is tried with a token that's replaced while the request is arriving.
 - Every route is tried with query names that it takes and ones that it doesn't.
 - The database's rules are tried by direct writes that break them.
-- The scripts in test/ race two copies of the built program, run a hole that's at every limit and one whose photographs are much divided, import and withdraw the largest batch, and keep working beside that, beside a large approval and beside 40 reports. They need Python 3 and psql.
+- The scripts in test/ race two copies of the built program, run a hole that's at every limit and one whose photographs are much divided, import, reissue and withdraw the largest batch, and keep working beside that, beside a large approval and beside 40 reports. They need Python 3 and psql.
 
-A report of a million samples in 2,000 holes, with 40 metals each, took 8 seconds. A batch of 2,000 samples with 118 metals each took 5, while other results were being recorded.
+A report of a million samples in 2,000 holes, with 40 metals each, took 8 seconds. A batch of 2,000 samples with 118 metals each took 5, while other results were being recorded. Replacing all of its values took 4, or up to 15 when it lost to other writes and had to start again.
 
 ## The code
 src/drill_log, shifts, links, edits, additions, sheets, imports, totals and summary have the rules, and don't touch the database. src/centimeters and figures say what the report should be, for claims alone. src/holes, changes, samples, batches, photos, report and accounts have the routes. src/logs loads and saves a hole, src/results does so for results, src/access says who may write what, src/query_names lists each route's query names, and src/database has the tables.
