@@ -101,39 +101,43 @@ The roles are `geologist`, `senior` and `admin`, and each may do all that the on
 A list has up to 200 `items`, or `?limit=` of them. If it has a `next`, pass that as `?after=` for more. The flagged samples come all at once, and take neither. A query name that a route doesn't take gets 400. A write that's sent again with the same `idempotency-key` header isn't done twice, apart from issuing a token.
 
 ## What's proved, and what isn't
-A proof here covers every input, for calls that return. It can't see what a SQL statement does, so each stops at the database, whose own rules and the tests take over.
+A proof here covers every input, for calls that return. It covers what's worked out in memory, and stops at the database. Loading the right rows and writing the answer back are only tested, apart from the database's own rules below.
 
 ### Proved
-**Of a change,** as it's worked out in memory:
+**Of a change:**
 - A log's intervals never overlap, and no two that touch have the same description.
 - After a new description, each centimeter in its stretch is described as it says, and each one outside is described as before. So a join never loses a field.
-- A correction moves each centimeter of its stretch by the same distance, and changes nothing but the depths that it leaves and lands on. It keeps every sample's length, the rock at each of its centimeters, and samples apart. It carries each centimeter of a photograph as it does the rock.
+- A correction moves each centimeter of its stretch by the same distance, and changes nothing but the depths that it leaves and lands on. Every sample keeps its length and the rock at each of its centimeters, and no two come to overlap.
+- When a correction moves a photograph, each centimeter goes where its rock does. That it moves every photograph that it should is only tested.
 - A change is refused exactly when one of its intervals is outside its stretch, two of them overlap, the hole would have over 10,000 intervals, or a sample would be torn or covered. The refusal names the first of those that holds. Refusing a malformed request or the wrong role is only tested.
-- Removing and adding the intervals that a change lists gives the new log. It lists only those that really go or come, and each of them overlaps or touches the depths that the change reaches.
-- The samples listed as moved are those wholly in a corrected stretch, and those listed as relinked are those that moved or whose links changed. The depths worked out for saving are the ones at which samples keep their rock. The statement that writes them is only tested.
-- A sample is linked to just the intervals that it overlaps, and is flagged exactly when one of their ends is inside it.
+- A change's `effect` lists exactly the intervals that leave the log and those that enter it. Each overlaps or touches the depths that the change reaches.
+- It lists a sample as moved exactly when that's wholly in a corrected stretch, and as relinked exactly when it moved or its links changed. Each moved sample is given the depths at which it keeps its rock.
+- A sample is linked to just the intervals that it overlaps, and is flagged exactly when one of their ends is inside it. The list of a hole's flagged samples, and the ids of samples and photographs that are listed with an interval, are only tested.
 
-**Of an approval:** what it saves is the effect of the pending change that it read, on the log and samples that it read for that hole. It saves once, and succeeds only if it has also asked to record the change as approved, with that effect, and for a correction, to move the samples and photographs. The compiler checks that no other route uses the one function in src/access that lets intervals be written, and that approving takes a caller who was admitted as a senior geologist or an admin. Finding a caller's role and admitting them are only tested.
+**Of an approval:**
+- It works out the pending change's effect on the hole's log and samples as it has just read them, and asks to save that effect once.
+- It succeeds only if it has also asked to record the change as approved, with that effect, and for a correction, to move the samples and photographs.
 
-**Of adding to a result,** by a PUT or a batch, as it's worked out in memory:
-- It never overwrites a value, apart from a reissue's replacements. Nor does it take a result past 118 metals, or give it a value that's among the withdrawn ones that were loaded for that caller. Loading a sample's values, and for a geologist its withdrawn ones, is only tested.
-- A value is unchanged exactly when the sample has the same one, and is refused only if it would break one of those three rules.
-- A batch's row adds or puts in place nothing but its own values, and only to the sample that was found for it. Unless the file has a problem, that sample then has every one of them. Reading the CSV, converting units and finding the sample are only tested.
-- A row that's ambiguous or repeated, or that has a bad or a refused value, gives the file a problem, and a file with a problem isn't recorded. Putting every row through this, which problems are listed, that a refused PUT adds nothing, and saving the values are only tested.
+**Of adding to a result,** by a PUT or a batch:
+- Each new value passes a check that keeps three rules: no value is overwritten unless a reissue replaces it, no result gets more than 118 metals, and a geologist can't bring back a withdrawn value. That the check is given all of the sample's current values, and for a geologist its withdrawn ones, is only tested.
+- The check calls a value unchanged exactly when the sample has the same one, and refuses it only if it would break one of those rules.
+- A batch's row gives nothing but its own values, and only to the sample that was found for it. Unless the file has a problem, that sample then has every one of them.
+- A row gives the file a problem if it's ambiguous or repeated, or if it matches a sample and has a bad or a refused value. A file with a problem isn't recorded.
+- The rest is only tested: reading the CSV, converting units, finding each row's sample, that no row is missed, that a good file is accepted, and the reply's counts and problems. So is that a PUT adds all of its values, or is refused and adds none.
 
-**Of a reissue,** as it's worked out in memory:
-- It replaces a value only with one that differs, and only if the batch that was loaded for that value is one that the request names. It asks to withdraw no value but one that it replaces. Loading each value's batch, and the statements that withdraw and save, are only tested.
-- It never asks to withdraw a value for a caller whose role is below senior.
-- A file that's refused for its problems never reaches the function that records a batch. That nothing else writes, and that a 403, a 404 or a failure changes nothing, are only tested.
+**Of a reissue:**
+- It replaces a value only with one that differs, and only if the request names that value's batch. Looking up each value's batch, and recording the new one's, are only tested.
+- It asks to withdraw no value but one that it replaces, and never does so for a geologist.
+- One that has a problem isn't recorded. That a refused or a failed one changes nothing at all is only tested.
 
-**Of a withdrawal:** the compiler checks that only the two routes that withdraw, and a reissue, use the one function in src/access that lets a withdrawn result be added. That takes a caller who was admitted as a senior geologist or an admin, or whose role has been checked since. Keeping the record is the database's rule, below.
-
-**Of signing in:** no caller is both account 1 and known by a stored token. Telling which token a request came with, and that an old ADMIN_TOKEN stops working, are only tested.
+**Of who may do what:**
+- Only an approval can use the function that lets intervals be written. Only the two routes that withdraw, and a reissue, can use the one that lets a value be withdrawn. Both functions need a caller who was found to be a senior geologist or an admin. Finding that out is only tested.
+- No caller is both account 1 and known by a stored token. Telling which token a request came with, and that an old ADMIN_TOKEN stops working, are only tested.
 
 **Of the report:**
 - Each sampled rock type has one line. Its sampled, flagged and assayed lengths are what counting the samples' centimeters one by one gives. Each average is weighted by those centimeters, counts a value below detection as exactly half its limit, and is rounded to the nearest 0.0001 ppm, a half up.
-- Every sample of the chosen holes is counted once, against its own hole's log, however many batches and holes there are. The route's handler looks up the holes that its request names, and returns that report unchanged. This supposes that the queries return what's stored. That, reading the query string, and looking up the holes are only tested.
-- An average is never outside the range of what its samples count as, once that's rounded outward to 0.0001 ppm, and a flagged or an assayed length is never more than the sampled one.
+- Every sample of the chosen holes is counted once, against its own hole's log, however many samples and holes there are. The route asks for the holes that its request names, and returns their report unchanged. Reading the query string and finding those holes are only tested.
+- Apart from that rounding, an average is never above its richest sample or below its poorest. A flagged or an assayed length is never more than the sampled one.
 
 ### Checked as it runs
 The database refuses a transaction, from any program, unless:
