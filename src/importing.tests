@@ -46,7 +46,7 @@ pub fn put(client: TestClient, sample_id: Int, ppm: Str) -> Reply {
   client.put("/samples/{sample_id}/result", "\{\"ppm\":{ppm}}")
 }
 
-fn counts(batch: Reply) -> Text {
+pub fn counts(batch: Reply) -> Text {
   expect batch.status() == 201
   "{batch.int_at("added")} added, {batch.int_at("unchanged")} unchanged, "
     + "unknown {batch.json_at("unknown_lines")}, over {batch.json_at("over_range_lines")}"

@@ -9,6 +9,7 @@ import ./database
 import ./depths { Meters, Span }
 import ./drill_log { Interval }
 import ./main
+import ./sketches { interval, span }
 
 const admin_token: Str = "the admin's token for tests"
 
@@ -69,6 +70,22 @@ pub fn outline(hole: Str) -> List<Text> {
 pub fn add_sample(hole: Str, stretch: Span) -> Reply {
   body = json.object().text("number", "S-{stretch.top}").put("stretch", stretch).finish()
   admin().post("{hole}/samples", body)
+}
+
+pub fn add_numbered(client: TestClient, number: Str, stretch: Span) -> Reply {
+  body = json.object().text("number", number).put("stretch", stretch).finish()
+  client.post("/holes/1/samples", body)
+}
+
+// Returns account 2, a senior, who has logged hole 1 as granite, and cut samples K1 to K3 from it.
+pub fn set_up_granite() -> TestClient {
+  sue = add_account("sue", "senior")
+  accept(add_hole(sue, "DH-1"), [interval(0, 200, "granite")])
+  for (number, stretch) in [("K1", span(0, 1)), ("K2", span(1, 2)), ("K3", span(10, 130))] {
+    expect add_numbered(sue, number, stretch).status() == 201
+  }
+
+  sue
 }
 
 pub fn record_result(sample: Reply, ppm: Str) -> Reply {
