@@ -1,4 +1,5 @@
 import json
+import random
 import ./sheets { Sheet }
 
 // Sample 1 has Au 1, and its Cu 2 was withdrawn. Any other number is an empty sample's id.
@@ -44,6 +45,39 @@ test "only the first 100 problems are kept" {
   rows = List.filled_by(40, i => "{i + 2},x,x,x")
   problems = import_of("sample,Au_ppm,Cu_ppm,U_ppm\n{rows.join("\n")}").outline()
   expect problems.size == 100 and problems[99] == "35 bad_value Au_ppm"
+}
+
+// The columns come in any order. Every cell of a metal's is a sample's number too.
+fn random_file(edit rng: random.Rng, metal_count: Int, sample_id: Int) -> (List<Text>, Text) {
+  var metals: List<Text> = ["Au", "Cu", "U"]
+  rng.shuffle(edit metals)
+  var names = metals[..metal_count].map(metal => "{metal}_{sheets.Unit.all[rng.below(3)].name}")
+  names.insert(rng.below(metal_count + 1), "sample")
+  cells = names.map(name => "{if name == "sample" { sample_id } else { 10 + rng.below(80) }}")
+
+  // A spreadsheet may begin its file with a byte order mark.
+  mark = ["", "\u{feff}", "\u{feff} "][rng.below(3)]
+  (comma, end) = ([",", " , "][rng.below(2)], ["\n", "\r\n"][rng.below(2)])
+  (names, "{mark}{names.join(comma)}{end}{cells.join(comma)}{end}")
+}
+
+fn Import.values(self) -> List<(Int, Values)> {
+  @additions.map((id, addition) => (id, copy addition.added))
+}
+
+test "joined files give each sample what they would give it apart, or are refused" {
+  var rng = random.new(1)
+  for _ in 0..2_000 {
+    metal_count = 1 + rng.below(2)
+    (first_names, first) = random_file(edit rng, metal_count, 2)
+    (second_names, second) = random_file(edit rng, metal_count, 3)
+    joined = import_of(first + second)
+    if joined.problems.is_empty() {
+      expect joined.values() == import_of(first).values() + import_of(second).values()
+    } else {
+      expect joined.outline() == ["3 bad_header -"] and second_names != first_names
+    }
+  }
 }
 
 // Batches 1, 2 and 3 added the sample's Au, Cu and Zn, and a PUT its Pb. Its Cu 9 was withdrawn.
