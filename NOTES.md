@@ -45,6 +45,7 @@
 - A senior geologist may withdraw a whole result or some of its metals, with a reason that isn't blank. The sample is then shown and reported as if it had never had those, and can take new values for them. A metal that's listed twice counts once, and `"metals": null` is refused.
 - Withdrawing a batch takes just the values that it added and that haven't been withdrawn since. One that was withdrawn and recorded again belongs to whatever recorded it again. A value that a later batch only repeated still belongs to the first.
 - A batch is in UTF-8, and anything else is `bad_csv`, as is a row with more or fewer cells than the header. Column names are case-sensitive, and an empty file is `bad_header`.
+- A byte order mark before a second header is ignored. A second header with more or fewer cells than the first is `bad_csv`, like any such row. The rows below a `bad_header` row are still checked, under the first header.
 - A batch's 2,000 rows include those with no match, but not the header or blank lines. A row of empty cells isn't a blank line, and has no match. A batch that adds nothing is still recorded.
 - A number in a batch may have a sign or an exponent, as in `5E-03`. The number after `>` has to meet the same limits as any other, though it isn't kept.
 - Spaces after `<` or `>` are ignored in a file's cell, as those around it are. A PUT refuses them.

@@ -54,6 +54,7 @@ A laboratory's CSV file can have up to 2,000 rows and 4 MB.
 
 - The header has `sample`, optionally `hole`, and metals in `ppb`, `ppm` or `pct`, in any order.
 - A row names a sample by its exact number, in the hole of that name, or in any if it gives none. A row with no match is skipped, and listed in `unknown_lines`.
+- But a row with no match is a `bad_header` if any of its cells could head a metal's column, such as `Zn_pct`, since two files may have been joined there. One that just repeats the header, in order, is skipped.
 - A cell is empty, a number, or `<` or `>` before a number above zero, with or without spaces. A `>` cell is skipped, and listed in `over_range_lines`. A `<` one is shown as text, such as `"<0.0050"`, and the report counts it as half.
 - The reply also counts the values that were `added`, and those that the samples already had, as `unchanged`.
 - Any problem refuses the whole file, with 422 `batch_refused` and the first 100 `problems`. Each has its `line`, a value's `column`, and a `code`: `bad_csv`, `bad_header`, `ambiguous_sample`, `repeated_sample`, `bad_value`, `result_is_final`, `result_withdrawn` or `too_many_metals`.
@@ -122,8 +123,8 @@ A proof here covers every input, for calls that return. It covers what's worked 
 - Each new value passes a check that keeps three rules: no value is overwritten unless a reissue replaces it, no result gets more than 118 metals, and a geologist can't bring back a withdrawn value. That the check is given all of the sample's current values, and for a geologist its withdrawn ones, is only tested.
 - The check calls a value unchanged exactly when the sample has the same one, and refuses it only if it would break one of those rules.
 - A batch's row gives nothing but its own values, and only to the sample that was found for it. Unless the file has a problem, that sample then has every one of them.
-- A row gives the file a problem if it's ambiguous or repeated, or if it matches a sample and has a bad or a refused value. A file with a problem isn't recorded.
-- The rest is only tested: reading the CSV, converting units, finding each row's sample, that no row is missed, that a good file is accepted, and the reply's counts and problems. So is that a PUT adds all of its values, or is refused and adds none.
+- A row gives the file a problem if it's ambiguous or repeated, if it has no match and was taken for a new header, or if it matches a sample and has a bad or a refused value. A file with a problem isn't recorded.
+- The rest is only tested: reading the CSV, telling which rows look like a header, converting units, finding each row's sample, that no row is missed, that a good file is accepted, and the reply's counts and problems. So is that a PUT adds all of its values, or is refused and adds none.
 
 **Of a reissue:**
 - It replaces a value only with one that differs, and only if the request names that value's batch. Looking up each value's batch, and recording the new one's, are only tested.

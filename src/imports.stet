@@ -36,12 +36,15 @@ pub fn Import.add_row(edit self, columns: [Column], row: SheetRow, take found: M
       and (not @problems.is_empty() or has_all(after, columns, row.cells))
   }
 
-  // A file that's refused stays so.
+  // A file that's refused stays so, and a row that may be another file's header is never skipped.
   claim if @problems.is_empty() {
-    (old @problems).is_empty() and ((old found) is :no_sample or named is not none)
+    (old @problems).is_empty()
+      and (named is not none or ((old found) is :no_sample and not row.looks_like_new_header))
   }
 
   match take found {
+    :no_sample if row.looks_like_new_header =>
+      @refuse(Problem { line: row.line, code: :bad_header })
     :no_sample => @unknown_lines.push(row.line)
     :several => @refuse(Problem { line: row.line, code: :ambiguous_sample })
     :one(addition) => if @additions.has(addition.sample_id) {

@@ -41,6 +41,22 @@ test "problems are in file order, and an ambiguous or a repeated row has just on
   ]
 }
 
+test "only a row with no match can be a second header, by any cell that could head a metal" {
+  for row in [
+    "Zn_pct,,", ",Q_ppb,", "1,B,\" Au_ppm\"", "hole,sample,Au_ppb", "sample,hole,Au_ppm",
+  ] {
+    expect (row, import_of("hole,sample,Au_ppm\n{row}\n,2,x").outline())
+      == (row, ["2 bad_header -", "3 bad_value Au_ppm"])
+  }
+
+  for row in ["hole, sample ,\"Au_ppm\"", "hole,sample,Au", "STD_ppm,au_ppm,Au_PPM"] {
+    expect (row, import_of("hole,sample,Au_ppm\n{row}").unknown_lines) == (row, [2])
+  }
+
+  expect import_of("hole,sample,Au_ppm\nZn_pct,2,1\nZn_pct,X,1\n,3,Zn_pct").outline()
+    == ["3 ambiguous_sample -", "4 bad_value Au_ppm"]
+}
+
 test "only the first 100 problems are kept" {
   rows = List.filled_by(40, i => "{i + 2},x,x,x")
   problems = import_of("sample,Au_ppm,Cu_ppm,U_ppm\n{rows.join("\n")}").outline()

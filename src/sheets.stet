@@ -29,10 +29,21 @@ pub data Column { metal: Metal, unit: Unit }
 
 pub fn Column.name(self) -> Text { "{@metal}_{@unit.name}" }
 
+fn Column.named(name: Str) -> Column? {
+  (symbol, unit) = name.cut('_')
+  Column { unit: try Unit.from_name(try unit), metal: try Metal.of(symbol) }
+}
+
 pub type Cell = empty | value(Value) | over_range | bad
 
 // It has a cell for each of its sheet's columns.
-pub data SheetRow { line: Int, hole: Text?, number: Text, cells: List<Cell> }
+pub data SheetRow {
+  line: Int,
+  hole: Text?,
+  number: Text,
+  cells: List<Cell>,
+  looks_like_new_header: Bool = false,
+}
 
 pub data Sheet { columns: List<Column>, rows: List<SheetRow> }
 
@@ -58,8 +69,10 @@ pub fn Sheet.read(file: [u8]) -> Sheet {
   Sheet { columns: header.columns.values(), rows }
 }
 
+const byte_order_mark: Str = "\u{feff}"
+
 fn as_text(file: [u8]) -> Str {
-  if file.utf8() is some(text) { return text.trim_prefix("\u{feff}") }
+  if file.utf8() is some(text) { return text.trim_prefix(byte_order_mark) }
   var line = 1
   for part in file.split('\n') {
     if part.utf8() is none { break }
@@ -86,22 +99,22 @@ fn next_cells(edit reader: csv.Reader, too_wide: Code) -> List<Text>? {
 }
 
 // Where each column is in a row.
-data Header { sample_at: Int, hole_at: Int?, columns: Map<Int, Column> }
+data Header { names: List<Text>, sample_at: Int, hole_at: Int?, columns: Map<Int, Column> }
 
 fn Header.of(names: [Text]) -> Header? {
   var columns = Map<Int, Column>(), metals = Set<Text>()
   for at, name in names {
     if name == "sample" or name == "hole" { continue }
-    (symbol, unit) = name.cut('_')
-    columns[at] = Column { metal: try Metal.of(symbol), unit: try Unit.from_name(try unit) }
-    metals.add(symbol)
+    column = try Column.named(name)
+    metals.add(column.metal)
+    columns[at] = column
   }
 
   if columns.is_empty() or metals.size < columns.size or Set.of(names).size < names.size {
     return none
   }
 
-  Header { sample_at: try names.find("sample"), hole_at: names.find("hole"), columns }
+  Header { names, sample_at: try names.find("sample"), hole_at: names.find("hole"), columns }
 }
 
 fn Header.read_row(self, line: Int, cells: [Text]) -> SheetRow {
@@ -110,7 +123,14 @@ fn Header.read_row(self, line: Int, cells: [Text]) -> SheetRow {
     hole: if @hole_at is some(at) and not cells[at].is_empty() { cells[at] } else { none },
     number: cells[@sample_at],
     cells: @columns.map((at, column) => Cell.read(cells[at], column.unit)),
+    looks_like_new_header: @is_contradicted_by(cells),
   }
+}
+
+// Where two files have been joined, the second's header is a row, and may keep its byte order mark.
+fn Header.is_contradicted_by(self, cells: [Text]) -> Bool {
+  names = cells.map(cell => Text(unicode.trim(cell.trim_prefix(byte_order_mark))))
+  names != @names and names.any(name => Column.named(name) is not none)
 }
 
 fn Cell.read(text: Str, unit: Unit) -> Cell {
