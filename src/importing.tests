@@ -38,8 +38,8 @@ fn set_up() -> (TestClient, TestClient) {
 }
 
 // In `file`, " / " stands for a line break.
-pub fn send(client: TestClient, name: Str, file: Str, replaces: [Int] = []) -> Reply {
-  import_batch(client, name, file.replace(" / ", "\n"), replaces)
+pub fn send(client: TestClient, name: Str, file: Str, replaces: [Int] = [], restore: Str? = none) -> Reply {
+  import_batch(client, name, file.replace(" / ", "\n"), replaces, restore)
 }
 
 pub fn put(client: TestClient, sample_id: Int, ppm: Str) -> Reply {

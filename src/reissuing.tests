@@ -31,7 +31,7 @@ fn set_up() -> TestClient {
 }
 
 // Returns how many values were added, replaced and unchanged.
-fn counts(batch: Reply) -> (Int, Int, Int) {
+pub fn counts(batch: Reply) -> (Int, Int, Int) {
   expect batch.status() == 201
   (batch.int_at("added"), batch.int_at("replaced"), batch.int_at("unchanged"))
 }
@@ -42,7 +42,7 @@ fn withdrawal(sample_id: Int, at: Int) -> (Int, Text) {
 }
 
 // All that an import can write.
-fn stored() -> List<List<Text?>> {
+pub fn stored() -> List<List<Text?>> {
   test_db.rows("""
     select sample::text from sample
     union all select withdrawn_result::text from withdrawn_result

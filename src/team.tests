@@ -104,8 +104,16 @@ pub fn withdraw_metals(client: TestClient, sample_id: Int, metals: [Text]) -> Re
   client.post("/samples/{sample_id}/withdraw-result", body)
 }
 
-pub fn import_batch(client: TestClient, name: Str, file: Str, replaces: [Int] = []) -> Reply {
-  client.post("/batches?name={name}{replaces.map(id => "&replaces={id}").join("")}", file, :text)
+pub fn import_batch(
+  client: TestClient,
+  name: Str,
+  file: Str,
+  replaces: [Int] = [],
+  restore: Str? = none,
+) -> Reply {
+  var path = "/batches?name={name}{replaces.map(id => "&replaces={id}").join("")}"
+  if restore is some(value) { path.add("&restore={value}") }
+  client.post(path, file, :text)
 }
 
 pub fn withdraw_batch(client: TestClient, batch_id: Int, reason: Str) -> Reply {
