@@ -205,7 +205,7 @@ fn Model.take_out(edit self, id: Int, named: [Text]) {
 
 fn Model.refusal(
   self,
-  is_senior: Bool,
+  may_restore: Bool,
   id: Int,
   metal: Str,
   value: Grade,
@@ -219,7 +219,7 @@ fn Model.refusal(
   }
 
   was_withdrawn = @withdrawn.any(each => each.0 == id and each.1.get(metal) == value)
-  if was_withdrawn and not is_senior { "result_withdrawn" } else { none }
+  if was_withdrawn and not may_restore { "result_withdrawn" } else { none }
 }
 
 fn Model.record(edit self, caller: TestClient, is_senior: Bool, id: Int, contents: Contents) {
@@ -241,6 +241,7 @@ fn Model.import_batch(
   is_senior: Bool,
   rows: [(Int, Contents)],
   replaces: [Int],
+  restore: Str?,
 ) -> Int? {
   var file = "sample,{metals.join("_ppm,")}_ppm", problems = List<Text>()
   for at, (id, contents) in rows {
@@ -249,14 +250,19 @@ fn Model.import_batch(
       file.add(",")
       value = contents.get(metal) else continue
       file.add(value.cell())
-      code = @refusal(is_senior, id, metal, value, replaces) else continue
+      code = @refusal(restore == "true", id, metal, value, replaces) else continue
       problems.push(
         json.object().put("line", at + 2).text("code", code).text("column", "{metal}_ppm").finish()
       )
     }
   }
 
-  reply = team.import_batch(caller, "batch", file, replaces)
+  reply = team.import_batch(caller, "batch", file, replaces, restore)
+  if restore == "true" and not is_senior {
+    expect reply.text_at("code") == "needs_senior"
+    return none
+  }
+
   if not problems.is_empty() {
     expect reply.json_at("problems") == "[{problems.join(",")}]"
     return none
@@ -516,7 +522,13 @@ test "the server agrees with the model while values and batches are recorded and
           ids = model.results.keys().filter(each => each == id or rng.below(2) == 0)
           rows = ids.reversed().map(each => (each, copy results[rng.below(3)]))
           replaces = batch_ids.filter(_ => has_reissues and rng.below(8) > 0)
-          if model.import_batch(callers[who], who == 1, rows, replaces) is some(batch_id) {
+          restore: Str? = match rng.below(if who == 1 { 3 } else { 8 }) {
+            0 => "true"
+            1 => "false"
+            else => none
+          }
+
+          if model.import_batch(callers[who], who == 1, rows, replaces, restore) is some(batch_id) {
             batch_ids.push(batch_id)
           }
         }

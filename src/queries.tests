@@ -47,7 +47,7 @@ table documented_names(route: Str) -> List<Text> {
   "GET /holes/:hole_id/samples"        => paging
   "GET /samples/:id/withdrawn-results" => paging
   "GET /batches"                       => paging
-  "POST /batches"                      => ["name", "replaces"]
+  "POST /batches"                      => ["name", "replaces", "restore"]
   "GET /holes/:hole_id/photos"         => paging
   "POST /holes/:hole_id/photos"        => ["top", "bottom"]
   "GET /report"                        => ["hole"]
@@ -58,7 +58,7 @@ table documented_names(route: Str) -> List<Text> {
 // doesn't has to refuse the name. This finds each route by itself, including any that are added.
 test "no route ignores a name in its query" {
   names: List<Text> = [
-    "after", "limit", "status", "top", "bottom", "hole", "name", "replaces", "id", "Limit", "force",
+    "after", "limit", "status", "top", "bottom", "hole", "name", "replaces", "restore", "id", "Limit", "force",
   ]
   with_server(() => {
     hole = add_hole(admin(), "DH-1")
