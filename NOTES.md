@@ -1,7 +1,7 @@
 # Notes
 
 ## Open questions
-- Should a geologist be able to replace values with a reissued file? The ticket gives a reissue the same callers as any import, but replacing a value takes it out of the report, which rule 8 keeps for a senior geologist or an admin. For now the rule wins: a geologist's reissue that has no problems and would replace a value gets 403 `needs_senior`. One that replaces nothing is recorded.
+None.
 
 ## Rules that must always hold
 1. No two accepted intervals of a hole overlap.
@@ -17,6 +17,7 @@
 11. No geologist can bring back a withdrawn value, by any route.
 12. A reissue replaces no value but those that the batches it names added.
 13. A reissue that's refused changes nothing.
+14. No file brings back a withdrawn value, unless a senior geologist or an admin asks for that.
 
 ## Other rules
 - On every route but `/healthz`, a query name that the route doesn't take gets 400 `unknown_name`, with that name as `field`, and nothing is done.
@@ -38,8 +39,11 @@
 - A hole's samples can't overlap, even as field duplicates.
 - A result grows metal by metal, in a batch and by a PUT alike. A new metal is added, an equal value changes nothing, and a different one is refused (`result_is_final`) unless a reissue replaces it. So is each new metal past the 118th (`too_many_metals`).
 - A value that a reissue replaces is withdrawn, in the name of whoever sent the file. The new one counts as added by the new batch, so it's that batch that a later reissue has to name.
+- Only a senior geologist or an admin can replace a value. A geologist's reissue that has no problems and would do so gets 403 `needs_senior`, and one that replaces nothing is recorded.
 - A reissue may name a batch twice, or one that has no values left. Where a named batch's value has been withdrawn, the file's is a new value like any other. An id that's no batch gets 404 whatever problems the file has, and one that's empty or doesn't fit in 64 bits gets 400.
-- A geologist can't add a value that was ever withdrawn or replaced for that sample and metal (`result_withdrawn`). A senior geologist can, and sending it again then changes nothing, whoever does.
+- A geologist can't add a value that was ever withdrawn or replaced for that sample and metal (`result_withdrawn`). A senior geologist can, by a PUT or by a file with `restore=true`. Sending it again then changes nothing, whoever does.
+- `restore=true` covers every value in its file. A geologist's gets 403 before `replaces` or the file is looked at. An empty or a repeated `restore` gets 400.
+- Without `restore=true`, an import reads all that its samples have lost. Past about 12 million such values, which is 50 reissues of the largest file, it gets 500 and records nothing. Send it in parts.
 - A refused PUT adds nothing. If it breaks several rules, its code is the first of `result_is_final`, `result_withdrawn` and `too_many_metals`.
 - A value below detection, such as `"<0.0050"`, has a limit above zero, and equals only the same limit. The report counts it as exactly half the limit, and rounds only the average.
 - A senior geologist may withdraw a whole result or some of its metals, with a reason that isn't blank. The sample is then shown and reported as if it had never had those, and can take new values for them. A metal that's listed twice counts once, and `"metals": null` is refused.

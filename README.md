@@ -58,6 +58,7 @@ A laboratory's CSV file can have up to 2,000 rows and 4 MB.
 - A cell is empty, a number, or `<` or `>` before a number above zero, with or without spaces. A `>` cell is skipped, and listed in `over_range_lines`. A `<` one is shown as text, such as `"<0.0050"`, and the report counts it as half.
 - The reply also counts the values that were `added`, and those that the samples already had, as `unchanged`.
 - Any problem refuses the whole file, with 422 `batch_refused` and the first 100 `problems`. Each has its `line`, a value's `column`, and a `code`: `bad_csv`, `bad_header`, `ambiguous_sample`, `repeated_sample`, `bad_value`, `result_is_final`, `result_withdrawn` or `too_many_metals`.
+- A value that was ever withdrawn or replaced, for that sample and metal, is `result_withdrawn`, whoever sends the file. To bring it back, a senior geologist or an admin adds `restore=true` to the query. A geologist who does that gets 403 `needs_senior`. `restore=false` is the same as none, and anything else gets 400.
 
 ### A reissued file
 To correct a batch, name it by its id in `replaces`, which may be repeated. An id that's no batch gets 404.
@@ -90,7 +91,7 @@ The roles are `geologist`, `senior` and `admin`, and each may do all that the on
 | `PUT /samples/:id/result` | geologist | Adds metals to the sample's result. A value that's already there can't be changed |
 | `POST /samples/:id/withdraw-result` | senior | Takes the result, or just its `metals` if any are listed, out of the sample and the report, and keeps it with the `reason` that's sent |
 | `GET /samples/:id/withdrawn-results` | geologist | Lists those, oldest first, each with its `ppm`, `reason`, `withdrawn_by` and `withdrawn_at` |
-| `POST /batches?name=&replaces=`, `GET /batches` | geologist, or senior if a value is replaced | Imports a laboratory's file or its reissue, and lists those that were imported, oldest first |
+| `POST /batches?name=&replaces=&restore=`, `GET /batches` | geologist, or senior to replace a value or with `restore=true` | Imports a laboratory's file or its reissue, and lists those that were imported, oldest first |
 | `POST /batches/:id/withdraw` | senior | Withdraws the values that the batch added and that haven't been withdrawn since, with the `reason` that's sent |
 | `DELETE /samples/:id` | geologist | Deletes a sample that has never had a result |
 | `POST /holes/:id/photos?top=&bottom=` | geologist | Stores the body, a JPEG or a PNG, as a photograph of those depths |
@@ -120,7 +121,8 @@ A proof here covers every input, for calls that return. It covers what's worked 
 - It succeeds only if it has also asked to record the change as approved, with that effect, and for a correction, to move the samples and photographs.
 
 **Of adding to a result,** by a PUT or a batch:
-- Each new value passes a check that keeps three rules: no value is overwritten unless a reissue replaces it, no result gets more than 118 metals, and a geologist can't bring back a withdrawn value. That the check is given all of the sample's current values, and for a geologist its withdrawn ones, is only tested.
+- Each new value passes a check that keeps three rules: no value is overwritten unless a reissue replaces it, no result gets more than 118 metals, and none of the withdrawn values that it's given comes back. That it's given all of the sample's current values, and its withdrawn ones unless restoring is allowed, is only tested.
+- An import allows restoring exactly when its request has `restore=true`, and then only for a senior geologist or an admin. That a geologist's PUT never allows it is only tested.
 - The check calls a value unchanged exactly when the sample has the same one, and refuses it only if it would break one of those rules.
 - A batch's row gives nothing but its own values, and only to the sample that was found for it. Unless the file has a problem, that sample then has every one of them.
 - A row gives the file a problem if it's ambiguous or repeated, if it has no match and was taken for a new header, or if it matches a sample and has a bad or a refused value. A file with a problem isn't recorded.

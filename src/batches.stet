@@ -18,7 +18,7 @@ import ./sheets { Problem, Sheet, SheetRow, TooManyRows }
 pub fn add_routes(edit router: http.Router<Bearer>) {
   // A batch may lose to other writes a few times, and then wait for its turn to run alone.
   router.with(http.Options { cpu: 10s, time_limit: 2m }, large => {
-    // A geologist's import holds its samples' withdrawn values, and each reissue adds to those.
+    // An import holds its samples' withdrawn values, and each reissue adds to those.
     large.with(http.Options { max_body: 4_000_000, memory: 1 << 30 }, group => {
       group.change("POST /batches", import_batch)
     })
@@ -28,8 +28,16 @@ pub fn add_routes(edit router: http.Router<Bearer>) {
   })
 }
 
-// A reissued file names the batches whose values it `replaces`.
-data NewBatch is http.Query { name: Label, replaces: List<Int> = [] }
+// A query's Bool would take other spellings too, such as a checkbox's.
+type TrueOrFalse = Text where it == "true" or it == "false", "must be true or false"
+
+// A reissued file names the batches whose values it `replaces`. With `restore`, a file may bring
+// back values that were withdrawn.
+data NewBatch is http.Query {
+  name: Label,
+  replaces: List<Int> = [],
+  restore: TrueOrFalse = "false",
+}
 
 data Batch is Json, Row {
   id: Id<Batches>,
@@ -76,6 +84,12 @@ fn import_batch(caller: Geologist, edit tx: Tx, new: NewBatch, body: http.Body) 
     every id: Int { named.has(id) == new.replaces.has(id) }
   }
 
+  // Withdrawn values are barred, unless a senior geologist or an admin asks to restore them.
+  claim before results.begin_additions(_, _, restorer, _) {
+    (restorer is not none) == (new.restore == "true") and (restorer is none or caller.is_senior())
+  }
+
+  restorer = if new.restore == "true" { some(access.must_be_senior(caller)) } else { none }
   reissued = existing_batches(edit tx, new.replaces)
   sheet = Sheet.read(body.bytes) catch e {
     match e {
@@ -84,7 +98,7 @@ fn import_batch(caller: Geologist, edit tx: Tx, new: NewBatch, body: http.Body) 
     }
   }
 
-  planned = plan(edit tx, caller, sheet, reissued)
+  planned = plan(edit tx, sheet, restorer, reissued)
   if not planned.problems.is_empty() { return refuse(planned.problems) }
   :recorded(record(edit tx, caller, new.name, planned))
 }
@@ -100,12 +114,12 @@ fn existing_batches(edit tx: Tx, ids: [Int]) -> Set<Int> {
 // Looking up a few rows at a time lets other requests run in between.
 const rows_at_a_time = 100
 
-fn plan(edit tx: Tx, caller: Geologist, sheet: Sheet, reissued: Set<Int>) -> Import {
+fn plan(edit tx: Tx, sheet: Sheet, restorer: Senior?, reissued: Set<Int>) -> Import {
   var planned = Import.empty()
   for rows in sheet.rows.chunks(rows_at_a_time) {
     named = find_named(edit tx, rows)
     additions =
-      results.begin_additions(edit tx, caller, named.map(each => each.sample_id), reissued)
+      results.begin_additions(edit tx, named.map(each => each.sample_id), restorer, reissued)
     for each in rows {
       found: Match = match named.filter(sample => sample.line == each.line) {
         [] => :no_sample

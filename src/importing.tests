@@ -38,7 +38,13 @@ fn set_up() -> (TestClient, TestClient) {
 }
 
 // In `file`, " / " stands for a line break.
-pub fn send(client: TestClient, name: Str, file: Str, replaces: [Int] = [], restore: Str? = none) -> Reply {
+pub fn send(
+  client: TestClient,
+  name: Str,
+  file: Str,
+  replaces: [Int] = [],
+  restore: Str? = none,
+) -> Reply {
   import_batch(client, name, file.replace(" / ", "\n"), replaces, restore)
 }
 
@@ -160,8 +166,12 @@ fn withdraw_gold(gil: TestClient, sue: TestClient) {
 
 fn import_gold_again(gil: TestClient, sue: TestClient) {
   file = "sample,Au_ppm,Ag_ppm / A1,2.4,9 / A2,0.02,"
-  expect problems(send(gil, "REDO", file)) == ["2 result_withdrawn Au_ppm"]
-  expect counts(send(sue, "REDO", file)) == "3 added, 0 unchanged, unknown [], over []"
+  for caller in [gil, sue] {
+    expect problems(send(caller, "REDO", file)) == ["2 result_withdrawn Au_ppm"]
+  }
+
+  expect counts(send(sue, "REDO", file, restore: "true"))
+    == "3 added, 0 unchanged, unknown [], over []"
   expect grade(1, "Au") == "5.1433 over 6.00"
   expect conflict(withdraw_batch(sue, 1, "Standard failed")) == "no_result"
   expect values(1) == (`{"Ag":9.0000,"Au":2.4000,"Cu":300.0000}`, `{"Ag":4,"Au":4,"Cu":3}`)

@@ -161,7 +161,7 @@ fn set_up_team(name: Str) -> Customer {
     panic("{e}")
   }
 
-  _ = team.import_batch(junior, "gold", "hole,sample,Au_ppb\n{name},S-2.00,2400", [1])
+  _ = team.import_batch(junior, "gold", "hole,sample,Au_ppb\n{name},S-2.00,2400", [1], "false")
 
   // Neither of the people may send this. Without an example, the search takes five times as long.
   _ = admin().get("/accounts")

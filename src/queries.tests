@@ -58,7 +58,8 @@ table documented_names(route: Str) -> List<Text> {
 // doesn't has to refuse the name. This finds each route by itself, including any that are added.
 test "no route ignores a name in its query" {
   names: List<Text> = [
-    "after", "limit", "status", "top", "bottom", "hole", "name", "replaces", "restore", "id", "Limit", "force",
+    "after", "limit", "status", "top", "bottom", "hole", "name", "replaces", "restore", "id",
+    "Limit", "force",
   ]
   with_server(() => {
     hole = add_hole(admin(), "DH-1")

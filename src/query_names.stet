@@ -16,7 +16,7 @@ table names_taken_by(route: Str) -> List<Text> {
   "GET /holes/:hole_id/samples"        => paging
   "GET /samples/:id/withdrawn-results" => paging
   "GET /batches"                       => paging
-  "POST /batches"                      => ["name", "replaces"]
+  "POST /batches"                      => ["name", "replaces", "restore"]
   "GET /holes/:hole_id/photos"         => paging
   "POST /holes/:hole_id/photos"        => ["top", "bottom"]
   "GET /report"                        => ["hole"]

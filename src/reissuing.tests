@@ -142,7 +142,7 @@ test "only a senior geologist can bring back a value that was replaced" {
     old_file = "sample,Au_ppm / A1,24"
     _ = send(sue, "REV1", rev1_file, [gold])
     expect problems(send(gil, "OLD", old_file, [2])) == ["2 result_withdrawn Au_ppm"]
-    expect counts(send(sue, "OLD", old_file, [2])) == (0, 1, 0)
+    expect counts(send(sue, "OLD", old_file, [2], restore: "true")) == (0, 1, 0)
 
     // This batch only replaced a value, and takes it when it goes.
     expect withdraw_batch(sue, 3, "Standard failed").status() == 204

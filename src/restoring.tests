@@ -1,8 +1,9 @@
 // A file that has a value which was once withdrawn.
 import keys
+import tasks
 import server/scenarios { TestClient }
 import ./importing { grade, problems, send, values }
-import ./reissuing { counts }
+import ./reissuing { counts, stored }
 import ./team { add_account, admin, set_up_granite, with_server, withdraw_metals }
 
 with scenarios
@@ -50,5 +51,49 @@ test "a senior's file brings back a withdrawn value only if it asks to" {
     rev = reissue_for_another_sample(sue, import_and_withdraw(sue))
     restore_withdrawn_value(sue)
     restore_replaced_value(sue, rev)
+  })
+}
+
+test "restore is true or false, and a geologist can't ask for it whatever the file holds" {
+  with_server(() => {
+    (sue, gil) = (set_up_granite(), add_account("gil", "geologist"))
+    lab = import_and_withdraw(sue)
+    before = stored()
+    for value in [
+      "", "1", "0", "on", "off", "yes", "TRUE", "True", "true%20", "true&restore=false",
+    ] {
+      expect (value, send(sue, "OLD", old_file, restore: value).status()) == (value, 400)
+    }
+
+    expect sue.post("/batches?name=OLD&restore", "sample,Au_ppm", :text).status() == 400
+    for caller in [sue, gil] {
+      expect problems(send(caller, "OLD", old_file, restore: "false")) == is_withdrawn
+    }
+
+    too_long = old_file + " / BLANK,1".repeat(2_000)
+    for file in [old_file, "sample,Cu_ppm / K3,1", "sample,Cu_ppm", "", "\"", too_long] {
+      refused = send(gil, "OLD", file, restore: "true")
+      expect refused.status() == 403 and refused.text_at("code") == "needs_senior"
+    }
+
+    // It allows nothing else.
+    expect problems(send(sue, "OLD", "{old_file} / K2,2", restore: "true"))
+      == ["3 result_is_final Au_ppm"]
+    expect stored() == before
+    expect counts(send(admin(), "OLD", "{old_file} / K2,2", [lab], restore: "true")) == (1, 1, 0)
+  })
+}
+
+test "a senior's reissue that races a withdrawal doesn't undo it" {
+  with_server(() => {
+    sue = set_up_granite()
+    lab = send(sue, "LAB", "{old_file} / K2,1").int_at("id")
+    statuses = simulate(only: [], () => tasks.map_index(2, i => match i {
+      0 => withdraw_metals(admin(), 1, ["Au"]).status()
+      else => send(sue, "REV", "{old_file} / K2,2", [lab]).status()
+    }))
+
+    expect statuses is [204, 201 | 422] and values(1).0 == "none"
+    expect values(2).0 == if statuses[1] == 201 { `{"Au":2.0000}` } else { `{"Au":1.0000}` }
   })
 }

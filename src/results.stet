@@ -18,15 +18,15 @@ fn StoredResult.values(self) -> Values {
 data StoredBatches is Row { sample_id: Int, batches: json.AsText<Map<Text, Int>> }
 
 // Returns an empty addition for each of these samples that exists. It may replace the values that
-// the `reissued` batches added.
+// the `reissued` batches added, and may bring back a withdrawn one only if there's a `restorer`.
 pub fn begin_additions(
   edit tx: Tx,
-  caller: Geologist,
   sample_ids: [Int],
+  restorer: Senior?,
   reissued: Set<Int> = Set(),
 ) -> Map<Int, Addition> {
   var barred = Map<Int, List<Values>>()
-  if not caller.is_senior() {
+  if restorer is none {
     withdrawn = tx.all<StoredResult>(
       "select distinct sample_id, assay from {access.withdrawn_results(sample_ids)}"
     )

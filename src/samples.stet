@@ -116,7 +116,8 @@ fn delete_sample(caller: Geologist, edit tx: Tx, id: Int) {
 
 // Sending the same values again does no harm. If any is refused, none is added.
 fn record_result(caller: Geologist, edit tx: Tx, id: Int, assay: Assay) {
-  var additions = results.begin_additions(edit tx, caller, [id])
+  restorer = if caller.is_senior() { some(access.must_be_senior(caller)) } else { none }
+  var additions = results.begin_additions(edit tx, [id], restorer)
   var addition = error.found(additions.swap_remove(id))
   var refusals = List<Refusal>()
   for metal, value in assay.ppm {

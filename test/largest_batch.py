@@ -85,14 +85,15 @@ with running() as service, concurrent.futures.ThreadPoolExecutor(1) as pool:
     [kept] = service.must("GET", f"/samples/{ROWS}/withdrawn-results")["items"]
     assert kept["ppm"] == dict.fromkeys(METALS, "<999999.9999")
 
-    assert problem_codes(geologist, full) == ["result_withdrawn"] * 100
+    for caller in [geologist, service]:
+        assert problem_codes(caller, full) == ["result_withdrawn"] * 100
     assert problem_codes(geologist, file_of(SYMBOLS, numbers, "1")) == ["too_many_metals"] * 100
     assert problem_codes(geologist, file_of(["Au"], map(str, range(ROWS)), "1")) == ["ambiguous_sample"] * 100
     assert problem_codes(geologist, b"," * MOST_BYTES) == ["bad_header"]
     assert problem_codes(geologist, b" \n" * (MOST_BYTES // 2)) == ["bad_header"]
 
     # Each value is replaced, by a request that names its batch as often as a header has room for.
-    first = service.must("POST", "/batches?name=first", full)
+    first = service.must("POST", "/batches?name=first&restore=true", full)
     corrected = file_of(METALS, numbers, "<999999.9998").ljust(MOST_BYTES)
     path = "/batches?name=corrected" + f"&replaces={first['id']}" * 2_900
     assert timed(geologist, "POST", path, corrected)[0] == 403
@@ -104,7 +105,7 @@ with running() as service, concurrent.futures.ThreadPoolExecutor(1) as pool:
     [_, replaced] = service.must("GET", f"/samples/{ROWS}/withdrawn-results")["items"]
     assert (replaced["ppm"], replaced["reason"]) == (kept["ppm"], "Replaced by corrected")
 
-    # A geologist's file is checked against every value that its samples have lost.
+    # A file is checked against every value that its samples have lost.
     add_old_issues(20)
     status, repeated = timed(geologist, "POST", "/batches?name=repeated", corrected)
     assert (status, repeated.get("unchanged")) == (201, ROWS * 118), repeated
