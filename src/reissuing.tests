@@ -9,7 +9,9 @@ import ./database
 import ./importing { batch_count, conflict, grade, problems, put, send, values, withdrawn }
 import ./main
 import ./sketches { interval, span }
-import ./team { accept, add_account, add_hole, admin, with_server, withdraw_batch, withdraw_metals }
+import ./team {
+  accept, add_account, add_hole, admin, all_rows, with_server, withdraw_batch, withdraw_metals,
+}
 
 with scenarios
 with keys.Keys, KeyChecks = team.fake_keys()
@@ -41,16 +43,6 @@ fn withdrawal(sample_id: Int, at: Int) -> (Int, Text) {
   (kept.int_at("items.{at}.withdrawn_by"), kept.text_at("items.{at}.reason"))
 }
 
-// All that an import can write.
-pub fn stored() -> List<List<Text?>> {
-  test_db.rows("""
-    select sample::text from sample
-    union all select withdrawn_result::text from withdrawn_result
-    union all select batch::text from batch
-    order by 1
-    """)
-}
-
 // ## One story, whose parts run in order
 
 const rev1_file: Str = "sample,Au_ppm,Cu_ppm / A1,2.4,300 / A2,0.02,100 / A3,1,50"
@@ -71,10 +63,10 @@ fn send_it_again(sue: TestClient) {
 }
 
 fn reach_past_the_named_batch(sue: TestClient) {
-  before = stored()
+  before = all_rows()
   expect problems(send(sue, "BAD", "sample,Au_ppm,Cu_ppm / A3,1.5,60 / A1,2.5,", [gold]))
     == ["2 result_is_final Cu_ppm", "3 result_is_final Au_ppm"]
-  expect values(3).0 == `{"Au":1.0000,"Cu":50.0000}` and withdrawn(3) == [] and stored() == before
+  expect values(3).0 == `{"Au":1.0000,"Cu":50.0000}` and withdrawn(3) == [] and all_rows() == before
 }
 
 fn reissue_a_second_time(sue: TestClient, rev1: Int) -> Int {
@@ -121,12 +113,12 @@ test "a geologist's reissue is recorded only if it replaces nothing" {
   with_server(() => {
     sue = set_up()
     gil = add_account("gil", "geologist")
-    before = stored()
+    before = all_rows()
     refused = send(gil, "REV1", "sample,Au_ppm,Zn_ppm / A1,24,40 / A2,0.02,", [gold])
     expect refused.status() == 403 and refused.text_at("code") == "needs_senior"
     expect problems(send(gil, "REV1", "sample,Au_ppm,Cu_ppm / A3,2,60", [gold]))
       == ["2 result_is_final Cu_ppm"]
-    expect stored() == before
+    expect all_rows() == before
 
     expect counts(send(gil, "ZINC", "sample,Au_ppm,Zn_ppm / A1,24,40", [gold])) == (1, 0, 1)
     expect counts(send(admin(), "REV1", "sample,Zn_ppm / A1,41", [2])) == (0, 1, 0)
@@ -155,7 +147,7 @@ test "only a senior geologist can bring back a value that was replaced" {
 test "each id has to be a batch's, though one may be named twice" {
   with_server(() => {
     sue = set_up()
-    before = stored()
+    before = all_rows()
     for (ids, status) in [
       ("2", 404),  // It's the id that this batch would get.
       ("0", 404),
@@ -171,7 +163,7 @@ test "each id has to be a batch's, though one may be named twice" {
       expect (ids, reply.status()) == (ids, status)
     }
 
-    expect send(sue, "B", "no header", [999]).status() == 404 and stored() == before
+    expect send(sue, "B", "no header", [999]).status() == 404 and all_rows() == before
     expect counts(send(sue, "REV1", rev1_file, [gold, gold])) == (0, 2, 4)
   })
 }
@@ -264,13 +256,13 @@ test "a reissue is recorded whole, and once, whatever fails" {
   set_time_limit(5m)
   with_server(() => {
     sue = set_up().with_header("idempotency-key", "k")
-    before = stored()
+    before = all_rows()
     _ = simulate(() => send(sue, "REV1", rev1_file, [gold]))
     scenarios.start([])
-    after_faults = stored()
+    after_faults = all_rows()
 
     expect counts(send(sue, "REV1", rev1_file, [gold])) == (0, 2, 4) and batch_count() == 2
-    expect after_faults == before or after_faults == stored()
+    expect after_faults == before or after_faults == all_rows()
     expect grade(1, "Au") == "0.7433 over 6.00"
     expect withdrawn(1) == [`{"Au":24.0000}`] and withdrawn(2) == [`{"Au":"<0.0050"}`]
   })

@@ -3,8 +3,8 @@ import keys
 import tasks
 import server/scenarios { TestClient }
 import ./importing { grade, problems, send, values }
-import ./reissuing { counts, stored }
-import ./team { add_account, admin, set_up_granite, with_server, withdraw_metals }
+import ./reissuing { counts }
+import ./team { add_account, admin, all_rows, set_up_granite, with_server, withdraw_metals }
 
 with scenarios
 with keys.Keys, KeyChecks = team.fake_keys()
@@ -58,7 +58,7 @@ test "restore is true or false, and a geologist can't ask for it whatever the fi
   with_server(() => {
     (sue, gil) = (set_up_granite(), add_account("gil", "geologist"))
     lab = import_and_withdraw(sue)
-    before = stored()
+    before = all_rows()
     for value in [
       "", "1", "0", "on", "off", "yes", "TRUE", "True", "true%20", "true&restore=false",
     ] {
@@ -79,7 +79,7 @@ test "restore is true or false, and a geologist can't ask for it whatever the fi
     // It allows nothing else.
     expect problems(send(sue, "OLD", "{old_file} / K2,2", restore: "true"))
       == ["3 result_is_final Au_ppm"]
-    expect stored() == before
+    expect all_rows() == before
     expect counts(send(admin(), "OLD", "{old_file} / K2,2", [lab], restore: "true")) == (1, 1, 0)
   })
 }

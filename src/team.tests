@@ -133,6 +133,22 @@ pub fn add_photo(hole: Str, stretch: Span) -> Reply {
   admin().call_with_bytes("POST", "{hole}/photos?top={stretch.top}&bottom={stretch.bottom}", jpeg)
 }
 
+// Every row that a request can write, as text.
+pub fn all_rows() -> List<List<Text?>> {
+  test_db.rows("""
+    select account::text from account
+    union all select hole::text from hole
+    union all select rock_interval::text from rock_interval
+    union all select change::text from change
+    union all select sample::text from sample
+    union all select withdrawn_result::text from withdrawn_result
+    union all select batch::text from batch
+    union all select photo::text from photo
+    union all select photo_stretch::text from photo_stretch
+    order by 1
+    """)
+}
+
 // Sends a statement straight to the database, as another program might.
 pub fn write_directly(statement: Sql) {
   with db.Pool = db.new_pool(), Db = test_db.of_scene() {
