@@ -16,11 +16,12 @@ None.
 10. A batch is recorded whole or not at all, and each value reaches only the sample that its row names.
 11. No geologist can bring back a withdrawn value, by any route.
 12. A reissue replaces no value but those that the batches it names added.
-13. A reissue that's refused changes nothing.
+13. A request that's refused changes nothing.
 14. No file brings back a withdrawn value, unless a senior geologist or an admin asks for that.
 
 ## Other rules
 - On every route but `/healthz`, a query name that the route doesn't take gets 400 `unknown_name`, with that name as `field`, and nothing is done.
+- A body that a route doesn't take is refused after a 401, or a 403 for the route's role, and before anything is looked up. It gets 400 however large it is, and so do `{ }` and `{}` with a line break after it.
 - A stretch includes its top and not its bottom, so two that only touch don't overlap.
 - What a new description leaves out of its stretch becomes undescribed. One with no intervals clears the stretch.
 - A misplaced depth marker is corrected by shifting a stretch of core, with its descriptions, samples and photographs. Nothing is stretched or squeezed. If only the boundary between two intervals is wrong, describe those depths again, and the samples stay put.

@@ -100,7 +100,7 @@ The roles are `geologist`, `senior` and `admin`, and each may do all that the on
 | `GET /report?hole=1&hole=2` | geologist | Reports on those holes, or on all of them |
 | `GET /healthz` | anyone | Says whether the server is ready |
 
-A list has up to 200 `items`, or `?limit=` of them. If it has a `next`, pass that as `?after=` for more. The flagged samples come all at once, and take neither. A query name that a route doesn't take gets 400. A write that's sent again with the same `idempotency-key` header isn't done twice, apart from issuing a token.
+A list has up to 200 `items`, or `?limit=` of them. If it has a `next`, pass that as `?after=` for more. The flagged samples come all at once, and take neither. A query name that a route doesn't take gets 400. So does a body, with the code `unexpected_body`, unless it's empty or exactly `{}`. `/healthz` ignores both. A write that's sent again with the same `idempotency-key` header isn't done twice, apart from issuing a token.
 
 ## What's proved, and what isn't
 A proof here covers every input, for calls that return. It covers what's worked out in memory, and stops at the database. Loading the right rows and writing the answer back are only tested, apart from the database's own rules below.
@@ -159,11 +159,11 @@ The SQL that loads and saves, the rest of sign-in, the other routes' roles, supe
 - Simulations race two or three requests, in 10 to 16 orders each, and lose replies and crash the server during an approval, an import, a reissue and a batch's withdrawal.
 - A search sends generated requests, and fails on a 500. Another tries every route as each role, apart from the three for accounts, which have plain tests.
 - Every route that writes is tried with a token that's replaced while the request is arriving.
-- Every route is tried with query names that it takes and ones that it doesn't.
+- Every route is tried with query names that it takes and ones that it doesn't, and with bodies that it has to refuse without changing a row.
 - The database's rules are tried by direct writes that break them.
 - The scripts in test/ race two copies of the built program, run a hole that's at every limit and one whose photographs are much divided, import, reissue and withdraw the largest batch, and keep working beside that, beside a large approval and beside 40 reports. They need Python 3 and psql.
 
 A report of a million samples in 2,000 holes, with 40 metals each, took 8 seconds. A batch of 2,000 samples with 118 metals each took 5, while other results were being recorded. Replacing all of its values took 4, or up to 15 when it lost to other writes and had to start again.
 
 ## The code
-src/drill_log, shifts, links, edits, additions, sheets, imports, totals and summary have the rules, and don't touch the database. src/centimeters and figures say what the report should be, for claims alone. src/holes, changes, samples, batches, photos, report and accounts have the routes. src/logs loads and saves a hole, src/results does so for results, src/access says who may write what, src/query_names lists each route's query names, and src/database has the tables.
+src/drill_log, shifts, links, edits, additions, sheets, imports, totals and summary have the rules, and don't touch the database. src/centimeters and figures say what the report should be, for claims alone. src/holes, changes, samples, batches, photos, report and accounts have the routes. src/logs loads and saves a hole, src/results does so for results, src/access says who may write what, src/inputs lists each route's query names and whether it takes a body, and src/database has the tables.

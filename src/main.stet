@@ -15,9 +15,9 @@ import ./batches
 import ./changes
 import ./database
 import ./holes
+import ./inputs
 import ./logs
 import ./photos
-import ./query_names
 import ./report
 import ./results
 import ./samples
@@ -87,7 +87,7 @@ fn main() {
         request => access.sign_in(request, admin_token),
         http.json_errors,
         add_routes,
-        order: query_names.RefuseUnknown {},
+        order: inputs.RefuseUnknown {},
       )
     }
   })

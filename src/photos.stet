@@ -14,9 +14,12 @@ import ./holes { Paging }
 import ./logs { PhotoStretch }
 
 pub fn add_routes(edit router: http.Router<Bearer>) {
-  router.with(http.Options { max_body: 20_000_000, cpu: 2s }, group => {
-    group.change("POST /holes/:hole_id/photos", add_photo)
-    group.read("GET /photos/:id", show_photo)
+  router.with(http.Options { cpu: 2s }, large => {
+    large.with(http.Options { max_body: 20_000_000 }, group => {
+      group.change("POST /holes/:hole_id/photos", add_photo)
+    })
+
+    large.read("GET /photos/:id", show_photo)
   })
 
   router.query("GET /holes/:hole_id/photos", list_photos)

@@ -1,5 +1,5 @@
-// Refuses a query name that the route doesn't take. The server library would skip it, so a
-// misspelled filter would pass for no filter.
+// Refuses a query name or a body that the route doesn't take. The server library would skip it, so
+// a misspelled filter would pass for no filter, and a request for a dry run for the real thing.
 import error
 import url
 import server/http
@@ -23,7 +23,21 @@ table names_taken_by(route: Str) -> List<Text> {
   else                                 => []
 }
 
-// The library's usual order of refusals, with this one before the route runs. A health check
+// These are the routes whose handlers take a JSON record or an `http.Body`.
+const routes_with_bodies: List<Text> = [
+  "POST /accounts",
+  "POST /holes",
+  "POST /holes/:hole_id/descriptions",
+  "POST /holes/:hole_id/corrections",
+  "POST /holes/:hole_id/samples",
+  "PUT /samples/:id/result",
+  "POST /samples/:id/withdraw-result",
+  "POST /batches",
+  "POST /batches/:id/withdraw",
+  "POST /holes/:hole_id/photos",
+]
+
+// The library's usual order of refusals, with these two before the route runs. A health check
 // doesn't come through here.
 pub data RefuseUnknown {}
 
@@ -36,7 +50,9 @@ pub RefuseUnknown is http.Order<Bearer> {
     arrived.require_path()
     route = arrived.require_route()
     method: Str = if route.method == "HEAD" { "GET" } else { route.method }
-    check_names("{method} {arrived.pattern(route)}", arrived.request().target())
+    name = "{method} {arrived.pattern(route)}"
+    check_names(name, arrived.request().target())
+    if not routes_with_bodies.has(name) { refuse_body(edit arrived, steps) }
     arrived.run(steps, route)
   }
 }
@@ -49,4 +65,14 @@ fn check_names(route: Str, target: Str) {
     error.bad_request("isn't a query name that this route takes", code: "unknown_name"),
     unknown.name,
   )
+}
+
+// Some clients send {} when they have nothing to say. `read_body` skips the body of a route that
+// raises `max_body`, so only those that take one may do that.
+fn refuse_body(edit arrived: http.Arrived<Bearer>, steps: http.OrderSteps<Bearer>) {
+  if not arrived.request().has_body() { return }
+  arrived.require_caller()
+  unexpected = error.bad_request("this route takes no body", code: "unexpected_body")
+  arrived.read_body(steps, 2) catch error.Error { status: 413, .. } { fail unexpected }
+  if arrived.body() is not [] | ['{', '}'] { fail unexpected }
 }
