@@ -64,14 +64,16 @@ type Action =
   | shift(top: Int, length: Int, new_top: Int)
   | sample(top: Int, length: Int, contents: Contents)
   | photograph(top: Int, length: Int)
+  | remove_sample_at(top: Int)
 
 fn random_action(edit rng: random.Rng) -> Action {
   length = 1 + rng.below(8)
   top = rng.below(hole_size - length + 1)
-  match rng.below(8) {
+  match rng.below(10) {
     0..=2 => :describe(top, List.filled_by(length, _ => Rock.all.get(rng.below(4))))
     3..=5 => :shift(top, length, (top + rng.below(7) - 3).clamp(0, hole_size - length))
-    6 => :sample(top, min(length, 3), random_contents(edit rng))
+    6 | 7 => :sample(top, min(length, 3), random_contents(edit rng))
+    8 => :remove_sample_at(top)
     else => :photograph(top, length)
   }
 }
@@ -83,6 +85,8 @@ data Model {
   hole: Text,
   cells: List<Cell>,
   results: Map<Int, Contents> = Map(),
+  numbers: Map<Int, Int> = Map(),
+  removed: Map<Int, (Int, Span)> = Map(),  // each one's number and last depths
   withdrawn: List<(Int, Contents)> = [],
   batches: Map<(Int, Text), Int> = Map(),
   photo_ids: List<Int> = [],
@@ -140,7 +144,8 @@ fn Model.act(edit self, action: Action) {
       }
     }
     :sample(top, length, contents) => {
-      body = json.object().put("number", "{@results.size}").put("stretch", centimeters(top, length))
+      number = @free_number()
+      body = json.object().put("number", "{number}").put("stretch", centimeters(top, length))
       added = admin().post("{@hole}/samples", body.finish())
       if @cells[top..top + length].any(cell => cell.sample is not none) {
         expect added.text_at("code") == "already_sampled"
@@ -149,6 +154,7 @@ fn Model.act(edit self, action: Action) {
 
       for at in top..top + length { @cells[at].sample = added.int_at("id") }
       @results[added.int_at("id")] = contents
+      @numbers[added.int_at("id")] = number
       if not contents.is_empty() {
         expect record_result(added, ppm_json(contents)).status() == 204
       }
@@ -157,6 +163,34 @@ fn Model.act(edit self, action: Action) {
       id = add_photo(@hole, centimeters(top, length)).int_at("id")
       @photo_ids.push(id)
       for at in top..top + length { @cells[at].photos.push(id) }
+    }
+    :remove_sample_at(top) => if @cells[top].sample is some(id) {
+      @withdraw(admin(), true, id, [])
+      @delete(admin(), true, id)
+    }
+  }
+}
+
+// It's the lowest, so a sample that's gone soon has its number taken.
+fn Model.free_number(self) -> Int {
+  var number = 0
+  while @numbers.values().has(number) { number += 1 }
+  number
+}
+
+fn Model.delete(edit self, caller: TestClient, is_senior: Bool, id: Int) {
+  reply = caller.delete("/samples/{id}")
+  has_history = @withdrawn.any(each => each.0 == id)
+  if not @results[id].is_empty() {
+    expect reply.text_at("code") == "result_is_final"
+  } else if has_history and not is_senior {
+    expect reply.text_at("code") == "needs_senior"
+  } else {
+    expect reply.status() == 204
+    if has_history { @removed[id] = (@numbers[id], @depths_of(id)[0]) }
+    _ = (@results.swap_remove(id), @numbers.swap_remove(id))
+    for edit cell in @cells {
+      if cell.sample == id { cell.sample = none }
     }
   }
 }
@@ -245,7 +279,7 @@ fn Model.import_batch(
 ) -> Int? {
   var file = "sample,{metals.join("_ppm,")}_ppm", problems = List<Text>()
   for at, (id, contents) in rows {
-    file.add("\n{@results.keys().find(id) else panic("a sample's number is its position")}")
+    file.add("\n{@numbers[id]}")
     for metal in metals {
       file.add(",")
       value = contents.get(metal) else continue
@@ -257,6 +291,7 @@ fn Model.import_batch(
     }
   }
 
+  file.add("\n{@free_number()},1,1,1")
   reply = team.import_batch(caller, "batch", file, replaces, restore)
   if restore == "true" and not is_senior {
     expect reply.text_at("code") == "needs_senior"
@@ -287,6 +322,7 @@ fn Model.import_batch(
 
   expect reply.int_at("replaced") == replaced and reply.int_at("added") == recorded - replaced
   expect reply.int_at("unchanged") == rows.sum(row => row.1.size) - recorded
+  expect reply.json_at("unknown_lines") == "[{rows.size + 2}]"
   reply.int_at("id")
 }
 
@@ -395,12 +431,20 @@ fn Model.check_samples(self) {
 }
 
 fn Model.check_withdrawn(self) {
-  for id, _ in @results {
+  for id in @results.keys() + @removed.keys() {
     listed = admin().get("/samples/{id}/withdrawn-results")
     expect List.filled_by(
       listed.int_at("items.size"),
       i => members(listed.json_at("items.{i}.ppm")),
     ) == @withdrawn.filter(each => each.0 == id).map(each => members(ppm_json(each.1)))
+  }
+}
+
+fn Model.check_removed(self) {
+  for id, (number, stretch) in @removed {
+    shown = admin().get("/samples/{id}")
+    expect shown.text_at("number") == "{number}" and shown.contains("removed_at")
+    expect shown.json_at("stretch") == json.encode(stretch)
   }
 }
 
@@ -474,7 +518,7 @@ test "the server agrees with a list of centimeters" {
   var rng = random.new(each(0..12))
   team.with_server(() => {
     var models = [Model("DH-1", hole_size), Model("DH-2", hole_size)]
-    for step in 0..60 {
+    for step in 0..75 {
       // The first hole has two steps in three, so that its changes pile up.
       models[step % 3 / 2].act(random_action(edit rng))
       for model in models {
@@ -487,6 +531,10 @@ test "the server agrees with a list of centimeters" {
     }
 
     check_report("/report?hole=2", models[1..])
+    for model in models {
+      model.check_removed()
+      model.check_withdrawn()
+    }
   })
 }
 
@@ -507,10 +555,11 @@ test "the server agrees with the model while values and batches are recorded and
 
     var batch_ids = List<Int>()
     for _ in 0..120 {
+      while model.results.size < 2 { model.act(:sample(rng.below(hole_size), 1, Contents())) }
       (who, id) = (rng.below(2), model.results.keys()[rng.below(model.results.size)])
 
       // A reissue needs batches' values to pile up, so then most steps are imports.
-      match rng.below(if has_reissues { 24 } else { 10 }) {
+      match rng.below(if has_reissues { 25 } else { 11 }) {
         0 => model.act(random_action(edit rng))
         1 | 2 => model.withdraw(callers[who], who == 1, id, [])
         3 => model.withdraw(callers[who], who == 1, id, metals.filter(_ => rng.below(2) == 0))
@@ -518,6 +567,7 @@ test "the server agrees with the model while values and batches are recorded and
         6 | 7 => if rng.choice(batch_ids.last_items(3)) is some(batch_id) {
           model.withdraw_batch(callers[who], who == 1, batch_id)
         }
+        8 => model.delete(callers[who], who == 1, id)
         else => {
           ids = model.results.keys().filter(each => each == id or rng.below(2) == 0)
           rows = ids.reversed().map(each => (each, copy results[rng.below(3)]))
@@ -538,6 +588,8 @@ test "the server agrees with the model while values and batches are recorded and
       model.check_withdrawn()
       check_report("/report", [model])
     }
+
+    model.check_removed()
   })
 }
 
