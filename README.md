@@ -14,7 +14,7 @@ That serves http://127.0.0.1:8080 on a development database. To use your own, se
 
 Keep the service's database password to the service. Give any other program a read-only role of its own.
 
-To upgrade from a build that has no batches, stop every copy of it first. It won't start again on the upgraded database.
+To upgrade from a build that can't remove samples, stop every copy of it first. It won't start again on the upgraded database.
 
 ## An example
 Depths and lengths are in meters, to two places. Metal content is in parts per million, to four.
@@ -147,11 +147,12 @@ The database refuses a transaction, from any program, unless:
 - Intervals don't overlap, and identical neighbors are joined. The server checks both again each time that it loads a log.
 - Each interval that it writes overlaps or touches a change that it approves, and each sample that it moves stays within a correction that it approves. It doesn't check that the rows are what that change asked for.
 - A change begins as pending, and what it asks for is never edited. Its decision names a senior geologist or an admin, and is never changed or deleted.
-- Samples don't overlap, and keep their length, hole and number.
+- Samples that haven't been removed don't overlap, and every sample keeps its length, hole and number.
+- A sample is removed only if it has no current value, and in the name of a senior geologist or an admin. It's never changed after that.
 - A value is never changed or deleted, whether it's current or withdrawn. It leaves its sample only if the same transaction keeps an exact copy as withdrawn, in the name of a senior geologist or an admin.
 - A batch is never changed or deleted, and a current value keeps the batch that it came with.
 
-These don't stop the database's owner from turning a rule off, and the database takes a program's word for who decided or withdrew. So a program that has its password can forge an approval or a withdrawal. Nor does the database check a value that's added to a result.
+These don't stop the database's owner from turning a rule off, and the database takes a program's word for who decided, withdrew or removed. So a program that has its password can forge an approval, a withdrawal or a removal. Nor does the database check a value that's added to a result.
 
 ### Only tested
 The SQL that loads and saves, the rest of sign-in, the other routes' roles, superseding, the rest of recording and withdrawing results and batches, storing photographs, the limits on samples and photographs, the order of the report's lines, and the JSON that's sent.

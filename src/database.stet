@@ -345,5 +345,33 @@ pub Migrations is db.Schema {
       "add_batch_replaced",
       "alter table batch add column replaced bigint not null default 0",
     ),
+    // A removed sample keeps its row, for its withdrawn results, and gives up its number and its
+    // depths. An older build would count it in the report.
+    db.step(
+      "add_sample_removal",
+      """
+        alter table sample
+          add column removed_by bigint references account,
+          add column removed_at timestamptz,
+          add constraint removal_is_signed check ((removed_by is null) = (removed_at is null)),
+          add constraint removed_sample_has_no_value check (removed_at is null or assay is null),
+          drop constraint sample_hole_id_number_key,
+          drop constraint samples_never_overlap,
+          add constraint samples_never_overlap exclude using gist (
+            int8range(hole_id, hole_id, '[]') with &&, numrange(top, bottom) with &&)
+            where (removed_at is null) deferrable;
+        create unique index sample_hole_id_number_key on sample (hole_id, number)
+          where removed_at is null
+        """,
+    ).block_rollback(),
+    db_rules.on_update("removed_sample_is_never_altered", "sample", "old.removed_at is null"),
+    db_rules.on_update(
+      "only_a_senior_removes",
+      "sample",
+      """
+        new.removed_by is null
+          or exists (select 1 from account where id = new.removed_by and role in ('senior', 'admin'))
+        """,
+    ),
   ]
 }

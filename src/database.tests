@@ -150,6 +150,38 @@ test "the database keeps a withdrawn result as it is, with its sample" {
   })
 }
 
+fn removal(account_id: Int?) -> Sql {
+  "update sample set removed_by = {account_id}, removed_at = now() where id = 1"
+}
+
+fn new_sample(number: Str, top: Int) -> Sql {
+  "insert into sample (hole_id, number, top, bottom) values (1, {number}, {top}, {top + 1})"
+}
+
+test "the database lets a senior geologist remove a sample that has no value, and keeps it so" {
+  with_server(() => {
+    _ = (add_account("gil", "geologist"), add_account("sue", "senior"))
+    _ = record_result(add_sample(add_hole(admin(), "DH-1"), span(1, 2)), `{"Au":1}`)
+    expect breaks("removed_sample_has_no_value", removal(3))
+    team.write_directly(withdrawing(3, gold, clear_first))
+    expect breaks("only_a_senior_removes", removal(2))
+      and breaks("removal_is_signed", removal(none))
+    expect refusal(removal(3)) is none
+
+    rule = "removed_sample_is_never_altered"
+    expect breaks(rule, removal(1))
+    expect breaks(rule, "update sample set removed_by = null, removed_at = null")
+    expect breaks(rule, approving("update sample set top = 2, bottom = 3"))
+    expect breaks("removed_sample_has_no_value", set_first(`{"Au":1}`))
+    expect breaks("withdrawn_result_sample_id_fkey", "delete from sample")
+
+    // Its number and its depths are free, for one sample.
+    expect refusal(new_sample("S-1.00", 1)) is none
+    expect breaks("sample_hole_id_number_key", new_sample("S-1.00", 5))
+    expect breaks("samples_never_overlap", new_sample("other", 1))
+  })
+}
+
 test "the database keeps each batch, and which values came from it" {
   with_server(() => {
     sample = add_sample(add_hole(admin(), "DH-1"), span(1, 2))
