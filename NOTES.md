@@ -18,6 +18,7 @@ None.
 12. A reissue replaces no value but those that the batches it names added.
 13. A request that's refused changes nothing.
 14. No file brings back a withdrawn value, unless a senior geologist or an admin asks for that.
+15. Removing a sample loses no laboratory value, and changes no other sample.
 
 ## Other rules
 - On every route but `/healthz`, a query name that the route doesn't take gets 400 `unknown_name`, with that name as `field`, and nothing is done.
@@ -55,7 +56,7 @@ None.
 - A number in a batch may have a sign or an exponent, as in `5E-03`. The number after `>` has to meet the same limits as any other, though it isn't kept.
 - Spaces after `<` or `>` are ignored in a file's cell, as those around it are. A PUT refuses them.
 - The values of an ambiguous or a repeated row aren't checked, so such a row has one problem.
-- A sample that has ever had a result can't be deleted.
+- A sample that has a current value can't be deleted (`result_is_final`), whoever asks. Removing one can't be undone, and leaves it in the effects of changes that were approved before.
 - Each centimeter of a sample that crosses a boundary counts under the rock type at that depth, at the sample's one result. The report says how much of each length came from such samples.
 - The edge of undescribed rock counts as a boundary. A sample that's wholly in undescribed rock isn't flagged.
 - The report lists samples in undescribed rock last, under the rock type null.
@@ -64,5 +65,5 @@ None.
 - A description can't have control characters, apart from tabs and line breaks.
 - A depth with more than two decimal places, or a content with more than four, is refused and not rounded.
 - Holes' names are unique, and so are samples' numbers within a hole.
-- Depths run from 0 to 20,000 m. A hole can have 10,000 each of intervals, samples and photographs, and a result 118 metals. There's no limit on holes, proposals, batches or withdrawn results, each of which is kept for good.
+- Depths run from 0 to 20,000 m. A hole can have 10,000 each of intervals, samples and photographs, and a result 118 metals. There's no limit on holes, proposals, batches, withdrawn results or removed samples, each of which is kept for good.
 - A photograph can have 20 MB, a batch 4 MB and a description's request 32 MB. Notes and reasons can have 2,000 bytes, the other descriptive fields 100 bytes, and names and numbers 100 characters.

@@ -71,6 +71,13 @@ To correct a batch, name it by its id in `replaces`, which may be repeated. An i
 - The reply and the list of batches count them as `replaced`, apart from `added`.
 - Only a senior geologist or an admin can replace a value. A geologist's file that would do so gets 403 `needs_senior`.
 
+## Removing a sample
+If a sample was entered wrongly and already has a result, a senior geologist withdraws the result and then sends `DELETE /samples/:id`.
+
+- The removed sample is in no list, link, report or later change's effect. It matches no file's row, is in no correction's way, and doesn't count toward the hole's limit.
+- Its depths and its number are free. A sample that takes them is a new one, with no history.
+- `GET /samples/:id` gives just its `id`, `hole_id`, `number`, last `stretch`, `removed_by` and `removed_at`. Its withdrawn results can still be read, and any write to it gets 404.
+
 ## Routes
 The roles are `geologist`, `senior` and `admin`, and each may do all that the ones before it may. `ADMIN_TOKEN` signs in as account 1, and nothing else does. To change it, restart every copy of the server with the new value.
 
@@ -93,7 +100,7 @@ The roles are `geologist`, `senior` and `admin`, and each may do all that the on
 | `GET /samples/:id/withdrawn-results` | geologist | Lists those, oldest first, each with its `ppm`, `reason`, `withdrawn_by` and `withdrawn_at` |
 | `POST /batches?name=&replaces=&restore=`, `GET /batches` | geologist, or senior to replace a value or with `restore=true` | Imports a laboratory's file or its reissue, and lists those that were imported, oldest first |
 | `POST /batches/:id/withdraw` | senior | Withdraws the values that the batch added and that haven't been withdrawn since, with the `reason` that's sent |
-| `DELETE /samples/:id` | geologist | Deletes a sample that has never had a result |
+| `DELETE /samples/:id` | geologist, or senior if it has withdrawn results | Deletes a sample that has never had a result, or removes one whose values have all been withdrawn |
 | `POST /holes/:id/photos?top=&bottom=` | geologist | Stores the body, a JPEG or a PNG, as a photograph of those depths |
 | `GET /holes/:id/photos`, `GET /photos/:id` | geologist | Lists photographs, and sends one |
 | `DELETE /photos/:id` | senior | Deletes a photograph |

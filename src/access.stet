@@ -182,9 +182,15 @@ pub Samples is row_ids.Table {
   fn column() -> row_ids.Column { Samples.whole().ids_in("id") }
 }
 
-pub fn samples() -> sql.Rows<Samples> { Samples.rows().read_only() }
+// A sample that has been removed is left out of all of these but the last.
+fn current_samples() -> sql.Writable<Samples, sql.Everyone> {
+  Samples.rows().where("removed_at is null")
+}
+
+pub fn samples() -> sql.Rows<Samples> { current_samples().read_only() }
 pub fn samples_in(hole_id: Int) -> sql.Rows<Samples> { samples().where("hole_id = {hole_id}") }
-pub fn writable_samples(_: Geologist) -> sql.Writable<Samples, sql.Everyone> { Samples.rows() }
+pub fn writable_samples(_: Geologist) -> sql.Writable<Samples, sql.Everyone> { current_samples() }
+pub fn samples_even_if_removed() -> sql.Rows<Samples> { Samples.rows().read_only() }
 
 pub type WithdrawnResults {}
 WithdrawnResults is tables.Shared { name = "withdrawn_result" }

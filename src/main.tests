@@ -152,6 +152,10 @@ fn set_up_team(name: Str) -> Customer {
   mistyped = team.add_sample(hole, span(2, 3))
   _ = team.record_result(mistyped, `{"Au":240}`)
   _ = team.withdraw(senior, mistyped.int_at("id"), "Mistyped by {name}")
+  misplaced = team.add_sample(hole, span(3, 4))
+  _ = team.record_result(misplaced, `{"Au":3}`)
+  _ = team.withdraw(senior, misplaced.int_at("id"), "Misplaced")
+  _ = senior.delete("/samples/{misplaced.int_at("id")}")
 
   // The search copies the first import that it sees, so that has to name a batch already.
   team.write_directly("""
@@ -174,6 +178,8 @@ fn set_up_team(name: Str) -> Customer {
       ([senior], "select id, hole_id, number, top, bottom from sample where id = 1"),
       ([senior], first_result),
       ([junior], "select * from withdrawn_result"),
+      ([junior], "select * from sample where removed_at is not null"),
+      ([senior], "select * from sample where id = 4"),
       ([senior], "select * from withdrawn_result where id = 1"),
       ([senior, junior], "select id, role, token_hash::text from account"),
     ],

@@ -107,7 +107,8 @@ test "neither an old file nor a deletion that races a withdrawal undoes it" {
       else => gil.delete("/samples/1")
     }))
 
-    expect replies[0].status() == 204 and replies[2].text_at("code") == "result_is_final"
+    expect replies[0].status() == 204
+    expect replies[2].text_at("code") is "result_is_final" | "needs_senior"
     expect replies[1].status() == 204 or replies[1].text_at("code") == "result_withdrawn"
     expect gil.get("/report").json_at("rock_types.0.metals") == "\{}"
     expect gil.get("/samples/1/withdrawn-results").int_at("items.size") == 1

@@ -99,19 +99,40 @@ fn find_sample(edit tx: Tx, id: Int) -> StoredSample {
   error.found(tx.find<StoredSample>(access.samples(), id))
 }
 
-fn show_sample(_: Geologist, edit tx: Tx, id: Int) -> SampleView {
-  stored = find_sample(edit tx, id)
-  stored.view(logs.load(edit tx, stored.sample.hole_id))
+data Removal is Json, Row { removed_by: Int, removed_at: Moment }
+data StoredRemoved is Row { sample: Sample, removal: Removal }
+data RemovedView is Json { sample: Flat<Sample>, removal: Flat<Removal> }
+
+fn find_removed(edit tx: Tx, id: Int) -> RemovedView? {
+  stored = try tx.one<StoredRemoved>("""
+    select * from {access.samples_even_if_removed()}
+    where id = {id} and removed_by is not null and removed_at is not null
+    """)
+  RemovedView { sample: Flat(stored.sample), removal: Flat(stored.removal) }
 }
 
-// This is for a sample that was entered by mistake.
+fn show_sample(_: Geologist, edit tx: Tx, id: Int) -> http.Response {
+  if find_removed(edit tx, id) is some(removed) { return http.json(200, json.encode(removed)) }
+  stored = find_sample(edit tx, id)
+  http.json(200, json.encode(stored.view(logs.load(edit tx, stored.sample.hole_id))))
+}
+
+// This is for a sample that was entered by mistake. One that has withdrawn results is only marked
+// as removed, since those are kept for good.
 fn delete_sample(caller: Geologist, edit tx: Tx, id: Int) {
   if find_sample(edit tx, id).assay is not none { fail conflict(:result_is_final) }
-  if tx.one<Int>("select 1 from {access.withdrawn_results([id])} limit 1") is not none {
-    fail error.conflict("the sample has a withdrawn result, which is kept", code: "result_is_final")
+  if tx.one<Int>("select 1 from {access.withdrawn_results([id])} limit 1") is none {
+    tx.must_change("delete from {access.writable_samples(caller)} where id = {id}")
+  } else {
+    mark_removed(edit tx, access.must_be_senior(caller), id)
   }
+}
 
-  tx.must_change("delete from {access.writable_samples(caller)} where id = {id}")
+fn mark_removed(edit tx: Tx, senior: Senior, id: Int) {
+  tx.must_change("""
+    update {access.writable_samples(senior.caller)}
+    set removed_by = {senior.caller.account_id}, removed_at = now() where id = {id}
+    """)
 }
 
 // Sending the same values again does no harm. If any is refused, none is added.
@@ -164,7 +185,7 @@ data StoredWithdrawn is Row { id: Int, assay: json.AsText<Assay>, withdrawn: Wit
 data WithdrawnView is Json { assay: Flat<Assay>, withdrawn: Flat<Withdrawn> }
 
 fn list_withdrawn(_: Geologist, edit tx: Tx, id: Int, paging: Paging) -> Page<WithdrawnView> {
-  _ = find_sample(edit tx, id)
+  _ = error.found(tx.find<Sample>(access.samples_even_if_removed(), id))
   page = tx.page<StoredWithdrawn>(access.withdrawn_results([id]), "id", paging.page())
   items = page.items.map(each => WithdrawnView {
     assay: Flat(each.assay.value),

@@ -62,7 +62,7 @@ test "a mistyped result is withdrawn and replaced, and its record is kept" {
     expect not gil.get("/samples/1").contains("ppm")
     expect grades(1) == "\{{grade("Au", "3.00", "0.8000")}}"
 
-    expect conflict(sue.delete("/samples/1")) == "result_is_final"
+    expect gil.delete("/samples/1").text_at("code") == "needs_senior"
     expect conflict(send(gil, 1, `{"Cu":300,"Au":240.0}`)) == "result_withdrawn"
     expect conflict(send(gil, 1, `{"Au":2.4,"Cu":300}`)) == "result_withdrawn"
     expect send(gil, 1, `{"Au":2.4}`).status() == 204
