@@ -1,11 +1,18 @@
 // Removing a sample whose values have all been withdrawn.
 import json
 import keys
+import sql
+import tasks
+import server/db { Schema }
 import server/scenarios { TestClient }
-import ./importing { conflict, counts, grade, put, send, withdrawn }
-import ./sketches { span }
+import server/test_db
+import ./database
+import ./importing { conflict, counts, grade, put, send, values, withdrawn }
+import ./main
+import ./sketches { interval, span }
 import ./team {
-  add_account, add_numbered, approve, correct, details, set_up_granite, with_server, withdraw,
+  accept, add_account, add_numbered, admin, all_rows, approve, correct, details, set_up_granite,
+  with_server, withdraw,
 }
 
 with scenarios
@@ -73,5 +80,133 @@ test "a sample with mistyped depths is removed, and entered again" {
     write_to_removed(sue, gil)
     enter_it_again(sue, gil)
     check_record_is_kept(gil)
+  })
+}
+
+// ## Other cases
+
+// Returns the senior. Sample 3's one value has been withdrawn.
+fn set_up() -> TestClient {
+  sue = set_up_granite()
+  _ = send(sue, "LAB", "sample,Au_ppm / K1,900 / K3,5")
+  expect withdraw(sue, 3, "Wrong depths").status() == 204
+  sue
+}
+
+test "a removal changes one row, and a refused one changes none" {
+  with_server(() => {
+    (sue, gil) = (set_up(), add_account("gil", "geologist"))
+    expect put(sue, 2, `{"Au":1,"Cu":2}`).status() == 204
+    expect team.withdraw_metals(sue, 2, ["Au"]).status() == 204
+    before = all_rows()
+    expect conflict(sue.delete("/samples/2")) == "result_is_final"
+    expect gil.delete("/samples/3").status() == 403 and all_rows() == before
+
+    expect admin().delete("/samples/3").status() == 204
+    after = all_rows()
+    expect after.size == before.size and before.count(row => not after.has(row)) == 1
+    expect gil.get("/samples/3").int_at("removed_by") == 1
+  })
+}
+
+test "a removed sample isn't flagged, relinked, moved or in the way, even for an earlier proposal" {
+  with_server(() => {
+    sue = set_up()
+    accept("/holes/1", [interval(50, 60, "quartz")])
+    change = correct(sue, "/holes/1", span(10, 200), 11)
+    expect details(change).json_at("effect.moved_sample_ids") == "[3]"
+    expect sue.get("/holes/1/flagged-samples").int_at("items.size") == 1
+
+    expect sue.delete("/samples/3").status() == 204
+    expect sue.get("/holes/1/flagged-samples").int_at("items.size") == 0
+    expect approve(sue, change).status() == 200
+    shown = details(change)
+    expect shown.json_at("effect.moved_sample_ids") == "[]" and not shown.contains("K3")
+    expect approve(sue, correct(sue, "/holes/1", span(0, 2), 20)).status() == 200
+    expect sue.get("/samples/3").json_at("stretch") == json.encode(span(10, 130))
+  })
+}
+
+test "a removed sample's number no longer makes another hole's ambiguous" {
+  with_server(() => {
+    sue = set_up()
+    body = json.object().text("number", "K3").put("stretch", span(0, 1)).finish()
+    expect sue.post("{team.add_hole(sue, "DH-2")}/samples", body).int_at("id") == 4
+    expect send(sue, "LAB", "sample,Au_ppm / K3,5").status() == 422
+    expect sue.delete("/samples/3").status() == 204
+    expect send(sue, "LAB", "sample,Au_ppm / K3,5").int_at("added") == 1
+    expect values(4).0 == `{"Au":5.0000}`
+
+    // The batch that once added to the removed sample can still be withdrawn.
+    expect team.withdraw_batch(sue, 1, "Standard failed").status() == 204
+    expect withdrawn(3) == [`{"Au":5.0000}`] and withdrawn(4) == []
+  })
+}
+
+test "a sample whose result was withdrawn before there were removals can be removed" {
+  rows: Sql = """
+    insert into hole (name) values ('DH-1');
+    insert into sample (hole_id, number, top, bottom) values (1, 'K3', 10, 130);
+    insert into withdrawn_result (sample_id, assay, reason, withdrawn_by)
+      values (1, '\{"ppm":\{"Au":5}}', 'Wrong depths', 1)
+    """
+  before_removals = database.Migrations.steps[..40]
+  test_db.run(main.main, before_removals, inserts: [rows], () => {
+    expect conflict(add_numbered(admin(), "K3", span(0, 1))) == "number_taken"
+    expect admin().delete("/samples/1").status() == 204 and withdrawn(1) == [`{"Au":5.0000}`]
+    expect add_numbered(admin(), "K3", span(10, 13)).int_at("id") == 2
+  })
+}
+
+// ## Races and failures
+
+test "a value that races a removal is either kept with its sample or not recorded" {
+  with_server(() => {
+    sue = set_up()
+    replies = simulate(only: [], () => tasks.map_index(3, i => match i {
+      0 => sue.delete("/samples/3")
+      1 => put(admin(), 3, `{"Cu":7}`)
+      else => send(admin(), "ZINC", "sample,Zn_ppm / K3,40")
+    }))
+
+    if replies[0].status() == 204 {
+      expect replies[1].status() == 404
+      expect counts(replies[2]) == "0 added, 0 unchanged, unknown [2], over []"
+    } else {
+      expect conflict(replies[0]) == "result_is_final" and replies[1].status() == 204
+      expect values(3).0 == `{"Cu":7.0000,"Zn":40.0000}`
+    }
+
+    expect withdrawn(3) == [`{"Au":5.0000}`]
+  })
+}
+
+test "of two removals that race a correction, one is recorded, at the sample's last depths" {
+  with_server(() => {
+    seniors = [admin(), set_up()]
+    change = correct(admin(), "/holes/1", span(10, 200), 11)
+    statuses = simulate(only: [], () => tasks.map_index(3, i => {
+      if i < 2 {
+        seniors[i].delete("/samples/3").status()
+      } else {
+        approve(admin(), change).status()
+      }
+    }))
+
+    expect statuses is [204, 404, 200] | [404, 204, 200]
+    shown = admin().get("/samples/3")
+    expect shown.int_at("removed_by") == if statuses[0] == 204 { 1 } else { 2 }
+    has_moved = details(change).json_at("effect.moved_sample_ids") == "[3]"
+    expect shown.json_at("stretch")
+      == json.encode(if has_moved { span(11, 131) } else { span(10, 130) })
+  })
+}
+
+test "a removal that's sent again with its key is answered as it was" {
+  with_server(() => {
+    sue = set_up().with_header("idempotency-key", "k")
+    _ = simulate(only: [:lost_reply], () => sue.delete("/samples/3"))
+    expect sue.delete("/samples/3").status() == 204 and withdrawn(3) == [`{"Au":5.0000}`]
+    expect sue.get("/report").json_at("sampled_length") == "2.00"
   })
 }

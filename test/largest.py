@@ -69,6 +69,13 @@ with running() as service:
     result = {"ppm": {metal: 0 for metal in METALS}}
     timed(service, "PUT", f"/samples/{sample['id']}/result", result)
     withdraw_and_record_again(service, f"/samples/{sample['id']}", result)
+
+    # A removed sample gives up its place in a full hole, along with its number and its depths.
+    service.must("POST", f"/samples/{sample['id']}/withdraw-result", {"reason": "Misplaced"})
+    timed(service, "DELETE", f"/samples/{sample['id']}")
+    assert timed(service, "GET", f"/samples/{sample['id']}")["removed_by"] == 1
+    sample = service.must("POST", "/holes/1/samples", {"number": "last", "stretch": span(0.5, 1.5)})
+    service.must("PUT", f"/samples/{sample['id']}/result", result)
     extra = {"number": "extra", "stretch": span(0, 0.5)}
     assert service.call("POST", "/holes/1/samples", extra)[1]["code"] == "too_many_samples"
 
