@@ -14,7 +14,7 @@ That serves http://127.0.0.1:8080 on a development database. To use your own, se
 
 Keep the service's database password to the service. Give any other program a read-only role of its own.
 
-To upgrade from a build that can't remove samples, stop every copy of it first. It won't start again on the upgraded database.
+To upgrade from a build that can't remove samples, stop every copy of it first. It won't start again on the upgraded database. The upgrade rebuilds an index, which took about a minute for 500,000 samples.
 
 ## An example
 Depths and lengths are in meters, to two places. Metal content is in parts per million, to four.

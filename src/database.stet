@@ -373,5 +373,11 @@ pub Migrations is db.Schema {
           or exists (select 1 from account where id = new.removed_by and role in ('senior', 'admin'))
         """,
     ),
+    // Until it has looked, the planner supposes that nearly every sample has been removed, and
+    // sorts a whole hole for each part of a report. An empty table would only mislead it.
+    db.step(
+      "analyze_sample_removal",
+      "do $$ begin if exists (select 1 from sample) then analyze sample; end if; end $$",
+    ),
   ]
 }

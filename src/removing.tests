@@ -152,6 +152,7 @@ test "a sample whose result was withdrawn before there were removals can be remo
     """
   before_removals = database.Migrations.steps[..40]
   test_db.run(main.main, before_removals, inserts: [rows], () => {
+    expect test_db.rows("select null_frac from pg_stats where attname = 'removed_at'") == [["1"]]
     expect conflict(add_numbered(admin(), "K3", span(0, 1))) == "number_taken"
     expect admin().delete("/samples/1").status() == 204 and withdrawn(1) == [`{"Au":5.0000}`]
     expect add_numbered(admin(), "K3", span(10, 13)).int_at("id") == 2
