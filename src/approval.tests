@@ -146,3 +146,19 @@ test "a description may have tabs and line breaks, but no other control characte
     }
   })
 }
+
+test "a description can't have the control characters from U+007F to U+009F either" {
+  with_server(() => {
+    hole = add_hole(admin(), "DH-1")
+    for (fields, status) in [
+      (`"rock_type":"granite\u007f"`, 400),
+      (`"rock_type":"granite","notes":"a\u0092b"`, 400),
+      (`"rock_type":"granite","color":"a\u0085b"`, 400),
+      (`"rock_type":"granite","notes":"5\u00b0 dip\n\u00a0\u00b5m grains"`, 201),
+    ] {
+      described = "\{\"top\":0,\"bottom\":1,\"description\":\{{fields}}}"
+      body = "\{\"stretch\":\{\"top\":0,\"bottom\":1},\"intervals\":[{described}]}"
+      expect (fields, admin().post("{hole}/descriptions", body).status()) == (fields, status)
+    }
+  })
+}
