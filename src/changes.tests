@@ -1,4 +1,5 @@
 import json
+import unicode
 
 fn is_accepted(field: Str, text: Str) -> Bool {
   rock_type = if field == "rock_type" { "" } else { `"rock_type":"till",` }
@@ -19,4 +20,18 @@ test "no character that a description accepts is over twice its size as JSON" {
     escaped_size = json.encode("{letter}").size - 2
     if escaped_size > 2 * letter.utf8_size() { expect not is_accepted(field, "a{letter}a") }
   }
+}
+
+// The controls are the 65 characters of Unicode's category Cc.
+test "a description is refused just for a control character that is no tab or line break" {
+  field = each("rock_type", "color", "grain_size", "alteration", "notes")
+
+  // A rock type can't have capitals.
+  refused = List.filled_by(0x3000, code => code).filter(code => {
+    letter = Char.of(u32(code)) else panic("the surrogates come later")
+    not is_accepted(field, unicode.lower("a{letter}a"))
+  })
+
+  controls = List.filled_by(32, i => i) + List.filled_by(33, i => 0x7F + i)
+  expect refused == controls.filter(code => code is not 0x09 | 0x0A | 0x0D)
 }
