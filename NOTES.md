@@ -62,7 +62,7 @@ None.
 - The report lists samples in undescribed rock last, under the rock type null.
 - An average is weighted by length, over the samples that have a result for that metal, and a half is rounded up. Other samples count toward the sampled length alone.
 - Descriptive fields agree only if their text is exactly the same. A rock type has to be in lower case, and a metal has to be spelled as a symbol is, such as Au. Neither is checked against a list.
-- A description can't have control characters, apart from tabs and line breaks.
+- A new description can't have control characters (U+0000 to U+001F, and U+007F to U+009F), apart from tabs and line breaks. One that's already in a log or a pending change keeps them.
 - A depth with more than two decimal places, or a content with more than four, is refused and not rounded.
 - Holes' names are unique, and so are samples' numbers within a hole.
 - Depths run from 0 to 20,000 m. A hole can have 10,000 each of intervals, samples and photographs, and a result 118 metals. There's no limit on holes, proposals, batches, withdrawn results or removed samples, each of which is kept for good.

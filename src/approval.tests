@@ -3,6 +3,7 @@ import keys
 import tasks
 import server/scenarios
 import server/test_db
+import ./edits { Edit, NewDescription }
 import ./sketches { interval, span }
 import ./team {
   accept, add_account, add_hole, admin, approve, describe, details, outline, with_server,
@@ -160,5 +161,29 @@ test "a description can't have the control characters from U+007F to U+009F eith
       body = "\{\"stretch\":\{\"top\":0,\"bottom\":1},\"intervals\":[{described}]}"
       expect (fields, admin().post("{hole}/descriptions", body).status()) == (fields, status)
     }
+  })
+}
+
+test "a log and a pending change that already have a control character keep working" {
+  with_server(() => {
+    hole = add_hole(admin(), "DH-1")
+    _ = team.add_sample(hole, span(0, 4))
+    hidden = interval(0, 9, "granite\u{7f}")
+    for _ in 0..2 {
+      request = Edit.describe(NewDescription { stretch: span(0, 9), intervals: [copy hidden] })
+      team.write_directly("""
+        insert into change (hole_id, request, top, bottom, reason, proposed_by)
+        values (1, {json.AsText(request)}, 0, 9, '', 1)
+        """)
+    }
+
+    expect admin().post("/changes/2/reject", "").status() == 200
+    expect admin().get("/changes/1").int_at("effect.added.size") == 1
+    expect admin().post("/changes/1/approve", "").status() == 200
+    expect admin().get("/report").text_at("rock_types.0.rock_type") == "granite\u{7f}"
+
+    accept(hole, [interval(0, 4, "granite")])
+    expect approve(admin(), team.correct(admin(), hole, span(4, 9), 5)).status() == 200
+    expect outline(hole) == ["0.00-4.00 granite", "5.00-10.00 granite\u{7f}"]
   })
 }

@@ -68,7 +68,8 @@ data Proposal is Row {
 }
 
 // JSON spends six bytes on a control character, so a hole full of them would make an effect that's
-// too large to save. `Description` itself allows them, since a stored one may have some.
+// too large to save. One can also hide the difference between two rock types. `Description` itself
+// allows them, since a stored one may have some.
 data DescriptionRequest { stretch: Span, intervals: List<Interval>, reason: Notes = "" }
   where intervals.all(interval => interval.description.is_plain_text()),
     "a description can't have control characters, apart from tabs and line breaks"

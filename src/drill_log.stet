@@ -26,9 +26,11 @@ pub Description is Row
 
 pub fn Description.is_plain_text(self) -> Bool {
   [@rock_type, @color, @grain_size, @alteration, @notes].all(field => {
-    field.bytes.all(byte => byte >= ' ' or byte is '\t' | '\n' | '\r')
+    field.char_list().all(each => not is_control(each) or each is '\t' | '\n' | '\r')
   })
 }
+
+fn is_control(letter: Char) -> Bool { Int(letter) is 0..=0x1F | 0x7F..=0x9F }
 
 pub data Interval { top: Depth, bottom: Depth, description: Description }
   where top < bottom, "top must be less than bottom"
