@@ -65,3 +65,13 @@ test "a photograph that a correction covers whole is kept, with no stretches" {
     expect admin().get("{other}/photos").json_at("items.0.stretches") == json.encode([span(5, 6)])
   })
 }
+
+test "a photograph whose top isn't above its bottom is told so in plain words" {
+  with_server(() => {
+    _ = add_hole(admin(), "DH-1")
+    for path in ["/holes/1/photos?top=21&bottom=20", "/holes/9/photos?top=1&bottom=1"] {
+      refused = admin().call_with_bytes("POST", path, jpeg)
+      expect (refused.status(), refused.body) == (400, `{"error":"top must be less than bottom"}`)
+    }
+  })
+}
