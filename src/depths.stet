@@ -1,7 +1,6 @@
 // Depths down a hole. They're exact to the centimeter, so lengths add up with no rounding.
 import json { Json }
 import sql { Row }
-import server/http
 
 pub type Meters = Decimal(2)
 
@@ -14,7 +13,6 @@ pub type Depth = Meters where 0 <= it <= max_depth
 pub data Span { top: Depth, bottom: Depth } where top < bottom, "top must be less than bottom"
 pub Span is Json
 pub Span is Row
-pub Span is http.Query
 
 pub const whole_hole = Span { top: 0, bottom: max_depth }
 

@@ -9,7 +9,7 @@ import server/row
 import server/row_ids { Id }
 import server/verbs { Verbs }
 import ./access { Bearer, Geologist, Photos, Senior }
-import ./depths { Span }
+import ./depths { Depth, Span }
 import ./holes { Paging }
 import ./logs { PhotoStretch }
 
@@ -40,13 +40,18 @@ fn media_type_of(picture: [u8]) -> Str? {
 // It has one stretch at first. A correction may divide that, or move other rock over it.
 data Photo is Json { id: Id<Photos>, stretches: List<Span> }
 
+// This isn't a Span, since the library would put "it" before that type's refusal.
+data Depths is http.Query { top: Depth, bottom: Depth }
+
 fn add_photo(
   caller: Geologist,
   edit tx: Tx,
   hole_id: Int,
-  stretch: Span,
+  shown: Depths,
   body: http.Body,
 ) -> Created<Photo> {
+  if shown.top >= shown.bottom { fail error.bad_request("top must be less than bottom") }
+  stretch = Span { top: shown.top, bottom: shown.bottom }
   holes.must_exist(edit tx, hole_id)
   media_type =
     media_type_of(body.bytes) else fail error.new(415, "a photograph has to be a JPEG or a PNG")
