@@ -129,7 +129,7 @@ A proof here covers every input, for calls that return. It covers what's worked 
 
 **Of adding to a result,** by a PUT or a batch:
 - Each new value passes a check that keeps three rules: no value is overwritten unless a reissue replaces it, no result gets more than 118 metals, and none of the withdrawn values that it's given comes back. That it's given all of the sample's current values, and its withdrawn ones unless restoring is allowed, is only tested.
-- An import allows restoring exactly when its request has `restore=true`, and then only for a senior geologist or an admin. That a geologist's PUT never allows it is only tested.
+- An import allows restoring exactly when its request has `restore=true`, and then only for a senior geologist or an admin. A PUT allows it for just those two roles. Reading the query string is only tested.
 - The check calls a value unchanged exactly when the sample has the same one, and refuses it only if it would break one of those rules.
 - A batch's row gives nothing but its own values, and only to the sample that was found for it. Unless the file has a problem, that sample then has every one of them.
 - A row gives the file a problem if it's ambiguous or repeated, if it has no match and was taken for a new header, or if it matches a sample and has a bad or a refused value. A file with a problem isn't recorded.

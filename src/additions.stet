@@ -4,7 +4,7 @@ import ./assays { Metal, Value, Values }
 pub const max_metals = 118
 
 // The values that one caller is giving one sample. `barred` has the withdrawn results that this
-// caller may not bring back, and `replaceable` the metals that came from a batch being reissued.
+// request may not bring back, and `replaceable` the metals that came from a batch being reissued.
 pub type Addition {
   pub readonly sample_id: Int,
   pub readonly current: Values,

@@ -40,7 +40,7 @@ claim never uses results.withdraw_replaced except [batches.record]
 // A removed sample is only ever read by its id, to show it or its withdrawn results.
 claim never uses access.samples_even_if_removed except [samples.show_sample, samples.list_withdrawn]
 
-// A value is only saved as part of an Addition that began from what's stored for that caller.
+// A value is only saved as part of an Addition that began from what's stored for that sample.
 claim never uses additions.Addition.new except [results.begin_additions]
 
 fn add_routes(edit router: http.Router<Bearer>) {

@@ -137,6 +137,11 @@ fn mark_removed(edit tx: Tx, senior: Senior, id: Int) {
 
 // Sending the same values again does no harm. If any is refused, none is added.
 fn record_result(caller: Geologist, edit tx: Tx, id: Int, assay: Assay) {
+  // Withdrawn values are always barred to a geologist, and never to a senior's PUT.
+  claim before results.begin_additions(_, _, restorer, _) {
+    (restorer is not none) == caller.is_senior()
+  }
+
   restorer = if caller.is_senior() { some(access.must_be_senior(caller)) } else { none }
   var additions = results.begin_additions(edit tx, [id], restorer)
   var addition = error.found(additions.swap_remove(id))
