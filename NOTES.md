@@ -45,7 +45,7 @@ None.
 - A reissue may name a batch twice, or one that has no values left. Where a named batch's value has been withdrawn, the file's is a new value like any other. An id that's no batch gets 404 whatever problems the file has, and one that's empty or doesn't fit in 64 bits gets 400.
 - A geologist can't add a value that was ever withdrawn or replaced for that sample and metal (`result_withdrawn`). A senior geologist can, by a PUT or by a file with `restore=true`. Sending it again then changes nothing, whoever does.
 - `restore=true` covers every value in its file. A geologist's gets 403 before `replaces` or the file is looked at. An empty or a repeated `restore` gets 400.
-- Without `restore=true`, an import reads all that its samples have lost. Past about 12 million such values, which is 50 reissues of the largest file, it gets 500 and records nothing. Send it in parts.
+- Without `restore=true`, an import reads all that its samples have lost. If that's over 10 million values, as after 45 reissues of the largest file, it may get 500 and record nothing. Send it in parts.
 - A refused PUT adds nothing. If it breaks several rules, its code is the first of `result_is_final`, `result_withdrawn` and `too_many_metals`.
 - A value below detection, such as `"<0.0050"`, has a limit above zero, and equals only the same limit. The report counts it as exactly half the limit, and rounds only the average.
 - A senior geologist may withdraw a whole result or some of its metals, with a reason that isn't blank. The sample is then shown and reported as if it had never had those, and can take new values for them. A metal that's listed twice counts once, and `"metals": null` is refused.

@@ -142,11 +142,12 @@ A proof here covers every input, for calls that return. It covers what's worked 
 
 **Of who may do what:**
 - Only an approval can use the function that lets intervals be written. Only the two routes that withdraw, and a reissue, can use the one that lets a value be withdrawn. Both functions need a caller who was found to be a senior geologist or an admin. Finding that out is only tested.
+- Only the routes that show one sample and its withdrawn results can use the function that reads removed samples. That the other functions leave them out, and who may remove one, are only tested.
 - No caller is both account 1 and known by a stored token. Telling which token a request came with, and that an old ADMIN_TOKEN stops working, are only tested.
 
 **Of the report:**
 - Each sampled rock type has one line. Its sampled, flagged and assayed lengths are what counting the samples' centimeters one by one gives. Each average is weighted by those centimeters, counts a value below detection as exactly half its limit, and is rounded to the nearest 0.0001 ppm, a half up.
-- Every sample of the chosen holes is counted once, against its own hole's log, however many samples and holes there are. The route asks for the holes that its request names, and returns their report unchanged. Reading the query string and finding those holes are only tested.
+- Every sample of the chosen holes is counted once, against its own hole's log, however many samples and holes there are. The route asks for the holes that its request names, and returns their report unchanged. Reading the query string, finding those holes and leaving out removed samples are only tested.
 - Apart from that rounding, an average is never above its richest sample or below its poorest. A flagged or an assayed length is never more than the sampled one.
 
 ### Checked as it runs
@@ -162,8 +163,9 @@ The database refuses a transaction, from any program, unless:
 These don't stop the database's owner from turning a rule off, and the database takes a program's word for who decided, withdrew or removed. So a program that has its password can forge an approval, a withdrawal or a removal. Nor does the database check a value that's added to a result.
 
 ### Only tested
-The SQL that loads and saves, the rest of sign-in, the other routes' roles, superseding, the rest of recording and withdrawing results and batches, storing photographs, the limits on samples and photographs, the order of the report's lines, and the JSON that's sent.
-- A model that keeps a cell for each centimeter is compared with the server, on two holes and three metals, while values and batches are recorded, reissued, withdrawn and recorded again, and on reports of holes with up to 1,001 samples.
+The SQL that loads and saves, the rest of sign-in, the other routes' roles, superseding, the rest of recording and withdrawing results and batches, removing samples, refusing control characters, storing photographs, the limits on samples and photographs, the order of the report's lines, and the JSON that's sent.
+- A model that keeps a cell for each centimeter is compared with the server, on two holes and three metals, while values and batches are recorded, reissued, withdrawn and recorded again, while samples are removed and their places taken, and on reports of holes with up to 1,001 samples.
+- Files that are drawn at random are joined, and have to give what they would apart, or be refused.
 - Simulations race two or three requests, in 10 to 16 orders each, and lose replies and crash the server during an approval, an import, a reissue and a batch's withdrawal.
 - A search sends generated requests, and fails on a 500. Another tries every route as each role, apart from the three for accounts, which have plain tests.
 - Every route that writes is tried with a token that's replaced while the request is arriving.
