@@ -166,7 +166,7 @@ These don't stop the database's owner from turning a rule off, and the database 
 The SQL that loads and saves, the rest of sign-in, the other routes' roles, superseding, the rest of recording and withdrawing results and batches, removing samples, refusing control characters, storing photographs, the limits on samples and photographs, the order of the report's lines, and the JSON that's sent.
 - A model that keeps a cell for each centimeter is compared with the server, on two holes and three metals, while values and batches are recorded, reissued, withdrawn and recorded again, while samples are removed and their places taken, and on reports of holes with up to 1,001 samples.
 - Files that are drawn at random are joined, and have to give what they would apart, or be refused.
-- Simulations race two or three requests, in 10 to 16 orders each, and lose replies and crash the server during an approval, an import, a reissue and a batch's withdrawal.
+- Simulations race two or three requests, in 9 to 16 orders each, and lose replies and crash the server during an approval, an import, a reissue and a batch's withdrawal.
 - A search sends generated requests, and fails on a 500. Another tries every route as each role, apart from the three for accounts, which have plain tests.
 - Every route that writes is tried with a token that's replaced while the request is arriving.
 - Every route is tried with query names that it takes and ones that it doesn't, and with bodies that it has to refuse without changing a row.

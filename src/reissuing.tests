@@ -231,12 +231,17 @@ test "of two reissues that disagree and arrive at once, one is recorded whole" {
 }
 
 test "a reissue that races its batch's withdrawal and a PUT never takes the PUT's value" {
+  // The PUT seldom wins unless the three are staggered.
+  lag = each(0ms, 300ms)
   with_server(() => {
     sue = set_up()
-    replies = simulate(only: [], () => tasks.map_index(3, i => match i {
-      0 => withdraw_batch(admin(), gold, "Standard failed")
-      1 => put(admin(), 3, `{"Au":7}`)
-      else => send(sue, "REV1", "sample,Au_ppm / A3,1.5", [gold])
+    replies = simulate(only: [], () => tasks.map_index(3, i => {
+      scenarios.wait(lag * i)
+      match i {
+        0 => withdraw_batch(admin(), gold, "Standard failed")
+        1 => put(admin(), 3, `{"Au":7}`)
+        else => send(sue, "REV1", "sample,Au_ppm / A3,1.5", [gold])
+      }
     }))
 
     expect replies[0].status() == 204 and withdrawn(3) == [`{"Au":1.0000}`]
