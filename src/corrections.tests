@@ -5,8 +5,8 @@ import server/scenarios { becomes_true }
 import ./depths { Meters, Span }
 import ./sketches { interval, span }
 import ./team {
-  accept, add_account, add_hole, add_sample, admin, approve, correct, describe, details, outline,
-  record_result, with_server,
+  accept, add_account, add_assayed_sample, add_hole, add_sample, admin, approve, correct, describe,
+  details, outline, with_server,
 }
 
 with scenarios
@@ -25,7 +25,7 @@ test "a corrected marker moves the intervals and samples of its stretch together
       interval(12, 20, "shale"),
     ])
     for stretch in [span(9, 10), span(10, 11)] { _ = add_sample(hole, stretch) }
-    _ = record_result(add_sample(hole, span(11, 12)), `{"Au":8.5}`)
+    add_assayed_sample(hole, span(11, 12), `{"Au":8.5}`)
 
     change = correct(admin(), hole, span(10, 13), 10.3)
     expect details(change).json_at("effect.moved_sample_ids") == "[2,3]"

@@ -9,7 +9,8 @@ import ./drill_log { Description, Interval }
 import ./main
 import ./sketches { interval, span }
 import ./team {
-  accept, add_account, add_hole, add_sample, admin, correct, describe, record_result, with_server,
+  accept, add_account, add_assayed_sample, add_hole, add_sample, admin, correct, describe,
+  record_result, with_server,
 }
 
 with scenarios
@@ -39,7 +40,7 @@ test "the database refuses a write that would break a rule" {
   with_server(() => {
     hole = add_hole(admin(), "DH-1")
     accept(hole, [interval(0, 5, "till"), interval(5, 9, "shale")])
-    _ = record_result(add_sample(hole, span(1, 2)), `{"Au":1}`)
+    add_assayed_sample(hole, span(1, 2), `{"Au":1}`)
     _ = add_sample(hole, span(3, 4))
 
     expect breaks(
@@ -85,8 +86,7 @@ test "the database lets a result go only as a senior geologist withdraws it, wit
   with_server(() => {
     _ = (add_account("gil", "geologist"), add_account("sue", "senior"))
     hole = add_hole(admin(), "DH-1")
-    samples = [span(1, 2), span(2, 3)].map(stretch => add_sample(hole, stretch))
-    for sample in samples { _ = record_result(sample, `{"Au":1}`) }
+    for stretch in [span(1, 2), span(2, 3)] { add_assayed_sample(hole, stretch, `{"Au":1}`) }
 
     rule = "result_is_never_altered_or_lost"
     expect breaks("only_a_senior_withdraws", withdrawing(2, gold, clear_first))
@@ -96,7 +96,7 @@ test "the database lets a result go only as a senior geologist withdraws it, wit
     expect refusal(withdrawing(3, gold, clear_first)) is none
 
     // That withdrawal can't be used a second time.
-    expect record_result(samples[0], `{"Au":1}`).status() == 204
+    expect record_result(admin(), 1, `{"Au":1}`).status() == 204
     expect breaks(rule, clear_first)
   })
 }
@@ -107,7 +107,7 @@ fn set_first(ppm: Str) -> Sql {
 
 test "the database lets a result gain a metal, and lose only those that are withdrawn" {
   with_server(() => {
-    _ = record_result(add_sample(add_hole(admin(), "DH-1"), span(1, 2)), `{"Au":1,"Cu":"<2"}`)
+    add_assayed_sample(add_hole(admin(), "DH-1"), span(1, 2), `{"Au":1,"Cu":"<2"}`)
     rule = "result_is_never_altered_or_lost"
     for ppm in [
       `{"Au":2,"Cu":"<2.0000"}`,
@@ -133,7 +133,7 @@ test "the database lets a result gain a metal, and lose only those that are with
 
 test "the database keeps a withdrawn result as it is, with its sample" {
   with_server(() => {
-    _ = record_result(add_sample(add_hole(admin(), "DH-1"), span(1, 2)), `{"Au":1}`)
+    add_assayed_sample(add_hole(admin(), "DH-1"), span(1, 2), `{"Au":1}`)
     team.write_directly(withdrawing(1, gold, clear_first))
     changes: List<Sql> = ["assay = 'null'", "reason = ''", "withdrawn_at = now()"]
     for change in changes {
@@ -161,7 +161,7 @@ fn new_sample(number: Str, top: Int) -> Sql {
 test "the database lets a senior geologist remove a sample that has no value, and keeps it so" {
   with_server(() => {
     _ = (add_account("gil", "geologist"), add_account("sue", "senior"))
-    _ = record_result(add_sample(add_hole(admin(), "DH-1"), span(1, 2)), `{"Au":1}`)
+    add_assayed_sample(add_hole(admin(), "DH-1"), span(1, 2), `{"Au":1}`)
     expect breaks("removed_sample_has_no_value", removal(3))
     team.write_directly(withdrawing(3, gold, clear_first))
     expect breaks("only_a_senior_removes", removal(2))
@@ -184,9 +184,9 @@ test "the database lets a senior geologist remove a sample that has no value, an
 
 test "the database keeps each batch, and which values came from it" {
   with_server(() => {
-    sample = add_sample(add_hole(admin(), "DH-1"), span(1, 2))
+    _ = add_sample(add_hole(admin(), "DH-1"), span(1, 2))
     _ = team.import_batch(admin(), "gold", "sample,Au_ppm\nS-1.00,1")
-    _ = record_result(sample, `{"Cu":2}`)
+    _ = record_result(admin(), 1, `{"Cu":2}`)
     expect breaks("batch_is_never_altered", "update batch set sample_ids = '\{}'")
     expect breaks("batch_is_never_deleted", "delete from batch")
 

@@ -9,8 +9,8 @@ import ./database
 import ./main
 import ./sketches { interval, span }
 import ./team {
-  accept, add_account, add_hole, admin, import_batch, with_server, withdraw, withdraw_batch,
-  withdraw_metals,
+  accept, add_account, add_hole, add_numbered, admin, import_batch, record_result, with_server,
+  withdraw, withdraw_batch, withdraw_metals,
 }
 
 with scenarios
@@ -30,26 +30,10 @@ fn set_up() -> (TestClient, TestClient) {
     (2, "X", span(0, 2)),
     (2, "B1", span(2, 4)),
   ] {
-    body = json.object().text("number", number).put("stretch", stretch).finish()
-    expect admin().post("/holes/{hole_id}/samples", body).status() == 201
+    expect add_numbered(admin(), "/holes/{hole_id}", number, stretch).status() == 201
   }
 
   people
-}
-
-// In `file`, " / " stands for a line break.
-pub fn send(
-  client: TestClient,
-  name: Str,
-  file: Str,
-  replaces: [Int] = [],
-  restore: Str? = none,
-) -> Reply {
-  import_batch(client, name, file.replace(" / ", "\n"), replaces, restore)
-}
-
-pub fn put(client: TestClient, sample_id: Int, ppm: Str) -> Reply {
-  client.put("/samples/{sample_id}/result", "\{\"ppm\":{ppm}}")
 }
 
 pub fn counts(batch: Reply) -> Text {
@@ -96,7 +80,7 @@ pub fn batch_count() -> Int { admin().get("/batches").int_at("items.size") }
 // ## One story, whose parts run in order
 
 fn import_gold(gil: TestClient) {
-  gold = send(gil, "GOLD", "sample,Au_ppb / A1,2400 / BLANK,<5 / A2,<5 / BLANK,n.a.")
+  gold = import_batch(gil, "GOLD", "sample,Au_ppb / A1,2400 / BLANK,<5 / A2,<5 / BLANK,n.a.")
   expect counts(gold) == "2 added, 0 unchanged, unknown [3,5], over []"
   expect (gold.int_at("id"), gold.text_at("name"), gold.int_at("imported_by")) == (1, "GOLD", 2)
   expect gold.text_at("imported_at").starts_with("2027-03-01T09:")
@@ -104,7 +88,7 @@ fn import_gold(gil: TestClient) {
   expect grade(1, "Au") == "0.6019 over 4.00"
 
   file = "\u{feff}sample,Au_ppb\r\n\"A1\",2400\r\nBLANK,<5\r\nA2,<5\r\nBLANK,n.a.\r\n"
-  again = send(gil, "AGAIN", file)
+  again = import_batch(gil, "AGAIN", file)
   expect counts(again) == "0 added, 2 unchanged, unknown [3,5], over []"
   expect values(1) == (`{"Au":2.4000}`, `{"Au":1}`)
     and values(2) == (`{"Au":"<0.0050"}`, `{"Au":1}`)
@@ -113,7 +97,7 @@ fn import_gold(gil: TestClient) {
 
 fn send_bad_files(gil: TestClient) {
   file = "sample,Au_ppm,Cu_pct / A1,2.5,0.03 / X,1,0.1 / A2,0.005,101 / A1,2.4,"
-  expect problems(send(gil, "BAD", file)) == [
+  expect problems(import_batch(gil, "BAD", file)) == [
     "2 result_is_final Au_ppm",
     "3 ambiguous_sample -",
     "4 result_is_final Au_ppm",
@@ -121,31 +105,31 @@ fn send_bad_files(gil: TestClient) {
     "5 repeated_sample -",
   ]
   for header in ["sample,Au", "sample,Au_ppm,Au_ppb"] {
-    expect problems(send(gil, "BAD", header)) == ["1 bad_header -"]
+    expect problems(import_batch(gil, "BAD", header)) == ["1 bad_header -"]
   }
 
   for row in ["A1,0.05", "A1,-5", "A1,<0"] {
-    expect problems(send(gil, "BAD", "sample,Ag_ppb / {row}")) == ["2 bad_value Ag_ppb"]
+    expect problems(import_batch(gil, "BAD", "sample,Ag_ppb / {row}")) == ["2 bad_value Ag_ppb"]
   }
 
-  expect problems(send(gil, "BAD", "sample,Ag_ppb / A1,1,2")) == ["2 bad_csv -"]
-  expect problems(send(gil, "BAD", "sample,Ag_ppb / A2,x / A1,1,2")) == ["3 bad_csv -"]
+  expect problems(import_batch(gil, "BAD", "sample,Ag_ppb / A1,1,2")) == ["2 bad_csv -"]
+  expect problems(import_batch(gil, "BAD", "sample,Ag_ppb / A2,x / A1,1,2")) == ["3 bad_csv -"]
   expect values(1).0 == `{"Au":2.4000}` and batch_count() == 2
 }
 
 fn add_more_metals(gil: TestClient) {
   file = "hole,sample,Au_ppm,Cu_pct / ,A1,2.40,0.03 / DH-1,X,>10,1.5 / DH-2,X,<0.0001,"
-  expect counts(send(gil, "MORE", file)) == "3 added, 1 unchanged, unknown [], over [3]"
+  expect counts(import_batch(gil, "MORE", file)) == "3 added, 1 unchanged, unknown [], over [3]"
   expect grade(1, "Cu") == "10100.0000 over 3.00" and grade(1, "Au") == "0.6019 over 4.00"
-  expect put(gil, 3, `{"Au":14.2}`).status() == 204
+  expect record_result(gil, 3, `{"Au":14.2}`).status() == 204
   expect grade(1, "Au") == "5.1346 over 6.00" and values(3).1 == `{"Cu":3}`
   expect gil.get("/holes/1/samples").json_at("items.0.batches") == `{"Au":1,"Cu":3}`
 
   expect grade(2, "Au") == "0.0001 over 2.00"
-  expect put(gil, 5, `{"Au":0}`).status() == 204
+  expect record_result(gil, 5, `{"Au":0}`).status() == 204
   expect grade(2, "Au") == "0.0000 over 4.00"
-  expect put(gil, 2, `{"Au":"<0.005","Zn":40}`).status() == 204
-  expect conflict(put(gil, 2, `{"Au":"<0.01","Pb":7}`)) == "result_is_final"
+  expect record_result(gil, 2, `{"Au":"<0.005","Zn":40}`).status() == 204
+  expect conflict(record_result(gil, 2, `{"Au":"<0.01","Pb":7}`)) == "result_is_final"
   expect values(2) == (`{"Au":"<0.0050","Zn":40.0000}`, `{"Au":1}`)
 }
 
@@ -167,10 +151,10 @@ fn withdraw_gold(gil: TestClient, sue: TestClient) {
 fn import_gold_again(gil: TestClient, sue: TestClient) {
   file = "sample,Au_ppm,Ag_ppm / A1,2.4,9 / A2,0.02,"
   for caller in [gil, sue] {
-    expect problems(send(caller, "REDO", file)) == ["2 result_withdrawn Au_ppm"]
+    expect problems(import_batch(caller, "REDO", file)) == ["2 result_withdrawn Au_ppm"]
   }
 
-  expect counts(send(sue, "REDO", file, restore: "true"))
+  expect counts(import_batch(sue, "REDO", file, restore: "true"))
     == "3 added, 0 unchanged, unknown [], over []"
   expect grade(1, "Au") == "5.1433 over 6.00"
   expect conflict(withdraw_batch(sue, 1, "Standard failed")) == "no_result"
@@ -184,8 +168,8 @@ fn withdraw_from_samples(gil: TestClient, sue: TestClient) {
   expect values(3) == (`{"Au":14.2000}`, "\{}") and grade(1, "Cu") == "300.0000 over 1.00"
 
   expect withdraw(sue, 1, "Wrong bag").status() == 204
-  expect conflict(put(gil, 1, `{"Au":2.6,"Cu":300}`)) == "result_withdrawn"
-  expect put(gil, 1, `{"Au":2.6}`).status() == 204
+  expect conflict(record_result(gil, 1, `{"Au":2.6,"Cu":300}`)) == "result_withdrawn"
+  expect record_result(gil, 1, `{"Au":2.6}`).status() == 204
 
   // REDO's gold was replaced in one sample, so only the other's goes with it.
   expect withdraw_batch(sue, 4, "Blank failed").status() == 204
@@ -210,14 +194,14 @@ test "a row names a sample by its exact number, and by its hole's exact name" {
   with_server(() => {
     (gil, _) = set_up()
     rows = "DH-2,A1,1 / dh-1,A1,1 / 1,A1,1 / ,a1,1 / ,A%,1 / ,1,1 / DH-1,,1 / ,A1\0,1 / DH-1\0,A1,1"
-    expect counts(send(gil, "B", "hole,sample,Au_ppm / {rows} / DH-2,X,7"))
+    expect counts(import_batch(gil, "B", "hole,sample,Au_ppm / {rows} / DH-2,X,7"))
       == "1 added, 0 unchanged, unknown [2,3,4,5,6,7,8,9,10], over []"
     expect [1, 2, 3, 4, 5].map(id => values(id).0)
       == ["none", "none", "none", `{"Au":7.0000}`, "none"]
 
     // These two rows are looked up separately.
     blanks = ",BLANK,1 / ".repeat(150)
-    expect problems(send(gil, "B", "hole,sample,Au_ppm / ,A1,1 / {blanks}DH-1,A1,1"))
+    expect problems(import_batch(gil, "B", "hole,sample,Au_ppm / ,A1,1 / {blanks}DH-1,A1,1"))
       == ["153 repeated_sample -"]
   })
 }
@@ -226,20 +210,23 @@ test "a batch takes a caller, a name and a file within the limits" {
   with_server(() => {
     (gil, _) = set_up()
     file = "sample,Au_ppm / A1,1"
-    expect send(anonymous(), "B", file).status() == 401
+    expect import_batch(anonymous(), "B", file).status() == 401
       and anonymous().get("/batches").status() == 401
     expect gil.post("/batches", "sample,Au_ppm", :text).status() == 400
     for name in ["", "%20B", "%00", "x".repeat(101)] {
-      expect send(gil, name, file).status() == 400
+      expect import_batch(gil, name, file).status() == 400
     }
 
-    expect send(gil, "B", file + " / BLANK,1".repeat(2_000)).status() == 413
+    expect import_batch(gil, "B", file + " / BLANK,1".repeat(2_000)).status() == 413
     metals = List.filled_by(120, i => "{team.symbol(i)}_ppm")
-    expect problems(send(gil, "B", "sample,{metals.join(",")} / A1{",1".repeat(120)}"))
+    expect problems(import_batch(gil, "B", "sample,{metals.join(",")} / A1{",1".repeat(120)}"))
       == ["2 too_many_metals Eo_ppm", "2 too_many_metals Ep_ppm"]
     expect batch_count() == 0 and values(1) == ("none", "\{}")
 
-    for _ in 0..3 { expect send(gil, "x".repeat(100), file).status() == 201 }
+    for _ in 0..3 {
+      expect import_batch(gil, "x".repeat(100), file).status() == 201
+    }
+
     next = gil.get("/batches?limit=2").text_at("next")
     rest = gil.get("/batches?after={next}")
     expect rest.int_at("items.size") == 1 and rest.int_at("items.0.id") == 3
@@ -258,8 +245,9 @@ test "results and withdrawals that were stored before there were batches follow 
   test_db.run(main.main, before_batches, inserts: [rows], () => {
     gil = add_account("gil", "geologist")
     expect values(1) == (`{"Au":2.4000}`, "\{}")
-    expect problems(send(gil, "B", "sample,Cu_pct / A1,0.03")) == ["2 result_withdrawn Cu_pct"]
-    expect counts(send(gil, "B", "sample,Zn_ppm,Cu_ppm,Au_ppm / A1,40,310,2.4"))
+    expect problems(import_batch(gil, "B", "sample,Cu_pct / A1,0.03"))
+      == ["2 result_withdrawn Cu_pct"]
+    expect counts(import_batch(gil, "B", "sample,Zn_ppm,Cu_ppm,Au_ppm / A1,40,310,2.4"))
       == "2 added, 1 unchanged, unknown [], over []"
     expect withdraw_batch(admin(), 1, "Standard failed").status() == 204
     expect values(1).0 == `{"Au":2.4000}`
@@ -274,7 +262,7 @@ test "of two batches that disagree and arrive at once, one is recorded whole" {
     (gil, _) = set_up()
     rows = ["DH-2,X,1 / DH-2,B1,1", "DH-2,B1,2 / DH-2,X,2"]
     statuses = simulate(only: [], () => tasks.map_index(2, i => {
-      send(gil, "NICKEL", "hole,sample,Ni_ppm / {rows[i]}").status()
+      import_batch(gil, "NICKEL", "hole,sample,Ni_ppm / {rows[i]}").status()
     }))
 
     expect statuses.sorted() == [201, 422] and batch_count() == 1
@@ -286,11 +274,11 @@ test "of two batches that disagree and arrive at once, one is recorded whole" {
 test "a geologist's batch that races a withdrawal doesn't undo it" {
   with_server(() => {
     (gil, sue) = set_up()
-    _ = send(gil, "GOLD", "sample,Au_ppm / A1,1 / A2,2")
+    _ = import_batch(gil, "GOLD", "sample,Au_ppm / A1,1 / A2,2")
     statuses = simulate(only: [], () => tasks.map_index(3, i => match i {
       0 => withdraw_batch(sue, 1, "Standard failed").status()
       1 => withdraw(admin(), 2, "Wrong bag").status()
-      else => send(gil, "AGAIN", "sample,Au_ppm,Cu_ppm / A1,1,3").status()
+      else => import_batch(gil, "AGAIN", "sample,Au_ppm,Cu_ppm / A1,1,3").status()
     }))
 
     expect statuses is [204, 204 | 409, 201 | 422]
@@ -305,7 +293,7 @@ test "a batch that races a deletion either keeps the sample or skips its row" {
     (gil, _) = set_up()
     replies = simulate(only: [], () => tasks.map_index(2, i => {
       if i == 0 {
-        send(gil, "GOLD", "sample,Au_ppm / A1,1 / A2,2")
+        import_batch(gil, "GOLD", "sample,Au_ppm / A1,1 / A2,2")
       } else {
         gil.delete("/samples/1")
       }
@@ -327,7 +315,7 @@ test "a batch is recorded and withdrawn whole, and once, whatever fails" {
     withdrawer = sue.with_header("idempotency-key", "k")
     file = "sample,Au_ppm / A1,1 / A2,1 / B1,1"
     simulate(() => {
-      if send(importer, "GOLD", file).end is :status(201) {
+      if import_batch(importer, "GOLD", file).end is :status(201) {
         _ = withdraw_batch(withdrawer, 1, "Standard failed")
       }
     })
@@ -339,7 +327,7 @@ test "a batch is recorded and withdrawn whole, and once, whatever fails" {
 
     expect batch_count() == withdrawn(1).size + Int(values(1).0 != "none")
 
-    retried = send(importer, "GOLD", file)
+    retried = import_batch(importer, "GOLD", file)
     expect counts(retried) == "3 added, 0 unchanged, unknown [], over []" and batch_count() == 1
     expect withdraw_batch(withdrawer, retried.int_at("id"), "Standard failed").status() == 204
     for id in [1, 2, 5] {

@@ -1,8 +1,8 @@
 // Two laboratory files that have been joined into one, so that a header stands among the rows.
 import keys
 import server/scenarios
-import ./importing { batch_count, counts, problems, send, values }
-import ./team { set_up_granite, with_server }
+import ./importing { batch_count, counts, problems, values }
+import ./team { import_batch, set_up_granite, with_server }
 
 with scenarios
 with keys.Keys, KeyChecks = team.fake_keys()
@@ -15,11 +15,12 @@ test "a second header refuses the file, unless it repeats the first" {
       "sample,Zn_ppm / K1,40 / Sample ID,Zn_pct / K2,0.004",
       "sample,Zn_ppm / K1,40 / Zn_ppm,sample / 60,K2",
     ] {
-      expect problems(send(sue, "BOTH", file)) == ["3 bad_header -"]
+      expect problems(import_batch(sue, "BOTH", file)) == ["3 bad_header -"]
     }
 
     expect batch_count() == 0 and [1, 2, 3].all(id => values(id).0 == "none")
-    expect counts(send(sue, "BOTH", "sample,Zn_ppm / K1,40 / sample,Zn_ppm / K2,60 / STD,NSS"))
-      == "2 added, 0 unchanged, unknown [3,5], over []"
+    expect counts(
+      import_batch(sue, "BOTH", "sample,Zn_ppm / K1,40 / sample,Zn_ppm / K2,60 / STD,NSS")
+    ) == "2 added, 0 unchanged, unknown [3,5], over []"
   })
 }

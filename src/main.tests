@@ -147,15 +147,15 @@ fn set_up_team(name: Str) -> Customer {
   _ = correct(senior, hole, span(5, 6), 7)
   _ = junior.call_with_bytes("POST", "{hole}/photos?top=0&bottom=1", team.jpeg)
   sample = team.add_sample(hole, span(0, 1)).int_at("id")
-  _ = junior.put("/samples/{sample}/result", `{"ppm":{"Au":1,"Cu":2}}`)
+  _ = team.record_result(junior, sample, `{"Au":1,"Cu":2}`)
   _ = team.add_sample(hole, span(1, 2))
-  mistyped = team.add_sample(hole, span(2, 3))
-  _ = team.record_result(mistyped, `{"Au":240}`)
-  _ = team.withdraw(senior, mistyped.int_at("id"), "Mistyped by {name}")
-  misplaced = team.add_sample(hole, span(3, 4))
-  _ = team.record_result(misplaced, `{"Au":3}`)
-  _ = team.withdraw(senior, misplaced.int_at("id"), "Misplaced")
-  _ = senior.delete("/samples/{misplaced.int_at("id")}")
+  mistyped = team.add_sample(hole, span(2, 3)).int_at("id")
+  _ = team.record_result(admin(), mistyped, `{"Au":240}`)
+  _ = team.withdraw(senior, mistyped, "Mistyped by {name}")
+  misplaced = team.add_sample(hole, span(3, 4)).int_at("id")
+  _ = team.record_result(admin(), misplaced, `{"Au":3}`)
+  _ = team.withdraw(senior, misplaced, "Misplaced")
+  _ = senior.delete("/samples/{misplaced}")
 
   // The search copies the first import that it sees, so that has to name a batch already.
   team.write_directly("""

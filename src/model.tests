@@ -8,7 +8,9 @@ import server/scenarios { Reply, TestClient }
 import ./assays { Ppm }
 import ./depths { Meters, Span }
 import ./drill_log { Description, Interval }
-import ./team { add_hole, add_photo, admin, approve, correct, describe, details, record_result }
+import ./team {
+  add_hole, add_numbered, add_photo, admin, approve, correct, describe, details, record_result,
+}
 
 with scenarios
 with keys.Keys, KeyChecks = team.fake_keys()
@@ -145,8 +147,7 @@ fn Model.act(edit self, action: Action) {
     }
     :sample(top, length, contents) => {
       number = @free_number()
-      body = json.object().put("number", "{number}").put("stretch", centimeters(top, length))
-      added = admin().post("{@hole}/samples", body.finish())
+      added = add_numbered(admin(), @hole, "{number}", centimeters(top, length))
       if @cells[top..top + length].any(cell => cell.sample is not none) {
         expect added.text_at("code") == "already_sampled"
         return
@@ -156,7 +157,7 @@ fn Model.act(edit self, action: Action) {
       @results[added.int_at("id")] = contents
       @numbers[added.int_at("id")] = number
       if not contents.is_empty() {
-        expect record_result(added, ppm_json(contents)).status() == 204
+        expect record_result(admin(), added.int_at("id"), ppm_json(contents)).status() == 204
       }
     }
     :photograph(top, length) => {
@@ -257,7 +258,7 @@ fn Model.refusal(
 }
 
 fn Model.record(edit self, caller: TestClient, is_senior: Bool, id: Int, contents: Contents) {
-  reply = caller.put("/samples/{id}/result", "\{\"ppm\":{ppm_json(contents)}}")
+  reply = record_result(caller, id, ppm_json(contents))
   refusals = contents.filter_map((metal, value) => @refusal(is_senior, id, metal, value))
   if refusals.is_empty() {
     expect reply.status() == 204

@@ -5,8 +5,8 @@ import tasks
 import server/scenarios
 import ./sketches { interval, span }
 import ./team {
-  accept, add_account, add_hole, add_sample, admin, approve, correct, describe, details, outline,
-  record_result, with_server, withdraw,
+  accept, add_account, add_assayed_sample, add_hole, add_sample, admin, approve, correct, describe,
+  details, outline, record_result, with_server, withdraw,
 }
 
 with scenarios
@@ -60,10 +60,10 @@ test "a sample that arrives during a correction is never torn" {
 
 test "a result that's accepted outlasts a deletion that was sent at the same time" {
   with_server(() => {
-    sample = add_sample(add_hole(admin(), "DH-1"), span(0, 2))
+    _ = add_sample(add_hole(admin(), "DH-1"), span(0, 2))
     statuses = simulate(only: [], () => tasks.map_index(2, i => {
       if i == 0 {
-        record_result(sample, `{"Au":1}`).status()
+        record_result(admin(), 1, `{"Au":1}`).status()
       } else {
         admin().delete("/samples/1").status()
       }
@@ -83,7 +83,7 @@ test "of two seniors who withdraw a result at once, one does, and it's kept once
     seniors = [add_account("sue", "senior"), add_account("sam", "senior")]
     hole = add_hole(admin(), "DH-1")
     accept(hole, [interval(0, 30, "granite")])
-    _ = record_result(add_sample(hole, span(0, 4)), `{"Au":5}`)
+    add_assayed_sample(hole, span(0, 4), `{"Au":5}`)
     replies = simulate(only: [], () => tasks.map_index(2, i => withdraw(seniors[i], 1, "Mistyped")))
 
     winner = if replies[0].status() == 204 { 0 } else { 1 }
@@ -100,10 +100,10 @@ test "of two seniors who withdraw a result at once, one does, and it's kept once
 test "neither an old file nor a deletion that races a withdrawal undoes it" {
   with_server(() => {
     gil = add_account("gil", "geologist")
-    _ = record_result(add_sample(add_hole(gil, "DH-1"), span(0, 2)), `{"Au":240}`)
+    add_assayed_sample(add_hole(gil, "DH-1"), span(0, 2), `{"Au":240}`)
     replies = simulate(only: [], () => tasks.map_index(3, i => match i {
       0 => withdraw(admin(), 1, "Mistyped")
-      1 => gil.put("/samples/1/result", `{"ppm":{"Au":240}}`)
+      1 => record_result(gil, 1, `{"Au":240}`)
       else => gil.delete("/samples/1")
     }))
 
@@ -118,7 +118,7 @@ test "neither an old file nor a deletion that races a withdrawal undoes it" {
 test "a sample whose result is withdrawn during a correction is moved, and has no result" {
   with_server(() => {
     hole = add_hole(admin(), "DH-1")
-    _ = record_result(add_sample(hole, span(1, 2)), `{"Au":1}`)
+    add_assayed_sample(hole, span(1, 2), `{"Au":1}`)
     change = correct(admin(), hole, span(0, 3), 5)
     statuses = simulate(only: [], () => tasks.map_index(2, i => {
       if i == 0 {
@@ -139,7 +139,7 @@ test "a report that's made during a correction still has each sample in its own 
   with_server(() => {
     hole = add_hole(admin(), "DH-1")
     accept(hole, [interval(1, 2, "quartz")])
-    _ = record_result(add_sample(hole, span(1, 2)), `{"Au":1}`)
+    add_assayed_sample(hole, span(1, 2), `{"Au":1}`)
     change = correct(admin(), hole, span(0, 3), 5)
     before = admin().get("/report").body
     simulate(only: [], () => {

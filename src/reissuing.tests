@@ -1,4 +1,3 @@
-import json
 import keys
 import sql
 import tasks
@@ -6,11 +5,12 @@ import server/db { Schema }
 import server/scenarios { Reply, TestClient }
 import server/test_db
 import ./database
-import ./importing { batch_count, conflict, grade, problems, put, send, values, withdrawn }
+import ./importing { batch_count, conflict, grade, problems, values, withdrawn }
 import ./main
 import ./sketches { interval, span }
 import ./team {
-  accept, add_account, add_hole, admin, all_rows, with_server, withdraw_batch, withdraw_metals,
+  accept, add_account, add_hole, add_numbered, admin, all_rows, import_batch, record_result,
+  with_server, withdraw_batch, withdraw_metals,
 }
 
 with scenarios
@@ -23,12 +23,11 @@ fn set_up() -> TestClient {
   sue = add_account("sue", "senior")
   accept(add_hole(sue, "DH-1"), [interval(0, 30, "granite")])
   for (number, stretch) in [("A1", span(0, 1)), ("A2", span(1, 4)), ("A3", span(4, 6))] {
-    body = json.object().text("number", number).put("stretch", stretch).finish()
-    expect sue.post("/holes/1/samples", body).status() == 201
+    expect add_numbered(sue, "/holes/1", number, stretch).status() == 201
   }
 
-  first = send(sue, "GOLD", "sample,Au_ppm,Cu_ppm / A1,24,300 / A2,<0.005,100 / A3,1,")
-  expect first.int_at("id") == gold and put(sue, 3, `{"Cu":50}`).status() == 204
+  first = import_batch(sue, "GOLD", "sample,Au_ppm,Cu_ppm / A1,24,300 / A2,<0.005,100 / A3,1,")
+  expect first.int_at("id") == gold and record_result(sue, 3, `{"Cu":50}`).status() == 204
   sue
 }
 
@@ -48,9 +47,9 @@ fn withdrawal(sample_id: Int, at: Int) -> (Int, Text) {
 const rev1_file: Str = "sample,Au_ppm,Cu_ppm / A1,2.4,300 / A2,0.02,100 / A3,1,50"
 
 fn correct_two_values(sue: TestClient) -> Int {
-  expect problems(send(sue, "REV1", rev1_file))
+  expect problems(import_batch(sue, "REV1", rev1_file))
     == ["2 result_is_final Au_ppm", "3 result_is_final Au_ppm"]
-  rev1 = send(sue, "REV1", rev1_file, [gold])
+  rev1 = import_batch(sue, "REV1", rev1_file, [gold])
   expect counts(rev1) == (0, 2, 4) and grade(1, "Au") == "0.7433 over 6.00"
   expect values(1) == (`{"Au":2.4000,"Cu":300.0000}`, `{"Au":2,"Cu":1}`)
   expect withdrawn(1) == [`{"Au":24.0000}`] and withdrawal(1, 0) == (2, "Replaced by REV1")
@@ -59,19 +58,20 @@ fn correct_two_values(sue: TestClient) -> Int {
 }
 
 fn send_it_again(sue: TestClient) {
-  expect counts(send(sue, "AGAIN", rev1_file, [gold])) == (0, 0, 6) and withdrawn(1).size == 1
+  expect counts(import_batch(sue, "AGAIN", rev1_file, [gold])) == (0, 0, 6)
+    and withdrawn(1).size == 1
 }
 
 fn reach_past_the_named_batch(sue: TestClient) {
   before = all_rows()
-  expect problems(send(sue, "BAD", "sample,Au_ppm,Cu_ppm / A3,1.5,60 / A1,2.5,", [gold]))
+  expect problems(import_batch(sue, "BAD", "sample,Au_ppm,Cu_ppm / A3,1.5,60 / A1,2.5,", [gold]))
     == ["2 result_is_final Cu_ppm", "3 result_is_final Au_ppm"]
   expect values(3).0 == `{"Au":1.0000,"Cu":50.0000}` and withdrawn(3) == [] and all_rows() == before
 }
 
 fn reissue_a_second_time(sue: TestClient, rev1: Int) -> Int {
   file = "sample,Au_ppb,Cu_pct,Ag_ppm / A1,2500,0.031,< 0.5 / A2,> 10000,,"
-  rev2 = send(sue, "REV2", file, [gold, rev1])
+  rev2 = import_batch(sue, "REV2", file, [gold, rev1])
   expect counts(rev2) == (1, 2, 0) and rev2.json_at("over_range_lines") == "[3]"
   expect values(1) == (`{"Ag":"<0.5000","Au":2.5000,"Cu":310.0000}`, `{"Ag":4,"Au":4,"Cu":4}`)
   expect withdrawn(1) == [`{"Au":24.0000}`, `{"Au":2.4000,"Cu":300.0000}`]
@@ -89,7 +89,7 @@ fn withdraw_last_and_first(sue: TestClient, rev2: Int) {
 }
 
 fn name_no_batch(sue: TestClient) {
-  expect send(sue, "ZINC", "sample,Zn_ppm / A1,40", [999]).status() == 404
+  expect import_batch(sue, "ZINC", "sample,Zn_ppm / A1,40", [999]).status() == 404
   expect sue.post("/batches?name=ZINC&replaces=x", "sample,Zn_ppm\nA1,40", :text).status() == 400
   expect values(1).0 == "none" and batch_count() == 4
   listed = sue.get("/batches")
@@ -114,16 +114,16 @@ test "a geologist's reissue is recorded only if it replaces nothing" {
     sue = set_up()
     gil = add_account("gil", "geologist")
     before = all_rows()
-    refused = send(gil, "REV1", "sample,Au_ppm,Zn_ppm / A1,24,40 / A2,0.02,", [gold])
+    refused = import_batch(gil, "REV1", "sample,Au_ppm,Zn_ppm / A1,24,40 / A2,0.02,", [gold])
     expect refused.status() == 403 and refused.text_at("code") == "needs_senior"
-    expect problems(send(gil, "REV1", "sample,Au_ppm,Cu_ppm / A3,2,60", [gold]))
+    expect problems(import_batch(gil, "REV1", "sample,Au_ppm,Cu_ppm / A3,2,60", [gold]))
       == ["2 result_is_final Cu_ppm"]
     expect all_rows() == before
 
-    expect counts(send(gil, "ZINC", "sample,Au_ppm,Zn_ppm / A1,24,40", [gold])) == (1, 0, 1)
-    expect counts(send(admin(), "REV1", "sample,Zn_ppm / A1,41", [2])) == (0, 1, 0)
+    expect counts(import_batch(gil, "ZINC", "sample,Au_ppm,Zn_ppm / A1,24,40", [gold])) == (1, 0, 1)
+    expect counts(import_batch(admin(), "REV1", "sample,Zn_ppm / A1,41", [2])) == (0, 1, 0)
     expect withdrawal(1, 0) == (1, "Replaced by REV1")
-    expect counts(send(sue, "REV2", "sample,Zn_ppm / A1,42", [3])) == (0, 1, 0)
+    expect counts(import_batch(sue, "REV2", "sample,Zn_ppm / A1,42", [3])) == (0, 1, 0)
   })
 }
 
@@ -132,14 +132,14 @@ test "only a senior geologist can bring back a value that was replaced" {
     sue = set_up()
     gil = add_account("gil", "geologist")
     old_file = "sample,Au_ppm / A1,24"
-    _ = send(sue, "REV1", rev1_file, [gold])
-    expect problems(send(gil, "OLD", old_file, [2])) == ["2 result_withdrawn Au_ppm"]
-    expect counts(send(sue, "OLD", old_file, [2], restore: "true")) == (0, 1, 0)
+    _ = import_batch(sue, "REV1", rev1_file, [gold])
+    expect problems(import_batch(gil, "OLD", old_file, [2])) == ["2 result_withdrawn Au_ppm"]
+    expect counts(import_batch(sue, "OLD", old_file, [2], restore: "true")) == (0, 1, 0)
 
     // This batch only replaced a value, and takes it when it goes.
     expect withdraw_batch(sue, 3, "Standard failed").status() == 204
     expect values(1) == (`{"Cu":300.0000}`, `{"Cu":1}`)
-    expect conflict(put(gil, 1, `{"Au":2.4}`)) == "result_withdrawn"
+    expect conflict(record_result(gil, 1, `{"Au":2.4}`)) == "result_withdrawn"
     expect withdrawn(1) == [`{"Au":24.0000}`, `{"Au":2.4000}`, `{"Au":24.0000}`]
   })
 }
@@ -163,8 +163,8 @@ test "each id has to be a batch's, though one may be named twice" {
       expect (ids, reply.status()) == (ids, status)
     }
 
-    expect send(sue, "B", "no header", [999]).status() == 404 and all_rows() == before
-    expect counts(send(sue, "REV1", rev1_file, [gold, gold])) == (0, 2, 4)
+    expect import_batch(sue, "B", "no header", [999]).status() == 404 and all_rows() == before
+    expect counts(import_batch(sue, "REV1", rev1_file, [gold, gold])) == (0, 2, 4)
   })
 }
 
@@ -172,9 +172,9 @@ test "a value that was withdrawn, or recorded again, is no longer its first batc
   with_server(() => {
     sue = set_up()
     for id in [1, 2] { expect withdraw_metals(sue, id, ["Au"]).status() == 204 }
-    expect put(sue, 1, `{"Au":24}`).status() == 204
-    expect problems(send(sue, "REV1", rev1_file, [gold])) == ["2 result_is_final Au_ppm"]
-    expect counts(send(sue, "REV1", "sample,Au_ppm / A2,0.02", [gold])) == (1, 0, 0)
+    expect record_result(sue, 1, `{"Au":24}`).status() == 204
+    expect problems(import_batch(sue, "REV1", rev1_file, [gold])) == ["2 result_is_final Au_ppm"]
+    expect counts(import_batch(sue, "REV1", "sample,Au_ppm / A2,0.02", [gold])) == (1, 0, 0)
     expect withdrawn(2).size == 1
   })
 }
@@ -183,13 +183,13 @@ test "a result that has 118 metals can have them replaced, and still takes no mo
   with_server(() => {
     sue = set_up()
     header = "sample,{List.filled_by(116, i => "{team.symbol(i + 26 * 5)}_ppm").join(",")},Au_ppm"
-    expect counts(send(sue, "FULL", "{header} / A1{",1".repeat(116)},24")) == (116, 0, 1)
-    expect problems(send(sue, "REV1", "{header},U_ppm / A1{",2".repeat(118)}", [gold, 2]))
+    expect counts(import_batch(sue, "FULL", "{header} / A1{",1".repeat(116)},24")) == (116, 0, 1)
+    expect problems(import_batch(sue, "REV1", "{header},U_ppm / A1{",2".repeat(118)}", [gold, 2]))
       == ["2 too_many_metals U_ppm"]
 
     longest_name = "𝔸".repeat(100)
     file = "{header} / A1{",2".repeat(117)}"
-    expect counts(send(sue, longest_name.percent_encode(), file, [gold, 2])) == (0, 117, 0)
+    expect counts(import_batch(sue, longest_name.percent_encode(), file, [gold, 2])) == (0, 117, 0)
     expect withdrawn(1).size == 1 and withdrawal(1, 0) == (2, "Replaced by {longest_name}")
   })
 }
@@ -205,7 +205,7 @@ test "a batch that was stored before there were reissues has replaced nothing, a
   before_reissues = database.Migrations.steps[..39]
   test_db.run(main.main, before_reissues, inserts: [rows], () => {
     expect admin().get("/batches").int_at("items.0.replaced") == 0
-    expect counts(send(admin(), "REV1", "sample,Au_ppm / A1,2.4", [gold])) == (0, 1, 0)
+    expect counts(import_batch(admin(), "REV1", "sample,Au_ppm / A1,2.4", [gold])) == (0, 1, 0)
     expect values(1) == (`{"Au":2.4000}`, `{"Au":2}`) and withdrawn(1) == [`{"Au":24.0000}`]
   })
 }
@@ -217,7 +217,7 @@ test "of two reissues that disagree and arrive at once, one is recorded whole" {
     sue = set_up()
     rows = ["A1,5 / A3,5", "A3,6 / A1,6"]
     replies = simulate(only: [], () => tasks.map_index(2, i => {
-      send(sue, "REV{i}", "sample,Au_ppm / {rows[i]}", [gold])
+      import_batch(sue, "REV{i}", "sample,Au_ppm / {rows[i]}", [gold])
     }))
 
     winner = if replies[0].status() == 201 { 0 } else { 1 }
@@ -239,8 +239,8 @@ test "a reissue that races its batch's withdrawal and a PUT never takes the PUT'
       scenarios.wait(lag * i)
       match i {
         0 => withdraw_batch(admin(), gold, "Standard failed")
-        1 => put(admin(), 3, `{"Au":7}`)
-        else => send(sue, "REV1", "sample,Au_ppm / A3,1.5", [gold])
+        1 => record_result(admin(), 3, `{"Au":7}`)
+        else => import_batch(sue, "REV1", "sample,Au_ppm / A3,1.5", [gold])
       }
     }))
 
@@ -262,11 +262,11 @@ test "a reissue is recorded whole, and once, whatever fails" {
   with_server(() => {
     sue = set_up().with_header("idempotency-key", "k")
     before = all_rows()
-    _ = simulate(() => send(sue, "REV1", rev1_file, [gold]))
+    _ = simulate(() => import_batch(sue, "REV1", rev1_file, [gold]))
     scenarios.start([])
     after_faults = all_rows()
 
-    expect counts(send(sue, "REV1", rev1_file, [gold])) == (0, 2, 4) and batch_count() == 2
+    expect counts(import_batch(sue, "REV1", rev1_file, [gold])) == (0, 2, 4) and batch_count() == 2
     expect after_faults == before or after_faults == all_rows()
     expect grade(1, "Au") == "0.7433 over 6.00"
     expect withdrawn(1) == [`{"Au":24.0000}`] and withdrawn(2) == [`{"Au":"<0.0050"}`]

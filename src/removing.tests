@@ -7,12 +7,12 @@ import server/db { Schema }
 import server/scenarios { TestClient }
 import server/test_db
 import ./database
-import ./importing { conflict, counts, grade, put, send, values, withdrawn }
+import ./importing { conflict, counts, grade, values, withdrawn }
 import ./main
 import ./sketches { interval, span }
 import ./team {
-  accept, add_account, add_numbered, admin, all_rows, approve, correct, details, set_up_granite,
-  with_server, withdraw,
+  accept, add_account, add_hole, add_numbered, admin, all_rows, approve, correct, details,
+  import_batch, record_result, set_up_granite, with_server, withdraw,
 }
 
 with scenarios
@@ -21,7 +21,7 @@ with keys.Keys, KeyChecks = team.fake_keys()
 // ## One story, whose parts run in order
 
 fn remove_mistyped(sue: TestClient, gil: TestClient) {
-  expect put(sue, 3, `{"Au":5}`).status() == 204
+  expect record_result(sue, 3, `{"Au":5}`).status() == 204
   for caller in [sue, gil] {
     expect conflict(caller.delete("/samples/3")) == "result_is_final"
   }
@@ -48,20 +48,20 @@ fn check_record_is_kept(gil: TestClient) {
 
 fn write_to_removed(sue: TestClient, gil: TestClient) {
   for caller in [sue, gil] {
-    expect put(caller, 3, `{"Au":6}`).status() == 404
+    expect record_result(caller, 3, `{"Au":6}`).status() == 404
     expect caller.delete("/samples/3").status() == 404
   }
 
   expect withdraw(sue, 3, "Again").status() == 404
   for file in ["sample,Au_ppm / K3,5", "hole,sample,Au_ppm / DH-1,K3,5"] {
-    expect counts(send(sue, "LAB", file)) == "0 added, 0 unchanged, unknown [2], over []"
+    expect counts(import_batch(sue, "LAB", file)) == "0 added, 0 unchanged, unknown [2], over []"
   }
 }
 
 fn enter_it_again(sue: TestClient, gil: TestClient) {
-  id = add_numbered(gil, "K3", span(10, 13)).int_at("id")
+  id = add_numbered(gil, "/holes/1", "K3", span(10, 13)).int_at("id")
   expect id == 4 and withdrawn(id) == [] and not gil.get("/samples/4").contains("removed")
-  expect counts(send(gil, "LAB", "sample,Au_ppm / K3,5"))
+  expect counts(import_batch(gil, "LAB", "sample,Au_ppm / K3,5"))
     == "1 added, 0 unchanged, unknown [], over []"
   expect grade(1, "Au") == "183.2000 over 5.00"
 
@@ -74,7 +74,7 @@ fn enter_it_again(sue: TestClient, gil: TestClient) {
 test "a sample with mistyped depths is removed, and entered again" {
   with_server(() => {
     (sue, gil) = (set_up_granite(), add_account("gil", "geologist"))
-    _ = send(sue, "LAB", "sample,Au_ppm / K1,900 / K2,1")
+    _ = import_batch(sue, "LAB", "sample,Au_ppm / K1,900 / K2,1")
     remove_mistyped(sue, gil)
     check_record_is_kept(gil)
     write_to_removed(sue, gil)
@@ -88,7 +88,7 @@ test "a sample with mistyped depths is removed, and entered again" {
 // Returns the senior. Sample 3's one value has been withdrawn.
 fn set_up() -> TestClient {
   sue = set_up_granite()
-  _ = send(sue, "LAB", "sample,Au_ppm / K1,900 / K3,5")
+  _ = import_batch(sue, "LAB", "sample,Au_ppm / K1,900 / K3,5")
   expect withdraw(sue, 3, "Wrong depths").status() == 204
   sue
 }
@@ -96,7 +96,7 @@ fn set_up() -> TestClient {
 test "a removal changes one row, and a refused one changes none" {
   with_server(() => {
     (sue, gil) = (set_up(), add_account("gil", "geologist"))
-    expect put(sue, 2, `{"Au":1,"Cu":2}`).status() == 204
+    expect record_result(sue, 2, `{"Au":1,"Cu":2}`).status() == 204
     expect team.withdraw_metals(sue, 2, ["Au"]).status() == 204
     before = all_rows()
     expect conflict(sue.delete("/samples/2")) == "result_is_final"
@@ -130,11 +130,10 @@ test "a removed sample isn't flagged, relinked, moved or in the way, even for an
 test "a removed sample's number no longer makes another hole's ambiguous" {
   with_server(() => {
     sue = set_up()
-    body = json.object().text("number", "K3").put("stretch", span(0, 1)).finish()
-    expect sue.post("{team.add_hole(sue, "DH-2")}/samples", body).int_at("id") == 4
-    expect send(sue, "LAB", "sample,Au_ppm / K3,5").status() == 422
+    expect add_numbered(sue, add_hole(sue, "DH-2"), "K3", span(0, 1)).int_at("id") == 4
+    expect import_batch(sue, "LAB", "sample,Au_ppm / K3,5").status() == 422
     expect sue.delete("/samples/3").status() == 204
-    expect send(sue, "LAB", "sample,Au_ppm / K3,5").int_at("added") == 1
+    expect import_batch(sue, "LAB", "sample,Au_ppm / K3,5").int_at("added") == 1
     expect values(4).0 == `{"Au":5.0000}`
 
     // The batch that once added to the removed sample can still be withdrawn.
@@ -153,9 +152,9 @@ test "a sample whose result was withdrawn before there were removals can be remo
   before_removals = database.Migrations.steps[..40]
   test_db.run(main.main, before_removals, inserts: [rows], () => {
     expect test_db.rows("select null_frac from pg_stats where attname = 'removed_at'") == [["1"]]
-    expect conflict(add_numbered(admin(), "K3", span(0, 1))) == "number_taken"
+    expect conflict(add_numbered(admin(), "/holes/1", "K3", span(0, 1))) == "number_taken"
     expect admin().delete("/samples/1").status() == 204 and withdrawn(1) == [`{"Au":5.0000}`]
-    expect add_numbered(admin(), "K3", span(10, 13)).int_at("id") == 2
+    expect add_numbered(admin(), "/holes/1", "K3", span(10, 13)).int_at("id") == 2
   })
 }
 
@@ -166,8 +165,8 @@ test "a value that races a removal is either kept with its sample or not recorde
     sue = set_up()
     replies = simulate(only: [], () => tasks.map_index(3, i => match i {
       0 => sue.delete("/samples/3")
-      1 => put(admin(), 3, `{"Cu":7}`)
-      else => send(admin(), "ZINC", "sample,Zn_ppm / K3,40")
+      1 => record_result(admin(), 3, `{"Cu":7}`)
+      else => import_batch(admin(), "ZINC", "sample,Zn_ppm / K3,40")
     }))
 
     if replies[0].status() == 204 {

@@ -2,7 +2,9 @@ import keys
 import server/scenarios
 import ./depths { Meters }
 import ./sketches { interval, span }
-import ./team { accept, add_hole, add_sample, admin, approve, describe, record_result, with_server }
+import ./team {
+  accept, add_assayed_sample, add_hole, add_sample, admin, approve, describe, with_server,
+}
 
 with scenarios
 with keys.Keys, KeyChecks = team.fake_keys()
@@ -12,8 +14,8 @@ test "the report adds up holes, and follows approved changes alone" {
     expect admin().get("/report").body == `{"sampled_length":0.00,"rock_types":[]}`
     (first, second) = (add_hole(admin(), "DH-1"), add_hole(admin(), "DH-2"))
     for hole in [first, second] { accept(hole, [interval(0, 10, "granite")]) }
-    _ = record_result(add_sample(first, span(0, 2)), `{"Cu":500,"Au":4}`)
-    _ = record_result(add_sample(second, span(0, 1)), `{"Au":1}`)
+    add_assayed_sample(first, span(0, 2), `{"Cu":500,"Au":4}`)
+    add_assayed_sample(second, span(0, 1), `{"Au":1}`)
     _ = add_sample(second, span(11, 12))
 
     change = describe(admin(), first, span(1.5, 3), [interval(1.5, 3, "basalt")])

@@ -2,9 +2,11 @@
 import keys
 import tasks
 import server/scenarios { TestClient }
-import ./importing { grade, problems, send, values }
+import ./importing { grade, problems, values }
 import ./reissuing { counts }
-import ./team { add_account, admin, all_rows, set_up_granite, with_server, withdraw_metals }
+import ./team {
+  add_account, admin, all_rows, import_batch, set_up_granite, with_server, withdraw_metals,
+}
 
 with scenarios
 with keys.Keys, KeyChecks = team.fake_keys()
@@ -14,35 +16,36 @@ const is_withdrawn: List<Text> = ["2 result_withdrawn Au_ppm"]
 
 // Returns the id of the batch whose gold has been withdrawn from sample 1.
 fn import_and_withdraw(sue: TestClient) -> Int {
-  lab = send(sue, "LAB", "{old_file} / K2,1").int_at("id")
+  lab = import_batch(sue, "LAB", "{old_file} / K2,1").int_at("id")
   expect withdraw_metals(sue, 1, ["Au"]).status() == 204
   lab
 }
 
 fn reissue_for_another_sample(sue: TestClient, lab: Int) -> Int {
-  expect problems(send(sue, "REV", "{old_file} / K2,2", [lab])) == is_withdrawn
+  expect problems(import_batch(sue, "REV", "{old_file} / K2,2", [lab])) == is_withdrawn
   expect values(2).0 == `{"Au":1.0000}`
-  rev = send(sue, "REV", "sample,Au_ppm / K1, / K2,2", [lab])
+  rev = import_batch(sue, "REV", "sample,Au_ppm / K1, / K2,2", [lab])
   expect counts(rev) == (0, 1, 0) and grade(1, "Au") == "2.0000 over 1.00"
   rev.int_at("id")
 }
 
 fn restore_withdrawn_value(sue: TestClient) {
   for caller in [sue, admin()] {
-    expect problems(send(caller, "OLD", old_file)) == is_withdrawn
+    expect problems(import_batch(caller, "OLD", old_file)) == is_withdrawn
   }
 
-  expect send(sue, "OLD", old_file, restore: "maybe").status() == 400
-  expect send(add_account("gil", "geologist"), "OLD", old_file, restore: "true").status() == 403
-  expect counts(send(sue, "OLD", old_file, restore: "true")) == (1, 0, 0)
+  expect import_batch(sue, "OLD", old_file, restore: "maybe").status() == 400
+  expect import_batch(add_account("gil", "geologist"), "OLD", old_file, restore: "true").status()
+    == 403
+  expect counts(import_batch(sue, "OLD", old_file, restore: "true")) == (1, 0, 0)
   expect grade(1, "Au") == "451.0000 over 2.00"
-  expect counts(send(sue, "OLD", old_file)) == (0, 0, 1)
+  expect counts(import_batch(sue, "OLD", old_file)) == (0, 0, 1)
 }
 
 fn restore_replaced_value(sue: TestClient, rev: Int) {
   file = "sample,Au_ppm / K2,1"
-  expect problems(send(sue, "UNDO", file, [rev])) == is_withdrawn
-  expect counts(send(sue, "UNDO", file, [rev], restore: "true")) == (0, 1, 0)
+  expect problems(import_batch(sue, "UNDO", file, [rev])) == is_withdrawn
+  expect counts(import_batch(sue, "UNDO", file, [rev], restore: "true")) == (0, 1, 0)
 }
 
 test "a senior's file brings back a withdrawn value only if it asks to" {
@@ -62,35 +65,36 @@ test "restore is true or false, and a geologist can't ask for it whatever the fi
     for value in [
       "", "1", "0", "on", "off", "yes", "TRUE", "True", "true%20", "true&restore=false",
     ] {
-      expect (value, send(sue, "OLD", old_file, restore: value).status()) == (value, 400)
+      expect (value, import_batch(sue, "OLD", old_file, restore: value).status()) == (value, 400)
     }
 
     expect sue.post("/batches?name=OLD&restore", "sample,Au_ppm", :text).status() == 400
     for caller in [sue, gil] {
-      expect problems(send(caller, "OLD", old_file, restore: "false")) == is_withdrawn
+      expect problems(import_batch(caller, "OLD", old_file, restore: "false")) == is_withdrawn
     }
 
     too_long = old_file + " / BLANK,1".repeat(2_000)
     for file in [old_file, "sample,Cu_ppm / K3,1", "sample,Cu_ppm", "", "\"", too_long] {
-      refused = send(gil, "OLD", file, restore: "true")
+      refused = import_batch(gil, "OLD", file, restore: "true")
       expect refused.status() == 403 and refused.text_at("code") == "needs_senior"
     }
 
     // It allows nothing else.
-    expect problems(send(sue, "OLD", "{old_file} / K2,2", restore: "true"))
+    expect problems(import_batch(sue, "OLD", "{old_file} / K2,2", restore: "true"))
       == ["3 result_is_final Au_ppm"]
     expect all_rows() == before
-    expect counts(send(admin(), "OLD", "{old_file} / K2,2", [lab], restore: "true")) == (1, 1, 0)
+    expect counts(import_batch(admin(), "OLD", "{old_file} / K2,2", [lab], restore: "true"))
+      == (1, 1, 0)
   })
 }
 
 test "a senior's reissue that races a withdrawal doesn't undo it" {
   with_server(() => {
     sue = set_up_granite()
-    lab = send(sue, "LAB", "{old_file} / K2,1").int_at("id")
+    lab = import_batch(sue, "LAB", "{old_file} / K2,1").int_at("id")
     statuses = simulate(only: [], () => tasks.map_index(2, i => match i {
       0 => withdraw_metals(admin(), 1, ["Au"]).status()
-      else => send(sue, "REV", "{old_file} / K2,2", [lab]).status()
+      else => import_batch(sue, "REV", "{old_file} / K2,2", [lab]).status()
     }))
 
     expect statuses is [204, 201 | 422] and values(1).0 == "none"

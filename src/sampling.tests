@@ -62,12 +62,12 @@ test "of two overlapping samples that arrive at once, one is kept" {
 test "a result is recorded once, and outlasts a new description" {
   with_server(() => {
     hole = add_hole(admin(), "DH-1")
-    sample = add_sample(hole, span(0, 2))
-    expect record_result(sample, `{"Au":0.0125,"Cu":3400}`).status() == 204
-    expect record_result(sample, `{"Cu":3400.0,"Au":0.0125}`).status() == 204
-    expect record_result(sample, `{"Au":0.0125}`).status() == 204
+    _ = add_sample(hole, span(0, 2))
+    expect record_result(admin(), 1, `{"Au":0.0125,"Cu":3400}`).status() == 204
+    expect record_result(admin(), 1, `{"Cu":3400.0,"Au":0.0125}`).status() == 204
+    expect record_result(admin(), 1, `{"Au":0.0125}`).status() == 204
     for other in [`{"Au":0.0126,"Cu":3400}`, `{"Au":0.0126}`, `{"Zn":1,"Cu":0}`] {
-      expect record_result(sample, other).text_at("code") == "result_is_final"
+      expect record_result(admin(), 1, other).text_at("code") == "result_is_final"
     }
 
     expect admin().delete("/samples/1").text_at("code") == "result_is_final"
@@ -78,19 +78,19 @@ test "a result is recorded once, and outlasts a new description" {
 
 test "a result grows metal by metal, up to 118 of them" {
   with_server(() => {
-    sample = add_sample(add_hole(admin(), "DH-1"), span(0, 2))
+    _ = add_sample(add_hole(admin(), "DH-1"), span(0, 2))
     ppm = List.filled_by(119, i => "\"{team.symbol(i)}\":{i}")
-    expect record_result(sample, "\{{ppm.join(",")}}").text_at("code") == "too_many_metals"
-    expect record_result(sample, "\{{ppm[..117].join(",")}}").status() == 204
-    refused = record_result(sample, "\{{ppm[117..].join(",")}}")
+    expect record_result(admin(), 1, "\{{ppm.join(",")}}").text_at("code") == "too_many_metals"
+    expect record_result(admin(), 1, "\{{ppm[..117].join(",")}}").status() == 204
+    refused = record_result(admin(), 1, "\{{ppm[117..].join(",")}}")
     expect refused.status() == 409 and refused.text_at("code") == "too_many_metals"
-    expect record_result(sample, `{"X":1,"Y":1,"Aa":1}`).text_at("code") == "result_is_final"
+    expect record_result(admin(), 1, `{"X":1,"Y":1,"Aa":1}`).text_at("code") == "result_is_final"
 
     for _ in 0..2 {
-      expect record_result(sample, "\{{ppm[118]}}").status() == 204
+      expect record_result(admin(), 1, "\{{ppm[118]}}").status() == 204
     }
 
-    expect record_result(sample, "\{{ppm[117]}}").text_at("code") == "too_many_metals"
+    expect record_result(admin(), 1, "\{{ppm[117]}}").text_at("code") == "too_many_metals"
     expect admin().get("/samples/1").json_at("result.ppm")
       == "\{{(ppm[..117] + ppm[118..]).join(".0000,")}.0000}"
   })
@@ -98,11 +98,11 @@ test "a result grows metal by metal, up to 118 of them" {
 
 test "a value below detection is shown as text, and equals only the same limit" {
   with_server(() => {
-    sample = add_sample(add_hole(admin(), "DH-1"), span(0, 2))
-    expect record_result(sample, `{"Au":"<0.005","Cu":"2.4"}`).status() == 204
-    expect record_result(sample, `{"Au":"<0.00500","Cu":2.4}`).status() == 204
+    _ = add_sample(add_hole(admin(), "DH-1"), span(0, 2))
+    expect record_result(admin(), 1, `{"Au":"<0.005","Cu":"2.4"}`).status() == 204
+    expect record_result(admin(), 1, `{"Au":"<0.00500","Cu":2.4}`).status() == 204
     for other in [`"<0.01"`, "0.005", "0.0025", "0"] {
-      expect record_result(sample, "\{\"Au\":{other},\"Cu\":2.4}").text_at("code")
+      expect record_result(admin(), 1, "\{\"Au\":{other},\"Cu\":2.4}").text_at("code")
         == "result_is_final"
     }
 
@@ -112,7 +112,7 @@ test "a value below detection is shown as text, and equals only the same limit" 
 
 test "a result that can't be kept exactly is refused" {
   with_server(() => {
-    sample = add_sample(add_hole(admin(), "DH-1"), span(0, 2))
+    _ = add_sample(add_hole(admin(), "DH-1"), span(0, 2))
     for bad in [
       `{}`,
       `{"Au":-0.005}`,
@@ -132,17 +132,19 @@ test "a result that can't be kept exactly is refused" {
       `{"Au":">10"}`,
       `{"Au":"-1"}`,
     ] {
-      expect record_result(sample, bad).status() == 400
+      expect record_result(admin(), 1, bad).status() == 400
     }
   })
 }
 
 test "of two results that arrive at once, the one that was accepted is kept" {
   with_server(() => {
-    sample = add_sample(add_hole(admin(), "DH-1"), span(0, 2))
+    _ = add_sample(add_hole(admin(), "DH-1"), span(0, 2))
     results = [`{"Au":1.0000}`, `{"Au":2.0000}`]
-    statuses =
-      simulate(only: [], () => tasks.map_index(2, i => record_result(sample, results[i]).status()))
+    statuses = simulate(
+      only: [],
+      () => tasks.map_index(2, i => record_result(admin(), 1, results[i]).status()),
+    )
     expect statuses.sorted() == [204, 409]
     expect admin().get("/samples/1").json_at("result.ppm")
       == results[if statuses[0] == 204 { 0 } else { 1 }]
@@ -151,10 +153,10 @@ test "of two results that arrive at once, the one that was accepted is kept" {
 
 test "two metals that arrive at once are both kept" {
   with_server(() => {
-    sample = add_sample(add_hole(admin(), "DH-1"), span(0, 2))
+    _ = add_sample(add_hole(admin(), "DH-1"), span(0, 2))
     sent = [`{"Au":1}`, `{"Cu":2}`]
     statuses =
-      simulate(only: [], () => tasks.map_index(2, i => record_result(sample, sent[i]).status()))
+      simulate(only: [], () => tasks.map_index(2, i => record_result(admin(), 1, sent[i]).status()))
     expect statuses == [204, 204]
     expect admin().get("/samples/1").json_at("result.ppm") == `{"Au":1.0000,"Cu":2.0000}`
   })

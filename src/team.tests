@@ -66,15 +66,18 @@ pub fn outline(hole: Str) -> List<Text> {
   intervals_of(hole).map(each => "{each.top}-{each.bottom} {each.description.rock_type}")
 }
 
-// The sample is numbered after the depth that it starts at.
-pub fn add_sample(hole: Str, stretch: Span) -> Reply {
-  body = json.object().text("number", "S-{stretch.top}").put("stretch", stretch).finish()
-  admin().post("{hole}/samples", body)
+pub fn add_numbered(client: TestClient, hole: Str, number: Str, stretch: Span) -> Reply {
+  body = json.object().text("number", number).put("stretch", stretch).finish()
+  client.post("{hole}/samples", body)
 }
 
-pub fn add_numbered(client: TestClient, number: Str, stretch: Span) -> Reply {
-  body = json.object().text("number", number).put("stretch", stretch).finish()
-  client.post("/holes/1/samples", body)
+// The sample is numbered after the depth that it starts at.
+pub fn add_sample(hole: Str, stretch: Span) -> Reply {
+  add_numbered(admin(), hole, "S-{stretch.top}", stretch)
+}
+
+pub fn add_assayed_sample(hole: Str, stretch: Span, ppm: Str) {
+  expect record_result(admin(), add_sample(hole, stretch).int_at("id"), ppm).status() == 204
 }
 
 // Returns account 2, a senior, who has logged hole 1 as granite, and cut samples K1 to K3 from it.
@@ -82,14 +85,14 @@ pub fn set_up_granite() -> TestClient {
   sue = add_account("sue", "senior")
   accept(add_hole(sue, "DH-1"), [interval(0, 200, "granite")])
   for (number, stretch) in [("K1", span(0, 1)), ("K2", span(1, 2)), ("K3", span(10, 130))] {
-    expect add_numbered(sue, number, stretch).status() == 201
+    expect add_numbered(sue, "/holes/1", number, stretch).status() == 201
   }
 
   sue
 }
 
-pub fn record_result(sample: Reply, ppm: Str) -> Reply {
-  admin().put("/samples/{sample.int_at("id")}/result", "\{\"ppm\":{ppm}}")
+pub fn record_result(client: TestClient, sample_id: Int, ppm: Str) -> Reply {
+  client.put("/samples/{sample_id}/result", "\{\"ppm\":{ppm}}")
 }
 
 // Returns Aa, Ab and so on, for a test that needs many metals.
@@ -104,6 +107,7 @@ pub fn withdraw_metals(client: TestClient, sample_id: Int, metals: [Text]) -> Re
   client.post("/samples/{sample_id}/withdraw-result", body)
 }
 
+// In `file`, " / " stands for a line break.
 pub fn import_batch(
   client: TestClient,
   name: Str,
@@ -113,7 +117,7 @@ pub fn import_batch(
 ) -> Reply {
   var path = "/batches?name={name}{replaces.map(id => "&replaces={id}").join("")}"
   if restore is some(value) { path.add("&restore={value}") }
-  client.post(path, file, :text)
+  client.post(path, file.replace(" / ", "\n"), :text)
 }
 
 pub fn withdraw_batch(client: TestClient, batch_id: Int, reason: Str) -> Reply {

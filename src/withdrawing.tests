@@ -8,8 +8,8 @@ import ./database
 import ./main
 import ./sketches { interval, span }
 import ./team {
-  accept, add_account, add_hole, add_sample, admin, approve, correct, record_result, with_server,
-  withdraw, withdraw_metals,
+  accept, add_account, add_assayed_sample, add_hole, add_sample, admin, approve, correct,
+  record_result, with_server, withdraw, withdraw_metals,
 }
 
 with scenarios
@@ -20,14 +20,10 @@ fn set_up() -> (TestClient, TestClient) {
   people = (add_account("gil", "geologist"), add_account("sue", "senior"))
   (first, second) = (add_hole(admin(), "DH-1"), add_hole(admin(), "DH-2"))
   for hole in [first, second] { accept(hole, [interval(0, 30, "granite")]) }
-  _ = record_result(add_sample(first, span(10, 11)), `{"Au":240,"Cu":300}`)
-  _ = record_result(add_sample(first, span(11, 14)), `{"Au":0.8}`)
-  _ = record_result(add_sample(second, span(0, 4)), `{"Au":5}`)
+  add_assayed_sample(first, span(10, 11), `{"Au":240,"Cu":300}`)
+  add_assayed_sample(first, span(11, 14), `{"Au":0.8}`)
+  add_assayed_sample(second, span(0, 4), `{"Au":5}`)
   people
-}
-
-fn send(client: TestClient, sample_id: Int, ppm: Str) -> Reply {
-  client.put("/samples/{sample_id}/result", "\{\"ppm\":{ppm}}")
 }
 
 fn conflict(reply: Reply) -> Text {
@@ -63,21 +59,21 @@ test "a mistyped result is withdrawn and replaced, and its record is kept" {
     expect grades(1) == "\{{grade("Au", "3.00", "0.8000")}}"
 
     expect gil.delete("/samples/1").text_at("code") == "needs_senior"
-    expect conflict(send(gil, 1, `{"Cu":300,"Au":240.0}`)) == "result_withdrawn"
-    expect conflict(send(gil, 1, `{"Au":2.4,"Cu":300}`)) == "result_withdrawn"
-    expect send(gil, 1, `{"Au":2.4}`).status() == 204
-    expect send(sue, 1, `{"Cu":300}`).status() == 204
+    expect conflict(record_result(gil, 1, `{"Cu":300,"Au":240.0}`)) == "result_withdrawn"
+    expect conflict(record_result(gil, 1, `{"Au":2.4,"Cu":300}`)) == "result_withdrawn"
+    expect record_result(gil, 1, `{"Au":2.4}`).status() == 204
+    expect record_result(sue, 1, `{"Cu":300}`).status() == 204
     mended = "\{{grade("Au", "4.00", "1.2000")},{copper}}"
     expect grades(1) == mended
     for caller in [gil, sue, admin()] {
-      expect conflict(send(caller, 1, `{"Au":240,"Cu":300}`)) == "result_is_final"
+      expect conflict(record_result(caller, 1, `{"Au":240,"Cu":300}`)) == "result_is_final"
     }
 
     // A senior can undo a withdrawal that was itself a mistake.
     expect withdraw(sue, 2, "Wrong sample").status() == 204
     expect grades(1) == "\{{grade("Au", "1.00", "2.4000")},{copper}}"
     for caller in [sue, gil] {
-      expect send(caller, 2, `{"Au":0.8}`).status() == 204
+      expect record_result(caller, 2, `{"Au":0.8}`).status() == 204
       expect grades(1) == mended and withdrawn(2).int_at("items.size") == 1
     }
 
@@ -119,7 +115,7 @@ test "a withdrawal takes a senior, a sample that has a result, and a reason" {
 test "a withdrawal that names metals takes just those, or nothing" {
   with_server(() => {
     (gil, sue) = set_up()
-    expect send(gil, 1, `{"Zn":"<5","U":1}`).status() == 204
+    expect record_result(gil, 1, `{"Zn":"<5","U":1}`).status() == 204
     expect withdraw_metals(gil, 1, ["Au"]).status() == 403
     expect conflict(withdraw_metals(sue, 1, ["Au", "Pb"])) == "no_result"
     for metals in ["[]", "null", `["gold"]`, `"Au"`] {
@@ -130,7 +126,7 @@ test "a withdrawal that names metals takes just those, or nothing" {
     expect withdraw_metals(sue, 1, ["Zn", "Au", "Zn"]).status() == 204
     expect gil.get("/samples/1").json_at("result.ppm") == `{"U":1.0000,"Cu":300.0000}`
     expect conflict(withdraw_metals(sue, 1, ["Au"])) == "no_result"
-    expect conflict(send(gil, 1, `{"Zn":"<5.0"}`)) == "result_withdrawn"
+    expect conflict(record_result(gil, 1, `{"Zn":"<5.0"}`)) == "result_withdrawn"
 
     // Once its last metal is withdrawn, the sample has no result.
     expect withdraw_metals(sue, 1, ["Cu", "U"]).status() == 204
@@ -145,10 +141,10 @@ test "a withdrawal changes nothing of a sample but its result" {
   with_server(() => {
     hole = add_hole(admin(), "DH-1")
     accept(hole, [interval(0, 1, "till"), interval(1, 2, "shale")])
-    sample = add_sample(hole, span(0.5, 1.5))
+    _ = add_sample(hole, span(0.5, 1.5))
     paths: List<Text> = ["/samples/1", "{hole}/samples", "{hole}/flagged-samples", "/report"]
     before = paths.map(path => admin().get(path).body)
-    expect record_result(sample, `{"Au":1}`).status() == 204
+    expect record_result(admin(), 1, `{"Au":1}`).status() == 204
     expect withdraw(admin(), 1, "Mistyped").status() == 204
     expect paths.map(path => admin().get(path).body) == before
   })
@@ -164,18 +160,21 @@ test "a geologist can't bring back any value that was withdrawn from that sample
     expect withdraw(sue, 3, "elsewhere").status() == 204
     others = [`{"Au":"<240"}`, `{"Au":300,"U":0}`, `{"Au":240.0001,"Cu":301}`, `{"Au":5}`]
     for ppm in others {
-      expect send(gil, 1, ppm).status() == 204 and withdraw(sue, 1, ppm).status() == 204
+      expect record_result(gil, 1, ppm).status() == 204 and withdraw(sue, 1, ppm).status() == 204
     }
 
-    for ppm in others { expect conflict(send(gil, 1, ppm)) == "result_withdrawn" }
+    for ppm in others {
+      expect conflict(record_result(gil, 1, ppm)) == "result_withdrawn"
+    }
+
     for ppm in [`{"Au":240,"Cu":300}`, `{"Au":240}`, `{"Zn":1,"Cu":300}`, `{"Au":1,"U":0}`] {
-      expect conflict(send(gil, 1, ppm)) == "result_withdrawn"
+      expect conflict(record_result(gil, 1, ppm)) == "result_withdrawn"
     }
 
     // Nor can one be added to a result that has other metals.
-    expect send(gil, 1, `{"Zn":2}`).status() == 204
-    expect conflict(send(gil, 1, `{"Zn":2,"Cu":300}`)) == "result_withdrawn"
-    expect conflict(send(gil, 1, `{"Cu":300,"Zn":3}`)) == "result_is_final"
+    expect record_result(gil, 1, `{"Zn":2}`).status() == 204
+    expect conflict(record_result(gil, 1, `{"Zn":2,"Cu":300}`)) == "result_withdrawn"
+    expect conflict(record_result(gil, 1, `{"Cu":300,"Zn":3}`)) == "result_is_final"
     expect gil.get("/samples/1").json_at("result.ppm") == `{"Zn":2.0000}`
 
     // They're listed oldest first.
@@ -193,7 +192,7 @@ test "a withdrawal that's sent again with its key leaves the next result alone" 
     retrying = sue.with_header("idempotency-key", "k")
     _ = simulate(only: [:lost_reply], () => withdraw(retrying, 3, "Mistyped"))
     expect withdraw(retrying, 3, "Mistyped").status() == 204
-    expect send(gil, 3, `{"Au":0.5}`).status() == 204
+    expect record_result(gil, 3, `{"Au":0.5}`).status() == 204
     expect withdraw(retrying, 3, "Mistyped").status() == 204
     expect grades(2) == "\{{grade("Au", "4.00", "0.5000")}}"
     expect withdrawn(3).int_at("items.size") == 1
@@ -210,6 +209,7 @@ test "a result that was stored before there were withdrawals can be withdrawn" {
   test_db.run(main.main, before_withdrawals, inserts: [rows], () => {
     expect withdraw(admin(), 1, "Mistyped").status() == 204
     expect withdrawn(1).json_at("items.0.ppm") == `{"Au":240.0000}`
-    expect conflict(send(add_account("gil", "geologist"), 1, `{"Au":240}`)) == "result_withdrawn"
+    expect conflict(record_result(add_account("gil", "geologist"), 1, `{"Au":240}`))
+      == "result_withdrawn"
   })
 }
