@@ -1,4 +1,3 @@
-import json
 import keys
 import sql
 import tasks
@@ -7,6 +6,7 @@ import server/scenarios { Reply, TestClient, anonymous }
 import server/test_db
 import ./database
 import ./main
+import ./readings { Counts, batch_count, conflict, counts, grade, problems, values, withdrawn }
 import ./sketches { interval, span }
 import ./team {
   accept, add_account, add_hole, add_numbered, admin, import_batch, record_result, with_server,
@@ -36,52 +36,11 @@ fn set_up() -> (TestClient, TestClient) {
   people
 }
 
-pub fn counts(batch: Reply) -> Text {
-  expect batch.status() == 201
-  "{batch.int_at("added")} added, {batch.int_at("unchanged")} unchanged, "
-    + "unknown {batch.json_at("unknown_lines")}, over {batch.json_at("over_range_lines")}"
-}
-
-data Listed { line: Int, code: Text, column: Text? }
-Listed is json.Json
-
-pub fn problems(refused: Reply) -> List<Text> {
-  expect refused.status() == 422 and refused.text_at("code") == "batch_refused"
-  json.decode_strict<List<Listed>>(refused.json_at("problems"))
-    .map(each => "{each.line} {each.code} {each.column else "-"}")
-}
-
-// Returns the sample's values, and the batches that they came from.
-pub fn values(sample_id: Int) -> (Text, Text) {
-  shown = admin().get("/samples/{sample_id}")
-  (
-    if shown.contains("ppm") { shown.json_at("result.ppm") } else { "none" },
-    shown.json_at("batches"),
-  )
-}
-
-pub fn grade(hole_id: Int, metal: Str) -> Text {
-  (report, line) = (admin().get("/report?hole={hole_id}"), "rock_types.0.metals.{metal}")
-  "{report.json_at("{line}.average_ppm")} over {report.json_at("{line}.assayed_length")}"
-}
-
-pub fn withdrawn(sample_id: Int) -> List<Text> {
-  kept = admin().get("/samples/{sample_id}/withdrawn-results")
-  List.filled_by(kept.int_at("items.size"), i => kept.json_at("items.{i}.ppm"))
-}
-
-pub fn conflict(reply: Reply) -> Text {
-  expect reply.status() == 409
-  reply.text_at("code")
-}
-
-pub fn batch_count() -> Int { admin().get("/batches").int_at("items.size") }
-
 // ## One story, whose parts run in order
 
 fn import_gold(gil: TestClient) {
   gold = import_batch(gil, "GOLD", "sample,Au_ppb / A1,2400 / BLANK,<5 / A2,<5 / BLANK,n.a.")
-  expect counts(gold) == "2 added, 0 unchanged, unknown [3,5], over []"
+  expect counts(gold) == Counts { added: 2, unknown_lines: [3, 5] }
   expect (gold.int_at("id"), gold.text_at("name"), gold.int_at("imported_by")) == (1, "GOLD", 2)
   expect gold.text_at("imported_at").starts_with("2027-03-01T09:")
   expect gil.get("/report?hole=1").json_at("rock_types.0.sampled_length") == "6.00"
@@ -89,7 +48,7 @@ fn import_gold(gil: TestClient) {
 
   file = "\u{feff}sample,Au_ppb\r\n\"A1\",2400\r\nBLANK,<5\r\nA2,<5\r\nBLANK,n.a.\r\n"
   again = import_batch(gil, "AGAIN", file)
-  expect counts(again) == "0 added, 2 unchanged, unknown [3,5], over []"
+  expect counts(again) == Counts { unchanged: 2, unknown_lines: [3, 5] }
   expect values(1) == (`{"Au":2.4000}`, `{"Au":1}`)
     and values(2) == (`{"Au":"<0.0050"}`, `{"Au":1}`)
   expect gil.get("/batches").json_at("items") == "[{gold.body},{again.body}]"
@@ -119,7 +78,8 @@ fn send_bad_files(gil: TestClient) {
 
 fn add_more_metals(gil: TestClient) {
   file = "hole,sample,Au_ppm,Cu_pct / ,A1,2.40,0.03 / DH-1,X,>10,1.5 / DH-2,X,<0.0001,"
-  expect counts(import_batch(gil, "MORE", file)) == "3 added, 1 unchanged, unknown [], over [3]"
+  expect counts(import_batch(gil, "MORE", file))
+    == Counts { added: 3, unchanged: 1, over_range_lines: [3] }
   expect grade(1, "Cu") == "10100.0000 over 3.00" and grade(1, "Au") == "0.6019 over 4.00"
   expect record_result(gil, 3, `{"Au":14.2}`).status() == 204
   expect grade(1, "Au") == "5.1346 over 6.00" and values(3).1 == `{"Cu":3}`
@@ -154,8 +114,7 @@ fn import_gold_again(gil: TestClient, sue: TestClient) {
     expect problems(import_batch(caller, "REDO", file)) == ["2 result_withdrawn Au_ppm"]
   }
 
-  expect counts(import_batch(sue, "REDO", file, restore: "true"))
-    == "3 added, 0 unchanged, unknown [], over []"
+  expect counts(import_batch(sue, "REDO", file, restore: "true")) == Counts { added: 3 }
   expect grade(1, "Au") == "5.1433 over 6.00"
   expect conflict(withdraw_batch(sue, 1, "Standard failed")) == "no_result"
   expect values(1) == (`{"Ag":9.0000,"Au":2.4000,"Cu":300.0000}`, `{"Ag":4,"Au":4,"Cu":3}`)
@@ -195,7 +154,7 @@ test "a row names a sample by its exact number, and by its hole's exact name" {
     (gil, _) = set_up()
     rows = "DH-2,A1,1 / dh-1,A1,1 / 1,A1,1 / ,a1,1 / ,A%,1 / ,1,1 / DH-1,,1 / ,A1\0,1 / DH-1\0,A1,1"
     expect counts(import_batch(gil, "B", "hole,sample,Au_ppm / {rows} / DH-2,X,7"))
-      == "1 added, 0 unchanged, unknown [2,3,4,5,6,7,8,9,10], over []"
+      == Counts { added: 1, unknown_lines: [2, 3, 4, 5, 6, 7, 8, 9, 10] }
     expect [1, 2, 3, 4, 5].map(id => values(id).0)
       == ["none", "none", "none", `{"Au":7.0000}`, "none"]
 
@@ -248,7 +207,7 @@ test "results and withdrawals that were stored before there were batches follow 
     expect problems(import_batch(gil, "B", "sample,Cu_pct / A1,0.03"))
       == ["2 result_withdrawn Cu_pct"]
     expect counts(import_batch(gil, "B", "sample,Zn_ppm,Cu_ppm,Au_ppm / A1,40,310,2.4"))
-      == "2 added, 1 unchanged, unknown [], over []"
+      == Counts { added: 2, unchanged: 1 }
     expect withdraw_batch(admin(), 1, "Standard failed").status() == 204
     expect values(1).0 == `{"Au":2.4000}`
     expect withdrawn(1) == [`{"Au":240.0000,"Cu":300.0000}`, `{"Cu":310.0000,"Zn":40.0000}`]
@@ -300,7 +259,7 @@ test "a batch that races a deletion either keeps the sample or skips its row" {
     }))
 
     if replies[1].status() == 204 {
-      expect counts(replies[0]) == "1 added, 0 unchanged, unknown [2], over []"
+      expect counts(replies[0]) == Counts { added: 1, unknown_lines: [2] }
     } else {
       expect conflict(replies[1]) == "result_is_final" and values(1).0 == `{"Au":1.0000}`
     }
@@ -328,7 +287,7 @@ test "a batch is recorded and withdrawn whole, and once, whatever fails" {
     expect batch_count() == withdrawn(1).size + Int(values(1).0 != "none")
 
     retried = import_batch(importer, "GOLD", file)
-    expect counts(retried) == "3 added, 0 unchanged, unknown [], over []" and batch_count() == 1
+    expect counts(retried) == Counts { added: 3 } and batch_count() == 1
     expect withdraw_batch(withdrawer, retried.int_at("id"), "Standard failed").status() == 204
     for id in [1, 2, 5] {
       expect values(id).0 == "none" and withdrawn(id) == [`{"Au":1.0000}`]

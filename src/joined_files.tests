@@ -1,7 +1,7 @@
 // Two laboratory files that have been joined into one, so that a header stands among the rows.
 import keys
 import server/scenarios
-import ./importing { batch_count, counts, problems, values }
+import ./readings { Counts, batch_count, counts, problems, values }
 import ./team { import_batch, set_up_granite, with_server }
 
 with scenarios
@@ -21,6 +21,6 @@ test "a second header refuses the file, unless it repeats the first" {
     expect batch_count() == 0 and [1, 2, 3].all(id => values(id).0 == "none")
     expect counts(
       import_batch(sue, "BOTH", "sample,Zn_ppm / K1,40 / sample,Zn_ppm / K2,60 / STD,NSS")
-    ) == "2 added, 0 unchanged, unknown [3,5], over []"
+    ) == Counts { added: 2, unknown_lines: [3, 5] }
   })
 }

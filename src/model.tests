@@ -8,6 +8,7 @@ import server/scenarios { Reply, TestClient }
 import ./assays { Ppm }
 import ./depths { Meters, Span }
 import ./drill_log { Description, Interval }
+import ./readings
 import ./team {
   add_hole, add_numbered, add_photo, admin, approve, correct, describe, details, record_result,
 }
@@ -433,11 +434,8 @@ fn Model.check_samples(self) {
 
 fn Model.check_withdrawn(self) {
   for id in @results.keys() + @removed.keys() {
-    listed = admin().get("/samples/{id}/withdrawn-results")
-    expect List.filled_by(
-      listed.int_at("items.size"),
-      i => members(listed.json_at("items.{i}.ppm")),
-    ) == @withdrawn.filter(each => each.0 == id).map(each => members(ppm_json(each.1)))
+    expect readings.withdrawn(id).map(ppm => members(ppm))
+      == @withdrawn.filter(each => each.0 == id).map(each => members(ppm_json(each.1)))
   }
 }
 

@@ -5,8 +5,8 @@ import server/db { Schema }
 import server/scenarios { Reply, TestClient }
 import server/test_db
 import ./database
-import ./importing { batch_count, conflict, grade, problems, values, withdrawn }
 import ./main
+import ./readings { Counts, batch_count, conflict, counts, grade, problems, values, withdrawn }
 import ./sketches { interval, span }
 import ./team {
   accept, add_account, add_hole, add_numbered, admin, all_rows, import_batch, record_result,
@@ -31,12 +31,6 @@ fn set_up() -> TestClient {
   sue
 }
 
-// Returns how many values were added, replaced and unchanged.
-pub fn counts(batch: Reply) -> (Int, Int, Int) {
-  expect batch.status() == 201
-  (batch.int_at("added"), batch.int_at("replaced"), batch.int_at("unchanged"))
-}
-
 fn withdrawal(sample_id: Int, at: Int) -> (Int, Text) {
   kept = admin().get("/samples/{sample_id}/withdrawn-results")
   (kept.int_at("items.{at}.withdrawn_by"), kept.text_at("items.{at}.reason"))
@@ -50,7 +44,8 @@ fn correct_two_values(sue: TestClient) -> Int {
   expect problems(import_batch(sue, "REV1", rev1_file))
     == ["2 result_is_final Au_ppm", "3 result_is_final Au_ppm"]
   rev1 = import_batch(sue, "REV1", rev1_file, [gold])
-  expect counts(rev1) == (0, 2, 4) and grade(1, "Au") == "0.7433 over 6.00"
+  expect counts(rev1) == Counts { replaced: 2, unchanged: 4 }
+    and grade(1, "Au") == "0.7433 over 6.00"
   expect values(1) == (`{"Au":2.4000,"Cu":300.0000}`, `{"Au":2,"Cu":1}`)
   expect withdrawn(1) == [`{"Au":24.0000}`] and withdrawal(1, 0) == (2, "Replaced by REV1")
   expect withdrawn(2) == [`{"Au":"<0.0050"}`] and withdrawn(3) == []
@@ -58,7 +53,7 @@ fn correct_two_values(sue: TestClient) -> Int {
 }
 
 fn send_it_again(sue: TestClient) {
-  expect counts(import_batch(sue, "AGAIN", rev1_file, [gold])) == (0, 0, 6)
+  expect counts(import_batch(sue, "AGAIN", rev1_file, [gold])) == Counts { unchanged: 6 }
     and withdrawn(1).size == 1
 }
 
@@ -72,7 +67,7 @@ fn reach_past_the_named_batch(sue: TestClient) {
 fn reissue_a_second_time(sue: TestClient, rev1: Int) -> Int {
   file = "sample,Au_ppb,Cu_pct,Ag_ppm / A1,2500,0.031,< 0.5 / A2,> 10000,,"
   rev2 = import_batch(sue, "REV2", file, [gold, rev1])
-  expect counts(rev2) == (1, 2, 0) and rev2.json_at("over_range_lines") == "[3]"
+  expect counts(rev2) == Counts { added: 1, replaced: 2, over_range_lines: [3] }
   expect values(1) == (`{"Ag":"<0.5000","Au":2.5000,"Cu":310.0000}`, `{"Ag":4,"Au":4,"Cu":4}`)
   expect withdrawn(1) == [`{"Au":24.0000}`, `{"Au":2.4000,"Cu":300.0000}`]
   expect withdrawal(1, 1) == (2, "Replaced by REV2")
@@ -120,10 +115,12 @@ test "a geologist's reissue is recorded only if it replaces nothing" {
       == ["2 result_is_final Cu_ppm"]
     expect all_rows() == before
 
-    expect counts(import_batch(gil, "ZINC", "sample,Au_ppm,Zn_ppm / A1,24,40", [gold])) == (1, 0, 1)
-    expect counts(import_batch(admin(), "REV1", "sample,Zn_ppm / A1,41", [2])) == (0, 1, 0)
+    expect counts(import_batch(gil, "ZINC", "sample,Au_ppm,Zn_ppm / A1,24,40", [gold]))
+      == Counts { added: 1, unchanged: 1 }
+    expect counts(import_batch(admin(), "REV1", "sample,Zn_ppm / A1,41", [2]))
+      == Counts { replaced: 1 }
     expect withdrawal(1, 0) == (1, "Replaced by REV1")
-    expect counts(import_batch(sue, "REV2", "sample,Zn_ppm / A1,42", [3])) == (0, 1, 0)
+    expect counts(import_batch(sue, "REV2", "sample,Zn_ppm / A1,42", [3])) == Counts { replaced: 1 }
   })
 }
 
@@ -134,7 +131,8 @@ test "only a senior geologist can bring back a value that was replaced" {
     old_file = "sample,Au_ppm / A1,24"
     _ = import_batch(sue, "REV1", rev1_file, [gold])
     expect problems(import_batch(gil, "OLD", old_file, [2])) == ["2 result_withdrawn Au_ppm"]
-    expect counts(import_batch(sue, "OLD", old_file, [2], restore: "true")) == (0, 1, 0)
+    expect counts(import_batch(sue, "OLD", old_file, [2], restore: "true"))
+      == Counts { replaced: 1 }
 
     // This batch only replaced a value, and takes it when it goes.
     expect withdraw_batch(sue, 3, "Standard failed").status() == 204
@@ -164,7 +162,8 @@ test "each id has to be a batch's, though one may be named twice" {
     }
 
     expect import_batch(sue, "B", "no header", [999]).status() == 404 and all_rows() == before
-    expect counts(import_batch(sue, "REV1", rev1_file, [gold, gold])) == (0, 2, 4)
+    expect counts(import_batch(sue, "REV1", rev1_file, [gold, gold]))
+      == Counts { replaced: 2, unchanged: 4 }
   })
 }
 
@@ -174,7 +173,8 @@ test "a value that was withdrawn, or recorded again, is no longer its first batc
     for id in [1, 2] { expect withdraw_metals(sue, id, ["Au"]).status() == 204 }
     expect record_result(sue, 1, `{"Au":24}`).status() == 204
     expect problems(import_batch(sue, "REV1", rev1_file, [gold])) == ["2 result_is_final Au_ppm"]
-    expect counts(import_batch(sue, "REV1", "sample,Au_ppm / A2,0.02", [gold])) == (1, 0, 0)
+    expect counts(import_batch(sue, "REV1", "sample,Au_ppm / A2,0.02", [gold]))
+      == Counts { added: 1 }
     expect withdrawn(2).size == 1
   })
 }
@@ -183,13 +183,15 @@ test "a result that has 118 metals can have them replaced, and still takes no mo
   with_server(() => {
     sue = set_up()
     header = "sample,{List.filled_by(116, i => "{team.symbol(i + 26 * 5)}_ppm").join(",")},Au_ppm"
-    expect counts(import_batch(sue, "FULL", "{header} / A1{",1".repeat(116)},24")) == (116, 0, 1)
+    expect counts(import_batch(sue, "FULL", "{header} / A1{",1".repeat(116)},24"))
+      == Counts { added: 116, unchanged: 1 }
     expect problems(import_batch(sue, "REV1", "{header},U_ppm / A1{",2".repeat(118)}", [gold, 2]))
       == ["2 too_many_metals U_ppm"]
 
     longest_name = "𝔸".repeat(100)
     file = "{header} / A1{",2".repeat(117)}"
-    expect counts(import_batch(sue, longest_name.percent_encode(), file, [gold, 2])) == (0, 117, 0)
+    expect counts(import_batch(sue, longest_name.percent_encode(), file, [gold, 2]))
+      == Counts { replaced: 117 }
     expect withdrawn(1).size == 1 and withdrawal(1, 0) == (2, "Replaced by {longest_name}")
   })
 }
@@ -205,7 +207,8 @@ test "a batch that was stored before there were reissues has replaced nothing, a
   before_reissues = database.Migrations.steps[..39]
   test_db.run(main.main, before_reissues, inserts: [rows], () => {
     expect admin().get("/batches").int_at("items.0.replaced") == 0
-    expect counts(import_batch(admin(), "REV1", "sample,Au_ppm / A1,2.4", [gold])) == (0, 1, 0)
+    expect counts(import_batch(admin(), "REV1", "sample,Au_ppm / A1,2.4", [gold]))
+      == Counts { replaced: 1 }
     expect values(1) == (`{"Au":2.4000}`, `{"Au":2}`) and withdrawn(1) == [`{"Au":24.0000}`]
   })
 }
@@ -221,7 +224,7 @@ test "of two reissues that disagree and arrive at once, one is recorded whole" {
     }))
 
     winner = if replies[0].status() == 201 { 0 } else { 1 }
-    expect counts(replies[winner]) == (0, 2, 0) and batch_count() == 2
+    expect counts(replies[winner]) == Counts { replaced: 2 } and batch_count() == 2
     expect problems(replies[1 - winner]) == ["2 result_is_final Au_ppm", "3 result_is_final Au_ppm"]
     for id in [1, 3] {
       expect admin().get("/samples/{id}").json_at("result.ppm.Au") == "{5 + winner}.0000"
@@ -250,7 +253,8 @@ test "a reissue that races its batch's withdrawal and a PUT never takes the PUT'
       expect values(3) == (`{"Au":7.0000,"Cu":50.0000}`, "\{}")
     } else {
       was_first = withdrawal(3, 0).1 == "Replaced by REV1"
-      expect counts(replies[2]) == if was_first { (0, 1, 0) } else { (1, 0, 0) }
+      expect counts(replies[2])
+        == if was_first { Counts { replaced: 1 } } else { Counts { added: 1 } }
       expect conflict(replies[1]) == "result_is_final"
       expect values(3).0 == `{"Au":1.5000,"Cu":50.0000}`
     }
@@ -266,7 +270,9 @@ test "a reissue is recorded whole, and once, whatever fails" {
     scenarios.start([])
     after_faults = all_rows()
 
-    expect counts(import_batch(sue, "REV1", rev1_file, [gold])) == (0, 2, 4) and batch_count() == 2
+    expect counts(import_batch(sue, "REV1", rev1_file, [gold]))
+        == Counts { replaced: 2, unchanged: 4 }
+      and batch_count() == 2
     expect after_faults == before or after_faults == all_rows()
     expect grade(1, "Au") == "0.7433 over 6.00"
     expect withdrawn(1) == [`{"Au":24.0000}`] and withdrawn(2) == [`{"Au":"<0.0050"}`]

@@ -7,8 +7,8 @@ import server/db { Schema }
 import server/scenarios { TestClient }
 import server/test_db
 import ./database
-import ./importing { conflict, counts, grade, values, withdrawn }
 import ./main
+import ./readings { Counts, conflict, counts, grade, values, withdrawn }
 import ./sketches { interval, span }
 import ./team {
   accept, add_account, add_hole, add_numbered, admin, all_rows, approve, correct, details,
@@ -54,15 +54,14 @@ fn write_to_removed(sue: TestClient, gil: TestClient) {
 
   expect withdraw(sue, 3, "Again").status() == 404
   for file in ["sample,Au_ppm / K3,5", "hole,sample,Au_ppm / DH-1,K3,5"] {
-    expect counts(import_batch(sue, "LAB", file)) == "0 added, 0 unchanged, unknown [2], over []"
+    expect counts(import_batch(sue, "LAB", file)) == Counts { unknown_lines: [2] }
   }
 }
 
 fn enter_it_again(sue: TestClient, gil: TestClient) {
   id = add_numbered(gil, "/holes/1", "K3", span(10, 13)).int_at("id")
   expect id == 4 and withdrawn(id) == [] and not gil.get("/samples/4").contains("removed")
-  expect counts(import_batch(gil, "LAB", "sample,Au_ppm / K3,5"))
-    == "1 added, 0 unchanged, unknown [], over []"
+  expect counts(import_batch(gil, "LAB", "sample,Au_ppm / K3,5")) == Counts { added: 1 }
   expect grade(1, "Au") == "183.2000 over 5.00"
 
   change = correct(sue, "/holes/1", span(20, 200), 21)
@@ -171,7 +170,7 @@ test "a value that races a removal is either kept with its sample or not recorde
 
     if replies[0].status() == 204 {
       expect replies[1].status() == 404
-      expect counts(replies[2]) == "0 added, 0 unchanged, unknown [2], over []"
+      expect counts(replies[2]) == Counts { unknown_lines: [2] }
     } else {
       expect conflict(replies[0]) == "result_is_final" and replies[1].status() == 204
       expect values(3).0 == `{"Cu":7.0000,"Zn":40.0000}`

@@ -2,8 +2,7 @@
 import keys
 import tasks
 import server/scenarios { TestClient }
-import ./importing { grade, problems, values }
-import ./reissuing { counts }
+import ./readings { Counts, counts, grade, problems, values }
 import ./team {
   add_account, admin, all_rows, import_batch, set_up_granite, with_server, withdraw_metals,
 }
@@ -25,7 +24,7 @@ fn reissue_for_another_sample(sue: TestClient, lab: Int) -> Int {
   expect problems(import_batch(sue, "REV", "{old_file} / K2,2", [lab])) == is_withdrawn
   expect values(2).0 == `{"Au":1.0000}`
   rev = import_batch(sue, "REV", "sample,Au_ppm / K1, / K2,2", [lab])
-  expect counts(rev) == (0, 1, 0) and grade(1, "Au") == "2.0000 over 1.00"
+  expect counts(rev) == Counts { replaced: 1 } and grade(1, "Au") == "2.0000 over 1.00"
   rev.int_at("id")
 }
 
@@ -37,15 +36,15 @@ fn restore_withdrawn_value(sue: TestClient) {
   expect import_batch(sue, "OLD", old_file, restore: "maybe").status() == 400
   expect import_batch(add_account("gil", "geologist"), "OLD", old_file, restore: "true").status()
     == 403
-  expect counts(import_batch(sue, "OLD", old_file, restore: "true")) == (1, 0, 0)
+  expect counts(import_batch(sue, "OLD", old_file, restore: "true")) == Counts { added: 1 }
   expect grade(1, "Au") == "451.0000 over 2.00"
-  expect counts(import_batch(sue, "OLD", old_file)) == (0, 0, 1)
+  expect counts(import_batch(sue, "OLD", old_file)) == Counts { unchanged: 1 }
 }
 
 fn restore_replaced_value(sue: TestClient, rev: Int) {
   file = "sample,Au_ppm / K2,1"
   expect problems(import_batch(sue, "UNDO", file, [rev])) == is_withdrawn
-  expect counts(import_batch(sue, "UNDO", file, [rev], restore: "true")) == (0, 1, 0)
+  expect counts(import_batch(sue, "UNDO", file, [rev], restore: "true")) == Counts { replaced: 1 }
 }
 
 test "a senior's file brings back a withdrawn value only if it asks to" {
@@ -84,7 +83,7 @@ test "restore is true or false, and a geologist can't ask for it whatever the fi
       == ["3 result_is_final Au_ppm"]
     expect all_rows() == before
     expect counts(import_batch(admin(), "OLD", "{old_file} / K2,2", [lab], restore: "true"))
-      == (1, 1, 0)
+      == Counts { added: 1, replaced: 1 }
   })
 }
 

@@ -1,4 +1,5 @@
-// Helpers for the tests that run the real server beside an empty database.
+// Helpers that run the real server beside an empty database, and send it requests. Those that read
+// its answers are in readings.tests.
 import json
 import keys { FakeKeys }
 import sql

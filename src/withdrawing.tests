@@ -6,6 +6,7 @@ import server/scenarios { Reply, TestClient, anonymous }
 import server/test_db
 import ./database
 import ./main
+import ./readings { conflict, withdrawn }
 import ./sketches { interval, span }
 import ./team {
   accept, add_account, add_assayed_sample, add_hole, add_sample, admin, approve, correct,
@@ -26,55 +27,48 @@ fn set_up() -> (TestClient, TestClient) {
   people
 }
 
-fn conflict(reply: Reply) -> Text {
-  expect reply.status() == 409
-  reply.text_at("code")
-}
-
 // Returns the metals of the hole's report, which has to be of 4 m of granite.
-fn grades(hole_id: Int) -> Text {
+fn reported_metals(hole_id: Int) -> Text {
   report = admin().get("/report?hole={hole_id}")
   expect report.json_at("sampled_length") == "4.00" and report.int_at("rock_types.size") == 1
   expect report.text_at("rock_types.0.rock_type") == "granite"
   report.json_at("rock_types.0.metals")
 }
 
-fn grade(metal: Str, length: Str, ppm: Str) -> Text {
+fn metal_json(metal: Str, length: Str, ppm: Str) -> Text {
   "\"{metal}\":\{\"assayed_length\":{length},\"average_ppm\":{ppm}}"
 }
-
-fn withdrawn(sample_id: Int) -> Reply { admin().get("/samples/{sample_id}/withdrawn-results") }
 
 test "a mistyped result is withdrawn and replaced, and its record is kept" {
   with_server(() => {
     (gil, sue) = set_up()
-    copper = grade("Cu", "1.00", "300.0000")
-    expect grades(1) == "\{{grade("Au", "4.00", "60.6000")},{copper}}"
+    copper = metal_json("Cu", "1.00", "300.0000")
+    expect reported_metals(1) == "\{{metal_json("Au", "4.00", "60.6000")},{copper}}"
     expect gil.get("/report").json_at("rock_types.0.metals.Au")
       == `{"assayed_length":8.00,"average_ppm":32.8000}`
 
     expect withdraw(sue, 1, "Typed 240 for 2.40").status() == 204
     expect conflict(withdraw(sue, 1, "Typed 240 for 2.40")) == "no_result"
     expect not gil.get("/samples/1").contains("ppm")
-    expect grades(1) == "\{{grade("Au", "3.00", "0.8000")}}"
+    expect reported_metals(1) == "\{{metal_json("Au", "3.00", "0.8000")}}"
 
     expect gil.delete("/samples/1").text_at("code") == "needs_senior"
     expect conflict(record_result(gil, 1, `{"Cu":300,"Au":240.0}`)) == "result_withdrawn"
     expect conflict(record_result(gil, 1, `{"Au":2.4,"Cu":300}`)) == "result_withdrawn"
     expect record_result(gil, 1, `{"Au":2.4}`).status() == 204
     expect record_result(sue, 1, `{"Cu":300}`).status() == 204
-    mended = "\{{grade("Au", "4.00", "1.2000")},{copper}}"
-    expect grades(1) == mended
+    mended = "\{{metal_json("Au", "4.00", "1.2000")},{copper}}"
+    expect reported_metals(1) == mended
     for caller in [gil, sue, admin()] {
       expect conflict(record_result(caller, 1, `{"Au":240,"Cu":300}`)) == "result_is_final"
     }
 
     // A senior can undo a withdrawal that was itself a mistake.
     expect withdraw(sue, 2, "Wrong sample").status() == 204
-    expect grades(1) == "\{{grade("Au", "1.00", "2.4000")},{copper}}"
+    expect reported_metals(1) == "\{{metal_json("Au", "1.00", "2.4000")},{copper}}"
     for caller in [sue, gil] {
       expect record_result(caller, 2, `{"Au":0.8}`).status() == 204
-      expect grades(1) == mended and withdrawn(2).int_at("items.size") == 1
+      expect reported_metals(1) == mended and withdrawn(2).size == 1
     }
 
     // The record follows its sample through a correction.
@@ -87,7 +81,7 @@ test "a mistyped result is withdrawn and replaced, and its record is kept" {
       == `[{"ppm":{"Au":240.0000,"Cu":300.0000},"reason":"Typed 240 for 2.40","withdrawn_by":3,`
         + "\"withdrawn_at\":{kept.json_at("items.0.withdrawn_at")}}]"
     expect kept.text_at("items.0.withdrawn_at").starts_with("2027-03-01T09:")
-    expect withdrawn(3).json_at("items") == "[]" and withdrawn(999).status() == 404
+    expect withdrawn(3) == [] and admin().get("/samples/999/withdrawn-results").status() == 404
   })
 }
 
@@ -107,7 +101,7 @@ test "a withdrawal takes a senior, a sample that has a result, and a reason" {
       expect sue.post("/samples/1/withdraw-result", body).status() == 400
     }
 
-    expect withdrawn(1).json_at("items") == "[]"
+    expect withdrawn(1) == []
     expect withdraw(admin(), 1, "x".repeat(2_000)).status() == 204
   })
 }
@@ -131,9 +125,7 @@ test "a withdrawal that names metals takes just those, or nothing" {
     // Once its last metal is withdrawn, the sample has no result.
     expect withdraw_metals(sue, 1, ["Cu", "U"]).status() == 204
     expect not gil.get("/samples/1").contains("ppm")
-    kept = withdrawn(1)
-    expect List.filled_by(kept.int_at("items.size"), i => kept.json_at("items.{i}.ppm"))
-      == [`{"Au":240.0000,"Zn":"<5.0000"}`, `{"U":1.0000,"Cu":300.0000}`]
+    expect withdrawn(1) == [`{"Au":240.0000,"Zn":"<5.0000"}`, `{"U":1.0000,"Cu":300.0000}`]
   })
 }
 
@@ -194,8 +186,8 @@ test "a withdrawal that's sent again with its key leaves the next result alone" 
     expect withdraw(retrying, 3, "Mistyped").status() == 204
     expect record_result(gil, 3, `{"Au":0.5}`).status() == 204
     expect withdraw(retrying, 3, "Mistyped").status() == 204
-    expect grades(2) == "\{{grade("Au", "4.00", "0.5000")}}"
-    expect withdrawn(3).int_at("items.size") == 1
+    expect reported_metals(2) == "\{{metal_json("Au", "4.00", "0.5000")}}"
+    expect withdrawn(3).size == 1
   })
 }
 
@@ -208,7 +200,7 @@ test "a result that was stored before there were withdrawals can be withdrawn" {
   before_withdrawals = database.Migrations.steps[..26]
   test_db.run(main.main, before_withdrawals, inserts: [rows], () => {
     expect withdraw(admin(), 1, "Mistyped").status() == 204
-    expect withdrawn(1).json_at("items.0.ppm") == `{"Au":240.0000}`
+    expect withdrawn(1) == [`{"Au":240.0000}`]
     expect conflict(record_result(add_account("gil", "geologist"), 1, `{"Au":240}`))
       == "result_withdrawn"
   })
