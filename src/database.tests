@@ -1,16 +1,13 @@
 // The database keeps the main rules by itself, so these tests go around the routes.
 import keys
 import sql
-import server/db { Schema }
 import server/scenarios { Reply }
-import server/test_db
 import ./database
 import ./drill_log { Description, Interval }
-import ./main
 import ./sketches { interval, span }
 import ./team {
   accept, add_account, add_assayed_sample, add_hole, add_sample, admin, correct, describe,
-  record_result, with_server,
+  record_result, with_server, with_upgraded_server,
 }
 
 with scenarios
@@ -321,8 +318,7 @@ test "identical neighbors that were already stored are joined when the server st
       (1, 5.01, 6, 'till', '', '', '', ''), (1, 6, 7, 'till', '', '', '', ''),
       (2, 1, 2, 'till', '', '', '', ''), (2, 7, 8, 'till', '', '', '', '')
     """
-  before_the_rule = database.Migrations.steps[..14]
-  test_db.run(main.main, before_the_rule, inserts: [rows], () => {
+  with_upgraded_server(rows, before: "create temporary table run", () => {
     expect team.outline("/holes/1")
       == ["0.00-3.00 till", "3.00-4.00 till", "4.00-5.00 till", "5.01-7.00 till"]
     expect team.outline("/holes/2") == ["1.00-2.00 till", "7.00-8.00 till"]

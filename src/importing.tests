@@ -1,16 +1,12 @@
 import keys
 import sql
 import tasks
-import server/db { Schema }
 import server/scenarios { Reply, TestClient, anonymous }
-import server/test_db
-import ./database
-import ./main
 import ./readings { Counts, batch_count, conflict, counts, grade, problems, values, withdrawn }
 import ./sketches { interval, span }
 import ./team {
   accept, add_account, add_hole, add_numbered, admin, import_batch, record_result, with_server,
-  withdraw, withdraw_batch, withdraw_metals,
+  with_upgraded_server, withdraw, withdraw_batch, withdraw_metals,
 }
 
 with scenarios
@@ -200,8 +196,7 @@ test "results and withdrawals that were stored before there were batches follow 
     insert into withdrawn_result (sample_id, assay, reason, withdrawn_by)
       values (1, '\{"ppm":\{"Au":240,"Cu":300}}', 'Mistyped', 1)
     """
-  before_batches = database.Migrations.steps[..32]
-  test_db.run(main.main, before_batches, inserts: [rows], () => {
+  with_upgraded_server(rows, before: "create or replace function require_withdrawal", () => {
     gil = add_account("gil", "geologist")
     expect values(1) == (`{"Au":2.4000}`, "\{}")
     expect problems(import_batch(gil, "B", "sample,Cu_pct / A1,0.03"))

@@ -1,16 +1,12 @@
 import keys
 import sql
 import tasks
-import server/db { Schema }
 import server/scenarios { Reply, TestClient }
-import server/test_db
-import ./database
-import ./main
 import ./readings { Counts, batch_count, conflict, counts, grade, problems, values, withdrawn }
 import ./sketches { interval, span }
 import ./team {
   accept, add_account, add_hole, add_numbered, admin, all_rows, import_batch, record_result,
-  with_server, withdraw_batch, withdraw_metals,
+  with_server, with_upgraded_server, withdraw_batch, withdraw_metals,
 }
 
 with scenarios
@@ -204,8 +200,7 @@ test "a batch that was stored before there were reissues has replaced nothing, a
     insert into sample (hole_id, number, top, bottom, assay, batches)
       values (1, 'A1', 0, 1, '\{"ppm":\{"Au":24}}', '\{"Au":1}')
     """
-  before_reissues = database.Migrations.steps[..39]
-  test_db.run(main.main, before_reissues, inserts: [rows], () => {
+  with_upgraded_server(rows, before: "add column replaced", () => {
     expect admin().get("/batches").int_at("items.0.replaced") == 0
     expect counts(import_batch(admin(), "REV1", "sample,Au_ppm / A1,2.4", [gold]))
       == Counts { replaced: 1 }

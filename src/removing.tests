@@ -3,16 +3,13 @@ import json
 import keys
 import sql
 import tasks
-import server/db { Schema }
 import server/scenarios { TestClient }
 import server/test_db
-import ./database
-import ./main
 import ./readings { Counts, conflict, counts, grade, values, withdrawn }
 import ./sketches { interval, span }
 import ./team {
   accept, add_account, add_hole, add_numbered, admin, all_rows, approve, correct, details,
-  import_batch, record_result, set_up_granite, with_server, withdraw,
+  import_batch, record_result, set_up_granite, with_server, with_upgraded_server, withdraw,
 }
 
 with scenarios
@@ -148,8 +145,7 @@ test "a sample whose result was withdrawn before there were removals can be remo
     insert into withdrawn_result (sample_id, assay, reason, withdrawn_by)
       values (1, '\{"ppm":\{"Au":5}}', 'Wrong depths', 1)
     """
-  before_removals = database.Migrations.steps[..40]
-  test_db.run(main.main, before_removals, inserts: [rows], () => {
+  with_upgraded_server(rows, before: "add column removed_by", () => {
     expect test_db.rows("select null_frac from pg_stats where attname = 'removed_at'") == [["1"]]
     expect conflict(add_numbered(admin(), "/holes/1", "K3", span(0, 1))) == "number_taken"
     expect admin().delete("/samples/1").status() == 204 and withdrawn(1) == [`{"Au":5.0000}`]

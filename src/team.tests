@@ -21,6 +21,16 @@ pub fn fake_keys() -> FakeKeys {
 
 pub fn with_server(scene: fn()) { test_db.run(main.main, database.Migrations.steps, scene) }
 
+// Puts `rows` in an old database, and starts the server, which upgrades it. The first migration
+// that it has to run is the one whose statement has the words `before`. A step doesn't tell its
+// name.
+pub fn with_upgraded_server(rows: Sql, before: Str, scene: fn()) {
+  steps = database.Migrations.steps
+  first_new = steps.find_where(step => step.statement().with_placeholders().contains(before))
+    else panic("no migration has those words")
+  test_db.run(main.main, steps[..first_new], inserts: [rows], scene)
+}
+
 pub fn with_token(name: Str, token: Str) -> TestClient {
   as_user(name).with_header("authorization", "Bearer {token}")
 }

@@ -1,16 +1,12 @@
 import json
 import keys
 import sql
-import server/db { Schema }
 import server/scenarios { Reply, TestClient, anonymous }
-import server/test_db
-import ./database
-import ./main
 import ./readings { conflict, withdrawn }
 import ./sketches { interval, span }
 import ./team {
   accept, add_account, add_assayed_sample, add_hole, add_sample, admin, approve, correct,
-  record_result, with_server, withdraw, withdraw_metals,
+  record_result, with_server, with_upgraded_server, withdraw, withdraw_metals,
 }
 
 with scenarios
@@ -197,8 +193,7 @@ test "a result that was stored before there were withdrawals can be withdrawn" {
     insert into sample (hole_id, number, top, bottom, assay)
       values (1, 'A', 0, 1, '\{"ppm":\{"Au":240}}')
     """
-  before_withdrawals = database.Migrations.steps[..26]
-  test_db.run(main.main, before_withdrawals, inserts: [rows], () => {
+  with_upgraded_server(rows, before: "create table withdrawn_result", () => {
     expect withdraw(admin(), 1, "Mistyped").status() == 204
     expect withdrawn(1) == [`{"Au":240.0000}`]
     expect conflict(record_result(add_account("gil", "geologist"), 1, `{"Au":240}`))
