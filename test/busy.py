@@ -2,10 +2,9 @@
 """Approves a large correction while other people are working. Nobody's request may fail."""
 import concurrent.futures
 import itertools
-import os
-import subprocess
 import time
 
+from support.database import run_sql
 from support.service import running, span
 
 MOST = 10_000
@@ -17,7 +16,7 @@ def add_large_hole(service):
     intervals = [{**span(n, n + 1), "description": {"rock_type": f"rock {n % 2}"}} for n in range(MOST)]
     change = service.must("POST", "/holes/1/descriptions", {"stretch": span(0, MOST), "intervals": intervals})
     service.must("POST", f"/changes/{change['id']}/approve")
-    subprocess.run(["psql", os.environ["DATABASE_URL"], "-qv", "ON_ERROR_STOP=1"], check=True, text=True, input=f"""
+    run_sql(f"""
         insert into sample (hole_id, number, top, bottom) select 1, n, n, n + 1 from generate_series(0, {MOST - 1}) n
         """)
 

@@ -3,9 +3,7 @@
 
 A request should only pay for the photographs or the depths that it asks about.
 """
-import os
-import subprocess
-
+from support.database import run_sql
 from support.service import running, span
 
 PHOTOS = 10_000
@@ -14,7 +12,7 @@ PARTS = 120
 
 def add_divided_photos():
     """Goes straight to the database, since that many corrections would take too long."""
-    subprocess.run(["psql", os.environ["DATABASE_URL"], "-qv", "ON_ERROR_STOP=1"], check=True, text=True, input=f"""
+    run_sql(f"""
         insert into photo (hole_id, media_type, picture) select 1, 'image/jpeg', '' from generate_series(1, {PHOTOS});
         insert into photo_stretch select 1, id, part * 100, part * 100 + 99 from photo, generate_series(0, {PARTS - 1}) part;
         analyze photo, photo_stretch
@@ -26,8 +24,7 @@ def apply(service, path, body):
 
 
 def last_write_of_deepest_part():
-    query = f"select xmin from photo_stretch where photo_id = 1 and top = {(PARTS - 1) * 100}"
-    return int(subprocess.check_output(["psql", os.environ["DATABASE_URL"], "-Atc", query]))
+    return int(run_sql(f"select xmin from photo_stretch where photo_id = 1 and top = {(PARTS - 1) * 100}"))
 
 
 with running() as service:

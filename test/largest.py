@@ -3,9 +3,9 @@
 import json
 import os
 import string
-import subprocess
 import time
 
+from support.database import run_sql
 from support.service import running, span
 
 MOST = 10_000
@@ -36,7 +36,7 @@ def interval(meter, letter="w"):
 def add_all_but_one_sample_and_photo():
     """Goes straight to the database, since 30,000 requests would take too long."""
     assay = json.dumps({"ppm": {metal: 999_999.9999 for metal in METALS}})
-    subprocess.run(["psql", os.environ["DATABASE_URL"], "-qv", "ON_ERROR_STOP=1"], check=True, text=True, input=f"""
+    run_sql(f"""
         insert into sample (hole_id, number, top, bottom, assay)
           select 1, lpad(n::text, 100, '0'), n + 0.5, n + 1.5, '{assay}' from generate_series(1, {MOST - 1}) n;
         insert into photo (hole_id, media_type, picture)

@@ -2,11 +2,10 @@
 """Imports, reissues and withdraws the largest batches, while other people record results."""
 import concurrent.futures
 import itertools
-import os
 import string
-import subprocess
 import time
 
+from support.database import run_sql
 from support.service import running
 
 ROWS, MOST_BYTES = 2_000, 4_000_000
@@ -23,7 +22,7 @@ def timed(service, method, path, body=None):
 
 def add_samples():
     """Goes straight to the database. Hole 1's numbers are its own, and 50 more holes share theirs."""
-    subprocess.run(["psql", os.environ["DATABASE_URL"], "-qv", "ON_ERROR_STOP=1"], check=True, text=True, input=f"""
+    run_sql(f"""
         insert into hole (name) select n from generate_series(1, 51) n;
         insert into sample (hole_id, number, top, bottom)
           select 1, lpad(n::text, 100, '0'), n, n + 1 from generate_series(0, {ROWS - 1}) n order by n;
@@ -35,7 +34,7 @@ def add_samples():
 
 def add_old_issues(count):
     """Goes straight to the database, as if hole 1's values had all been replaced that many times."""
-    subprocess.run(["psql", os.environ["DATABASE_URL"], "-qv", "ON_ERROR_STOP=1"], check=True, text=True, input=f"""
+    run_sql(f"""
         with issue as materialized (
           select jsonb_build_object('ppm', jsonb_object_agg(metal, n)) as assay
           from generate_series(1, {count}) n, unnest(array{METALS}) metal group by n)

@@ -2,10 +2,10 @@
 """Asks for more reports at once than the server has connections to its database."""
 import concurrent.futures
 import contextlib
-import os
 import subprocess
 import time
 
+from support.database import psql_command
 from support.service import running, span
 
 REPORTS = 40
@@ -14,8 +14,7 @@ REPORTS = 40
 @contextlib.contextmanager
 def reports_held_up():
     """A lock on the samples makes a report as slow as millions of them would."""
-    psql = ["psql", os.environ["DATABASE_URL"], "-qAt"]
-    with subprocess.Popen(psql, stdin=subprocess.PIPE, stdout=subprocess.PIPE, text=True) as holder:
+    with subprocess.Popen(psql_command(), stdin=subprocess.PIPE, stdout=subprocess.PIPE, text=True) as holder:
         print("begin; lock table sample; select 'locked';", file=holder.stdin, flush=True)
         assert holder.stdout.readline() == "locked\n"
         yield
