@@ -85,11 +85,12 @@ fn import_batch(caller: Geologist, edit tx: Tx, new: NewBatch, body: http.Body) 
   }
 
   // Withdrawn values are barred, unless a senior geologist or an admin asks to restore them.
-  claim before results.begin_additions(_, _, restorer, _) {
-    (restorer is not none) == (new.restore == "true") and (restorer is none or caller.is_senior())
+  claim before results.begin_additions(_, _, may_restore, _) {
+    may_restore == (new.restore == "true") and (not may_restore or caller.is_senior())
   }
 
-  restorer = if new.restore == "true" { some(access.must_be_senior(caller)) } else { none }
+  is_restoring = new.restore == "true"
+  if is_restoring { _ = access.must_be_senior(caller) }
   reissued = existing_batches(edit tx, new.replaces)
   sheet = Sheet.read(body.bytes) catch e {
     match e {
@@ -98,7 +99,7 @@ fn import_batch(caller: Geologist, edit tx: Tx, new: NewBatch, body: http.Body) 
     }
   }
 
-  planned = plan(edit tx, sheet, restorer, reissued)
+  planned = plan(edit tx, sheet, is_restoring, reissued)
   if not planned.problems.is_empty() { return refuse(planned.problems) }
   :recorded(record(edit tx, caller, new.name, planned))
 }
@@ -114,12 +115,12 @@ fn existing_batches(edit tx: Tx, ids: [Int]) -> Set<Int> {
 // Looking up a few rows at a time lets other requests run in between.
 const rows_at_a_time = 100
 
-fn plan(edit tx: Tx, sheet: Sheet, restorer: Senior?, reissued: Set<Int>) -> Import {
+fn plan(edit tx: Tx, sheet: Sheet, may_restore: Bool, reissued: Set<Int>) -> Import {
   var planned = Import.empty()
   for rows in sheet.rows.chunks(rows_at_a_time) {
     named = find_named(edit tx, rows)
     additions =
-      results.begin_additions(edit tx, named.map(each => each.sample_id), restorer, reissued)
+      results.begin_additions(edit tx, named.map(each => each.sample_id), may_restore, reissued)
     for each in rows {
       found: Match = match named.filter(sample => sample.line == each.line) {
         [] => :no_sample

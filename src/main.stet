@@ -43,6 +43,9 @@ claim never uses access.samples_even_if_removed except [samples.show_sample, sam
 // A value is only saved as part of an Addition that began from what's stored for that sample.
 claim never uses additions.Addition.new except [results.begin_additions]
 
+// Each of these has a claim about who may bring back a withdrawn value. Another would need one too.
+claim never uses results.begin_additions except [samples.record_result, batches.import_batch]
+
 fn add_routes(edit router: http.Router<Bearer>) {
   accounts.add_routes(edit router)
   holes.add_routes(edit router)

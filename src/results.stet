@@ -9,54 +9,52 @@ import ./assays { Assay, Metal, Values }
 import ./drill_log { Notes }
 import ./holes { Label }
 
-data StoredResult is Row { sample_id: Int, assay: json.AsText<Assay>? }
-
-fn StoredResult.values(self) -> Values {
-  if @assay is some(assay) { assay.value.ppm } else { Map() }
+data StoredResult is Row {
+  sample_id: Int,
+  assay: json.AsText<Assay>?,
+  batches: json.AsText<Map<Text, Int>>,
 }
 
-data StoredBatches is Row { sample_id: Int, batches: json.AsText<Map<Text, Int>> }
-
 // Returns an empty addition for each of these samples that exists. It may replace the values that
-// the `reissued` batches added, and may bring back a withdrawn one only if there's a `restorer`.
+// the `reissued` batches added. The caller has to check who is asking before it passes
+// `may_restore`.
 pub fn begin_additions(
   edit tx: Tx,
   sample_ids: [Int],
-  restorer: Senior?,
+  may_restore: Bool,
   reissued: Set<Int> = Set(),
 ) -> Map<Int, Addition> {
-  var barred = Map<Int, List<Values>>()
-  if restorer is none {
-    withdrawn = tx.all<StoredResult>(
-      "select distinct sample_id, assay from {access.withdrawn_results(sample_ids)}"
-    )
-    for each in withdrawn { barred.get_or_insert(each.sample_id, []).push(each.values()) }
+  var barred: Map<Int, List<Values>> = if may_restore {
+    Map()
+  } else {
+    load_withdrawn(edit tx, sample_ids)
   }
 
-  var batches = Map<Int, Map<Text, Int>>()
-  if not reissued.is_empty() {
-    sources = tx.all<StoredBatches>(
-      "select id as sample_id, batches from {access.samples()} where id = any({sample_ids})"
-    )
-    for each in take sources { batches[each.sample_id] = each.batches.value }
-  }
-
-  current = tx.all<StoredResult>(
-    "select id as sample_id, assay from {access.samples()} where id = any({sample_ids})"
-  )
-  Map.of(current, stored => {
+  // Only a reissue needs to know each value's batch, which is as much again to read.
+  results = tx.all<StoredResult>("""
+    select id as sample_id, assay, case when {reissued.is_empty()} then '\{}' else batches end as batches
+    from {access.samples()} where id = any({sample_ids})
+    """)
+  Map.of(results, stored => {
     id = stored.sample_id
-    (
-      id,
-      Addition(
-        id,
-        stored.values(),
-        barred.swap_remove(id) else [],
-        batches.swap_remove(id) else Map(),
-        reissued,
-      ),
-    )
+    current: Values = if stored.assay is some(assay) { assay.value.ppm } else { Map() }
+    (id, Addition(id, current, barred.swap_remove(id) else [], stored.batches.value, reissued))
   })
+}
+
+data LostValues is Row { sample_id: Int, assay: json.AsText<Assay> }
+
+// Returns the different results that have been withdrawn from each sample, by its id.
+fn load_withdrawn(edit tx: Tx, sample_ids: [Int]) -> Map<Int, List<Values>> {
+  var by_sample = Map<Int, List<Values>>()
+  rows = tx.all<LostValues>(
+    "select distinct sample_id, assay from {access.withdrawn_results(sample_ids)}"
+  )
+  for each in rows {
+    by_sample.get_or_insert(each.sample_id, []).push(each.assay.value.ppm)
+  }
+
+  by_sample
 }
 
 // The values that the sample already has stay in the database, and aren't written back. The

@@ -138,12 +138,9 @@ fn mark_removed(edit tx: Tx, senior: Senior, id: Int) {
 // Sending the same values again does no harm. If any is refused, none is added.
 fn record_result(caller: Geologist, edit tx: Tx, id: Int, assay: Assay) {
   // Withdrawn values are always barred to a geologist, and never to a senior's PUT.
-  claim before results.begin_additions(_, _, restorer, _) {
-    (restorer is not none) == caller.is_senior()
-  }
+  claim before results.begin_additions(_, _, may_restore, _) { may_restore == caller.is_senior() }
 
-  restorer = if caller.is_senior() { some(access.must_be_senior(caller)) } else { none }
-  var additions = results.begin_additions(edit tx, [id], restorer)
+  var additions = results.begin_additions(edit tx, [id], may_restore: caller.is_senior())
   var addition = error.found(additions.swap_remove(id))
   var refusals = List<Refusal>()
   for metal, value in assay.ppm {
