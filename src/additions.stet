@@ -58,16 +58,15 @@ pub spec fn Addition.final_value(self, metal: Str) -> Value? {
   @replacements.get(metal) else @current.get(metal) else @added.get(metal)
 }
 
-pub spec fn Addition.may_replace(self, metal: Str) -> Bool {
-  @current.has(metal) and @replaceable.has(metal) and not @replacements.has(metal)
-}
-
 pub fn Addition.offer(edit self, metal: Metal, value: Value) -> Outcome {
-  spec held = (old self).final_value(metal)
+  // Neither a PUT nor a file can give a metal twice.
+  proved require not @added.has(metal) and not @replacements.has(metal)
+
+  spec held = (old @current).get(metal)
   spec is_barred = (old @barred).any(withdrawn => withdrawn.get(metal) == value)
-  spec may_replace = (old self).may_replace(metal)
+  spec may_replace = held is not none and (old @replaceable).has(metal)
   claim match result {
-    :unchanged => held == value and not @may_replace(metal)
+    :unchanged => held == value
     :refused(:result_is_final) => held is not none and held != value and not may_replace
     :refused(:result_withdrawn) => (held is none or may_replace) and held != value and is_barred
     :refused(:too_many_metals) =>
@@ -77,18 +76,7 @@ pub fn Addition.offer(edit self, metal: Metal, value: Value) -> Outcome {
   }
 
   // Nothing else changes.
-  claim identical(self, Addition {
-    ..old self,
-    replaceable: @replaceable,
-    added: @added,
-    replacements: @replacements,
-  })
-
-  claim every other: Text {
-    (other == metal and result is :unchanged and not @replaceable.has(other))
-      or @replaceable.has(other) == (old @replaceable).has(other)
-  }
-
+  claim identical(self, Addition { ..old self, added: @added, replacements: @replacements })
   claim every other: Text {
     (other == metal and result is :added) or @added.get(other) == (old @added).get(other)
   }
@@ -98,16 +86,8 @@ pub fn Addition.offer(edit self, metal: Metal, value: Value) -> Outcome {
       or @replacements.get(other) == (old @replacements).get(other)
   }
 
-  if (@replacements.get(metal) else @added.get(metal)) is some(offered) {
-    return if offered == value { :unchanged } else { :refused(:result_is_final) }
-  }
-
   if @current.get(metal) is some(recorded) {
-    if recorded == value {
-      _ = @replaceable.swap_remove(metal)  // Like a new value, it can't be contradicted later.
-      return :unchanged
-    }
-
+    if recorded == value { return :unchanged }
     if not @replaceable.has(metal) { return :refused(:result_is_final) }
   }
 

@@ -1,7 +1,7 @@
 // Works out what a batch would add or replace in each sample, and what's wrong, a row at a time.
 import ./additions { Addition, Refusal }
 import ./assays { Values }
-import ./sheets { Cell, Code, Column, Problem, SheetRow }
+import ./sheets { Cell, Code, Column, Columns, Problem, SheetRow }
 
 // The samples that a row names. If there's just one, this has an empty addition to it.
 pub type Match = no_sample | one(Addition) | several
@@ -20,8 +20,9 @@ const max_problems = 100
 
 pub fn Import.empty() -> Import { Import {} }
 
-pub fn Import.add_row(edit self, columns: [Column], row: SheetRow, take found: Match) {
+pub fn Import.add_row(edit self, columns: Columns, row: SheetRow, take found: Match) {
   require row.cells.size == columns.size
+  proved require if found is :one(addition) { addition.is_empty() }
 
   // A row changes nothing for a sample that it doesn't name, or that an earlier row named.
   spec named = new_sample(old found, old @additions)
@@ -66,7 +67,7 @@ spec fn new_sample(found: Match, earlier: Map<Int, Addition>) -> Int? {
 spec fn gains_only(before: Addition, after: Addition, columns: [Column], cells: [Cell]) -> Bool {
   identical(after.current, before.current)
     and identical(after.barred, before.barred)
-    and (every metal in after.replaceable { before.replaceable.has(metal) })
+    and identical(after.replaceable, before.replaceable)
     and differs_only_by(before.added, after.added, columns, cells)
     and differs_only_by(before.replacements, after.replacements, columns, cells)
 }
@@ -84,15 +85,16 @@ spec fn has_all(after: Addition, columns: [Column], cells: [Cell]) -> Bool {
     match cells[at] {
       :empty | :over_range => true
       :bad => false
-      :value(value) =>
-        after.final_value(columns[at].metal) == value and not after.may_replace(columns[at].metal)
+      :value(value) => after.final_value(columns[at].metal) == value
     }
   }
 }
 
-fn Import.add_cells(edit self, columns: [Column], row: SheetRow, take addition: Addition) {
+fn Import.add_cells(edit self, columns: Columns, row: SheetRow, take addition: Addition) {
+  proved require addition.is_empty()
+
   for at, column in columns {
-    invariant gains_only(old addition, addition, columns, row.cells)
+    invariant gains_only(old addition, addition, columns[..at], row.cells)
     invariant if @problems.is_empty() {
       (old @problems).is_empty() and has_all(addition, columns[..at], row.cells)
     }

@@ -127,12 +127,7 @@ test "a reissue can't replace another batch's value or a PUT's, or bring back a 
     == List.filled(4, Code.result_is_final)
 }
 
-// A file's header can't give a metal twice, but nothing here relies on that.
-test "a value that a row has repeated or replaced can't be replaced by the same row" {
-  sheet = Sheet.read("sample,Au_ppm,Cu_ppm\n1,{each(1, 2)},3")
-  current = json.decode<Values>(`{"Au":1}`)
-  addition = Addition(1, current, [], json.decode<Map<Text, Int>>(`{"Au":1}`), Set.of([1]))
-  var planned = Import.empty()
-  planned.add_row(List.filled(2, sheet.columns[0]), sheet.rows[0], :one(addition))
-  expect planned.outline() == ["2 result_is_final Au_ppm"]
+test "a row can't give a metal twice, since a header can't" {
+  file = "sample,Au_ppm,Cu_ppm,{each("Au_ppm", "Au_ppb")}\n1,{each(1, 2)},2,3"
+  expect reissue(file, [1]) fails Problem { line: 1, code: :bad_header, .. }
 }

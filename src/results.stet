@@ -24,6 +24,10 @@ pub fn begin_additions(
   may_restore: Bool,
   reissued: Set<Int> = Set(),
 ) -> Map<Int, Addition> {
+  claim if succeeds {
+    every _, addition in result { addition.is_empty() }
+  }
+
   var barred: Map<Int, List<Values>> = if may_restore {
     Map()
   } else {

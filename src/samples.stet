@@ -144,6 +144,12 @@ fn record_result(caller: Geologist, edit tx: Tx, id: Int, assay: Assay) {
   var addition = error.found(additions.swap_remove(id))
   var refusals = List<Refusal>()
   for metal, value in assay.ppm {
+    invariant every later: Text {
+      if _rest.has(later) {
+        not addition.added.has(later) and not addition.replacements.has(later)
+      }
+    }
+
     if addition.offer(metal, value) is :refused(refusal) { refusals.push(refusal) }
   }
 

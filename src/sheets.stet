@@ -34,6 +34,12 @@ fn Column.named(name: Str) -> Column? {
   Column { unit: try Unit.from_name(try unit), metal: try Metal.of(symbol) }
 }
 
+// No metal has two columns, even in different units.
+pub type Columns = List<Column>
+  where every i in 0..it.size {
+    every j in 0..i { it[i].metal != it[j].metal }
+  }
+
 pub type Cell = empty | value(Value) | over_range | bad
 
 // It has a cell for each of its sheet's columns.
@@ -45,7 +51,7 @@ pub data SheetRow {
   looks_like_new_header: Bool = false,
 }
 
-pub data Sheet { columns: List<Column>, rows: List<SheetRow> }
+pub data Sheet { columns: Columns, rows: List<SheetRow> }
 
 // A header with any more than `sample`, `hole` and every possible symbol is a bad one.
 const max_columns = 2 + 26 * 27
@@ -66,7 +72,7 @@ pub fn Sheet.read(file: [u8]) -> Sheet {
     rows.push(header.read_row(reader.line, cells))
   }
 
-  Sheet { columns: header.columns.values(), rows }
+  Sheet { columns: header.columns, rows }
 }
 
 const byte_order_mark: Str = "\u{feff}"
@@ -98,23 +104,31 @@ fn next_cells(edit reader: csv.Reader, too_wide: Code) -> List<Text>? {
   }
 }
 
-// Where each column is in a row.
-data Header { names: List<Text>, sample_at: Int, hole_at: Int?, columns: Map<Int, Column> }
+// Where each column is in a row. `metals_at` has a position for each of `columns`.
+data Header {
+  names: List<Text>,
+  sample_at: Int,
+  hole_at: Int?,
+  columns: Columns,
+  metals_at: List<Int>,
+}
 
 fn Header.of(names: [Text]) -> Header? {
-  var columns = Map<Int, Column>(), metals = Set<Text>()
+  var columns = List<Column>(), metals_at = List<Int>()
   for at, name in names {
     if name == "sample" or name == "hole" { continue }
-    column = try Column.named(name)
-    metals.add(column.metal)
-    columns[at] = column
+    columns.push(try Column.named(name))
+    metals_at.push(at)
   }
 
-  if columns.is_empty() or metals.size < columns.size or Set.of(names).size < names.size {
-    return none
+  if columns.is_empty() or Set.of(names).size < names.size { return none }
+  Header {
+    names,
+    sample_at: try names.find("sample"),
+    hole_at: names.find("hole"),
+    columns: try Columns.of(columns),
+    metals_at,
   }
-
-  Header { names, sample_at: try names.find("sample"), hole_at: names.find("hole"), columns }
 }
 
 fn Header.read_row(self, line: Int, cells: [Text]) -> SheetRow {
@@ -122,7 +136,7 @@ fn Header.read_row(self, line: Int, cells: [Text]) -> SheetRow {
     line,
     hole: if @hole_at is some(at) and not cells[at].is_empty() { cells[at] } else { none },
     number: cells[@sample_at],
-    cells: @columns.map((at, column) => Cell.read(cells[at], column.unit)),
+    cells: List.filled_by(@columns.size, i => Cell.read(cells[@metals_at[i]], @columns[i].unit)),
     looks_like_new_header: @is_contradicted_by(cells),
   }
 }
