@@ -12,8 +12,9 @@ import ./additions { Addition }
 import ./assays { Metal }
 import ./holes { Label, Paging }
 import ./imports { Import, Match }
+import ./problems { Problem }
 import ./results { Reason }
-import ./sheets { Problem, Sheet, SheetRow, TooManyRows }
+import ./sheets { Sheet, SheetRow, TooManyRows }
 
 pub fn add_routes(edit router: http.Router<Bearer>) {
   // A batch may lose to other writes a few times, and then wait for its turn to run alone.
@@ -53,8 +54,10 @@ data Batch is Json, Row {
 
 type Imported = recorded(Batch) | refused(Refused)
 
+data ProblemView is Json { line: Int, code: Text, column: Text? }
+
 // It's about the request's own file, and shows nothing that's stored.
-data Refused is Json { error: Literal, code: Literal, problems: List<Problem> }
+data Refused is Json { error: Literal, code: Literal, problems: List<ProblemView> }
 Refused is row_ids.Searchable { skip problems }
 
 Imported is http.Reply {
@@ -66,11 +69,15 @@ Imported is http.Reply {
   }
 }
 
-fn refuse(take problems: List<Problem>) -> Imported {
+fn refuse(found: [Problem]) -> Imported {
   :refused(Refused {
     error: "the file has problems, so none of it was recorded",
     code: "batch_refused",
-    problems,
+    problems: found.map(each => ProblemView {
+      line: each.line,
+      code: each.code.name(),
+      column: each.column,
+    }),
   })
 }
 

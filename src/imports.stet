@@ -1,7 +1,8 @@
 // Works out what a batch would add or replace in each sample, and what's wrong, a row at a time.
-import ./additions { Addition, Refusal }
+import ./additions { Addition }
 import ./assays { Values }
-import ./sheets { Cell, Code, Column, Columns, Problem, SheetRow }
+import ./problems { Code, Problem }
+import ./sheets { Cell, Column, Columns, SheetRow }
 
 // The samples that a row names. If there's just one, this has an empty addition to it.
 pub type Match = no_sample | one(Addition) | several
@@ -108,7 +109,7 @@ fn Import.add_cells(edit self, columns: Columns, row: SheetRow, take addition: A
           @unchanged += 1
           continue
         }
-        :refused(refusal) => code_of(refusal)
+        :refused(refusal) => :refused(refusal)
       }
     }
 
@@ -121,10 +122,4 @@ fn Import.add_cells(edit self, columns: Columns, row: SheetRow, take addition: A
 
 fn Import.refuse(edit self, take problem: Problem) {
   if @problems.size < max_problems { @problems.push(problem) }
-}
-
-table code_of(refusal: Refusal) -> Code {
-  :result_is_final  => :result_is_final
-  :result_withdrawn => :result_withdrawn
-  :too_many_metals  => :too_many_metals
 }

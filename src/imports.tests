@@ -18,7 +18,7 @@ fn import_of(file: Str) -> Import {
 }
 
 fn Import.outline(self) -> List<Text> {
-  @problems.map(problem => "{problem.line} {problem.code.name} {problem.column else "-"}")
+  @problems.map(problem => "{problem.line} {problem.code.name()} {problem.column else "-"}")
 }
 
 test "each value goes to its row's sample, and what's skipped is listed once" {
@@ -124,7 +124,7 @@ test "a reissue can't replace another batch's value or a PUT's, or bring back a 
   expect reissue(file, [1, 2, 4]).outline()
     == ["2 result_withdrawn Cu_ppm", "2 result_is_final Zn_ppm", "2 result_is_final Pb_ppm"]
   expect reissue(file, []).problems.map(problem => problem.code)
-    == List.filled(4, Code.result_is_final)
+    == List.filled(4, Code.refused(:result_is_final))
 }
 
 test "a row can't give a metal twice, since a header can't" {

@@ -1,22 +1,8 @@
 // Reads a laboratory's CSV file. It knows nothing of the samples that the rows name.
 import csv
-import json { Json }
 import unicode
 import ./assays { Limit, Metal, Ppm, Value }
-
-pub type Code =
-  | bad_csv
-  | bad_header
-  | ambiguous_sample
-  | repeated_sample
-  | bad_value
-  | result_is_final
-  | result_withdrawn
-  | too_many_metals
-
-// Why a file is refused. Its first line is 1, and only a value's problem has a column.
-pub data Problem { line: Int, code: Code, column: Text? = none }
-pub Problem is Json
+import ./problems { Code, Problem }
 
 pub const max_rows = 2_000
 
