@@ -9,7 +9,6 @@ import server/row_ids { Id }
 import server/verbs { Verbs }
 import ./access { Batches, Bearer, Geologist, Senior }
 import ./additions { Addition }
-import ./assays { Metal }
 import ./holes { Label, Paging }
 import ./imports { Import, Match }
 import ./problems { Problem }
@@ -17,17 +16,18 @@ import ./results { Reason }
 import ./sheets { Sheet, SheetRow, TooManyRows }
 
 pub fn add_routes(edit router: http.Router<Bearer>) {
-  // A batch may lose to other writes a few times, and then wait for its turn to run alone.
-  router.with(http.Options { cpu: 10s, time_limit: 2m }, large => {
+  router.with(whole_batch, large => {
     // An import holds its samples' withdrawn values, and each reissue adds to those.
     large.with(http.Options { max_body: 4_000_000, memory: 1 << 30 }, group => {
       group.change("POST /batches", import_batch)
     })
 
-    large.change("POST /batches/:id/withdraw", withdraw_batch)
     large.read("GET /batches", list_batches)
   })
 }
+
+// A batch may lose to other writes a few times, and then wait for its turn to run alone.
+pub const whole_batch = http.Options { cpu: 10s, time_limit: 2m }
 
 // A query's Bool would take other spellings too, such as a checkbox's.
 type TrueOrFalse = Text where it == "true" or it == "false", "must be true or false"
@@ -201,26 +201,4 @@ fn record(edit tx: Tx, caller: Geologist, name: Label, planned: Import) -> Batch
 
 fn list_batches(_: Geologist, paging: Paging) -> Page<Batch> {
   db.page<Batch>(access.batches(), "id", paging.page())
-}
-
-data Withdrawal is Json { reason: Reason }
-data Reached is Row { id: Int, sample_ids: List<Int> }
-data StillCurrent is Row { sample_id: Int, metals: List<Metal> }
-
-// A value that has been withdrawn and recorded again no longer names this batch, so it stays.
-fn withdraw_batch(senior: Senior, edit tx: Tx, id: Int, withdrawal: Withdrawal) {
-  batch = error.found(tx.find<Reached>(access.batches(), id))
-  current = tx.all<StillCurrent>("""
-    select sample.id as sample_id, array_agg(source.key) as metals
-    from {access.samples()}, jsonb_each_text(sample.batches) source
-    where sample.id = any({batch.sample_ids}) and source.value::bigint = {id}
-    group by sample.id order by sample.id
-    """)
-  if current.is_empty() {
-    fail error.conflict("the batch has no values left to withdraw", code: "no_result")
-  }
-
-  for each in current {
-    results.withdraw(edit tx, senior, each.sample_id, each.metals, withdrawal.reason)
-  }
 }

@@ -21,6 +21,7 @@ import ./photos
 import ./report
 import ./results
 import ./samples
+import ./withdrawals
 
 // Whatever routes are added, only an approval writes to a log, and that takes a senior geologist.
 claim never uses access.writable_intervals except [logs.save]
@@ -30,15 +31,18 @@ claim never uses logs.save except [changes.approve]
 claim never uses access.writable_withdrawn_results except [results.withdraw]
 
 claim never uses results.withdraw except [
-  samples.withdraw_result,
-  batches.withdraw_batch,
+  withdrawals.withdraw_result,
+  withdrawals.withdraw_batch,
   results.withdraw_replaced,
 ]
 
 claim never uses results.withdraw_replaced except [batches.record]
 
 // A removed sample is only ever read by its id, to show it or its withdrawn results.
-claim never uses access.samples_even_if_removed except [samples.show_sample, samples.list_withdrawn]
+claim never uses access.samples_even_if_removed except [
+  samples.show_sample,
+  withdrawals.list_withdrawn,
+]
 
 // A value is only saved as part of an Addition that began from what's stored for that sample.
 claim never uses additions.Addition.new except [results.begin_additions]
@@ -52,6 +56,7 @@ fn add_routes(edit router: http.Router<Bearer>) {
   changes.add_routes(edit router)
   samples.add_routes(edit router)
   batches.add_routes(edit router)
+  withdrawals.add_routes(edit router)
   photos.add_routes(edit router)
   report.add_routes(edit router)
   router.health("/healthz", () => true)

@@ -22,8 +22,6 @@ pub fn add_routes(edit router: http.Router<Bearer>) {
   router.change("POST /holes/:hole_id/samples", add_sample)
   router.change("DELETE /samples/:id", delete_sample)
   router.change("PUT /samples/:id/result", record_result)
-  router.change("POST /samples/:id/withdraw-result", withdraw_result)
-  router.query("GET /samples/:id/withdrawn-results", list_withdrawn)
   router.with(holes.reads_whole_log, group => {
     group.query("GET /holes/:hole_id/samples", list_samples)
     group.query("GET /holes/:hole_id/flagged-samples", list_flagged)
@@ -99,6 +97,11 @@ fn find_sample(edit tx: Tx, id: Int) -> StoredSample {
   error.found(tx.find<StoredSample>(access.samples(), id))
 }
 
+// Fails with 404 if there's no such sample, or it has been removed.
+pub fn current_result(edit tx: Tx, id: Int) -> Assay? {
+  find_sample(edit tx, id).assay.map(assay => assay.value)
+}
+
 data Removal is Json, Row { removed_by: Int, removed_at: Moment }
 data StoredRemoved is Row { sample: Sample, removal: Removal }
 data RemovedView is Json { sample: Flat<Sample>, removal: Flat<Removal> }
@@ -168,37 +171,4 @@ fn conflict(refusal: Refusal) -> error.Error {
     :too_many_metals =>
       error.conflict("a result can have {max_metals} metals", code: "too_many_metals")
   }
-}
-
-type Metals = List<Metal> where not it.is_empty(), "must have a metal"
-
-// With no metals named, the whole result is withdrawn. A null is refused, since some clients write
-// an empty list as one.
-data Withdrawal { reason: Reason, metals: Metals? }
-Withdrawal is Json { null_is_none = false }
-
-fn withdraw_result(senior: Senior, edit tx: Tx, id: Int, withdrawal: Withdrawal) {
-  assay = find_sample(edit tx, id).assay
-    else fail error.conflict("the sample has no result to withdraw", code: "no_result")
-  metals = withdrawal.metals else assay.value.ppm.keys()
-  if not metals.all(metal => assay.value.ppm.has(metal)) {
-    fail error.conflict("the sample has no value for one of those metals", code: "no_result")
-  }
-
-  results.withdraw(edit tx, senior, id, metals, withdrawal.reason)
-}
-
-data Withdrawn is Json, Row { reason: Text, withdrawn_by: Int, withdrawn_at: Moment }
-data StoredWithdrawn is Row { id: Int, assay: json.AsText<Assay>, withdrawn: Withdrawn }
-data WithdrawnView is Json { assay: Flat<Assay>, withdrawn: Flat<Withdrawn> }
-
-fn list_withdrawn(_: Geologist, edit tx: Tx, id: Int, paging: Paging) -> Page<WithdrawnView> {
-  _ = error.found(tx.find<Sample>(access.samples_even_if_removed(), id))
-  page = tx.page<StoredWithdrawn>(access.withdrawn_results([id]), "id", paging.page())
-  items = page.items.map(each => WithdrawnView {
-    assay: Flat(each.assay.value),
-    withdrawn: Flat(each.withdrawn),
-  })
-
-  Page { items, next: page.next }
 }

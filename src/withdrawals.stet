@@ -1,0 +1,85 @@
+// The routes that take values out of samples and the report, and that list what was taken.
+import error
+import json { Json }
+import sql { Row }
+import server/db { Page, Tx }
+import server/http
+import server/verbs { Verbs }
+import ./access { Bearer, Geologist, Senior }
+import ./assays { Assay, Metal, Values }
+import ./batches
+import ./holes { Paging }
+import ./results { Reason }
+import ./samples
+
+pub fn add_routes(edit router: http.Router<Bearer>) {
+  router.change("POST /samples/:id/withdraw-result", withdraw_result)
+  router.with(
+    batches.whole_batch,
+    group => group.change("POST /batches/:id/withdraw", withdraw_batch),
+  )
+  router.query("GET /samples/:id/withdrawn-results", list_withdrawn)
+}
+
+type Metals = List<Metal> where not it.is_empty(), "must have a metal"
+
+// With no metals named, the whole result is withdrawn. A null is refused, since some clients write
+// an empty list as one.
+data SampleRequest { reason: Reason, metals: Metals? }
+SampleRequest is Json { null_is_none = false }
+
+fn withdraw_result(senior: Senior, edit tx: Tx, id: Int, request: SampleRequest) {
+  assay = samples.current_result(edit tx, id)
+    else fail error.conflict("the sample has no result to withdraw", code: "no_result")
+  metals = request.metals else assay.ppm.keys()
+  if not metals.all(metal => assay.ppm.has(metal)) {
+    fail error.conflict("the sample has no value for one of those metals", code: "no_result")
+  }
+
+  results.withdraw(edit tx, senior, id, metals, request.reason)
+}
+
+data BatchRequest is Json { reason: Reason }
+data Reached is Row { id: Int, sample_ids: List<Int> }
+data StillCurrent is Row { sample_id: Int, metals: List<Metal> }
+
+// A value that has been withdrawn and recorded again no longer names this batch, so it stays.
+fn withdraw_batch(senior: Senior, edit tx: Tx, id: Int, request: BatchRequest) {
+  batch = error.found(tx.find<Reached>(access.batches(), id))
+  current = tx.all<StillCurrent>("""
+    select sample.id as sample_id, array_agg(source.key) as metals
+    from {access.samples()}, jsonb_each_text(sample.batches) source
+    where sample.id = any({batch.sample_ids}) and source.value::bigint = {id}
+    group by sample.id order by sample.id
+    """)
+  if current.is_empty() {
+    fail error.conflict("the batch has no values left to withdraw", code: "no_result")
+  }
+
+  for each in current {
+    results.withdraw(edit tx, senior, each.sample_id, each.metals, request.reason)
+  }
+}
+
+data WithdrawnRow is Row {
+  id: Int,
+  assay: json.AsText<Assay>,
+  reason: Text,
+  withdrawn_by: Int,
+  withdrawn_at: Moment,
+}
+
+data WithdrawnView is Json { ppm: Values, reason: Text, withdrawn_by: Int, withdrawn_at: Moment }
+
+fn list_withdrawn(_: Geologist, edit tx: Tx, id: Int, paging: Paging) -> Page<WithdrawnView> {
+  _ = error.found(tx.one<Int>("select id from {access.samples_even_if_removed()} where id = {id}"))
+  page = tx.page<WithdrawnRow>(access.withdrawn_results([id]), "id", paging.page())
+  items = page.items.map(row => WithdrawnView {
+    ppm: row.assay.value.ppm,
+    reason: row.reason,
+    withdrawn_by: row.withdrawn_by,
+    withdrawn_at: row.withdrawn_at,
+  })
+
+  Page { items, next: page.next }
+}
