@@ -18,6 +18,7 @@ import ./holes
 import ./inputs
 import ./logs
 import ./photos
+import ./recording
 import ./report
 import ./results
 import ./samples
@@ -48,13 +49,14 @@ claim never uses access.samples_even_if_removed except [
 claim never uses additions.Addition.new except [results.begin_additions]
 
 // Each of these has a claim about who may bring back a withdrawn value. Another would need one too.
-claim never uses results.begin_additions except [samples.record_result, batches.import_batch]
+claim never uses results.begin_additions except [recording.record_result, batches.import_batch]
 
 fn add_routes(edit router: http.Router<Bearer>) {
   accounts.add_routes(edit router)
   holes.add_routes(edit router)
   changes.add_routes(edit router)
   samples.add_routes(edit router)
+  recording.add_routes(edit router)
   batches.add_routes(edit router)
   withdrawals.add_routes(edit router)
   photos.add_routes(edit router)

@@ -1,4 +1,5 @@
-// The routes for laboratory samples.
+// The routes that add, show and delete samples. Their results are written by src/recording,
+// src/batches and src/withdrawals.
 import error
 import format { Flat }
 import json { Json }
@@ -9,19 +10,16 @@ import server/row
 import server/row_ids { Id }
 import server/verbs { Verbs }
 import ./access { Bearer, Geologist, Samples, Senior }
-import ./additions { Refusal, max_metals }
-import ./assays { Assay, Metal }
+import ./assays { Assay }
 import ./depths { Span }
 import ./drill_log { DrillLog }
 import ./holes { Label, Paging }
 import ./links { LinkedSample, Placement }
 import ./logs
-import ./results { Reason }
 
 pub fn add_routes(edit router: http.Router<Bearer>) {
   router.change("POST /holes/:hole_id/samples", add_sample)
   router.change("DELETE /samples/:id", delete_sample)
-  router.change("PUT /samples/:id/result", record_result)
   router.with(holes.reads_whole_log, group => {
     group.query("GET /holes/:hole_id/samples", list_samples)
     group.query("GET /holes/:hole_id/flagged-samples", list_flagged)
@@ -93,37 +91,52 @@ fn list_flagged(_: Geologist, edit tx: Tx, hole_id: Int) -> Flagged {
   Flagged { items: linked.filter(each => each.placement.value.crosses_boundary) }
 }
 
-fn find_sample(edit tx: Tx, id: Int) -> StoredSample {
-  error.found(tx.find<StoredSample>(access.samples(), id))
+data Removal is Json { removed_by: Int, removed_at: Moment }
+data RemovedView is Json { sample: Flat<Sample>, removal: Flat<Removal> }
+
+type ShownSample = current(SampleView) | removed(RemovedView)
+
+ShownSample is http.Reply {
+  fn respond(take self) -> http.Response {
+    match take self {
+      :current(view) => http.Reply.respond(view)
+      :removed(view) => http.Reply.respond(view)
+    }
+  }
+}
+
+// The database keeps `removed_by` and `removed_at` either both set or both null.
+data AnySample is Row { stored: StoredSample, removed_by: Int?, removed_at: Moment? }
+
+fn AnySample.removal(self) -> Removal? {
+  Removal { removed_by: try @removed_by, removed_at: try @removed_at }
+}
+
+fn show_sample(_: Geologist, edit tx: Tx, id: Int) -> ShownSample {
+  found = error.found(tx.find<AnySample>(access.samples_even_if_removed(), id))
+  sample = found.stored.sample
+  if found.removal() is some(removal) {
+    :removed(RemovedView { sample: Flat(sample), removal: Flat(removal) })
+  } else {
+    :current(found.stored.view(logs.load(edit tx, sample.hole_id)))
+  }
 }
 
 // Fails with 404 if there's no such sample, or it has been removed.
 pub fn current_result(edit tx: Tx, id: Int) -> Assay? {
-  find_sample(edit tx, id).assay.map(assay => assay.value)
-}
-
-data Removal is Json, Row { removed_by: Int, removed_at: Moment }
-data StoredRemoved is Row { sample: Sample, removal: Removal }
-data RemovedView is Json { sample: Flat<Sample>, removal: Flat<Removal> }
-
-fn find_removed(edit tx: Tx, id: Int) -> RemovedView? {
-  stored = try tx.one<StoredRemoved>("""
-    select * from {access.samples_even_if_removed()}
-    where id = {id} and removed_by is not null and removed_at is not null
-    """)
-  RemovedView { sample: Flat(stored.sample), removal: Flat(stored.removal) }
-}
-
-fn show_sample(_: Geologist, edit tx: Tx, id: Int) -> http.Response {
-  if find_removed(edit tx, id) is some(removed) { return http.json(200, json.encode(removed)) }
-  stored = find_sample(edit tx, id)
-  http.json(200, json.encode(stored.view(logs.load(edit tx, stored.sample.hole_id))))
+  error.found(tx.find<StoredSample>(access.samples(), id)).assay.map(assay => assay.value)
 }
 
 // This is for a sample that was entered by mistake. One that has withdrawn results is only marked
 // as removed, since those are kept for good.
 fn delete_sample(caller: Geologist, edit tx: Tx, id: Int) {
-  if find_sample(edit tx, id).assay is not none { fail conflict(:result_is_final) }
+  if current_result(edit tx, id) is not none {
+    fail error.conflict(
+      "the sample has a laboratory result, which is final",
+      code: "result_is_final",
+    )
+  }
+
   if tx.one<Int>("select 1 from {access.withdrawn_results([id])} limit 1") is none {
     tx.must_change("delete from {access.writable_samples(caller)} where id = {id}")
   } else {
@@ -136,39 +149,4 @@ fn mark_removed(edit tx: Tx, senior: Senior, id: Int) {
     update {access.writable_samples(senior.caller)}
     set removed_by = {senior.caller.account_id}, removed_at = now() where id = {id}
     """)
-}
-
-// Sending the same values again does no harm. If any is refused, none is added.
-fn record_result(caller: Geologist, edit tx: Tx, id: Int, assay: Assay) {
-  // Withdrawn values are always barred to a geologist, and never to a senior's PUT.
-  claim before results.begin_additions(_, _, may_restore, _) { may_restore == caller.is_senior() }
-
-  var additions = results.begin_additions(edit tx, [id], may_restore: caller.is_senior())
-  var addition = error.found(additions.swap_remove(id))
-  var refusals = List<Refusal>()
-  for metal, value in assay.ppm {
-    invariant every later: Text {
-      if _rest.has(later) {
-        not addition.added.has(later) and not addition.replacements.has(later)
-      }
-    }
-
-    if addition.offer(metal, value) is :refused(refusal) { refusals.push(refusal) }
-  }
-
-  if refusals.min_by(refusal => Int(refusal)) is some(first) { fail conflict(first) }
-  results.save(edit tx, caller, addition)
-}
-
-fn conflict(refusal: Refusal) -> error.Error {
-  match refusal {
-    :result_is_final =>
-      error.conflict("the sample has a laboratory result, which is final", code: "result_is_final")
-    :result_withdrawn => error.conflict(
-      "one of those values was withdrawn, so only a senior geologist may record it again",
-      code: "result_withdrawn",
-    )
-    :too_many_metals =>
-      error.conflict("a result can have {max_metals} metals", code: "too_many_metals")
-  }
 }
