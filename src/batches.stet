@@ -1,19 +1,19 @@
-// The routes for laboratories' batches of results.
+// The routes that import and list batches. A batch is a laboratory's file of results. src/sheets
+// reads it, src/matching works out what it would do, and src/stored_batches saves that.
 import error
 import json { Json }
-import sql { Row }
 import server/db { Page, Tx }
 import server/http { Created }
-import server/row
-import server/row_ids { Id }
+import server/row_ids
 import server/verbs { Verbs }
-import ./access { Batches, Bearer, Geologist, Senior }
+import ./access { Bearer, Geologist }
 import ./additions { Addition }
 import ./holes { Label, Paging }
-import ./imports { Import, Match }
+import ./matching
 import ./problems { Problem }
 import ./results { Reason }
-import ./sheets { Sheet, SheetRow, TooManyRows }
+import ./sheets { Sheet, TooManyRows }
+import ./stored_batches { Batch }
 
 pub fn add_routes(edit router: http.Router<Bearer>) {
   router.with(whole_batch, large => {
@@ -38,18 +38,6 @@ data NewBatch is http.Query {
   name: Label,
   replaces: List<Int> = [],
   restore: TrueOrFalse = "false",
-}
-
-data Batch is Json, Row {
-  id: Id<Batches>,
-  name: Text,
-  imported_by: Int,
-  imported_at: Moment,
-  added: Int,
-  replaced: Int,
-  unchanged: Int,
-  unknown_lines: List<Int>,
-  over_range_lines: List<Int>,
 }
 
 type Imported = recorded(Batch) | refused(Refused)
@@ -83,8 +71,8 @@ fn refuse(found: [Problem]) -> Imported {
 
 fn import_batch(caller: Geologist, edit tx: Tx, new: NewBatch, body: http.Body) -> Imported {
   // Nothing is recorded of a file that has a problem.
-  claim before record(_, _, _, recorded) { recorded.problems.is_empty() }
-  claim if succeeds and result is :refused(_) { record never called }
+  claim before stored_batches.save(_, _, _, saved) { saved.problems.is_empty() }
+  claim if succeeds and result is :refused(_) { stored_batches.save never called }
 
   // The batches that may lose values are the ones that the request names.
   claim before Addition.new(_, _, _, _, named) {
@@ -98,7 +86,7 @@ fn import_batch(caller: Geologist, edit tx: Tx, new: NewBatch, body: http.Body) 
 
   is_restoring = new.restore == "true"
   if is_restoring { _ = access.must_be_senior(caller) }
-  reissued = existing_batches(edit tx, new.replaces)
+  stored_batches.must_exist(edit tx, new.replaces)
   sheet = Sheet.read(body.bytes) catch e {
     match e {
       Problem(problem) => return refuse([problem])
@@ -106,97 +94,9 @@ fn import_batch(caller: Geologist, edit tx: Tx, new: NewBatch, body: http.Body) 
     }
   }
 
-  planned = plan(edit tx, sheet, is_restoring, reissued)
+  planned = matching.plan_import(edit tx, sheet, is_restoring, Set.of(new.replaces))
   if not planned.problems.is_empty() { return refuse(planned.problems) }
-  :recorded(record(edit tx, caller, new.name, planned))
-}
-
-fn existing_batches(edit tx: Tx, ids: [Int]) -> Set<Int> {
-  wanted = Set.of(ids)
-  if wanted.is_empty() { return wanted }
-  found = tx.all<Int>("select id from {access.batches()} where id = any({ids})")
-  if found.size < wanted.size { fail error.not_found("one of those batches doesn't exist") }
-  wanted
-}
-
-// Looking up a few rows at a time lets other requests run in between.
-const rows_at_a_time = 100
-
-fn plan(edit tx: Tx, sheet: Sheet, may_restore: Bool, reissued: Set<Int>) -> Import {
-  var planned = Import.empty()
-  for rows in sheet.rows.chunks(rows_at_a_time) {
-    named = find_named(edit tx, rows)
-    additions =
-      results.begin_additions(edit tx, named.map(each => each.sample_id), may_restore, reissued)
-    for each in rows {
-      found: Match = match named.filter(sample => sample.line == each.line) {
-        [] => :no_sample
-        [only] => :one(additions[only.sample_id])
-        else => :several
-      }
-
-      planned.add_row(sheet.columns, each, found)
-    }
-  }
-
-  planned
-}
-
-data SampleName is Json { line: Int, hole: Text?, number: Text }
-data NamedSample is Row { line: Int, sample_id: Int }
-
-// Returns up to two samples for each row, which is enough to tell that it's ambiguous. Ordering
-// them keeps the database to its index, however common a number is.
-fn find_named(edit tx: Tx, rows: [SheetRow]) -> List<NamedSample> {
-  // No stored name has a NUL, and the database would refuse to look for one.
-  names = rows
-    .filter(each => not each.number.has('\0') and not (each.hole else "").has('\0'))
-    .map(each => SampleName { line: each.line, hole: each.hole, number: each.number })
-  tx.all<NamedSample>("""
-    select named.line, found.id as sample_id
-    from json_to_recordset({json.encode(names)}::json) as named (line bigint, hole text, number text),
-      lateral (
-        (select sample.id from {access.samples()}
-          where named.hole is null and sample.number = named.number order by sample.hole_id limit 2)
-        union all
-        select sample.id from {access.samples()}
-          where sample.number = named.number
-            and sample.hole_id = (select hole.id from {access.holes()} where hole.name = named.hole)
-      ) found
-    """)
-}
-
-// Samples are written in order of id, so that two batches can't deadlock.
-fn record(edit tx: Tx, caller: Geologist, name: Label, planned: Import) -> Batch {
-  // A geologist never takes a value out of the report.
-  claim if not caller.is_senior() { results.withdraw_replaced never called }
-
-  changed_ids = planned.additions
-    .filter_map((id, each) => if each.is_empty() { none } else { some(id) })
-    .sorted()
-  added = changed_ids.sum(id => planned.additions[id].added.size)
-  replaced = changed_ids.sum(id => planned.additions[id].replacements.size)
-
-  // Replacing a value takes it out of the report, as any other withdrawal does.
-  withdrawer = if replaced > 0 { some(access.must_be_senior(caller)) } else { none }
-  batch = row.required(tx.execute_one<Batch>("""
-    insert into {access.writable_batches(caller)}
-      (name, imported_by, added, replaced, unchanged, unknown_lines, over_range_lines, sample_ids)
-    values ({name}, {caller.account_id}, {added}, {replaced},
-      {planned.unchanged}, {planned.unknown_lines}::int8[], {planned.over_range_lines}::int8[],
-      {changed_ids}::int8[])
-    returning *
-    """))
-  for id in changed_ids {
-    addition = planned.additions[id]
-    if withdrawer is some(senior) and not addition.replacements.is_empty() {
-      results.withdraw_replaced(edit tx, senior, addition, name)
-    }
-
-    results.save(edit tx, caller, addition, batch.id.value)
-  }
-
-  batch
+  :recorded(stored_batches.save(edit tx, caller, new.name, planned))
 }
 
 fn list_batches(_: Geologist, paging: Paging) -> Page<Batch> {

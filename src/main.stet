@@ -22,6 +22,7 @@ import ./recording
 import ./report
 import ./results
 import ./samples
+import ./stored_batches
 import ./withdrawals
 
 // Whatever routes are added, only an approval writes to a log, and that takes a senior geologist.
@@ -37,7 +38,7 @@ claim never uses results.withdraw except [
   results.withdraw_replaced,
 ]
 
-claim never uses results.withdraw_replaced except [batches.record]
+claim never uses results.withdraw_replaced except [stored_batches.save]
 
 // A removed sample is only ever read by its id, to show it or its withdrawn results.
 claim never uses access.samples_even_if_removed except [

@@ -11,6 +11,7 @@ import ./batches
 import ./holes { Paging }
 import ./results { Reason }
 import ./samples
+import ./stored_batches
 
 pub fn add_routes(edit router: http.Router<Bearer>) {
   router.change("POST /samples/:id/withdraw-result", withdraw_result)
@@ -40,18 +41,9 @@ fn withdraw_result(senior: Senior, edit tx: Tx, id: Int, request: SampleRequest)
 }
 
 data BatchRequest is Json { reason: Reason }
-data Reached is Row { id: Int, sample_ids: List<Int> }
-data StillCurrent is Row { sample_id: Int, metals: List<Metal> }
 
-// A value that has been withdrawn and recorded again no longer names this batch, so it stays.
 fn withdraw_batch(senior: Senior, edit tx: Tx, id: Int, request: BatchRequest) {
-  batch = error.found(tx.find<Reached>(access.batches(), id))
-  current = tx.all<StillCurrent>("""
-    select sample.id as sample_id, array_agg(source.key) as metals
-    from {access.samples()}, jsonb_each_text(sample.batches) source
-    where sample.id = any({batch.sample_ids}) and source.value::bigint = {id}
-    group by sample.id order by sample.id
-    """)
+  current = stored_batches.load_current_metals(edit tx, id)
   if current.is_empty() {
     fail error.conflict("the batch has no values left to withdraw", code: "no_result")
   }
