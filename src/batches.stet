@@ -8,12 +8,13 @@ import server/row_ids
 import server/verbs { Verbs }
 import ./access { Bearer, Geologist }
 import ./additions { Addition }
-import ./holes { Label, Paging }
+import ./inputs { Paging }
 import ./matching
 import ./problems { Problem }
-import ./results { Reason }
+import ./results
 import ./sheets { Sheet, TooManyRows }
 import ./stored_batches { Batch }
+import ./texts { Label }
 
 pub fn add_routes(edit router: http.Router<Bearer>) {
   router.with(whole_batch, large => {

@@ -11,11 +11,13 @@ import server/row_ids { Id }
 import server/verbs { Verbs }
 import ./access { Bearer, Changes, Geologist, Senior }
 import ./depths { Span }
-import ./drill_log { Interval, Notes }
+import ./drill_log { Interval }
 import ./edits { Edit, Effect, NewDescription, Refusal }
-import ./holes { Paging }
+import ./holes
+import ./inputs { Paging }
 import ./logs
 import ./shifts { Shift }
+import ./texts { Reason }
 
 pub fn add_routes(edit router: http.Router<Bearer>) {
   // One change may rewrite every interval of the largest hole.
@@ -70,7 +72,7 @@ data Proposal is Row {
 // JSON spends six bytes on a control character, so a hole full of them would make an effect that's
 // too large to save. One can also hide the difference between two rock types. `Description` itself
 // allows them, since a stored one may have some.
-data DescriptionRequest { stretch: Span, intervals: List<Interval>, reason: Notes = "" }
+data DescriptionRequest { stretch: Span, intervals: List<Interval>, reason: Reason = "" }
   where intervals.all(interval => interval.description.is_plain_text()),
     "a description can't have control characters, apart from tabs and line breaks"
 
@@ -87,7 +89,7 @@ fn propose_description(
   propose(edit tx, caller, hole_id, request, new.reason)
 }
 
-data CorrectionRequest is Json { shift: Flat<Shift>, reason: Notes = "" }
+data CorrectionRequest is Json { shift: Flat<Shift>, reason: Reason = "" }
 
 fn propose_correction(
   senior: Senior,

@@ -10,7 +10,7 @@ pub type RockType = Text
     "must have 1 to 100 bytes, in lower case, with no space at either end"
 
 pub type Term = Text where it.size <= 100
-pub type Notes = Text where it.size <= 2_000
+type Notes = Text where it.size <= 2_000
 
 // Every field here is descriptive, so neighbors that differ in any of them stay apart.
 pub data Description {

@@ -3,16 +3,16 @@ import error
 import format { Flat }
 import json { Json }
 import sql { Row }
-import unicode
 import server/db { Page, Tx }
 import server/http { Created }
-import server/owned
 import server/row_ids { Id }
 import server/verbs { Verbs }
 import ./access { Bearer, Geologist, Holes }
 import ./depths { Span }
 import ./drill_log { Interval }
+import ./inputs { Paging }
 import ./logs
+import ./texts { Label }
 
 pub fn add_routes(edit router: http.Router<Bearer>) {
   router.change("POST /holes", add_hole)
@@ -25,13 +25,6 @@ pub fn add_routes(edit router: http.Router<Bearer>) {
 
 // The largest hole takes about a tenth of a second to read, which is too near the usual limit.
 pub const reads_whole_log = http.Options { cpu: 2s }
-
-// Reads a list's `after` and `limit` from the query string.
-pub type Paging = owned.Wanted<200>
-
-pub type Label = Text
-  where 1 <= it.char_count() <= 100 and it == unicode.trim(it),
-    "must have 1 to 100 characters, and no space at either end"
 
 data NewHole is Json { name: Label }
 data Hole is Json, Row { id: Id<Holes>, name: Text }

@@ -3,7 +3,11 @@
 import error
 import url
 import server/http
+import server/owned
 import ./access { Bearer }
+
+// Reads a list's `after` and `limit` from the query string.
+pub type Paging = owned.Wanted<200>
 
 const paging: List<Text> = ["after", "limit"]
 

@@ -623,8 +623,8 @@ fn Model.add_many_samples(edit self, hole_id: Int, count: Int, edit rng: random.
 
 data SampleRow is Json { id: Int, number: Text, hole_id: Int, stretch: Flat<Span>, assay: Text? }
 
-// The report reads 500 samples at a time.
-test "the report agrees with the model on holes that end just before, at and after a batch" {
+// The report reads a chunk of 500 samples at a time.
+test "the report agrees with the model on holes that end just before, at and after a chunk" {
   set_time_limit(5m)
   var rng = random.new(1)
   team.with_server(() => {

@@ -10,7 +10,8 @@ import server/row_ids { Id }
 import server/verbs { Verbs }
 import ./access { Bearer, Geologist, Photos, Senior }
 import ./depths { Depth, Span }
-import ./holes { Paging }
+import ./holes
+import ./inputs { Paging }
 import ./logs { PhotoStretch }
 
 pub fn add_routes(edit router: http.Router<Bearer>) {

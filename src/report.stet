@@ -83,7 +83,7 @@ fn chosen_holes(edit tx: Tx, wanted: [Int]) -> List<Int> {
 data SampledRock is Row { stretch: Span, assay: json.AsText<Assay>? }
 
 // Reading a few samples at a time keeps memory low, and lets other requests run in between.
-const batch_size = 500
+const chunk_size = 500
 
 fn add_hole(edit totals: Totals, edit tx: Tx, hole_id: Int) {
   claim every hole: StoredHole {
@@ -104,34 +104,34 @@ fn add_hole(edit totals: Totals, edit tx: Tx, hole_id: Int) {
       }
     }
 
-    batch = read_batch(edit tx, hole_id, reached)
+    chunk = read_chunk(edit tx, hole_id, reached)
     prove every hole: StoredHole {
       if hole.id == hole_id and hole.agrees_with_queries() {
-        batch.size == min(batch_size, hole.samples.size - done)
-          and identical(batch, hole.samples[done..done + batch.size])
+        chunk.size == min(chunk_size, hole.samples.size - done)
+          and identical(chunk, hole.samples[done..done + chunk.size])
       }
     } by {
-      batch_is_next(hole, done, reached)
+      chunk_is_next(hole, done, reached)
     }
 
-    add_batch(edit totals, log, batch)
-    if batch.size < batch_size { return }
-    reached = batch[batch.size - 1].stretch.bottom
-    spec done += batch.size
+    add_chunk(edit totals, log, chunk)
+    if chunk.size < chunk_size { return }
+    reached = chunk[chunk.size - 1].stretch.bottom
+    spec done += chunk.size
   }
 }
 
-fn read_batch(edit tx: Tx, hole_id: Int, from: Depth) -> List<SampledRock> {
+fn read_chunk(edit tx: Tx, hole_id: Int, from: Depth) -> List<SampledRock> {
   tx.all<SampledRock>("""
     select top, bottom, assay from {access.samples_in(hole_id)}
-    where top >= {from} order by top limit {batch_size}
+    where top >= {from} order by top limit {chunk_size}
     """)
 }
 
-fn add_batch(edit totals: Totals, log: DrillLog, batch: [SampledRock]) {
-  claim identical(totals.counted, old totals.counted + batch.map(sample => sample.counted(log)))
+fn add_chunk(edit totals: Totals, log: DrillLog, chunk: [SampledRock]) {
+  claim identical(totals.counted, old totals.counted + chunk.map(sample => sample.counted(log)))
 
-  for sample in batch {
+  for sample in chunk {
     contents = if sample.assay is some(assay) { assay.value.ppm } else { Map() }
     totals.add_sample(log, sample.stretch, contents)
   }
@@ -145,8 +145,8 @@ data StoredHole { id: Int, log: DrillLog, samples: List<SampledRock> }
 spec fn StoredHole.agrees_with_queries(self) -> Bool {
   are_apart(@samples)
     and (every logs.load(_, id) returned log { id != @id or identical(log, @log) })
-    and every read_batch(_, id, from) returned batch {
-      id != @id or identical(batch, @batch_from(from))
+    and every read_chunk(_, id, from) returned chunk {
+      id != @id or identical(chunk, @chunk_from(from))
     }
 }
 
@@ -156,9 +156,9 @@ spec fn are_apart(samples: [SampledRock]) -> Bool {
   }
 }
 
-spec fn StoredHole.batch_from(self, from: Meters) -> [SampledRock] {
+spec fn StoredHole.chunk_from(self, from: Meters) -> [SampledRock] {
   rest = @samples.filter(sample => sample.stretch.top >= from)
-  rest[..min(rest.size, batch_size)]
+  rest[..min(rest.size, chunk_size)]
 }
 
 // The first `count` samples begin above `depth`, and the rest don't.
@@ -177,11 +177,11 @@ spec fn SampledRock.counted(self, log: DrillLog) -> Counted {
   }
 }
 
-proof fn batch_is_next(hole: StoredHole, done: Int, reached: Meters) {
+proof fn chunk_is_next(hole: StoredHole, done: Int, reached: Meters) {
   require hole.is_split_at(done, reached)
   claim identical(
-    hole.batch_from(reached),
-    hole.samples[done..min(done + batch_size, hole.samples.size)],
+    hole.chunk_from(reached),
+    hole.samples[done..min(done + chunk_size, hole.samples.size)],
   )
 
   prove hole.samples[..done].filter(sample => sample.stretch.top >= reached).size == 0

@@ -1,13 +1,11 @@
 // Loads and saves samples' results.
 import json
 import sql { Row }
-import unicode
 import server/db { Tx }
 import ./access { Geologist, Senior }
 import ./additions { Addition }
 import ./assays { Assay, Metal, Values }
-import ./drill_log { Notes }
-import ./holes { Label }
+import ./texts { Label, WithdrawalReason }
 
 data StoredResult is Row {
   sample_id: Int,
@@ -82,10 +80,14 @@ pub fn save(edit tx: Tx, caller: Geologist, addition: Addition, batch_id: Int? =
     """)
 }
 
-pub type Reason = Notes where not unicode.trim(it).is_empty(), "can't be blank"
-
 // Moves some of a sample's current metals into one withdrawn result.
-pub fn withdraw(edit tx: Tx, senior: Senior, sample_id: Int, metals: [Metal], reason: Reason) {
+pub fn withdraw(
+  edit tx: Tx,
+  senior: Senior,
+  sample_id: Int,
+  metals: [Metal],
+  reason: WithdrawalReason,
+) {
   tx.execute("""
     insert into {access.writable_withdrawn_results(senior)} (sample_id, assay, reason, withdrawn_by)
     values (
@@ -112,6 +114,7 @@ pub fn withdraw_replaced(edit tx: Tx, senior: Senior, addition: Addition, batch_
     }
   }
 
-  reason = Reason.of("Replaced by {batch_name}") else panic("a name is far shorter than a reason")
+  reason = WithdrawalReason.of("Replaced by {batch_name}")
+    else panic("a name is far shorter than a reason")
   withdraw(edit tx, senior, addition.sample_id, addition.replacements.keys(), reason)
 }

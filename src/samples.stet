@@ -13,9 +13,11 @@ import ./access { Bearer, Geologist, Samples, Senior }
 import ./assays { Assay }
 import ./depths { Span }
 import ./drill_log { DrillLog }
-import ./holes { Label, Paging }
+import ./holes
+import ./inputs { Paging }
 import ./links { LinkedSample, Placement }
 import ./logs
+import ./texts { Label }
 
 pub fn add_routes(edit router: http.Router<Bearer>) {
   router.change("POST /holes/:hole_id/samples", add_sample)

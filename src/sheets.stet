@@ -123,14 +123,14 @@ fn Header.read_row(self, line: Int, cells: [Text]) -> SheetRow {
     hole: if @hole_at is some(at) and not cells[at].is_empty() { cells[at] } else { none },
     number: cells[@sample_at],
     cells: List.filled_by(@columns.size, i => Cell.read(cells[@metals_at[i]], @columns[i].unit)),
-    looks_like_new_header: @is_contradicted_by(cells),
+    looks_like_new_header: looks_like_new_header(cells, @names),
   }
 }
 
 // Where two files have been joined, the second's header is a row, and may keep its byte order mark.
-fn Header.is_contradicted_by(self, cells: [Text]) -> Bool {
+fn looks_like_new_header(cells: [Text], first_header: [Text]) -> Bool {
   names = cells.map(cell => Text(unicode.trim(cell.trim_prefix(byte_order_mark))))
-  names != @names and names.any(name => Column.named(name) is not none)
+  names != first_header and names.any(name => Column.named(name) is not none)
 }
 
 fn Cell.read(text: Str, unit: Unit) -> Cell {

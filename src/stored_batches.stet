@@ -7,9 +7,9 @@ import server/row
 import server/row_ids { Id }
 import ./access { Batches, Geologist }
 import ./assays { Metal }
-import ./holes { Label }
 import ./imports { Import }
 import ./results
+import ./texts { Label }
 
 pub data Batch {
   id: Id<Batches>,

@@ -8,10 +8,11 @@ import server/verbs { Verbs }
 import ./access { Bearer, Geologist, Senior }
 import ./assays { Assay, Metal, Values }
 import ./batches
-import ./holes { Paging }
-import ./results { Reason }
+import ./inputs { Paging }
+import ./results
 import ./samples
 import ./stored_batches
+import ./texts { WithdrawalReason }
 
 pub fn add_routes(edit router: http.Router<Bearer>) {
   router.change("POST /samples/:id/withdraw-result", withdraw_result)
@@ -26,7 +27,7 @@ type Metals = List<Metal> where not it.is_empty(), "must have a metal"
 
 // With no metals named, the whole result is withdrawn. A null is refused, since some clients write
 // an empty list as one.
-data SampleRequest { reason: Reason, metals: Metals? }
+data SampleRequest { reason: WithdrawalReason, metals: Metals? }
 SampleRequest is Json { null_is_none = false }
 
 fn withdraw_result(senior: Senior, edit tx: Tx, id: Int, request: SampleRequest) {
@@ -40,7 +41,7 @@ fn withdraw_result(senior: Senior, edit tx: Tx, id: Int, request: SampleRequest)
   results.withdraw(edit tx, senior, id, metals, request.reason)
 }
 
-data BatchRequest is Json { reason: Reason }
+data BatchRequest is Json { reason: WithdrawalReason }
 
 fn withdraw_batch(senior: Senior, edit tx: Tx, id: Int, request: BatchRequest) {
   current = stored_batches.load_current_metals(edit tx, id)
