@@ -1,4 +1,63 @@
 // The tables, and the rules that the database keeps whichever program writes to it.
+//
+// The steps below are a history, and a comment says where a later one has superseded one of them.
+// This list has the rules that are in force today, apart from primary and foreign keys. Each is
+// made by the step of its own name, or else by the step in brackets. A test compares the names in
+// this list with the database's.
+//
+// ## account
+// - account_token_hash_key: No two accounts have the same token. [create_account]
+//
+// ## hole
+// - hole_name_key: No two holes have the same name. [create_hole]
+// - identical_neighbors_are_joined: No two of its intervals that touch have the same description.
+//
+// ## rock_interval
+// - rock_interval_check: Its top is 0 or deeper, and above its bottom. [create_rock_interval]
+// - intervals_never_overlap: No two in a hole overlap. [create_rock_interval]
+// - interval_is_added_by_an_approval: The same transaction approves a change that it touches.
+// - interval_is_changed_by_an_approval: The same goes for an update, which keeps its hole.
+// - interval_is_removed_by_an_approval: The same goes for a deletion.
+//
+// ## change
+// - change_begins_pending: It's added as pending.
+// - proposal_is_never_edited: Its hole, its request, its depths and its author stay as they were.
+// - only_a_senior_decides: An update names a senior geologist or an admin as having decided it.
+// - decision_is_final: Only a pending one can be updated.
+// - decision_is_never_deleted: Only a pending one can be deleted.
+//
+// ## sample
+// - sample_check: Its top is 0 or deeper, and above its bottom. [create_sample]
+// - sample_hole_id_number_key: No two in a hole have the same number, unless one has been removed.
+//   [add_sample_removal]
+// - samples_never_overlap: No two in a hole overlap, unless one has been removed.
+//   [add_sample_removal]
+// - sample_keeps_its_length: It may move, but is never made longer or shorter.
+// - sample_keeps_its_hole_and_number: Neither ever changes.
+// - sample_is_moved_by_an_approval: It moves only within a correction that the same transaction
+//   approves.
+// - result_is_never_altered_or_lost: Its result may gain metals. A value never changes, and leaves
+//   only if the same transaction copies it to withdrawn_result. [value_leaves_only_by_withdrawal]
+// - result_is_never_deleted: It can't be deleted while it has a result. The foreign key of
+//   withdrawn_result keeps one that has ever had a result, too.
+// - value_keeps_its_batch: `batches` names only current values, and never changes for one of them.
+// - removal_is_signed: `removed_by` and `removed_at` are set together. [add_sample_removal]
+// - removed_sample_has_no_value: A removed one has no current result. [add_sample_removal]
+// - only_a_senior_removes: An update can only name a senior geologist or an admin as `removed_by`.
+// - removed_sample_is_never_altered: A removed one can't be updated.
+//
+// ## withdrawn_result
+// - only_a_senior_withdraws: It's added in the name of a senior geologist or an admin.
+// - withdrawn_result_is_never_altered: It can't be updated.
+// - withdrawn_result_is_never_deleted: It can't be deleted.
+//
+// ## batch
+// - batch_is_never_altered: It can't be updated.
+// - batch_is_never_deleted: It can't be deleted.
+//
+// ## photo_stretch
+// - photo_stretch_check: Its top is 0 or deeper, and above its bottom. [create_photo]
+
 import server/db
 import server/db_rules
 import server/idempotency_sql
@@ -6,7 +65,7 @@ import server/idempotency_sql
 pub type Migrations {}
 
 // At startup the server runs any of these that it hasn't run before. To change a table, add a step
-// at the end, and never edit one that has run.
+// at the end, and never edit one that has run. Then bring the list above up to date.
 pub Migrations is db.Schema {
   steps = [
     // This keeps the server from starting on another app's database.
@@ -66,6 +125,8 @@ pub Migrations is db.Schema {
     ),
     db.step("add_change_effect", "alter table change add column effect jsonb"),
     db_rules.on_update("decision_is_final", "change", "old.status = 'pending'"),
+    // Superseded in part: add_sample_removal replaces the unique number and samples_never_overlap
+    // with ones that leave out removed samples.
     db.step(
       "create_sample",
       """
@@ -84,6 +145,7 @@ pub Migrations is db.Schema {
         """,
     ),
     db.step("add_sample_assay", "alter table sample add column assay jsonb"),
+    // Superseded: it's dropped below, since a result can now grow and be withdrawn.
     db_rules.on_update(
       "result_is_never_altered",
       "sample",
@@ -114,8 +176,9 @@ pub Migrations is db.Schema {
         create index photo_stretch_by_hole on photo_stretch (hole_id)
         """,
     ),
-    // The service never stored identical neighbors, but another program may have. The rows of one
-    // run all have the same length of other rock above them.
+    // A repair, which leaves no rule behind. The service never stored identical neighbors, but
+    // another program may have. The rows of one run all have the same length of other rock above
+    // them.
     db.step(
       "join_stored_neighbors",
       """
@@ -236,9 +299,9 @@ pub Migrations is db.Schema {
     ),
     db_rules.on_update("withdrawn_result_is_never_altered", "withdrawn_result", "false"),
     db_rules.on_delete("withdrawn_result_is_never_deleted", "withdrawn_result", "false"),
-    // A result may only be cleared, after the same transaction has copied it. An earlier copy won't
-    // do, since the result may have been recorded again. As one of db_rules, this would read the
-    // result of every sample that moves, which adds 3 s to the largest correction.
+    // Superseded in part: its trigger is still in force, but value_leaves_only_by_withdrawal
+    // replaces the function. As one of db_rules, this would read the result of every sample that
+    // moves, which adds 3 s to the largest correction.
     db.step(
       "result_leaves_only_by_withdrawal",
       """
@@ -260,9 +323,10 @@ pub Migrations is db.Schema {
         """,
     ),
     db_rules.drop("result_is_never_altered"),
-    // The same trigger, value by value. A result may gain metals, and may lose those that the same
-    // transaction has copied. An older build can't read a value below detection, and would let a
-    // geologist bring back part of a withdrawn result.
+    // This is the function that result_is_never_altered_or_lost runs today. A result may gain
+    // metals, and may lose those that the same transaction has copied. An earlier copy won't do,
+    // since the value may have been recorded again. An older build can't read a value below
+    // detection, and would let a geologist bring back part of a withdrawn result.
     db.step(
       "value_leaves_only_by_withdrawal",
       """

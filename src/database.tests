@@ -2,6 +2,7 @@
 import keys
 import sql
 import server/scenarios { Reply }
+import server/test_db
 import ./database
 import ./drill_log { Description, Interval }
 import ./sketches { interval, span }
@@ -31,6 +32,41 @@ fn deciding(proposed: Reply, status: Str, statement: Sql) -> Sql {
 // Returns a statement that also approves a new correction, which reaches all of the first hole.
 fn approving(statement: Sql) -> Sql {
   deciding(correct(admin(), "/holes/1", span(0, 100), 1), "approved", statement)
+}
+
+const source: Str = embed "database.stet"
+
+// Returns the table and the name of each rule in the list at the top of database.stet.
+fn listed_rules() -> List<Text> {
+  var table_name: Str = "", rules = List<Text>()
+  for line in source.lines() {
+    if line.strip_prefix("// ## ") is some(heading) { table_name = heading }
+    if line.strip_prefix("// - ") is some(entry) { rules.push("{table_name} {entry.cut(':').0}") }
+  }
+
+  rules
+}
+
+// One of db_rules has several triggers, and the one that's numbered 1 is on its own table.
+const rules_in_force: Sql = """
+  select relname || ' ' || rule.name
+  from (
+    select conrelid, conname::text from pg_constraint where contype in ('c', 'x')
+    union all
+    select indrelid, indexrelid::regclass::text from pg_index where indisunique and not indisprimary
+    union all
+    select tgrelid, regexp_replace(tgname, '^st_rule_(.*)_1$', '\\1') from pg_trigger
+    where not tgisinternal and (tgname !~ '^st_rule_' or tgname ~ '_1$')
+  ) rule (table_id, name)
+  join pg_class on pg_class.oid = table_id
+  where relnamespace = 'public'::regnamespace
+  """
+
+test "database.stet lists just the rules that are in force, each under its table" {
+  with_server(() => {
+    in_force = test_db.rows(rules_in_force).map(row => row[0] else panic("a rule has a name"))
+    expect listed_rules().sorted() == in_force.sorted()
+  })
 }
 
 test "the database refuses a write that would break a rule" {
