@@ -75,6 +75,8 @@ fn main() {
     fail config.invalid("ADMIN_TOKEN", "it's under 16 bytes, so it could be guessed")
   }
 
+  // Raise `max_body` only for a route that takes a body. The library leaves such a route to read
+  // its own, so src/inputs couldn't refuse one for it. bodies.tests tries every route.
   http_config = http.Config { max_body: 65_536, staff_role: Int(Role.admin) }
 
   // Check the settings first, since a migration can't be undone.
