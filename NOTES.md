@@ -34,9 +34,8 @@ None.
 - A new description can't have control characters (U+0000 to U+001F, and U+007F to U+009F), apart from tabs and line breaks. One that's already stored may have them.
 
 ### Corrections and approvals
-- A correction shifts a stretch of core, with its descriptions, samples and photographs. Nothing is stretched or squeezed. If only the boundary between two intervals is wrong, describe those depths again, and the samples stay put.
+- A correction always takes its samples along. If only the boundary between two intervals is wrong, describe those depths again, and the samples stay put.
 - A corrected stretch replaces the descriptions and photographed depths where it lands, and leaves undescribed depths behind.
-- A correction is refused if it would tear a sample in two, or land on one that isn't moving.
 - Any senior geologist may approve a change, including its author.
 - An approval supersedes the hole's other pending changes that share any depth with it. For a correction, that's every depth from where the stretch is to where it goes. A superseded change has to be proposed again.
 
@@ -72,7 +71,6 @@ None.
 - `restore=true` covers every value in its file. A geologist's gets 403 before `replaces` or the file is looked at. A repeated `restore` gets 400.
 
 ### The report
-- Each centimeter of a sample that crosses a boundary counts under the rock type at that depth, at the sample's one result. The report says how much of each length came from such samples.
 - Samples in undescribed rock are listed last, under the rock type null.
 - An average is over the samples that have a result for that metal. Other samples count toward the sampled length alone.
 

@@ -1,5 +1,5 @@
 // A service for the logs of drill holes, on Postgres. Any number of copies can share the database.
-// NOTES.md lists the rules that must always hold, and README.md says what checks each of them.
+// NOTES.md lists the rules that must always hold, and README.md says what is proved or tested.
 
 import cores
 import keys
