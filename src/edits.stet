@@ -150,6 +150,7 @@ pub fn Edit.effect_on(self, before: DrillLog, samples: [SampleSite]) -> Effect {
     if linked != sample.linked(before) { relinked.push(linked) }
   }
 
+  // An interval far from the edit is neither removed nor added.
   proof keeps_distant_intervals(before, after, @reach())
   proof keeps_distant_intervals(after, before, @reach())
   Effect {
